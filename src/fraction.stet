@@ -1,0 +1,82 @@
+// Exact fractions. Each generation halves a share of the genes, so every figure in a pedigree has a
+// power of two as its denominator, and a deep pedigree needs more digits than an Int has.
+import big { Nat, power }
+
+// The value is numerator / 2^halvings. It isn't kept in lowest terms, so use `compare` and not
+// `==`.
+pub type Fraction { pub readonly numerator: Nat, pub readonly halvings: Size }
+
+// The value as a number of parts, where 2^scale parts make one. It's exact from `halvings` up.
+pub spec fn Fraction.in_parts(self, scale: Int) -> Int {
+  @numerator.value() * power(2, max(scale - @halvings, 0))
+}
+
+pub fn zero() -> Fraction { Fraction { numerator: Nat.from_u64(0), halvings: 0 } }
+
+pub fn one() -> Fraction { Fraction { numerator: Nat.from_u64(1), halvings: 0 } }
+
+pub fn Fraction.is_zero(self) -> Bool { @numerator.is_zero() }
+
+pub fn Fraction.half(self) -> Fraction {
+  Fraction { numerator: @numerator, halvings: @halvings + 1 }
+}
+
+// Returns the numerator that this value has over 2^scale.
+fn Fraction.numerator_at(self, scale: Size) -> Nat {
+  require scale >= @halvings
+  claim result.value() == @in_parts(scale)
+
+  @numerator.shl(scale - @halvings)
+}
+
+pub fn Fraction.add(self, other: Fraction) -> Fraction {
+  claim result.halvings == max(@halvings, other.halvings)
+  claim result.numerator.value() == @in_parts(result.halvings) + other.in_parts(result.halvings)
+
+  halvings = max(@halvings, other.halvings)
+  Fraction { numerator: @numerator_at(halvings).add(other.numerator_at(halvings)), halvings }
+}
+
+pub fn Fraction.mul(self, other: Fraction) -> Fraction {
+  Fraction { numerator: @numerator.mul(other.numerator), halvings: @halvings + other.halvings }
+}
+
+// Returns one minus this, or none if this is more than one.
+pub fn Fraction.complement(self) -> Fraction? {
+  numerator = try one().numerator_at(@halvings).checked_sub(@numerator)
+  Fraction { numerator, halvings: @halvings }
+}
+
+// Returns -1, 0 or 1, as this is less than, equal to or greater than `other`.
+pub fn Fraction.compare(self, other: Fraction) -> Int {
+  halvings = max(@halvings, other.halvings)
+  @numerator_at(halvings).compare(other.numerator_at(halvings))
+}
+
+// Returns the same value in lowest terms.
+pub fn Fraction.reduced(self) -> Fraction {
+  twos = min(@numerator.trailing_zeros() else return zero(), @halvings)
+  Fraction { numerator: @numerator.shr(twos), halvings: @halvings - twos }
+}
+
+// Returns the fraction in lowest terms, such as "3/8", "0" or "1".
+pub fn Fraction.exact(self) -> Text {
+  lowest = @reduced()
+  if lowest.halvings == 0 { return "{lowest.numerator}" }
+  "{lowest.numerator}/{Nat.from_u64(1).shl(lowest.halvings)}"
+}
+
+// Returns this part of `whole`, to the nearest whole number. A tie goes up.
+pub fn Fraction.part_of(self, whole: u32) -> Int {
+  doubled = @numerator.mul(Nat.from_u64(2 * u64(whole))).shr(@halvings)
+  Int(doubled.add(Nat.from_u64(1)).shr(1).to_u64() else panic("no figure is more than one"))
+}
+
+// Returns a percentage with two decimals. Rounding never makes a little look like nothing, or
+// nearly everything look like all.
+pub fn Fraction.percent(self) -> Text {
+  hundredths = @part_of(10_000)
+  if hundredths == 0 and not @is_zero() { return "<0.01%" }
+  if hundredths == 10_000 and @compare(one()) < 0 { return ">99.99%" }
+  "{hundredths / 100}.{(hundredths % 100).zero_pad(2)}%"
+}

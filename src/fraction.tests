@@ -1,0 +1,41 @@
+type Halvings = Size where it <= 20
+
+fn over(numerator: u64, halvings: Size) -> Fraction {
+  Fraction { numerator: Nat.from_u64(numerator), halvings }
+}
+
+// These are small enough for a float to hold exactly.
+fn as_float(value: Fraction) -> F64 {
+  F64(value.numerator.to_u64() else panic("it's small")) / F64(1 << value.halvings)
+}
+
+test "a fraction is written in lowest terms" {
+  expect over(6, 4).exact() == "3/8"
+  expect over(0, 9).exact() == "0"
+  expect over(8, 3).exact() == "1"
+  expect over(1, 70).exact() == "1/1180591620717411303424"
+}
+
+test "a percentage is rounded, but never to nothing or to everything" {
+  expect over(3, 3).percent() == "37.50%"
+  expect over(1, 5).percent() == "3.13%"
+  expect over(1, 14).percent() == "0.01%"
+  expect zero().percent() == "0.00%" and one().percent() == "100.00%"
+  expect over(1, 200).percent() == "<0.01%"
+  expect over(1, 200).complement()?.percent() == ">99.99%"
+}
+
+test "the arithmetic agrees with floats" (a: u16, i: Halvings, b: u16, j: Halvings) {
+  (x, y) = (over(a, i), over(b, j))
+  expect as_float(x.add(y)) == as_float(x) + as_float(y)
+  expect as_float(x.mul(y)) == as_float(x) * as_float(y)
+  expect as_float(x.half()) == as_float(x) / 2.0
+  expect as_float(x.reduced()) == as_float(x)
+  expect (x.compare(y) < 0) == (as_float(x) < as_float(y))
+  expect (x.compare(y) == 0) == (as_float(x) == as_float(y))
+  if x.complement() is some(rest) {
+    expect as_float(rest) == 1.0 - as_float(x)
+  } else {
+    expect as_float(x) > 1.0
+  }
+}
