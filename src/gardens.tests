@@ -1,0 +1,41 @@
+// Pedigrees for the other tests.
+import ./pedigree { Palm, PalmId, Pedigree }
+
+// Few enough choices that generated palms are often related. 0 stands for an unknown parent.
+pub type Pick = Size where it <= 12
+pub data Picks { seed: Pick, pollen: Pick }
+
+fn pick_among(pick: Pick, count: Size) -> PalmId? {
+  if pick == 0 or count == 0 { none } else { (pick - 1) % count }
+}
+
+// Returns a pedigree with a palm for each of `picks`, whose parents are among the first
+// `count(id)`.
+fn picked_garden(picks: [Picks], count: fn(PalmId) -> Size) -> Pedigree {
+  Pedigree(List.filled_by(picks.size, id => Palm {
+    name: "P{id}",
+    seed: pick_among(picks[id].seed, count(id)),
+    pollen: pick_among(picks[id].pollen, count(id)),
+    line: id + 2,
+  }))
+}
+
+// Any palm can be the parent of any other, so there may be loops.
+pub fn any_garden(picks: [Picks]) -> Pedigree { picked_garden(picks, _ => picks.size) }
+
+pub fn garden_without_loops(picks: [Picks]) -> Pedigree { picked_garden(picks, id => id) }
+
+// A plain model of whether `ancestor` is a parent of `id`, or a parent's parent, and so on.
+pub fn is_ancestor(garden: Pedigree, ancestor: PalmId, id: PalmId) -> Bool {
+  var found = List<PalmId>(), children: List<PalmId> = [id]
+  while children.pop() is some(child) {
+    for parent in [garden.palms[child].seed, garden.palms[child].pollen] {
+      if parent is some(known) and not found.has(known) {
+        found.push(known)
+        children.push(known)
+      }
+    }
+  }
+
+  found.has(ancestor)
+}

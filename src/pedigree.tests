@@ -1,0 +1,32 @@
+import ./gardens { Picks, any_garden, garden_without_loops, is_ancestor }
+
+fn with_parents(parents: [(PalmId?, PalmId?)]) -> Pedigree {
+  Pedigree(parents.map(((seed, pollen)) => Palm { name: "", seed, pollen }))
+}
+
+test "a palm comes one generation after its later parent, in whatever order they're listed" {
+  garden = with_parents([(1, 3), (2, 3), (none, none), (none, none), (none, 0)])
+  expect garden.generations == [2, 1, 0, 0, 3] and garden.loops.is_empty()
+}
+
+test "a loop takes the figures from its palms and their descendants, and from nobody else" {
+  garden = with_parents([(none, none), (0, 2), (1, 1), (2, 0), (0, 0), (5, none)])
+  expect garden.loops == [[1, 2], [5]]
+  expect garden.generations == [0, none, none, none, 1, none]
+}
+
+fn expect_plain_answers(garden: Pedigree) {
+  ids = List.filled_by(garden.palms.size, id => PalmId(id))
+  looped = ids.filter(id => is_ancestor(garden, id, id))
+  expect garden.loops.flat_map(members => members).sorted() == looped
+  for id in ids {
+    lineage = ids.filter(other => other == id or is_ancestor(garden, other, id))
+    expect garden.with_ancestors([id]).keys().sorted() == lineage
+    expect garden.has_figures(id) == not lineage.any(other => looped.has(other))
+  }
+}
+
+test "loops, ancestors and who has figures agree with a plain search" (picks: List<Picks>) {
+  expect_plain_answers(any_garden(picks.first_items(14)))
+  expect_plain_answers(garden_without_loops(picks.first_items(14)))
+}
