@@ -1,5 +1,9 @@
 // Pedigrees for the other tests.
 import ./pedigree { Palm, PalmId, Pedigree }
+import ./records
+
+// Each row is a palm, its seed parent and its pollen parent.
+pub fn garden_of(rows: Str) -> Pedigree { records.read("palm,seed parent,pollen parent\n{rows}") }
 
 // Few enough choices that generated palms are often related. 0 stands for an unknown parent.
 pub type Pick = Size where it <= 12

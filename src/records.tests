@@ -1,0 +1,64 @@
+import ./gardens { Picks, any_garden, garden_of }
+
+test "a parent may come after its offspring, or have no row" {
+  expect garden_of("C,A,B\nA,,").palms == [
+    Palm { name: "C", seed: 1, pollen: 2, line: 2 },
+    Palm { name: "A", line: 3 },
+    Palm { name: "B" },
+  ]
+}
+
+test "columns are found by name, as a spreadsheet writes them" {
+  garden = read("\u{feff}Plot;Pollen_Parent;PALM;Seed parent\r\n7;B;\"C; tall\";A\r\n;;;\r\n")
+  expect garden.palms.map(palm => palm.name) == ["C; tall", "A", "B"]
+  expect garden.palms[0].seed == 1 and garden.palms[0].pollen == 2
+  expect read("palm\tseed parent\tpollen parent\nC\tA\t\n").palms.size == 2
+}
+
+test "case and spaces around a name don't make another palm" {
+  expect garden_of("C, lm2t ,Lm2T\nLM2T,,").palms
+    == [Palm { name: "C", seed: 1, pollen: 1, line: 2 }, Palm { name: "LM2T", line: 3 }]
+}
+
+test "the usual words for an unknown parent aren't names" {
+  word = each("", " ", "?", "-", "0", "NA", "n/a", "Unknown", "OP")
+  expect garden_of("C,{word},{word}").palms == [Palm { name: "C", line: 2 }]
+}
+
+test "self as the pollen parent stands for the seed parent" {
+  expect garden_of("C,A,{each("self", "Selfed")}").palms == garden_of("C,A,A").palms
+  expect garden_of(each("C,,self", "C,self,A")) fails Refusal.selfed_without_seed_parent(2)
+}
+
+test "a row may be repeated, but not contradicted" {
+  expect garden_of("C,A,B\nc,a,b").palms.size == 3
+  expect garden_of("C,A,B\nD,,\nC,{each("B,A", "A,", ",")}") fails Refusal.different_parents(
+    4,
+    "C",
+    2,
+  )
+}
+
+test "a file that isn't a pedigree is refused" {
+  expect read("") fails Refusal.no_palms
+  expect garden_of("") fails Refusal.no_palms
+  expect read("palm,seed parent\nC,A") fails Refusal.not_one_column("pollen parent")
+  expect read("palm,Palm,seed parent,pollen parent") fails Refusal.not_one_column("palm")
+  expect garden_of("{each("", "0", "self")},A,B") fails Refusal.unnamed_palm(2)
+  expect garden_of("C,A") fails csv.ParseError { line: 2, kind: :wrong_cell_count }
+}
+
+test "a pedigree that's written out reads back the same" (first: Picks, rest: List<Picks>) {
+  palms = any_garden([first] + rest).palms
+  rows = palms.map(palm => {
+    seed = palm.seed.map(id => palms[id].name) else ""
+    pollen = palm.pollen.map(id => palms[id].name) else ""
+    "{palm.name},{seed},{pollen}"
+  })
+
+  expect garden_of(rows.join("\n")).palms == palms
+}
+
+test "any rows are read or refused, without a panic" (rows: Text) {
+  _ = garden_of(rows) catch _ { return }
+}
