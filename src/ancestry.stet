@@ -1,4 +1,5 @@
 // Follows genes back through the pedigree, to say what share of them comes from each ancestor.
+import big { power }
 import ./fraction { Fraction }
 import ./pedigree { Palm, PalmId, Pedigree, Side }
 
@@ -15,9 +16,33 @@ fn Contribution.new(pedigree: Pedigree, palm: PalmId, take share: Fraction) -> C
   Contribution { palm, generation, share }
 }
 
+// Every share in an offspring of `a` and `b` is a whole number of parts, if 2^this make one.
+pub spec fn scale_for(pedigree: Pedigree, a: PalmId, b: PalmId) -> Int {
+  max(pedigree.generations[a] else 0, pedigree.generations[b] else 0) + 2
+}
+
+// The share can be halved for each generation that's left, and once more for an unknown parent.
+spec fn fits(pedigree: Pedigree, path: Contribution, scale: Int) -> Bool {
+  path.palm < pedigree.palms.size
+    and pedigree.generations[path.palm] == path.generation
+    and path.share.halvings + path.generation < scale
+}
+
+// The parts of a contribution that come from the palm's unknown parents, if it has any.
+spec fn parts_ending_at(palms: [Palm], path: Contribution, scale: Int) -> Int {
+  palm = palms.get(path.palm) else return 0
+  half = path.share.in_parts(scale - 1)
+  (if palm.seed is none { half } else { 0 }) + (if palm.pollen is none { half } else { 0 })
+}
+
 // Returns what `a`, `b` and each of their ancestors give to an offspring of the two, in the order
 // of `comes_first`. Both have to have figures.
 pub fn contributions(pedigree: Pedigree, a: PalmId, b: PalmId) -> List<Contribution> {
+  require pedigree.has_figures(a), pedigree.has_figures(b)
+  spec scale = scale_for(pedigree, a, b)
+  claim every path in result { fits(pedigree, path, scale) }
+  claim result.sum(path => parts_ending_at(pedigree.palms, path, scale)) == power(2, scale)
+
   var waiting = Heap<Contribution>(), found = List<Contribution>()
   waiting.push(Contribution(pedigree, a, fraction.one().half()), comes_first)
   waiting.push(Contribution(pedigree, b, fraction.one().half()), comes_first)
@@ -25,21 +50,52 @@ pub fn contributions(pedigree: Pedigree, a: PalmId, b: PalmId) -> List<Contribut
   // The paths to an ancestor are added up before its parents are visited, since there can be
   // exponentially many of them.
   while waiting.pop(comes_first) is some(path) {
+    invariant every each in waiting.items() { fits(pedigree, each, scale) }
+    invariant every each in found { fits(pedigree, each, scale) }
+    invariant waiting.items().sum(each => each.share.in_parts(scale))
+        + found.sum(each => parts_ending_at(pedigree.palms, each, scale))
+      == power(2, scale)
+
+    spec rest = waiting.items().sum(each => each.share.in_parts(scale))
+    prove rest
+        + path.share.in_parts(scale)
+        + found.sum(each => parts_ending_at(pedigree.palms, each, scale))
+      == power(2, scale)
+    prove fits(pedigree, path, scale)
     if waiting.peek()?.palm == path.palm {
       other = waiting.pop(comes_first) else panic("it was just seen")
-      waiting.push(Contribution { ..path, share: path.share.add(other.share) }, comes_first)
+      share = path.share.add(other.share)
+      prove fits(pedigree, other, scale)
+      prove share.in_parts(scale) == path.share.in_parts(scale) + other.share.in_parts(scale) by {
+        fraction.rescale(path.share, share.halvings, scale)
+        fraction.rescale(other.share, share.halvings, scale)
+      }
+
+      prove waiting.items().sum(each => each.share.in_parts(scale))
+        == rest - other.share.in_parts(scale)
+      waiting.push(Contribution { ..path, share }, comes_first)
+      prove waiting.items().sum(each => each.share.in_parts(scale))
+        == rest + path.share.in_parts(scale)
       continue
     }
 
     palm = pedigree.palms[path.palm]
+    half = path.share.half()
+    prove half.in_parts(scale) == path.share.in_parts(scale - 1)
+    prove 2 * half.in_parts(scale) == path.share.in_parts(scale)
     if palm.seed is some(seed) {
-      waiting.push(Contribution(pedigree, seed, path.share.half()), comes_first)
+      waiting.push(Contribution(pedigree, seed, half), comes_first)
     }
 
+    prove waiting.items().sum(each => each.share.in_parts(scale))
+      == rest + if palm.seed is none { 0 } else { path.share.in_parts(scale - 1) }
+    spec with_seed = waiting.items().sum(each => each.share.in_parts(scale))
     if palm.pollen is some(pollen) {
-      waiting.push(Contribution(pedigree, pollen, path.share.half()), comes_first)
+      waiting.push(Contribution(pedigree, pollen, half), comes_first)
     }
 
+    prove waiting.items().sum(each => each.share.in_parts(scale))
+      == with_seed + if palm.pollen is none { 0 } else { path.share.in_parts(scale - 1) }
     found.push(path)
   }
 
@@ -62,14 +118,26 @@ fn share_ending_at(palm: Palm, contribution: Contribution) -> Share? {
   }
 }
 
+pub spec fn add_up_to_one(shares: [Share], scale: Int) -> Bool {
+  (every entry in shares { entry.share.halvings <= scale })
+    and shares.sum(entry => entry.share.in_parts(scale)) == power(2, scale)
+}
+
 // Returns the founder shares of an offspring of `a` and `b`, the largest first. Selfing doesn't
 // change them, so pass one palm twice to get its own.
 pub fn founder_shares(pedigree: Pedigree, a: PalmId, b: PalmId) -> List<Share>? {
   claim (result is not none) == (pedigree.has_figures(a) and pedigree.has_figures(b))
+  claim if result is some(shares) { add_up_to_one(shares, scale_for(pedigree, a, b)) }
 
   if not (pedigree.has_figures(a) and pedigree.has_figures(b)) { return none }
+  spec scale = scale_for(pedigree, a, b)
+  ancestors = contributions(pedigree, a, b)
   var shares = List<Share>()
-  for contribution in reverse contributions(pedigree, a, b) {
+  for at, contribution in reverse ancestors {
+    invariant every entry in shares { entry.share.halvings <= scale }
+    invariant shares.sum(entry => entry.share.in_parts(scale))
+      == ancestors[at..].sum(path => parts_ending_at(pedigree.palms, path, scale))
+
     if share_ending_at(pedigree.palms[contribution.palm], contribution) is some(share) {
       shares.push(share)
     }

@@ -18,6 +18,8 @@ pub fn one() -> Fraction { Fraction { numerator: Nat.from_u64(1), halvings: 0 } 
 pub fn Fraction.is_zero(self) -> Bool { @numerator.is_zero() }
 
 pub fn Fraction.half(self) -> Fraction {
+  claim result.halvings == @halvings + 1 and result.numerator == @numerator
+
   Fraction { numerator: @numerator, halvings: @halvings + 1 }
 }
 
@@ -35,6 +37,19 @@ pub fn Fraction.add(self, other: Fraction) -> Fraction {
 
   halvings = max(@halvings, other.halvings)
   Fraction { numerator: @numerator_at(halvings).add(other.numerator_at(halvings)), halvings }
+}
+
+// Counting in smaller parts multiplies their number.
+pub proof fn rescale(value: Fraction, from: Int, to: Int) {
+  require value.halvings <= from <= to
+  claim value.in_parts(to) == value.in_parts(from) * power(2, to - from)
+
+  powers_multiply(from - value.halvings, to - from)
+}
+
+proof fn powers_multiply(m: Int, n: Int) {
+  require m >= 0, n >= 0
+  claim power(2, m + n) == power(2, m) * power(2, n)
 }
 
 pub fn Fraction.mul(self, other: Fraction) -> Fraction {
