@@ -1,7 +1,7 @@
 // Follows genes back through the pedigree, to say what share of them comes from each ancestor.
 import big { power }
 import ./fraction { Fraction }
-import ./pedigree { Palm, PalmId, Pedigree, Side }
+import ./pedigree { Palm, PalmId, Pedigree, Side, comes_before }
 
 // The chance that a copy of a gene came down through `palm`, by any path.
 pub data Contribution { palm: PalmId, generation: Size, share: Fraction }
@@ -35,67 +35,73 @@ spec fn parts_ending_at(palms: [Palm], path: Contribution, scale: Int) -> Int {
   (if palm.seed is none { half } else { 0 }) + (if palm.pollen is none { half } else { 0 })
 }
 
+spec fn parts_ended(pedigree: Pedigree, paths: [Contribution], scale: Int) -> Int {
+  paths.sum(path => parts_ending_at(pedigree.palms, path, scale))
+}
+
+spec fn parts_in(waiting: Heap<Contribution>, scale: Int) -> Int {
+  waiting.items().sum(path => path.share.in_parts(scale))
+}
+
+fn pass_half_to(
+  parent: PalmId?,
+  pedigree: Pedigree,
+  share: Fraction,
+  edit waiting: Heap<Contribution>,
+) {
+  claim every scale: Int {
+    parts_in(waiting, scale)
+      == parts_in(old waiting, scale) + if parent is none { 0 } else { share.in_parts(scale - 1) }
+  }
+
+  if parent is some(id) {
+    waiting.push(Contribution(pedigree, id, share.half()), comes_first)
+  }
+}
+
 // Returns what `a`, `b` and each of their ancestors give to an offspring of the two, in the order
 // of `comes_first`. Both have to have figures.
 pub fn contributions(pedigree: Pedigree, a: PalmId, b: PalmId) -> List<Contribution> {
   require pedigree.has_figures(a), pedigree.has_figures(b)
   spec scale = scale_for(pedigree, a, b)
   claim every path in result { fits(pedigree, path, scale) }
-  claim result.sum(path => parts_ending_at(pedigree.palms, path, scale)) == power(2, scale)
+  claim parts_ended(pedigree, result, scale) == power(2, scale)
 
   var waiting = Heap<Contribution>(), found = List<Contribution>()
-  waiting.push(Contribution(pedigree, a, fraction.one().half()), comes_first)
-  waiting.push(Contribution(pedigree, b, fraction.one().half()), comes_first)
+  pass_half_to(a, pedigree, fraction.one(), edit waiting)
+  pass_half_to(b, pedigree, fraction.one(), edit waiting)
 
   // The paths to an ancestor are added up before its parents are visited, since there can be
   // exponentially many of them.
   while waiting.pop(comes_first) is some(path) {
     invariant every each in waiting.items() { fits(pedigree, each, scale) }
-    invariant every each in found { fits(pedigree, each, scale) }
-    invariant waiting.items().sum(each => each.share.in_parts(scale))
-        + found.sum(each => parts_ending_at(pedigree.palms, each, scale))
-      == power(2, scale)
+    invariant parts_in(waiting, scale) + parts_ended(pedigree, found, scale) == power(2, scale)
 
-    spec rest = waiting.items().sum(each => each.share.in_parts(scale))
-    prove rest
-        + path.share.in_parts(scale)
-        + found.sum(each => parts_ending_at(pedigree.palms, each, scale))
-      == power(2, scale)
-    prove fits(pedigree, path, scale)
+    spec rest = parts_in(waiting, scale)
+    spec parts = path.share.in_parts(scale)
+    prove rest + parts + parts_ended(pedigree, found, scale) == power(2, scale)
     if waiting.peek()?.palm == path.palm {
       other = waiting.pop(comes_first) else panic("it was just seen")
       share = path.share.add(other.share)
-      prove fits(pedigree, other, scale)
-      prove share.in_parts(scale) == path.share.in_parts(scale) + other.share.in_parts(scale) by {
+      prove share.in_parts(scale) == parts + other.share.in_parts(scale) by {
         fraction.rescale(path.share, share.halvings, scale)
         fraction.rescale(other.share, share.halvings, scale)
       }
 
-      prove waiting.items().sum(each => each.share.in_parts(scale))
-        == rest - other.share.in_parts(scale)
+      prove parts_in(waiting, scale) == rest - other.share.in_parts(scale)
       waiting.push(Contribution { ..path, share }, comes_first)
-      prove waiting.items().sum(each => each.share.in_parts(scale))
-        == rest + path.share.in_parts(scale)
+      prove parts_in(waiting, scale) == rest + parts
       continue
     }
 
     palm = pedigree.palms[path.palm]
-    half = path.share.half()
-    prove half.in_parts(scale) == path.share.in_parts(scale - 1)
-    prove 2 * half.in_parts(scale) == path.share.in_parts(scale)
-    if palm.seed is some(seed) {
-      waiting.push(Contribution(pedigree, seed, half), comes_first)
-    }
-
-    prove waiting.items().sum(each => each.share.in_parts(scale))
-      == rest + if palm.seed is none { 0 } else { path.share.in_parts(scale - 1) }
-    spec with_seed = waiting.items().sum(each => each.share.in_parts(scale))
-    if palm.pollen is some(pollen) {
-      waiting.push(Contribution(pedigree, pollen, half), comes_first)
-    }
-
-    prove waiting.items().sum(each => each.share.in_parts(scale))
-      == with_seed + if palm.pollen is none { 0 } else { path.share.in_parts(scale - 1) }
+    prove 2 * path.share.in_parts(scale - 1) == parts
+    prove comes_before(pedigree.generations, palm.seed, path.generation)
+    prove comes_before(pedigree.generations, palm.pollen, path.generation)
+    prove every each in waiting.items() { fits(pedigree, each, scale) }
+    pass_half_to(palm.seed, pedigree, path.share, edit waiting)
+    prove every each in waiting.items() { fits(pedigree, each, scale) }
+    pass_half_to(palm.pollen, pedigree, path.share, edit waiting)
     found.push(path)
   }
 
@@ -134,9 +140,8 @@ pub fn founder_shares(pedigree: Pedigree, a: PalmId, b: PalmId) -> List<Share>? 
   ancestors = contributions(pedigree, a, b)
   var shares = List<Share>()
   for at, contribution in reverse ancestors {
-    invariant every entry in shares { entry.share.halvings <= scale }
     invariant shares.sum(entry => entry.share.in_parts(scale))
-      == ancestors[at..].sum(path => parts_ending_at(pedigree.palms, path, scale))
+      == parts_ended(pedigree, ancestors[at..], scale)
 
     if share_ending_at(pedigree.palms[contribution.palm], contribution) is some(share) {
       shares.push(share)
