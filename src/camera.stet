@@ -18,7 +18,7 @@ pub data Ruler { bracket: Size, symbol: Size, label_width: Size, gutter: Size }
 
 pub fn Ruler.new(pedigree: Pedigree, zoom: Zoom) -> Ruler {
   if not zoom.shows_names {
-    return Ruler { bracket: 1, symbol: 3, label_width: 3, gutter: 2 }
+    return Ruler { bracket: 0, symbol: 2, label_width: 3, gutter: 3 }
   }
 
   widest = pedigree.palms.map(palm => tui.display_width(palm.name)).max() else 0
