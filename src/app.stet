@@ -1,4 +1,5 @@
 // The state of the viewer, and what the breeder can do to it. This module draws nothing.
+import ./ancestry { Share, founder_shares }
 import ./camera { Camera, Ruler, nearest_spot }
 import ./layout { Layout, Place, Request, Spot, Zoom }
 import ./pedigree { PalmId, Pedigree }
@@ -11,15 +12,19 @@ pub type App {
   pub readonly camera: Camera,
   // This is always a palm on the map, though it may be inside a collapsed family.
   pub readonly cursor: PalmId,
+  // The founder shares of the palm under the cursor.
+  pub readonly shares: Frozen<List<Share>?>,
 }
 
 pub fn App.new(take pedigree: Pedigree) -> App {
   require not pedigree.palms.is_empty()
 
   layout = Layout(pedigree, Request {})
+  cursor = layout.columns[0].spots[0].palms[0]
   App {
     camera: Camera { ruler: Ruler(pedigree, :palms) },
-    cursor: layout.columns[0].spots[0].palms[0],
+    cursor,
+    shares: Frozen.of(founder_shares(pedigree, cursor, cursor)),
     pedigree: Frozen.of(pedigree),
     layout: Frozen.of(layout),
   }
@@ -38,8 +43,13 @@ pub fn App.resize(edit self, columns: Size, rows: Size) {
 
 fn App.follow_cursor(edit self) { @camera.follow(@layout.value, @cursor_place()) }
 
+fn App.set_cursor(edit self, palm: PalmId) {
+  @cursor = palm
+  @shares = Frozen.of(founder_shares(@pedigree.value, palm, palm))
+}
+
 fn App.select(edit self, place: Place) {
-  if place != @cursor_place() { @cursor = @layout.spot(place).palms[0] }
+  if place != @cursor_place() { @set_cursor(@layout.spot(place).palms[0]) }
 }
 
 // ## Moving about

@@ -3,20 +3,32 @@ import extra/term_ui as ui
 import extra/tui { Style }
 import ./app { App, Move }
 import ./map
+import ./strip
 
 // This runs again after every key, so change the state only inside a handler.
 pub fn show(edit app: App) {
-  ui.canvas(height: :fixed(1), (edit frame) => map.draw_titles(app, edit frame))
-  ui.with_size((columns, rows) => {
-    app.resize(columns, rows)
-    ui.canvas((edit frame) => map.draw(app, edit frame))
+  // These come first, so that Page Up and Page Down go to the map and not to the strip.
+  handle_keys(edit app)
+  ui.row(() => {
+    show_map(edit app)
+    ui.separator()
+    strip.show(app)
   })
 
   ui.label(
     " {app.pedigree.palms.size.with_noun("palm", "palms")} · {app.zoom.title}",
     style: Style { reverse: true },
   )
-  handle_keys(edit app)
+}
+
+fn show_map(edit app: App) {
+  ui.column(() => {
+    ui.canvas(height: :fixed(1), (edit frame) => map.draw_titles(app, edit frame))
+    ui.with_size((columns, rows) => {
+      app.resize(columns, rows)
+      ui.canvas((edit frame) => map.draw(app, edit frame))
+    })
+  })
 }
 
 table Direction | arrow: tui.Key | letter: Char | capital: Char | move: Move | x: Int | y: Int {

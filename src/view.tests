@@ -31,6 +31,18 @@ fn map_rows(rows: Str, keys: Str, count: Size) -> Text {
   lines.map(line => Text(tui.truncate(line, 61).trim_suffix("…").trim_end())).join("\n")
 }
 
+// The rows of the strip, with their runs of spaces closed up.
+fn strip_text(rows: Str, keys: Str) -> Text {
+  var lines = List<Text>()
+  for line in screen(rows, keys).lines() {
+    chars = line.char_list()
+    if chars.get(63) != '│' { continue }
+    lines.push(chars[64..].map(char => "{char}").join("").words().list().join(" "))
+  }
+
+  lines.join("\n").trim_end()
+}
+
 fn under_cursor(rows: Str, keys: Str) -> Text {
   ui.highlighted_text(after_typing(rows, keys)).lines()[0]
 }
@@ -66,6 +78,42 @@ test "zooming out collapses a family, and zooming in comes back to the same palm
   expect under_cursor(nursery(), "ljjj-") == "▤ 100 palms"
   expect under_cursor(nursery(), "ljjj------") == "▤ 100"
   expect under_cursor(nursery(), "ljjj------++++") == "○ S3"
+}
+
+test "the strip has exact shares, with unknown parents apart" {
+  expect strip_text(half_sibs, "ll") == """
+    X1
+    Seed parent D2
+    Pollen parent T1
+    Line 7 of the file
+    ──────────────────────────────────
+    Founder shares of X1
+    Avros 1/2 50.00% ██▌
+    Deli 1/4 25.00% █▎
+    Unknown parents
+    pollen of T1 1/4 25.00% █▎
+    Total 1 100.00% █████
+    """
+}
+
+test "a long fraction is shown whole" {
+  backcrosses = List.filled_by(70, at => "C{at},C{at + 1},A").join("\n")
+  expect strip_text(backcrosses, "l".repeat(70))
+    .replace("\n", "")
+    .contains("1/1180591620717411303424")
+}
+
+test "a long list of shares scrolls, and starts again for another palm" {
+  rows = List.filled_by(31, at => "P{at + 1},P{2 * at + 2},P{2 * at + 3}").join("\n")
+  expect not strip_text(rows, "lllll").contains("Total")
+  expect strip_text(rows, "lllll]]]]").contains("Total 1")
+  expect not strip_text(rows, "lllll]]]][[[[").contains("Total")
+  expect strip_text(rows, "lllll]]]]hl").contains("Founder shares of P1")
+}
+
+test "a palm that depends on a loop has no shares" {
+  text = strip_text("L,L,A\nM,L,A", each("l", "lj"))
+  expect text.contains("Not given") and not text.contains("%")
 }
 
 test "any keys keep the cursor on the map, on a screen of any size" (
