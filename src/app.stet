@@ -1,8 +1,15 @@
 // The state of the viewer, and what the breeder can do to it. This module draws nothing.
 import ./ancestry { Share, founder_shares }
 import ./camera { Camera, Ruler, nearest_spot }
+import ./fraction { Fraction }
+import ./inbreeding
 import ./layout { Layout, Place, Request, Spot, Zoom }
+import ./marks { Highlight, Mark, Marks }
 import ./pedigree { PalmId, Pedigree }
+
+// What's expected of an offspring of the two marked palms. There are no figures if they'd depend on
+// a loop.
+pub data Cross { inbreeding: Fraction?, shares: List<Share>? }
 
 // The state is copied for each key, so its large parts are Frozen.
 pub type App {
@@ -14,6 +21,15 @@ pub type App {
   pub readonly cursor: PalmId,
   // The founder shares of the palm under the cursor.
   pub readonly shares: Frozen<List<Share>?>,
+  pub readonly marks: Marks = Marks {},
+  pub readonly highlight: Frozen<Highlight> = Frozen.of(Highlight {}),
+  pub readonly cross: Frozen<Cross>? = none,
+  // While there's a cross, the strip shows its figures unless this is set.
+  pub strip_follows_cursor: Bool = false,
+  // Why the last key did nothing.
+  pub notice: Text = "",
+  // A palm that's been singled out, and stays out of its collapsed family until the next zoom.
+  revealed: PalmId? = none,
 }
 
 pub fn App.new(take pedigree: Pedigree) -> App {
@@ -95,14 +111,52 @@ pub fn App.pan(edit self, columns: Int, half_screens: Int) {
 pub fn App.zoom_out(edit self, steps: Int) {
   @zoom = Zoom.all.get(Int(@zoom) + steps) else return
   @camera.ruler = Ruler(@pedigree.value, @zoom)
+  @revealed = none
   @lay_out_again()
+}
+
+// No zoom hides a palm that's lit.
+fn App.request(self) -> Request {
+  var kept = Set.of(@highlight.lights.keys())
+  if @revealed is some(palm) { kept.add(palm) }
+  Request { zoom: @zoom, kept }
 }
 
 // The cursor keeps its row on the screen, as far as the map's edges allow.
 fn App.lay_out_again(edit self) {
   before = @camera.point_of(@layout.value, @cursor_place())
-  @layout = Frozen.of(Layout(@pedigree.value, Request { zoom: @zoom }))
+  @layout = Frozen.of(Layout(@pedigree.value, @request()))
   after = @camera.point_of(@layout.value, @cursor_place())
   @camera.pan(@layout.value, 0, after.y - before.y)
   @follow_cursor()
+}
+
+// ## Marking
+
+pub fn App.toggle_mark(edit self, mark: Mark) {
+  if @cursor_spot().is_collapsed() {
+    @notice = "That's a collapsed family. Zoom in with + to mark one of its palms."
+    return
+  }
+
+  @marks.toggle(mark, @cursor)
+  @update_for_marks()
+}
+
+pub fn App.clear_marks(edit self) {
+  @marks = Marks {}
+  @update_for_marks()
+}
+
+fn App.update_for_marks(edit self) {
+  pedigree = @pedigree.value
+  @highlight = Frozen.of(@marks.highlight(pedigree))
+  @cross = @marks.pair().map(((a, b)) => Frozen.of(Cross {
+    inbreeding: inbreeding.of_offspring(pedigree, a, b),
+    shares: founder_shares(pedigree, a, b),
+  }))
+
+  @strip_follows_cursor = false
+  if not @cursor_spot().is_collapsed() { @revealed = @cursor }
+  @lay_out_again()
 }

@@ -2,6 +2,7 @@
 import extra/tui { Frame, Style }
 import ./app { App }
 import ./layout { Column, Family, Place, Spot }
+import ./marks { Light }
 import ./pedigree { PalmId, Side }
 import ./sheet { Point, Sheet, Tone }
 
@@ -12,6 +13,11 @@ pub fn draw(app: App, edit frame: Frame) {
   // The lines into the next column begin in this one.
   for column in first..min(end + 1, app.layout.columns.size) { add_lines(app, column, edit sheet) }
   add_lines_of_descent(app, app.cursor, :cursor, _ => true, edit sheet)
+  lights = app.highlight.lights
+  for palm, light in lights {
+    add_lines_of_descent(app, palm, tone_of(light), parent => lights.has(parent), edit sheet)
+  }
+
   sheet.paint(edit frame)
   for column in first..end { draw_labels(app, column, edit frame) }
 }
@@ -23,14 +29,39 @@ pub fn draw_titles(app: App, edit frame: Frame) {
     title = match app.layout.columns[column].generation {
       none => if app.zoom.shows_names { "No generation" } else { "None" }
       some(0) => if app.zoom.shows_names { "Founders" } else { "G0" }
-      some(number) => if app.zoom.shows_names { "Generation {number}" } else { "G{number}" }
+      some(number) => if app.zoom.shows_names { "Gen {number}" } else { "G{number}" }
     }
 
-    frame.put(x_of(app, column, app.camera.ruler.symbol), 0, title, Style {
-      bold: true,
-      underline: true,
-    })
+    x = x_of(app, column, app.camera.ruler.symbol)
+    frame.put(x, 0, title, Style { bold: true, underline: true })
+    frame.put(x + title.size, 0, shared_out_of_view(app, column), Tone.shared.style)
   }
+}
+
+// Says how many of a column's shared ancestors are above the view, and how many below.
+fn shared_out_of_view(app: App, column: Size) -> Text {
+  var above = 0, below = 0
+  for palm in app.highlight.shared {
+    place = app.layout.place_of(palm)
+    if place.column != column { continue }
+    y = app.camera.point_of(app.layout.value, place).y
+    if y < 0 { above += 1 } else if y >= app.camera.rows { below += 1 }
+  }
+
+  (if above > 0 { " ↑{above}" } else { "" }) + (if below > 0 { " ↓{below}" } else { "" })
+}
+
+pub table tone_of(light: Light) -> Tone {
+  :line_to(:a) => :line_a
+  :line_to(:b) => :line_b
+  :shared      => :shared
+}
+
+// These tell the lights apart on a terminal that has no color.
+table symbol_of(light: Light) -> Str {
+  :line_to(:a) => "◐"
+  :line_to(:b) => "◑"
+  :shared      => "◆"
 }
 
 fn x_of(app: App, column: Int, offset: Int) -> Int {
@@ -197,18 +228,28 @@ fn label_width(app: App, spot: Spot) -> Size {
   if width == 0 { 0 } else { width + 1 }
 }
 
-fn draw_spot(app: App, place: Place, edit frame: Frame) {
-  spot = app.layout.spot(place)
-  (symbol, style) = if spot.is_collapsed() {
-    ("▤", Style { color: :green })
-  } else {
-    ("○", Style {})
+fn symbol_and_style(app: App, spot: Spot) -> (Str, Style) {
+  if spot.is_collapsed() { return ("▤", Style { color: :green }) }
+  palm = spot.palms[0]
+  light = app.highlight.lights.get(palm) else return ("○", Style {})
+  symbol = match (app.marks.a == palm, app.marks.b == palm) {
+    (true, true) => "⊗"  // as breeders write a selfing
+    (true, false) => "A"
+    (false, true) => "B"
+    (false, false) => symbol_of(light)
   }
 
+  (symbol, tone_of(light).style)
+}
+
+fn draw_spot(app: App, place: Place, edit frame: Frame) {
+  spot = app.layout.spot(place)
+  (symbol, style) = symbol_and_style(app, spot)
   point = app.camera.point_of(app.layout.value, place)
   text = "{symbol} {label(app, spot)}"
-  frame.put(point.x, point.y, text.trim_end(), Style {
-    ..style,
-    reverse: place == app.cursor_place(),
-  })
+  is_selected = place == app.cursor_place()
+
+  // The space keeps passing lines off the label.
+  frame.put(point.x + tui.display_width(text.trim_end()), point.y, " ", Style {})
+  frame.put(point.x, point.y, text.trim_end(), Style { ..style, reverse: is_selected })
 }

@@ -2,9 +2,10 @@
 import extra/term_ui as ui
 import extra/tui { Style }
 import ./ancestry { Share, Source }
-import ./app { App }
+import ./app { App, Cross }
 import ./fraction { Fraction }
 import ./pedigree { PalmId, Pedigree }
+import ./sheet { Tone }
 
 const width = 36
 
@@ -19,24 +20,37 @@ const quiet_style = Style { dim: true }
 const warning_style = Style { color: :red, bold: true }
 
 // There may be thousands of shares, so each is only put into words when it's in view.
-type Item = words(Text, Style) | share(Size) | total
+type Item =
+  | words(Text, Style)
+  | inbreeding(Fraction)
+  | share(Size)
+  | total
+  | shared_ancestor(PalmId)
 
 pub fn show(app: App) {
+  pedigree = app.pedigree.value
   ui.column(width: :fixed(width), padding: (1, 0), () => {
     describe_cursor(app)
     ui.separator()
-    items =
-      share_items("Founder shares of {name_of(app.pedigree.value, app.cursor)}", app.shares.value)
-
-    // Another palm's shares start from the top.
-    list = "shares of {app.cursor}"
-    ui.scroll_list(list, items.size, takes_focus: false, at => {
-      show_item(app.pedigree.value, app.shares.value else [], items[at])
-    })
-
-    if ui.is_pressed(:char('[')) { ui.scroll_by(list, -scroll_step) }
-    if ui.is_pressed(:char(']')) { ui.scroll_by(list, scroll_step) }
+    if app.cross is some(cross) and not app.strip_follows_cursor {
+      show_list(
+        "cross of {app.marks.palms()}",
+        pedigree,
+        cross.shares else [],
+        cross_items(app, cross.value),
+      )
+    } else {
+      items = share_items("Founder shares of {name_of(pedigree, app.cursor)}", app.shares.value)
+      show_list("palm {app.cursor}", pedigree, app.shares.value else [], items)
+    }
   })
+}
+
+// A list that has another name starts again from the top.
+fn show_list(name: Str, pedigree: Pedigree, shares: [Share], items: [Item]) {
+  ui.scroll_list(name, items.size, takes_focus: false, at => show_item(pedigree, shares, items[at]))
+  if ui.is_pressed(:char('[')) { ui.scroll_by(name, -scroll_step) }
+  if ui.is_pressed(:char(']')) { ui.scroll_by(name, scroll_step) }
 }
 
 fn name_of(pedigree: Pedigree, palm: PalmId?) -> Text {
@@ -63,15 +77,29 @@ fn describe_cursor(app: App) {
   }
 }
 
-fn share_items(title: Str, figures: List<Share>?) -> List<Item> {
-  var items: List<Item> = [:words(title, heading_style)]
-  shares = figures else {
-    items.push(
-      :words("Not given: they depend on a palm that's recorded as its own ancestor.", warning_style)
-    )
-    return items
+fn withheld(title: Str) -> List<Item> {
+  [
+    :words(title, heading_style),
+    :words("Not given: that depends on a palm that's recorded as its own ancestor.", warning_style),
+  ]
+}
+
+fn cross_items(app: App, cross: Cross) -> List<Item> {
+  title = "Offspring of A × B"
+  chance = cross.inbreeding else return withheld(title)
+  gap = Item.words("", Style {})
+  var items: List<Item> = [:words(title, heading_style), :inbreeding(chance), gap]
+  items += share_items("Founder shares of the offspring", cross.shares)
+  if not app.highlight.shared.is_empty() {
+    items += [gap, :words("Shared ancestors", heading_style)]
   }
 
+  items + app.highlight.shared.map(palm => Item.shared_ancestor(palm))
+}
+
+fn share_items(title: Str, figures: List<Share>?) -> List<Item> {
+  shares = figures else return withheld(title)
+  var items: List<Item> = [:words(title, heading_style)]
   var unknown = List<Item>()
   for at, entry in shares {
     match entry.source {
@@ -87,6 +115,8 @@ fn share_items(title: Str, figures: List<Share>?) -> List<Item> {
 fn show_item(pedigree: Pedigree, shares: [Share], item: Item) {
   match item {
     :words(text, style) => ui.text(text, style: style)
+    :inbreeding(chance) => show_share("Inbreeding", chance, Tone.shared.style)
+    :shared_ancestor(palm) => ui.text("◆ {name_of(pedigree, palm)}", style: Tone.shared.style)
     :share(at) => show_share(source_name(pedigree, shares[at].source), shares[at].share, Style {})
     :total => {
       var total = fraction.zero()

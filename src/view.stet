@@ -1,23 +1,66 @@
 // How the screen is divided, and what each key does.
 import extra/term_ui as ui
-import extra/tui { Style }
+import extra/tui { Run, Style }
 import ./app { App, Move }
 import ./map
+import ./marks { Mark }
+import ./pedigree { PalmId }
+import ./sheet { Tone }
 import ./strip
 
 // This runs again after every key, so change the state only inside a handler.
 pub fn show(edit app: App) {
   // These come first, so that Page Up and Page Down go to the map and not to the strip.
   handle_keys(edit app)
+  ui.styled_text(summary(app), wraps: false)
   ui.row(() => {
     show_map(edit app)
     ui.separator()
     strip.show(app)
   })
 
+  show_status(app)
+}
+
+// The top row, which has the marks and what comes of crossing them.
+fn summary(app: App) -> List<Run> {
+  marks: List<Run> = [
+    mark_run(app, :a, app.marks.a),
+    Run { text: "  ×" },
+    mark_run(app, :b, app.marks.b),
+  ]
+  cross = app.cross else return marks
+  chance = cross.inbreeding
+    else return marks
+      + [Run { text: "   no figures, because of a loop", style: Style { color: :red, bold: true } }]
+
+  shared = app.highlight.shared.size.with_noun("shared ancestor", "shared ancestors")
+  marks + [
+    Run {
+      text: "   expected inbreeding {chance.percent()}   ◆ {shared}",
+      style: Tone.shared.style,
+    },
+  ]
+}
+
+fn mark_run(app: App, mark: Mark, marked: PalmId?) -> Run {
+  letter = mark.name.upper_ascii()
+  palm = marked
+    else return Run { text: " {letter}: press {mark.name} on a palm", style: Style { dim: true } }
+  Run {
+    text: " {letter}: {app.pedigree.palms[palm].name}",
+    style: map.tone_of(:line_to(mark)).style,
+  }
+}
+
+fn show_status(app: App) {
+  if not app.notice.is_empty() {
+    return ui.label(" {app.notice}", style: Style { bold: true })
+  }
+
   ui.label(
     " {app.pedigree.palms.size.with_noun("palm", "palms")} · {app.zoom.title}",
-    style: Style { reverse: true },
+    style: Style { dim: true },
   )
 }
 
@@ -41,6 +84,11 @@ table Direction | arrow: tui.Key | letter: Char | capital: Char | move: Move | x
 fn is_typed(char: Char) -> Bool { ui.is_pressed(:char(char)) }
 
 fn handle_keys(edit app: App) {
+  ui.intercept_keys(_ => {
+    app.notice.clear()
+    false
+  })
+
   for way in Direction.all {
     if ui.is_pressed(way.arrow) or is_typed(way.letter) { app.move_cursor(way.move) }
     if ui.is_pressed(way.arrow, mods: :shift) or is_typed(way.capital) { app.pan(way.x, way.y) }
@@ -52,5 +100,9 @@ fn handle_keys(edit app: App) {
   if ui.is_pressed(:end) { app.move_cursor(:bottom) }
   if is_typed('-') { app.zoom_out(1) }
   if is_typed('+') or is_typed('=') { app.zoom_out(-1) }
+  if is_typed('a') { app.toggle_mark(:a) }
+  if is_typed('b') { app.toggle_mark(:b) }
+  if is_typed('c') { app.clear_marks() }
+  if ui.is_pressed(:tab) { app.strip_follows_cursor = not app.strip_follows_cursor }
   if is_typed('q') { ui.quit() }
 }

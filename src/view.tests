@@ -27,7 +27,7 @@ fn screen(rows: Str, keys: Str) -> Text { after_typing(rows, keys).text() }
 
 // The first rows of the map, with its titles.
 fn map_rows(rows: Str, keys: Str, count: Size) -> Text {
-  lines = screen(rows, keys).lines()[..count]
+  lines = screen(rows, keys).lines()[1..=count]
   lines.map(line => Text(tui.truncate(line, 61).trim_suffix("…").trim_end())).join("\n")
 }
 
@@ -49,7 +49,7 @@ fn under_cursor(rows: Str, keys: Str) -> Text {
 
 test "palms are drawn by generation, and the cursor's lines lead to both parents" {
   expect map_rows(half_sibs, "ll", 6) == """
-        Founders            Generation 1        Generation 2
+        Founders            Gen 1               Gen 2
         ○ Deli ───────────┬─× Avros
                           ├─○ D1
                           ╰─○ D2 ─────────────┬─× T1
@@ -64,14 +64,14 @@ test "the cursor moves within a generation, and to the nearest palm of the next"
   expect under_cursor(half_sibs, "{right}j") == "○ D2"
   expect under_cursor(half_sibs, "jl") == "○ T1"
   expect under_cursor(half_sibs, "llll") == "○ X1"
-  expect under_cursor(nursery(), "l{page_down}") == "○ S22"
+  expect under_cursor(nursery(), "l{page_down}") == "○ S21"
   expect under_cursor(nursery(), "l{end}j") == "○ S99"
 }
 
 test "panning slides the map, and takes the cursor along" {
   expect not screen(nursery(), "l{shift_down}").contains("○ S9 ")
   expect under_cursor(nursery(), "lJ") == "○ S10"
-  expect under_cursor(nursery(), "JJJJJJJJJJJJ") == "○ S78"
+  expect under_cursor(nursery(), "JJJJJJJJJJJJ") == "○ S79"
 }
 
 test "zooming out collapses a family, and zooming in comes back to the same palm" {
@@ -114,6 +114,61 @@ test "a long list of shares scrolls, and starts again for another palm" {
 test "a palm that depends on a loop has no shares" {
   text = strip_text("L,L,A\nM,L,A", each("l", "lj"))
   expect text.contains("Not given") and not text.contains("%")
+}
+
+test "two marks light their common ancestry, and give the offspring's figures" {
+  keys = "ljajb"
+  expect screen(half_sibs, keys)
+    .starts_with(" A: D2  × B: T1   expected inbreeding 12.50%   ◆ 1 shared ancestor")
+  expect strip_text(half_sibs, keys).ends_with("""
+    Offspring of A × B
+    Inbreeding 1/8 12.50% ▋
+
+    Founder shares of the offspring
+    Avros 1/2 50.00% ██▌
+    Deli 1/4 25.00% █▎
+    Unknown parents
+    pollen of T1 1/4 25.00% █▎
+    Total 1 100.00% █████
+
+    Shared ancestors
+    ◆ Avros
+    """)
+  expect strip_text(half_sibs, "{keys}\t").contains("Founder shares of T1")
+  expect map_rows(half_sibs, keys, 6) == """
+        Founders            Gen 1               Gen 2
+        ○ Deli ───────────┬─× Avros
+                     ⢠⠊   ├─○ D1
+                    ⡠⠃    ╰─A D2 ─────────────┬─× T1
+        ◆ Avros ──────────┬─× unknown   ⢀⠔⠁   ╰─○ X1
+                          ╰─B T1 ⠒⠒⠒⠒⠒⠒⠒⠁
+    """
+}
+
+test "both marks on one palm are a selfing" {
+  expect under_cursor(half_sibs, "ab") == "⊗ Deli"
+  expect strip_text(half_sibs, "ab").contains("Inbreeding 1/2 50.00%")
+}
+
+test "the figures follow the marks as they move or come off" {
+  expect screen(half_sibs, "ljajbkkb").contains("inbreeding 25.00%")
+  expect not screen(half_sibs, "ljajb{each("b", "c")}").lower_ascii().contains("inbreeding")
+}
+
+test "lit palms stay out of collapsed families, which can't be marked" {
+  text = screen(nursery(), "lajb-jja")
+  expect text.contains("A S0") and text.contains("B S1") and text.contains("▤ 98 palms")
+  expect text.contains("Zoom in with +")
+  expect not screen(nursery(), "lajb-jjak").contains("Zoom in with +")
+}
+
+test "a title counts the shared ancestors that are out of view" {
+  expect screen(nursery(), "la{end}b").contains("Founders ↑2")
+}
+
+test "a cross that depends on a loop has no figures" {
+  text = screen("L,L,A\nM,L,A", "aljb")
+  expect text.contains("no figures, because of a loop") and not text.contains("%")
 }
 
 test "any keys keep the cursor on the map, on a screen of any size" (
