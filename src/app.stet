@@ -1,15 +1,18 @@
 // The state of the viewer, and what the breeder can do to it. This module draws nothing.
 import ./ancestry { Share, founder_shares }
 import ./camera { Camera, Ruler, nearest_spot }
+import ./finder { Finder }
 import ./fraction { Fraction }
 import ./inbreeding
 import ./layout { Layout, Place, Request, Spot, Zoom }
 import ./marks { Highlight, Mark, Marks }
-import ./pedigree { PalmId, Pedigree }
+import ./pedigree { PalmId, Pedigree, Side }
 
 // What's expected of an offspring of the two marked palms. There are no figures if they'd depend on
 // a loop.
 pub data Cross { inbreeding: Fraction?, shares: List<Share>? }
+
+pub type Dialog = closed | find(Finder)
 
 // The state is copied for each key, so its large parts are Frozen.
 pub type App {
@@ -26,6 +29,9 @@ pub type App {
   pub readonly cross: Frozen<Cross>? = none,
   // While there's a cross, the strip shows its figures unless this is set.
   pub strip_follows_cursor: Bool = false,
+  // Whether the map has only the marked palms and their ancestors.
+  pub readonly is_focused: Bool = false,
+  pub dialog: Dialog = :closed,
   // Why the last key did nothing.
   pub notice: Text = "",
   // A palm that's been singled out, and stays out of its collapsed family until the next zoom.
@@ -119,16 +125,52 @@ pub fn App.zoom_out(edit self, steps: Int) {
 fn App.request(self) -> Request {
   var kept = Set.of(@highlight.lights.keys())
   if @revealed is some(palm) { kept.add(palm) }
-  Request { zoom: @zoom, kept }
+  only = if @is_focused { some(@pedigree.with_ancestors(@marks.palms())) } else { none }
+  Request { zoom: @zoom, kept, only }
 }
 
 // The cursor keeps its row on the screen, as far as the map's edges allow.
 fn App.lay_out_again(edit self) {
   before = @camera.point_of(@layout.value, @cursor_place())
   @layout = Frozen.of(Layout(@pedigree.value, @request()))
+  if @layout.places[@cursor] is none { @set_cursor(@marks.palms()[0]) }
   after = @camera.point_of(@layout.value, @cursor_place())
   @camera.pan(@layout.value, 0, after.y - before.y)
   @follow_cursor()
+}
+
+// ## Jumping
+
+// Puts the cursor on a palm, even one that's in a collapsed family or left out by the focus.
+pub fn App.go_to(edit self, palm: PalmId) {
+  place = @layout.places[palm]
+  if place is none { @is_focused = false }
+  if place.map(shown => @layout.spot(shown).is_collapsed()) else true {
+    @revealed = palm
+    @lay_out_again()
+  }
+
+  @set_cursor(palm)
+  @follow_cursor()
+}
+
+pub fn App.go_to_parent(edit self, side: Side) {
+  if @pedigree.palms[@cursor].parent(side) is some(parent) {
+    @go_to(parent)
+  } else {
+    @notice = "Its {side.name} parent is unknown."
+  }
+}
+
+pub fn App.go_to_next_shared_ancestor(edit self) {
+  shared = @highlight.shared
+  if shared.is_empty() {
+    @notice = "Mark two related palms with a and b, and n visits their shared ancestors."
+    return
+  }
+
+  next = shared.find(@cursor).map(at => (at + 1) % shared.size) else 0
+  @go_to(shared[next])
 }
 
 // ## Marking
@@ -148,6 +190,16 @@ pub fn App.clear_marks(edit self) {
   @update_for_marks()
 }
 
+pub fn App.toggle_focus(edit self) {
+  if @marks.palms().is_empty() {
+    @notice = "Mark a palm with a or b, and f hides all but its ancestors."
+    return
+  }
+
+  @is_focused = not @is_focused
+  @lay_out_again()
+}
+
 fn App.update_for_marks(edit self) {
   pedigree = @pedigree.value
   @highlight = Frozen.of(@marks.highlight(pedigree))
@@ -157,6 +209,7 @@ fn App.update_for_marks(edit self) {
   }))
 
   @strip_follows_cursor = false
+  if @marks.palms().is_empty() { @is_focused = false }
   if not @cursor_spot().is_collapsed() { @revealed = @cursor }
   @lay_out_again()
 }

@@ -2,6 +2,7 @@
 import extra/term_ui as ui
 import extra/tui { Run, Style }
 import ./app { App, Move }
+import ./finder { Finder }
 import ./map
 import ./marks { Mark }
 import ./pedigree { PalmId }
@@ -20,6 +21,18 @@ pub fn show(edit app: App) {
   })
 
   show_status(app)
+  show_dialog(edit app)
+}
+
+fn show_dialog(edit app: App) {
+  pedigree = app.pedigree
+  outcome = match edit app.dialog {
+    :closed => return
+    :find(finder) => finder.show(pedigree.value)
+  }
+
+  if outcome is :chosen(palm) { app.go_to(palm) }
+  if outcome is not :still_open { app.dialog = :closed }
 }
 
 // The top row, which has the marks and what comes of crossing them.
@@ -58,10 +71,13 @@ fn show_status(app: App) {
     return ui.label(" {app.notice}", style: Style { bold: true })
   }
 
-  ui.label(
-    " {app.pedigree.palms.size.with_noun("palm", "palms")} · {app.zoom.title}",
-    style: Style { dim: true },
-  )
+  palms = if app.is_focused {
+    "Marked ancestry only"
+  } else {
+    app.pedigree.palms.size.with_noun("palm", "palms")
+  }
+
+  ui.label(" {palms} · {app.zoom.title}", style: Style { dim: true })
 }
 
 fn show_map(edit app: App) {
@@ -104,5 +120,10 @@ fn handle_keys(edit app: App) {
   if is_typed('b') { app.toggle_mark(:b) }
   if is_typed('c') { app.clear_marks() }
   if ui.is_pressed(:tab) { app.strip_follows_cursor = not app.strip_follows_cursor }
+  if is_typed('f') { app.toggle_focus() }
+  if is_typed('n') { app.go_to_next_shared_ancestor() }
+  if is_typed('s') { app.go_to_parent(:seed) }
+  if is_typed('p') { app.go_to_parent(:pollen) }
+  if is_typed('/') { app.dialog = :find(Finder()) }
   if is_typed('q') { ui.quit() }
 }

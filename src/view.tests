@@ -171,6 +171,32 @@ test "a cross that depends on a loop has no figures" {
   expect text.contains("no figures, because of a loop") and not text.contains("%")
 }
 
+test "s and p go to the parents, and n goes round the shared ancestors" {
+  expect under_cursor(half_sibs, "lls") == "○ D2"
+  expect under_cursor(half_sibs, "llps") == "○ Avros"
+  expect screen(half_sibs, "llpp").contains("Its pollen parent is unknown.")
+  expect under_cursor(half_sibs, "lajbn") == "◆ Deli"
+  expect under_cursor(half_sibs, "lajbnn") == "◆ Avros"
+  expect under_cursor(half_sibs, "lajbnnn") == "◆ Deli"
+}
+
+test "a palm is found by name, even in a collapsed family" {
+  expect under_cursor(nursery(), "--/s4\r") == "○ S4"
+  expect under_cursor(nursery(), "/s4\x1b[B\r") == "○ S40"
+  expect screen(nursery(), "--/s4\r").contains("▤ 99 palms")
+  expect screen(nursery(), "/qa-\r").contains("0 matches")
+  expect under_cursor(nursery(), "/s4\x1b") == "○ Deli"
+}
+
+test "f hides all but the marked palms and their ancestors" {
+  focused = "la{end}bkf"
+  expect under_cursor(nursery(), focused) == "A S0"
+  expect screen(nursery(), focused).contains("B S99")
+    and not screen(nursery(), focused).contains("○")
+  expect screen(nursery(), "{focused}{each("f", "c", "ajb", "/s7\r")}").contains("102 palms")
+  expect screen(nursery(), "f").contains("Mark a palm")
+}
+
 test "any keys keep the cursor on the map, on a screen of any size" (
   first: Picks,
   rest: List<Picks>,

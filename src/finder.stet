@@ -1,0 +1,56 @@
+// The dialog that finds a palm by its name.
+import text_search
+import extra/term_ui as ui
+import extra/tui { Style }
+import ./pedigree { PalmId, Pedigree }
+
+pub type Finder {
+  typed: Text = "",
+  matches: Frozen<List<PalmId>> = Frozen.of([]),
+  selected: Size = 0,
+}
+
+pub type Outcome = still_open | canceled | chosen(PalmId)
+
+pub fn Finder.new() -> Finder { Finder {} }
+
+// Returns the palms whose names contain `typed`. The shortest come first, so a whole name does.
+fn search(pedigree: Pedigree, typed: Str) -> List<PalmId> {
+  wanted = text_search.fold(typed.trim())
+  if wanted.is_empty() { return [] }
+  var matches = List<PalmId>()
+  for id, palm in pedigree.palms {
+    if text_search.fold(palm.name).contains(wanted) { matches.push(id) }
+  }
+
+  matches.sort_by_int(id => pedigree.palms[id].name.size)
+  matches
+}
+
+pub fn Finder.show(edit self, pedigree: Pedigree) -> Outcome {
+  var outcome = Outcome.still_open
+  ui.dialog("find", "Find a palm", () => {
+    before = copy @typed
+    is_entered = ui.text_input("name", edit @typed, placeholder: "Type part of its name")
+    if @typed != before {
+      (@matches, @selected) = (Frozen.of(search(pedigree, @typed)), 0)
+    }
+
+    matches = @matches.value
+    @selected = ui.list(
+      "matches",
+      matches.size,
+      @selected,
+      takes_focus: false,
+      height: :fixed(10),
+      at => { ui.label(pedigree.palms[matches[at]].name) },
+    )
+
+    found = matches.size.with_noun("match", "matches")
+    ui.label("{found} · Enter goes there · Esc closes", style: Style { dim: true })
+    if is_entered and matches.get(@selected) is some(palm) { outcome = :chosen(palm) }
+    if ui.is_pressed(:escape) { outcome = :canceled }
+  })
+
+  outcome
+}
