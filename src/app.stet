@@ -7,16 +7,18 @@ import ./inbreeding
 import ./layout { Layout, Place, Request, Spot, Zoom }
 import ./marks { Highlight, Mark, Marks }
 import ./pedigree { PalmId, Pedigree, Side }
+import ./problems { Problems }
 
 // What's expected of an offspring of the two marked palms. There are no figures if they'd depend on
 // a loop.
 pub data Cross { inbreeding: Fraction?, shares: List<Share>? }
 
-pub type Dialog = closed | find(Finder)
+pub type Dialog = closed | find(Finder) | problems(selected: Size)
 
 // The state is copied for each key, so its large parts are Frozen.
 pub type App {
   pub readonly pedigree: Frozen<Pedigree>,
+  pub readonly problems: Frozen<Problems>,
   pub readonly zoom: Zoom = :palms,
   pub readonly layout: Frozen<Layout>,
   pub readonly camera: Camera,
@@ -47,6 +49,7 @@ pub fn App.new(take pedigree: Pedigree) -> App {
     camera: Camera { ruler: Ruler(pedigree, :palms) },
     cursor,
     shares: Frozen.of(founder_shares(pedigree, cursor, cursor)),
+    problems: Frozen.of(Problems(pedigree)),
     pedigree: Frozen.of(pedigree),
     layout: Frozen.of(layout),
   }

@@ -3,7 +3,8 @@ import extra/tui { Frame, Style }
 import ./app { App }
 import ./layout { Column, Family, Place, Spot }
 import ./marks { Light }
-import ./pedigree { PalmId, Side }
+import ./pedigree { PalmId, Pedigree, Side }
+import ./problems { warning_style }
 import ./sheet { Point, Sheet, Tone }
 
 pub fn draw(app: App, edit frame: Frame) {
@@ -228,10 +229,15 @@ fn label_width(app: App, spot: Spot) -> Size {
   if width == 0 { 0 } else { width + 1 }
 }
 
+fn unlit_symbol_and_style(pedigree: Pedigree, palm: PalmId) -> (Str, Style) {
+  if pedigree.loop_of(palm) is not none { ("↻", warning_style) } else { ("○", Style {}) }
+}
+
 fn symbol_and_style(app: App, spot: Spot) -> (Str, Style) {
   if spot.is_collapsed() { return ("▤", Style { color: :green }) }
   palm = spot.palms[0]
-  light = app.highlight.lights.get(palm) else return ("○", Style {})
+  light =
+    app.highlight.lights.get(palm) else return unlit_symbol_and_style(app.pedigree.value, palm)
   symbol = match (app.marks.a == palm, app.marks.b == palm) {
     (true, true) => "⊗"  // as breeders write a selfing
     (true, false) => "A"

@@ -41,6 +41,7 @@ pub type Pedigree {
   pub readonly generations: List<Size?>,
   // Each loop is a group of palms that are all recorded as ancestors of one another.
   pub readonly loops: List<List<PalmId>>,
+  loop_numbers: Map<PalmId, Size>,
 }
   claim parents_come_first(@palms, @generations)
 
@@ -75,8 +76,14 @@ pub fn Pedigree.new(take palms: List<Palm>) -> Pedigree {
     }
   }
 
+  loops.sort()
+  var loop_numbers = Map<PalmId, Size>()
+  for number, members in loops {
+    for member in members { loop_numbers[member] = number }
+  }
+
   generations = find_generations(palms, components.order)
-  Pedigree { palms, generations, loops: loops.sorted() }
+  Pedigree { palms, generations, loops, loop_numbers }
 }
 
 // A palm gets a generation only once its parents have theirs, which never happens on a loop.
@@ -102,6 +109,19 @@ fn first_generation_after(generations: [Size?], parent: PalmId?) -> Size? {
 }
 
 pub fn Pedigree.has_figures(self, id: PalmId) -> Bool { @generations[id] is not none }
+
+// Returns a position in `loops`, if the palm is its own ancestor.
+pub fn Pedigree.loop_of(self, id: PalmId) -> Size? { @loop_numbers.get(id) }
+
+// If a palm has no figures, returns a palm on a loop that's to blame, which may be itself.
+pub fn Pedigree.loop_behind(self, id: PalmId) -> PalmId? {
+  var palm = id
+  while @loop_of(palm) is none {
+    palm = try @palms[palm].parents().first_where(parent => not @has_figures(parent))
+  }
+
+  palm
+}
 
 // Returns these palms and all of their ancestors, the nearest first.
 pub fn Pedigree.with_ancestors(self, palms: [PalmId]) -> Set<PalmId> {

@@ -23,6 +23,9 @@ fn expect_plain_answers(garden: Pedigree) {
     lineage = ids.filter(other => other == id or is_ancestor(garden, other, id))
     expect garden.with_ancestors([id]).keys().sorted() == lineage
     expect garden.has_figures(id) == not lineage.any(other => looped.has(other))
+    expect (garden.loop_of(id) is not none) == looped.has(id)
+    expect (garden.loop_behind(id) is none) == garden.has_figures(id)
+    if garden.loop_behind(id) is some(cause) { expect lineage.has(cause) and looped.has(cause) }
   }
 }
 

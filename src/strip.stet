@@ -5,6 +5,7 @@ import ./ancestry { Share, Source }
 import ./app { App, Cross }
 import ./fraction { Fraction }
 import ./pedigree { PalmId, Pedigree }
+import ./problems { warning_style }
 import ./sheet { Tone }
 
 const width = 36
@@ -17,7 +18,6 @@ const scroll_step = 5
 
 const heading_style = Style { bold: true }
 const quiet_style = Style { dim: true }
-const warning_style = Style { color: :red, bold: true }
 
 // There may be thousands of shares, so each is only put into words when it's in view.
 type Item =
@@ -40,8 +40,7 @@ pub fn show(app: App) {
         cross_items(app, cross.value),
       )
     } else {
-      items = share_items("Founder shares of {name_of(pedigree, app.cursor)}", app.shares.value)
-      show_list("palm {app.cursor}", pedigree, app.shares.value else [], items)
+      show_list("palm {app.cursor}", pedigree, app.shares.value else [], palm_items(app))
     }
   })
 }
@@ -77,19 +76,28 @@ fn describe_cursor(app: App) {
   }
 }
 
-fn withheld(title: Str) -> List<Item> {
-  [
-    :words(title, heading_style),
-    :words("Not given: that depends on a palm that's recorded as its own ancestor.", warning_style),
-  ]
+// Says why these palms have no figures.
+fn withheld(title: Str, pedigree: Pedigree, palms: [PalmId]) -> List<Item> {
+  cause = palms.filter_map(palm => pedigree.loop_behind(palm)).first()
+    else panic("only a loop withholds figures")
+  reason = "Not given, because {name_of(pedigree, cause)} is recorded as its own ancestor."
+  [:words(title, heading_style), :words(reason, warning_style)]
+}
+
+fn palm_items(app: App) -> List<Item> {
+  title = "Founder shares of {name_of(app.pedigree.value, app.cursor)}"
+  shares = app.shares.value else return withheld(title, app.pedigree.value, [app.cursor])
+  share_items(title, shares)
 }
 
 fn cross_items(app: App, cross: Cross) -> List<Item> {
   title = "Offspring of A × B"
-  chance = cross.inbreeding else return withheld(title)
+  (some(chance), some(shares)) = (cross.inbreeding, cross.shares)
+    else return withheld(title, app.pedigree.value, app.marks.palms())
+
   gap = Item.words("", Style {})
   var items: List<Item> = [:words(title, heading_style), :inbreeding(chance), gap]
-  items += share_items("Founder shares of the offspring", cross.shares)
+  items += share_items("Founder shares of the offspring", shares)
   if not app.highlight.shared.is_empty() {
     items += [gap, :words("Shared ancestors", heading_style)]
   }
@@ -97,8 +105,7 @@ fn cross_items(app: App, cross: Cross) -> List<Item> {
   items + app.highlight.shared.map(palm => Item.shared_ancestor(palm))
 }
 
-fn share_items(title: Str, figures: List<Share>?) -> List<Item> {
-  shares = figures else return withheld(title)
+fn share_items(title: Str, shares: [Share]) -> List<Item> {
   var items: List<Item> = [:words(title, heading_style)]
   var unknown = List<Item>()
   for at, entry in shares {

@@ -6,6 +6,7 @@ import ./finder { Finder }
 import ./map
 import ./marks { Mark }
 import ./pedigree { PalmId }
+import ./problems { warning_style }
 import ./sheet { Tone }
 import ./strip
 
@@ -14,6 +15,7 @@ pub fn show(edit app: App) {
   // These come first, so that Page Up and Page Down go to the map and not to the strip.
   handle_keys(edit app)
   ui.styled_text(summary(app), wraps: false)
+  app.problems.value.show_banner()
   ui.row(() => {
     show_map(edit app)
     ui.separator()
@@ -25,10 +27,11 @@ pub fn show(edit app: App) {
 }
 
 fn show_dialog(edit app: App) {
-  pedigree = app.pedigree
+  (pedigree, problems) = (app.pedigree, app.problems)
   outcome = match edit app.dialog {
     :closed => return
     :find(finder) => finder.show(pedigree.value)
+    :problems(selected) => problems.value.show_report(pedigree.value, edit selected)
   }
 
   if outcome is :chosen(palm) { app.go_to(palm) }
@@ -44,8 +47,7 @@ fn summary(app: App) -> List<Run> {
   ]
   cross = app.cross else return marks
   chance = cross.inbreeding
-    else return marks
-      + [Run { text: "   no figures, because of a loop", style: Style { color: :red, bold: true } }]
+    else return marks + [Run { text: "   no figures, because of a loop", style: warning_style }]
 
   shared = app.highlight.shared.size.with_noun("shared ancestor", "shared ancestors")
   marks + [
@@ -125,5 +127,6 @@ fn handle_keys(edit app: App) {
   if is_typed('s') { app.go_to_parent(:seed) }
   if is_typed('p') { app.go_to_parent(:pollen) }
   if is_typed('/') { app.dialog = :find(Finder()) }
+  if is_typed('!') { app.dialog = :problems(0) }
   if is_typed('q') { ui.quit() }
 }

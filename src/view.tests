@@ -10,7 +10,9 @@ const end = "\x1b[F"
 const half_sibs = "Deli,,\nAvros,,\nD1,Deli,Avros\nD2,Deli,Avros\nT1,Avros,\nX1,D2,T1"
 
 // A family of a hundred, from S0 to S99.
-fn nursery() -> Text { List.filled_by(100, at => "S{at},Deli,Avros").join("\n") }
+fn nursery() -> Text {
+  "Deli,,\nAvros,,\n" + List.filled_by(100, at => "S{at},Deli,Avros").join("\n")
+}
 
 fn render(edit session: ui.Session, edit app: App) -> tui.Frame {
   session.render((edit provider) => with ui.View = edit provider { show(edit app) })
@@ -195,6 +197,26 @@ test "f hides all but the marked palms and their ancestors" {
     and not screen(nursery(), focused).contains("○")
   expect screen(nursery(), "{focused}{each("f", "c", "ajb", "/s7\r")}").contains("102 palms")
   expect screen(nursery(), "f").contains("Mark a palm")
+}
+
+test "each palm that's its own ancestor is reported, with the record to check" {
+  rows = "A,,\nK,L,A\nL,A,K\nM,L,A\nS,S,S\nC,A,Typo"
+  expect screen(rows, "").contains("↻ 3 palms are their own ancestors, so 4 have no figures.")
+  report = screen(rows, "!")
+  expect report.contains("Line 3: K is its own ancestor, through its seed parent L.")
+  expect report.contains("Line 4: L is its own ancestor, through its pollen parent K.")
+  expect report.contains(
+    "Line 6: S is its own ancestor, through its seed parent S and its pollen parent S."
+  )
+  expect report.contains("Typo is named as a parent but has no row") and not report.contains("M is")
+  expect under_cursor(rows, "!\x1b[B\r") == "↻ L"
+  expect strip_text(rows, "/m\r").replace("\n", " ").contains("because L is recorded as its own")
+}
+
+test "parents that have no row are reported, and sound records aren't" {
+  expect screen("C,A,B", "").contains("2 parents have no row in the file.")
+  expect not screen(half_sibs, "").contains("Press !")
+  expect screen(half_sibs, "!\r").contains("None were found.")
 }
 
 test "any keys keep the cursor on the map, on a screen of any size" (

@@ -1,0 +1,73 @@
+// The report of what looks wrong in the records.
+import extra/term_ui as ui
+import extra/tui { Style }
+import ./finder { Outcome }
+import ./pedigree { PalmId, Pedigree, Side }
+
+pub const warning_style = Style { color: :red, bold: true }
+
+// A parent that has no row is taken as a founder, but it may be a misspelling that hides a kinship.
+type Problem = own_ancestor(PalmId) | no_row(PalmId)
+
+pub type Problems { all: List<Problem>, own_ancestors: Size, without_figures: Size }
+
+pub fn Problems.new(pedigree: Pedigree) -> Problems {
+  var all = pedigree.loops.flat_map(members => members.map(palm => Problem.own_ancestor(palm)))
+  own_ancestors = all.size
+  for id, palm in pedigree.palms {
+    if palm.line is none { all.push(:no_row(id)) }
+  }
+
+  Problems { all, own_ancestors, without_figures: pedigree.generations.count(each => each is none) }
+}
+
+// Shows a row that stays on the screen, if there's anything to report.
+pub fn Problems.show_banner(self) {
+  if @own_ancestors > 0 {
+    looped = @own_ancestors.with_noun("palm is its own ancestor", "palms are their own ancestors")
+    affected = @without_figures.with_noun("has", "have")
+    ui.label(" ↻ {looped}, so {affected} no figures. Press ! to see.", style: warning_style)
+  } else if not @all.is_empty() {
+    parents = @all.size.with_noun("parent has", "parents have")
+    ui.label(" {parents} no row in the file. Press ! to see.")
+  }
+}
+
+fn describe(pedigree: Pedigree, problem: Problem) -> Text {
+  match problem {
+    :no_row(id) =>
+      "{pedigree.palms[id].name} is named as a parent but has no row, so it's a founder."
+    :own_ancestor(id) => {
+      palm = pedigree.palms[id]
+      links = Side.all.filter_map(side => {
+        parent = try palm.parent(side)
+        if pedigree.loop_of(parent) != pedigree.loop_of(id) { return none }
+        "{side.name} parent {pedigree.palms[parent].name}"
+      })
+
+      line = palm.line else panic("a palm that has parents has a row")
+      "Line {line}: {palm.name} is its own ancestor, through its {links.join(" and its ")}."
+    }
+  }
+}
+
+pub fn Problems.show_report(self, pedigree: Pedigree, edit selected: Size) -> Outcome {
+  var outcome = Outcome.still_open
+  ui.dialog("problems", "Problems in the records", width: :percent(90), () => {
+    if @all.is_empty() { ui.label("None were found.") }
+    selected = ui.list("problems", @all.size, selected, height: :at_most(14), at => {
+      ui.text(describe(pedigree, @all[at]))
+    })
+
+    ui.label("Enter goes to the palm · Esc closes", style: Style { dim: true })
+    if ui.is_pressed(:enter) and @all.get(selected) is some(:own_ancestor(palm) | :no_row(palm)) {
+      outcome = :chosen(palm)
+    }
+
+    if ui.is_pressed(:escape) or ui.is_pressed(:char('!')) or ui.is_pressed(:char('q')) {
+      outcome = :canceled
+    }
+  })
+
+  outcome
+}
