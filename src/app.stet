@@ -13,7 +13,7 @@ import ./problems { Problems }
 // a loop.
 pub data Cross { inbreeding: Fraction?, shares: List<Share>? }
 
-pub type Dialog = closed | find(Finder) | problems(selected: Size)
+pub type Dialog = closed | help | find(Finder) | problems(selected: Size)
 
 // The state is copied for each key, so its large parts are Frozen.
 pub type App {

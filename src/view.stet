@@ -3,6 +3,7 @@ import extra/term_ui as ui
 import extra/tui { Run, Style }
 import ./app { App, Move }
 import ./finder { Finder }
+import ./help
 import ./map
 import ./marks { Mark }
 import ./pedigree { PalmId }
@@ -30,6 +31,7 @@ fn show_dialog(edit app: App) {
   (pedigree, problems) = (app.pedigree, app.problems)
   outcome = match edit app.dialog {
     :closed => return
+    :help => help.show()
     :find(finder) => finder.show(pedigree.value)
     :problems(selected) => problems.value.show_report(pedigree.value, edit selected)
   }
@@ -74,12 +76,15 @@ fn show_status(app: App) {
   }
 
   palms = if app.is_focused {
-    "Marked ancestry only"
+    "Marked ancestry"
   } else {
     app.pedigree.palms.size.with_noun("palm", "palms")
   }
 
-  ui.label(" {palms} · {app.zoom.title}", style: Style { dim: true })
+  ui.row(style: Style { dim: true }, () => {
+    ui.label(" {palms} · {app.zoom.title}", width: :fill)
+    ui.label("-+ zoom  / find  ? keys  q quit ")
+  })
 }
 
 fn show_map(edit app: App) {
@@ -128,5 +133,6 @@ fn handle_keys(edit app: App) {
   if is_typed('p') { app.go_to_parent(:pollen) }
   if is_typed('/') { app.dialog = :find(Finder()) }
   if is_typed('!') { app.dialog = :problems(0) }
+  if is_typed('?') { app.dialog = :help }
   if is_typed('q') { ui.quit() }
 }

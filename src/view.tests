@@ -219,6 +219,12 @@ test "parents that have no row are reported, and sound records aren't" {
   expect screen(half_sibs, "!\r").contains("None were found.")
 }
 
+test "? lists the keys until it's closed" {
+  expect screen(half_sibs, "").contains("? keys")
+  expect screen(half_sibs, "?").contains("zoom out and in")
+  expect screen(half_sibs, "?a\x1b") == screen(half_sibs, "")
+}
+
 test "any keys keep the cursor on the map, on a screen of any size" (
   first: Picks,
   rest: List<Picks>,
