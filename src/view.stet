@@ -11,6 +11,9 @@ import ./problems { warning_style }
 import ./sheet { Tone }
 import ./strip
 
+// Two names of this width leave room for the inbreeding in a row of 80 columns.
+const marked_name_width = 18
+
 // This runs again after every key, so change the state only inside a handler.
 pub fn show(edit app: App) {
   // These come first, so that Page Up and Page Down go to the map and not to the strip.
@@ -64,10 +67,8 @@ fn mark_run(app: App, mark: Mark, marked: PalmId?) -> Run {
   letter = mark.name.upper_ascii()
   palm = marked
     else return Run { text: " {letter}: press {mark.name} on a palm", style: Style { dim: true } }
-  Run {
-    text: " {letter}: {app.pedigree.palms[palm].name}",
-    style: map.tone_of(:line_to(mark)).style,
-  }
+  name = tui.truncate(app.pedigree.palms[palm].name, marked_name_width)
+  Run { text: " {letter}: {name}", style: map.tone_of(:line_to(mark)).style }
 }
 
 fn show_status(app: App) {

@@ -1,4 +1,6 @@
 // A Session runs the view with no terminal.
+import ./ancestry { founder_shares }
+import ./inbreeding
 import ./gardens { Picks, any_garden, garden_of, garden_without_loops }
 
 const right = "\x1b[C"
@@ -225,7 +227,40 @@ test "? lists the keys until it's closed" {
   expect screen(half_sibs, "?a\x1b") == screen(half_sibs, "")
 }
 
-test "any keys keep the cursor on the map, on a screen of any size" (
+test "long names don't push the inbreeding off the top row" {
+  name = "Dura ".repeat(30)
+  expect screen("{name},,", "ab").lines()[0].contains("expected inbreeding 50.00%")
+}
+
+test "each palm is drawn once" (picks: [Picks; 12]) {
+  var app = App(if each(true, false) { any_garden(picks) } else { garden_without_loops(picks) })
+  var session = ui.Session.new((320, 40))
+  text = render(edit session, edit app).text().replace("↻", "○").replace("\n", " ")
+  for palm in app.pedigree.palms { expect text.count("○ {palm.name} ") == 1 }
+}
+
+fn expect_nothing_stale(app: App) {
+  pedigree = app.pedigree.value
+  expect app.cursor_spot().palms.has(app.cursor)
+  expect app.shares.value == founder_shares(pedigree, app.cursor, app.cursor)
+  expect app.highlight.value == app.marks.highlight(pedigree)
+  for palm, _ in app.highlight.lights {
+    expect app.layout.spot(app.layout.place_of(palm)).palms == [palm]
+  }
+
+  (a, b) = app.marks.pair() else {
+    expect app.cross is none
+    return
+  }
+
+  expect app.cross?.inbreeding == inbreeding.of_offspring(pedigree, a, b)
+  expect app.cross?.shares == founder_shares(pedigree, a, b)
+}
+
+// Keys that are chosen evenly would seldom mark two palms.
+const busy_keys = "ababjjllkhf-+nsp"
+
+test "any keys keep the figures and lights current, on a screen of any size" (
   first: Picks,
   rest: List<Picks>,
   choices: List<u8>,
@@ -238,8 +273,13 @@ test "any keys keep the cursor on the map, on a screen of any size" (
   _ = render(edit session, edit app)
   for choice in choices.first_items(40) {
     events = session.active_events()
-    session.send_event(events[choice % events.size])
+    if choice % 2 == 0 {
+      session.send_event(events[choice / 2 % events.size])
+    } else {
+      session.send_event(:key(:char(Char(busy_keys[choice / 2 % busy_keys.size])), :plain))
+    }
+
     _ = render(edit session, edit app)
-    expect app.cursor_spot().palms.has(app.cursor)
+    expect_nothing_stale(app)
   }
 }
