@@ -20,7 +20,28 @@
 3. Every palm that's recorded as its own ancestor is reported, and I'm given no figure that depends
    on one. Every other palm has its figures.
 4. The palms that light up as shared are exactly those that both of my marked palms are, or descend
-   from.
+   from, unless rule 3 withholds the cross.
 5. Every palm is on the map once, by itself or in one collapsed family, in a later generation than
    its parents.
 6. A file whose records contradict each other is refused, and my file is never changed.
+
+## Other rules
+- Names and headings match whatever their case and the spaces around them. A heading may have `_` or
+  `-` for its space. A palm is shown as its own row spells it.
+- `?`, `-`, `0`, `NA`, `n/a`, `unknown` and `OP` mean an unknown parent, as a blank does, and `selfed`
+  means `self`. None of those can be a palm's name, and `self` needs a known seed parent.
+- A row may be repeated with the same parents. With different ones, the file is refused.
+- A refused file gets a message and exit code 1, as does a missing terminal. Ctrl-C exits with 130.
+- A parent that has no row is a founder. It's listed under `!`, since it may be a misspelling.
+- A palm's generation is one more than its later parent's. Palms that depend on a loop go in a last
+  column, "No generation".
+- A family is the palms with the same seed parent and the same pollen parent. Founders aren't one.
+- The first zoom out collapses families of more than six, but not their palms that are parents. The
+  second collapses every family, and the third drops the names. Lit palms never collapse, and nor
+  does one that was just jumped to, until the next zoom.
+- A collapsed family can't be marked. The strip names one of its palms, and has that one's shares.
+- One mark lights all of that palm's ancestors. Two marks of which either depends on a loop light
+  only themselves.
+- A marked palm counts as a shared ancestor if the other is the same palm or descends from it.
+- Percentages are rounded to two places, so they may not add up to 100. One that would round to
+  nothing or to everything is shown as `<0.01%` or `>99.99%`.
