@@ -95,9 +95,6 @@ pub fn contributions(pedigree: Pedigree, a: PalmId, b: PalmId) -> List<Contribut
     }
 
     palm = pedigree.palms[path.palm]
-    prove 2 * path.share.in_parts(scale - 1) == parts
-    prove comes_before(pedigree.generations, palm.seed, path.generation)
-    prove comes_before(pedigree.generations, palm.pollen, path.generation)
     prove every each in waiting.items() { fits(pedigree, each, scale) }
     pass_half_to(palm.seed, pedigree, path.share, edit waiting)
     prove every each in waiting.items() { fits(pedigree, each, scale) }

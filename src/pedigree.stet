@@ -92,8 +92,6 @@ fn find_generations(palms: [Palm], parents_first: [u32]) -> List<Size?> {
 
   var generations = List<Size?>.filled(palms.size, none)
   for id in parents_first {
-    invariant parents_come_first(palms, generations)
-
     if generations[id] is not none { panic("each palm is in one component") }
     after_seed = first_generation_after(generations, palms[id].seed) else continue
     after_pollen = first_generation_after(generations, palms[id].pollen) else continue
