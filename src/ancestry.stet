@@ -95,6 +95,13 @@ pub fn contributions(pedigree: Pedigree, a: PalmId, b: PalmId) -> List<Contribut
     }
 
     palm = pedigree.palms[path.palm]
+
+    // The share splits into two exact halves.
+    prove 2 * path.share.in_parts(scale - 1) == parts
+
+    // Each half goes back at least one generation, so there's still room to halve it.
+    prove comes_before(pedigree.generations, palm.seed, path.generation)
+      and comes_before(pedigree.generations, palm.pollen, path.generation)
     prove every each in waiting.items() { fits(pedigree, each, scale) }
     pass_half_to(palm.seed, pedigree, path.share, edit waiting)
     prove every each in waiting.items() { fits(pedigree, each, scale) }
