@@ -51,6 +51,16 @@ test "a file that contradicts itself is refused, with its lines" {
     == ["palmmap: can't read the pedigree: line 3: Tenera has different parents on line 2"]
 }
 
+test "the disk is left as it was, whether the file is shown or refused" {
+  run_as_written()
+  row = each("Tenera,Dura,Pisifera\n", "Tenera,Tenera,Pisifera\n")
+  Fs.files["garden.csv"].extend(row)
+  before = copy Fs.files
+  Stdin.after(1s, "alb-fq")
+  _ = main()
+  expect Fs.files == before
+}
+
 test "a missing file is reported" {
   Fs.files.clear()
   expect main() == 1 and Log.lines.any(line => line.contains("no such file"))

@@ -32,11 +32,39 @@ test "self as the pollen parent stands for the seed parent" {
 
 test "a row may be repeated, but not contradicted" {
   expect garden_of("C,A,B\nc,a,b").palms.size == 3
-  expect garden_of("C,A,B\nD,,\nC,{each("B,A", "A,", ",")}") fails Refusal.different_parents(
-    4,
-    "C",
-    2,
-  )
+  parents = each("B,A", "D,B", ",B", "A,D", "A,", "A,self", ",")
+  expect garden_of("C,A,B\nD,,\nC,{parents}") fails Refusal.different_parents(4, "C", 2)
+}
+
+// Each is a way to write a row's two parents, and then the parents that it means.
+const spellings: List<(Text, Text)> = [
+  (",", "? ?"),
+  ("NA,op", "? ?"),
+  ("A,", "A ?"),
+  (",A", "? A"),
+  ("B,", "B ?"),
+  (",B", "? B"),
+  ("A,A", "A A"),
+  ("a,self", "A A"),
+  ("B,self", "B B"),
+  ("A,B", "A B"),
+  (" a , b ", "A B"),
+  ("B,A", "B A"),
+]
+
+test "rows for one palm are accepted only if they all mean the same parents" {
+  (first, second, third) = (each(spellings), each(spellings), each(spellings))
+  rows = "C,{first.0}\nA,,\nc,{second.0}\nB,,\nC,{third.0}"
+  if second.1 != first.1 {
+    expect garden_of(rows) fails Refusal.different_parents(4, "C", 2)
+  } else if third.1 != first.1 {
+    expect garden_of(rows) fails Refusal.different_parents(6, "C", 2)
+  } else {
+    palms = garden_of(rows).palms
+    names =
+      [palms[0].seed, palms[0].pollen].map(parent => parent.map(id => palms[id].name) else "?")
+    expect names.join(" ") == first.1 and palms.size == 3 and palms[0].line == 2
+  }
 }
 
 test "a file that isn't a pedigree is refused" {
