@@ -1,7 +1,7 @@
-// A Session runs the view with no terminal.
 import ./ancestry { founder_shares }
 import ./inbreeding
 import ./gardens { Picks, any_garden, garden_of, garden_without_loops }
+import ./screens { frame_after, render, strip_rows }
 
 const right = "\x1b[C"
 const shift_down = "\x1b[1;2B"
@@ -16,16 +16,7 @@ fn nursery() -> Text {
   "Deli,,\nAvros,,\n" + List.filled_by(100, at => "S{at},Deli,Avros").join("\n")
 }
 
-fn render(edit session: ui.Session, edit app: App) -> tui.Frame {
-  session.render((edit provider) => with ui.View = edit provider { show(edit app) })
-}
-
-fn after_typing(rows: Str, keys: Str) -> tui.Frame {
-  var app = App(garden_of(rows)), session = ui.Session.new((100, 24))
-  _ = render(edit session, edit app)
-  session.send_keys(keys, uses_alt: false)
-  render(edit session, edit app)
-}
+fn after_typing(rows: Str, keys: Str) -> tui.Frame { frame_after(garden_of(rows), keys, (100, 24)) }
 
 fn screen(rows: Str, keys: Str) -> Text { after_typing(rows, keys).text() }
 
@@ -35,16 +26,8 @@ fn map_rows(rows: Str, keys: Str, count: Size) -> Text {
   lines.map(line => Text(tui.truncate(line, 61).trim_suffix("…").trim_end())).join("\n")
 }
 
-// The rows of the strip, with their runs of spaces closed up.
 fn strip_text(rows: Str, keys: Str) -> Text {
-  var lines = List<Text>()
-  for line in screen(rows, keys).lines() {
-    chars = line.char_list()
-    if chars.get(63) != '│' { continue }
-    lines.push(chars[64..].map(char => "{char}").join("").words().list().join(" "))
-  }
-
-  lines.join("\n").trim_end()
+  strip_rows(after_typing(rows, keys)).join("\n").trim_end()
 }
 
 fn under_cursor(rows: Str, keys: Str) -> Text {

@@ -1,0 +1,30 @@
+// Screens for the other tests. A Session runs the view with no terminal.
+import extra/term_ui as ui
+import extra/tui { Frame }
+import ./app { App }
+import ./pedigree { Pedigree }
+import ./view
+
+pub fn render(edit session: ui.Session, edit app: App) -> Frame {
+  session.render((edit provider) => with ui.View = edit provider { view.show(edit app) })
+}
+
+pub fn frame_after(take garden: Pedigree, keys: Str, size: (Int, Int)) -> Frame {
+  var app = App(garden), session = ui.Session.new(size)
+  _ = render(edit session, edit app)
+  session.send_keys(keys, uses_alt: false)
+  render(edit session, edit app)
+}
+
+// The rows of the strip, with their runs of spaces closed up.
+pub fn strip_rows(frame: Frame) -> List<Text> {
+  border = frame.columns - 37
+  var rows = List<Text>()
+  for line in frame.text().lines() {
+    chars = line.char_list()
+    if chars.get(border) != '│' { continue }
+    rows.push(chars[border + 1..].map(char => "{char}").join("").words().list().join(" "))
+  }
+
+  rows
+}
