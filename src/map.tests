@@ -1,0 +1,171 @@
+// These read the map off the screen as a breeder would, and compare what it says with the records.
+import ./gardens { Picks, any_garden, garden_of, garden_without_loops, is_ancestor }
+import ./screens { frame_after }
+
+type Cell { char: Char, style: Style }
+
+// The map, from its row of titles down.
+type Picture { rows: List<List<Cell>> }
+
+// A map of ten palms fits whole on a screen of this size.
+const screen_size = (260, 30)
+
+fn picture_of(garden: Pedigree, keys: Str) -> Picture {
+  frame = frame_after(garden, keys, screen_size)
+  titles = if frame.text().lines()[1].contains("Press !") { 2 } else { 1 }
+  rows = frame.runs()[titles..frame.rows - 1].map(runs => {
+    cells = runs.flat_map(run => run.text.char_list().map(char => Cell { char, style: run.style }))
+    copy cells.first_items(frame.columns - 37)
+  })
+
+  Picture { rows }
+}
+
+fn Picture.char_at(self, x: Int, y: Int) -> Char { @rows[y].get(x)?.char else ' ' }
+
+// Returns the text that starts here, as far as the next line or the next column.
+fn Picture.words_at(self, x: Int, y: Int) -> Text {
+  var words = ""
+  for at in x..x + 14 {
+    char = @char_at(at, y)
+    if not (char is ' '..='~' | '×') { break }
+    words.push_char(char)
+  }
+
+  words.trim()
+}
+
+// Returns where each palm's symbol is, which has to be in just one place.
+fn Picture.find_palms(self, garden: Pedigree) -> List<Point> {
+  var found = Map<Text, Point>()
+  for y, row in @rows {
+    for x, cell in row {
+      if cell.char is '○' | '↻' | '◆' | '◐' | '◑' | '⊗' | 'A' | 'B' and y > 0 {
+        expect found.put(@words_at(x + 2, y), Point { x, y }) is none
+      }
+    }
+  }
+
+  expect found.size == garden.palms.size
+  garden.palms.map(palm => found[palm.name])
+}
+
+// Follows a solid line up, to where another comes in from the left.
+fn Picture.junction_above(self, x: Int, from_y: Int) -> Int {
+  var y = from_y
+  while @char_at(x, y) is '│' | '├' | '╰' { y -= 1 }
+  y
+}
+
+// Returns the two parents that the map gives a palm: the one that its solid line leads to, if it
+// has such a line, and those in its family's heading.
+fn Picture.parents_of(self, palm: Point) -> List<Text> {
+  heading_y = @junction_above(palm.x - 2, palm.y)
+  heading = @words_at(palm.x, heading_y)
+  other = heading.strip_prefix("× ") else return heading.split_text(" × ").map(name => Text(name))
+  hung_from = @words_at(palm.x - 18, @junction_above(palm.x - 4, heading_y))
+  [hung_from, if other == "itself" { hung_from } else { other }]
+}
+
+test "a family that hangs from its pollen parent names its seed parent" {
+  garden = garden_of("Deli,,\nT1,Deli,Deli\nX1,{each("Deli", "")},T1")
+  picture = picture_of(garden, "")
+  seed = if garden.palms[2].seed is none { "unknown" } else { "Deli" }
+  expect picture.parents_of(picture.find_palms(garden)[2]) == ["T1", seed]
+}
+
+test "the map gives each palm the parents that it has, in earlier columns" (picks: [Picks; 9]) {
+  garden = if each(true, false) { any_garden(picks) } else { garden_without_loops(picks) }
+  picture = picture_of(garden, "")
+  points = picture.find_palms(garden)
+  for id, palm in garden.palms {
+    recorded =
+      [palm.seed, palm.pollen].map(parent => parent.map(known => "P{known}") else "unknown")
+    title = picture.words_at(points[id].x, 0)
+    if recorded == ["unknown", "unknown"] {
+      expect title == "Founders"
+    } else if garden.generations[id] is some(generation) {
+      expect title == "Gen {generation}"
+      expect picture.parents_of(points[id]).sorted() == recorded.sorted()
+      expect palm.parents().all(parent => points[parent].x < points[id].x)
+    } else {
+      expect title == "No generation"
+      expect picture.parents_of(points[id]) == recorded
+    }
+  }
+}
+
+// A palm's symbol, its color, and the color of its name.
+fn Picture.look_of(self, palm: Point) -> (Char, tui.Color, tui.Color) {
+  row = @rows[palm.y]
+  (row[palm.x].char, row[palm.x].style.color, row[palm.x + 2].style.color)
+}
+
+fn is_in_lineage(garden: Pedigree, ancestor: PalmId, id: PalmId) -> Bool {
+  ancestor == id or is_ancestor(garden, ancestor, id)
+}
+
+// How the README and the help say that a palm looks, while `a` and `b` are marked.
+fn expected_look(garden: Pedigree, id: PalmId, a: PalmId, b: PalmId) -> (Char, tui.Color) {
+  ids = List.filled_by(garden.palms.size, other => PalmId(other))
+  looped = ids.filter(other => is_ancestor(garden, other, other))
+  is_withheld = looped.any(other => [a, b].any(mark => is_in_lineage(garden, other, mark)))
+  shared = ids.filter(other => {
+    not is_withheld and [a, b].all(mark => is_in_lineage(garden, other, mark))
+  })
+
+  is_below_shared = shared.any(ancestor => is_ancestor(garden, ancestor, id))
+  (symbol, color): (Char, tui.Color) = if shared.has(id) {
+    ('◆', :yellow)
+  } else if id == a or (is_below_shared and is_ancestor(garden, id, a)) {
+    ('◐', :cyan)
+  } else if id == b or (is_below_shared and is_ancestor(garden, id, b)) {
+    ('◑', :magenta)
+  } else if looped.has(id) {
+    ('↻', :red)
+  } else {
+    ('○', :usual)
+  }
+
+  (
+    if id == a and id == b { '⊗' } else if id == a { 'A' } else if id == b { 'B' } else { symbol },
+    color,
+  )
+}
+
+test "shared ancestors, and the lines from them to each mark, have their own colors" {
+  garden = garden_of("X,P,\nY,Q,D\nP,G,\nQ,G,")
+  picture = picture_of(garden, "/X\ra/Y\rb")
+  expect picture.find_palms(garden).map(point => picture.look_of(point)) == [
+    ('A', :cyan, :cyan),
+    ('B', :magenta, :magenta),
+    ('◐', :cyan, :cyan),
+    ('◑', :magenta, :magenta),
+    ('○', :usual, :usual),
+    ('◆', :yellow, :yellow),
+  ]
+}
+
+test "two marks light the right palms, by symbol and by color" (
+  picks: [Picks; 9],
+  first: u8,
+  second: u8,
+) {
+  garden = if each(true, false) { any_garden(picks) } else { garden_without_loops(picks) }
+  (a, b) = (PalmId(first % 9), PalmId(second % 9))
+  picture = picture_of(garden, "/P{a}\ra/P{b}\rb")
+  for id, point in picture.find_palms(garden) {
+    (symbol, color) = expected_look(garden, id, a, b)
+    expect picture.look_of(point) == (symbol, color, color)
+  }
+}
+
+test "one mark colors all of its ancestors, and no others" (picks: [Picks; 9], chosen: u8) {
+  garden = if each(true, false) { any_garden(picks) } else { garden_without_loops(picks) }
+  (key, color) = each(("a", tui.Color.cyan), ("b", tui.Color.magenta))
+  marked = PalmId(chosen % 9)
+  picture = picture_of(garden, "/P{marked}\r{key}")
+  for id, point in picture.find_palms(garden) {
+    expect (picture.look_of(point).1 == color) == is_in_lineage(garden, id, marked)
+  }
+}
