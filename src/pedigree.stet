@@ -2,7 +2,10 @@
 //
 // A palm has no generation if it's recorded as its own ancestor, or descends from one that is. Only
 // a palm that has a generation is given any figures.
+part proofs/pedigree
+
 import graph
+import ./lineage { depends_on_loop, is_or_descends_from, is_own_ancestor }
 
 // A palm's position in `Pedigree.palms`.
 pub type PalmId = Size
@@ -43,7 +46,15 @@ pub type Pedigree {
   pub readonly loops: List<List<PalmId>>,
   loop_numbers: Map<PalmId, Size>,
 }
+  claim parents_are_listed(@palms)
   claim parents_come_first(@palms, @generations)
+  claim every id in 0..@palms.size { @generations[id] == due_generation(@palms[id], @generations) }
+
+pub spec fn parents_are_listed(palms: [Palm]) -> Bool {
+  every palm in palms {
+    (palm.seed else 0) < palms.size and (palm.pollen else 0) < palms.size
+  }
+}
 
 pub spec fn comes_before(generations: [Size?], parent: PalmId?, generation: Int) -> Bool {
   id = parent else return true
@@ -60,8 +71,21 @@ pub spec fn parents_come_first(palms: [Palm], generations: [Size?]) -> Bool {
   }
 }
 
-// Every parent has to be a position in `palms`.
+// The earliest generation that an offspring of this parent can be in.
+pub spec fn due_after(parent: PalmId?, generations: [Size?]) -> Int? {
+  id = parent else return 0
+  (try try generations.get(id)) + 1
+}
+
+// A palm is due a generation unless one of its known parents has none.
+pub spec fn due_generation(palm: Palm, generations: [Size?]) -> Int? {
+  max(try due_after(palm.seed, generations), try due_after(palm.pollen, generations))
+}
+
 pub fn Pedigree.new(take palms: List<Palm>) -> Pedigree {
+  require palms.all(palm => (palm.seed else 0) < palms.size and (palm.pollen else 0) < palms.size)
+  claim result.palms == old palms
+
   ancestry = graph.Graph.of(palms, (edges, palm) => {
     for parent in palm.parents() { edges.add(parent) }
   })
@@ -89,16 +113,59 @@ pub fn Pedigree.new(take palms: List<Palm>) -> Pedigree {
 // A palm gets a generation only once its parents have theirs, which never happens on a loop.
 fn find_generations(palms: [Palm], parents_first: [u32]) -> List<Size?> {
   claim parents_come_first(palms, result)
+  claim every id in 0..palms.size { result[id] == due_generation(palms[id], result) }
 
   var generations = List<Size?>.filled(palms.size, none)
   for id in parents_first {
-    if generations[id] is not none { panic("each palm is in one component") }
-    after_seed = first_generation_after(generations, palms[id].seed) else continue
-    after_pollen = first_generation_after(generations, palms[id].pollen) else continue
-    generations[id] = max(after_seed, after_pollen)
+    invariant are_due(palms, generations)
+
+    give_generation(palms, id, edit generations)
+  }
+
+  // The library doesn't prove its order, so nobody's figures are withheld on its word alone.
+  while first_overlooked(palms, generations) is some(id) {
+    invariant are_due(palms, generations)
+
+    give_generation(palms, id, edit generations)
   }
 
   generations
+}
+
+// Each generation that's been given so far is the one that's due.
+spec fn are_due(palms: [Palm], generations: [Size?]) -> Bool {
+  generations.size == palms.size and every id in 0..palms.size {
+    generations[id] is none or generations[id] == due_generation(palms[id], generations)
+  }
+}
+
+fn give_generation(palms: [Palm], id: PalmId, edit generations: List<Size?>) {
+  proved require are_due(palms, generations)
+  claim are_due(palms, generations)
+
+  generations[id] = generation_of(palms[id], generations)
+}
+
+// Returns a palm that has no generation, though it's due one.
+fn first_overlooked(palms: [Palm], generations: [Size?]) -> PalmId? {
+  claim if result is none and generations.size == palms.size {
+    every id in 0..palms.size {
+      generations[id] is not none or due_generation(palms[id], generations) is none
+    }
+  }
+
+  for id, palm in palms {
+    if generations[id] is none and generation_of(palm, generations) is not none { return id }
+  }
+
+  none
+}
+
+fn generation_of(palm: Palm, generations: [Size?]) -> Size? {
+  claim result == due_generation(palm, generations)
+
+  after_seed = try first_generation_after(generations, palm.seed)
+  max(after_seed, try first_generation_after(generations, palm.pollen))
 }
 
 fn first_generation_after(generations: [Size?], parent: PalmId?) -> Size? {
@@ -107,6 +174,26 @@ fn first_generation_after(generations: [Size?], parent: PalmId?) -> Size? {
 }
 
 pub fn Pedigree.has_figures(self, id: PalmId) -> Bool { @generations[id] is not none }
+
+// Figures are withheld from the palms that are their own ancestors and from their descendants, and
+// from no others.
+pub proof fn only_loops_withhold_figures(pedigree: Pedigree, id: PalmId) {
+  require id < pedigree.palms.size
+  claim pedigree.has_figures(id) == not depends_on_loop(pedigree.palms, id)
+
+  if pedigree.has_figures(id) {
+    prove every looped in 0..pedigree.palms.size {
+      not (is_own_ancestor(pedigree.palms, looped)
+        and is_or_descends_from(pedigree.palms, id, looped))
+    } by {
+      ancestors_are_no_later(pedigree.palms, pedigree.generations, id, looped)
+      loops_have_no_generation(pedigree.palms, pedigree.generations, looped)
+    }
+  } else {
+    lineage.is_in_own_lineage(pedigree.palms, id)
+    leads_to_a_loop(pedigree, id, id, [])
+  }
+}
 
 // Returns a position in `loops`, if the palm is its own ancestor.
 pub fn Pedigree.loop_of(self, id: PalmId) -> Size? { @loop_numbers.get(id) }
@@ -141,14 +228,4 @@ pub proof fn figures_never_depend_on_a_loop(pedigree: Pedigree, line: [PalmId], 
 
   if i > 0 { generations_fall(pedigree, line, 0, i) }
   generations_fall(pedigree, line, i, j)
-}
-
-proof fn generations_fall(pedigree: Pedigree, line: [PalmId], i: Size, j: Size) {
-  require is_line_of_ancestors(pedigree.palms, line), i < j < line.size
-  decreases j
-  claim if pedigree.generations[line[i]] is some(generation) {
-    comes_before(pedigree.generations, line[j], generation)
-  }
-
-  if i + 1 < j { generations_fall(pedigree, line, i, j - 1) }
 }

@@ -33,3 +33,8 @@ test "loops, ancestors and who has figures agree with a plain search" (picks: Li
   expect_plain_answers(any_garden(picks.first_items(14)))
   expect_plain_answers(garden_without_loops(picks.first_items(14)))
 }
+
+test "the generations don't depend on the order that's proposed" (picks: [Picks; 8], order: [u8]) {
+  garden = if each(true, false) { any_garden(picks) } else { garden_without_loops(picks) }
+  expect find_generations(garden.palms, order.map(id => u32(id % 8))) == garden.generations
+}

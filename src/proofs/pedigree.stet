@@ -1,0 +1,78 @@
+// Why loops, and only loops, leave palms without a generation.
+part of pedigree
+
+proof fn generations_fall(pedigree: Pedigree, line: [PalmId], i: Size, j: Size) {
+  require is_line_of_ancestors(pedigree.palms, line), i < j < line.size
+  decreases j
+  claim if pedigree.generations[line[i]] is some(generation) {
+    comes_before(pedigree.generations, line[j], generation)
+  }
+
+  if i + 1 < j { generations_fall(pedigree, line, i, j - 1) }
+}
+
+spec fn is_in_or_before(generations: [Size?], id: PalmId, latest: Int) -> Bool {
+  id < generations.size and generations[id] is some(generation) and generation <= latest
+}
+
+pub proof fn ancestors_are_no_later(
+  palms: [Palm],
+  generations: [Size?],
+  palm: PalmId?,
+  ancestor: PalmId,
+) {
+  require parents_come_first(palms, generations)
+  claim if palm is none { not is_or_descends_from(palms, palm, ancestor) }
+  claim if palm is some(id) and id < palms.size and generations[id] is some(generation) {
+    if is_or_descends_from(palms, palm, ancestor) {
+      is_in_or_before(generations, ancestor, generation)
+    }
+  }
+
+  latest = generations.get(palm else 0) else none
+  lineage.holds_for_ancestors(
+    palms,
+    palm,
+    ancestor,
+    id => is_in_or_before(generations, id, latest else 0),
+  )
+}
+
+proof fn loops_have_no_generation(palms: [Palm], generations: [Size?], id: PalmId) {
+  require parents_come_first(palms, generations)
+  claim if is_own_ancestor(palms, id) { generations[id] is none }
+
+  if id < palms.size {
+    ancestors_are_no_later(palms, generations, palms[id].seed, id)
+    ancestors_are_no_later(palms, generations, palms[id].pollen, id)
+  }
+}
+
+// A palm that has no generation has a parent that has none. Going back by such parents never ends,
+// so it comes to a palm for the second time. It began at `start`, and has come by `passed` to `id`.
+proof fn leads_to_a_loop(pedigree: Pedigree, start: PalmId, id: PalmId, passed: [PalmId]) {
+  spec palms = pedigree.palms
+
+  require id < palms.size, pedigree.generations[id] is none, is_or_descends_from(palms, start, id)
+  require passed.all_distinct(each => each)
+  require every each in passed { each < palms.size and lineage.is_ancestor(palms, id, each) }
+  decreases max(palms.size - passed.size, 0)
+
+  claim depends_on_loop(palms, start)
+
+  if not passed.has(id) {
+    pigeonhole_in_range(passed + [id], each => each, 0, palms.size)
+    is_by_seed = due_after(palms[id].seed, pedigree.generations) is none
+    parent = (if is_by_seed { palms[id].seed } else { palms[id].pollen }) else 0
+    prove pedigree.generations[id] == due_generation(palms[id], pedigree.generations)
+    prove palms[id].seed == parent or palms[id].pollen == parent
+    lineage.is_in_own_lineage(palms, parent)
+    lineage.reaches_parent(palms, start, id, parent)
+    prove every each in passed { lineage.is_ancestor(palms, parent, each) } by {
+      lineage.reaches_parent(palms, palms[each].seed, id, parent)
+      lineage.reaches_parent(palms, palms[each].pollen, id, parent)
+    }
+
+    leads_to_a_loop(pedigree, start, parent, passed + [id])
+  }
+}
