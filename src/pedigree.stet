@@ -49,6 +49,8 @@ pub type Pedigree {
   claim parents_are_listed(@palms)
   claim parents_come_first(@palms, @generations)
   claim every id in 0..@palms.size { @generations[id] == due_generation(@palms[id], @generations) }
+  claim has_every_loop(@palms, @loops, @loop_numbers)
+  claim none_have_generations(@loops, @generations)
 
 pub spec fn parents_are_listed(palms: [Palm]) -> Bool {
   every palm in palms {
@@ -82,6 +84,22 @@ pub spec fn due_generation(palm: Palm, generations: [Size?]) -> Int? {
   max(try due_after(palm.seed, generations), try due_after(palm.pollen, generations))
 }
 
+spec fn is_listed(id: PalmId, loops: [List<PalmId>], loop_numbers: Map<PalmId, Size>) -> Bool {
+  loop_numbers.get(id) is some(number) and number < loops.size and loops[number].has(id)
+}
+
+spec fn has_every_loop(palms: [Palm], loops: [List<PalmId>], numbers: Map<PalmId, Size>) -> Bool {
+  every id in 0..palms.size {
+    if is_own_ancestor(palms, id) { is_listed(id, loops, numbers) }
+  }
+}
+
+spec fn none_have_generations(loops: [List<PalmId>], generations: [Size?]) -> Bool {
+  every members in loops {
+    every id in members { id < generations.size and generations[id] is none }
+  }
+}
+
 pub fn Pedigree.new(take palms: List<Palm>) -> Pedigree {
   require palms.all(palm => (palm.seed else 0) < palms.size and (palm.pollen else 0) < palms.size)
   claim result.palms == old palms
@@ -92,23 +110,54 @@ pub fn Pedigree.new(take palms: List<Palm>) -> Pedigree {
 
   // The components come parents first.
   components = ancestry.strongly_connected_components()
-  var loops = List<List<PalmId>>()
-  for component in 0..components.count {
-    members = components.members(component)
-    if ancestry.is_on_cycle(components, members[0]) {
-      loops.push(members.map(member => PalmId(member)).sorted())
-    }
-  }
-
-  loops.sort()
-  var loop_numbers = Map<PalmId, Size>()
-  for number, members in loops {
-    for member in members { loop_numbers[member] = number }
-  }
-
   generations = find_generations(palms, components.order)
+  (loops, loop_numbers) = find_loops(palms, generations, components.labels)
   Pedigree { palms, generations, loops, loop_numbers }
 }
+
+// Returns the loops, and each looped palm's position among them. A parent's component is never
+// numbered after its offspring's, so a loop stays within one. The library doesn't prove that, so
+// it's checked here.
+fn find_loops(
+  palms: [Palm],
+  generations: [Size?],
+  components: [u32],
+) -> (List<List<PalmId>>, Map<PalmId, Size>) {
+  proved require parents_come_first(palms, generations), components.size == palms.size
+  claim has_every_loop(palms, result.0, result.1)
+  claim none_have_generations(result.0, generations)
+
+  var loops = List<List<PalmId>>(), loop_numbers = Map<PalmId, Size>()
+  var by_component = Map<u32, Size>()
+  for id, palm in palms {
+    invariant none_have_generations(loops, generations)
+    invariant every other in 0..id {
+      generations[other] is not none
+        or last_component(palms[other], components) < components[other]
+        or last_component(palms[other], components) == components[other]
+          and is_listed(other, loops, loop_numbers)
+    }
+
+    if generations[id] is not none { continue }
+    last = max(component_of(palm.seed, components), component_of(palm.pollen, components))
+    if last > components[id] { panic("the components come parents first") }
+    if last < components[id] { continue }
+    number = by_component.get_or_insert(components[id], loops.size)
+    if number == loops.size { loops.push([]) }
+    loops[number].push(id)
+    loop_numbers[id] = number
+  }
+
+  prove every id in 0..palms.size {
+    if is_own_ancestor(palms, id) { is_listed(id, loops, loop_numbers) }
+  } by {
+    loops_stay_in_a_component(palms, generations, components, id)
+  }
+
+  (loops, loop_numbers)
+}
+
+fn component_of(parent: PalmId?, components: [u32]) -> Int { components[parent else return -1] }
 
 // A palm gets a generation only once its parents have theirs, which never happens on a loop.
 fn find_generations(palms: [Palm], parents_first: [u32]) -> List<Size?> {
@@ -196,7 +245,11 @@ pub proof fn only_loops_withhold_figures(pedigree: Pedigree, id: PalmId) {
 }
 
 // Returns a position in `loops`, if the palm is its own ancestor.
-pub fn Pedigree.loop_of(self, id: PalmId) -> Size? { @loop_numbers.get(id) }
+pub fn Pedigree.loop_of(self, id: PalmId) -> Size? {
+  claim if is_own_ancestor(@palms, id) { result is some(number) and @loops[number].has(id) }
+
+  @loop_numbers.get(id)
+}
 
 // If a palm has no figures, returns a palm on a loop that's to blame, which may be itself.
 pub fn Pedigree.loop_behind(self, id: PalmId) -> PalmId? {

@@ -38,3 +38,13 @@ test "the generations don't depend on the order that's proposed" (picks: [Picks;
   garden = if each(true, false) { any_garden(picks) } else { garden_without_loops(picks) }
   expect find_generations(garden.palms, order.map(id => u32(id % 8))) == garden.generations
 }
+
+test "two palms are on the same loop only if each is the other's ancestor" (picks: [Picks; 10]) {
+  garden = any_garden(picks)
+  for a in 0..10 {
+    for b in 0..10 {
+      expect (garden.loop_of(a) is not none and garden.loop_of(a) == garden.loop_of(b))
+        == (is_ancestor(garden, a, b) and is_ancestor(garden, b, a))
+    }
+  }
+}

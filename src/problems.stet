@@ -2,6 +2,7 @@
 import extra/term_ui as ui
 import extra/tui { Style }
 import ./finder { Outcome }
+import ./lineage { is_own_ancestor }
 import ./pedigree { PalmId, Pedigree, Side }
 
 pub const warning_style = Style { color: :red, bold: true }
@@ -12,6 +13,13 @@ type Problem = own_ancestor(PalmId) | no_row(PalmId)
 pub type Problems { all: List<Problem>, own_ancestors: Size, without_figures: Size }
 
 pub fn Problems.new(pedigree: Pedigree) -> Problems {
+  // Each palm that's its own ancestor is in the report, and the banner is shown.
+  claim every id in 0..pedigree.palms.size {
+    if is_own_ancestor(pedigree.palms, id) {
+      result.all.has(:own_ancestor(id)) and result.own_ancestors > 0
+    }
+  }
+
   var all = pedigree.loops.flat_map(members => members.map(palm => Problem.own_ancestor(palm)))
   own_ancestors = all.size
   for id, palm in pedigree.palms {

@@ -76,3 +76,49 @@ proof fn leads_to_a_loop(pedigree: Pedigree, start: PalmId, id: PalmId, passed: 
     leads_to_a_loop(pedigree, start, parent, passed + [id])
   }
 }
+
+// The later of the components of a palm's parents.
+spec fn last_component(palm: Palm, components: [u32]) -> Int {
+  max(component_at(palm.seed, components), component_at(palm.pollen, components))
+}
+
+spec fn component_at(parent: PalmId?, components: [u32]) -> Int {
+  if parent is some(id) and id < components.size { Int(components[id]) } else { -1 }
+}
+
+// Only the components of palms that have no generation are checked.
+spec fn is_in_or_before_component(
+  generations: [Size?],
+  components: [u32],
+  id: PalmId,
+  last: Int,
+) -> Bool {
+  generations.get(id) is some(some(_)) or component_at(id, components) <= last
+}
+
+// Going back never leads to a later component, so a way back to the same palm stays in one.
+proof fn loops_stay_in_a_component(
+  palms: [Palm],
+  generations: [Size?],
+  components: [u32],
+  id: PalmId,
+) {
+  require parents_come_first(palms, generations), components.size == palms.size, id < palms.size
+  require every other in 0..palms.size {
+    generations[other] is not none or last_component(palms[other], components) <= components[other]
+  }
+
+  claim if is_own_ancestor(palms, id) {
+    generations[id] is none and last_component(palms[id], components) == components[id]
+  }
+
+  loops_have_no_generation(palms, generations, id)
+  last = last_component(palms[id], components)
+  prove every parent in [palms[id].seed, palms[id].pollen] {
+    if is_or_descends_from(palms, parent, id) and generations[id] is none { components[id] <= last }
+  } by {
+    lineage.holds_for_ancestors(palms, parent, id, other => {
+      is_in_or_before_component(generations, components, other, last)
+    })
+  }
+}
