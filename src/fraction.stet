@@ -11,9 +11,17 @@ pub spec fn Fraction.in_parts(self, scale: Int) -> Int {
   @numerator.value() * power(2, max(scale - @halvings, 0))
 }
 
-pub fn zero() -> Fraction { Fraction { numerator: Nat.from_u64(0), halvings: 0 } }
+pub fn zero() -> Fraction {
+  claim result.numerator.value() == 0 and result.halvings == 0
 
-pub fn one() -> Fraction { Fraction { numerator: Nat.from_u64(1), halvings: 0 } }
+  Fraction { numerator: Nat.from_u64(0), halvings: 0 }
+}
+
+pub fn one() -> Fraction {
+  claim result.numerator.value() == 1 and result.halvings == 0
+
+  Fraction { numerator: Nat.from_u64(1), halvings: 0 }
+}
 
 pub fn Fraction.is_zero(self) -> Bool { @numerator.is_zero() }
 
@@ -53,25 +61,60 @@ proof fn powers_multiply(m: Int, n: Int) {
 }
 
 pub fn Fraction.mul(self, other: Fraction) -> Fraction {
+  claim result.halvings == @halvings + other.halvings
+  claim result.numerator.value() == @numerator.value() * other.numerator.value()
+
   Fraction { numerator: @numerator.mul(other.numerator), halvings: @halvings + other.halvings }
 }
 
 // Returns one minus this, or none if this is more than one.
 pub fn Fraction.complement(self) -> Fraction? {
+  claim (result is none) == (@numerator.value() > power(2, @halvings))
+  claim if result is some(rest) {
+    rest.halvings == @halvings
+      and rest.numerator.value() == power(2, @halvings) - @numerator.value()
+  }
+
   numerator = try one().numerator_at(@halvings).checked_sub(@numerator)
   Fraction { numerator, halvings: @halvings }
 }
 
 // Returns -1, 0 or 1, as this is less than, equal to or greater than `other`.
 pub fn Fraction.compare(self, other: Fraction) -> Int {
+  spec scale = max(@halvings, other.halvings)
+  claim (result < 0) == (@in_parts(scale) < other.in_parts(scale))
+  claim (result > 0) == (@in_parts(scale) > other.in_parts(scale))
+
   halvings = max(@halvings, other.halvings)
   @numerator_at(halvings).compare(other.numerator_at(halvings))
 }
 
 // Returns the same value in lowest terms.
 pub fn Fraction.reduced(self) -> Fraction {
-  twos = min(@numerator.trailing_zeros() else return zero(), @halvings)
+  claim result.halvings <= @halvings and result.in_parts(@halvings) == @numerator.value()
+  claim result.halvings == 0 or result.numerator.value() % 2 == 1
+
+  // This doesn't use `trailing_zeros`, since nothing is proved about that.
+  var twos: Size = 0
+  while twos < @halvings and not @numerator.has_bit(twos) {
+    invariant twos <= @halvings
+    invariant @numerator.value() / power(2, twos) * power(2, twos) == @numerator.value()
+
+    proof halves_again(@numerator.value(), twos)
+    twos += 1
+  }
+
   Fraction { numerator: @numerator.shr(twos), halvings: @halvings - twos }
+}
+
+proof fn halves_again(whole: Int, twos: Int) {
+  spec rest = whole / power(2, twos)
+
+  require whole >= 0, twos >= 0, rest * power(2, twos) == whole, rest % 2 == 0
+
+  claim whole / power(2, twos + 1) * power(2, twos + 1) == whole
+
+  prove whole == rest / 2 * power(2, twos + 1)
 }
 
 // Returns the fraction in lowest terms, such as "3/8", "0" or "1".
@@ -83,6 +126,10 @@ pub fn Fraction.exact(self) -> Text {
 
 // Returns this part of `whole`, to the nearest whole number. A tie goes up.
 pub fn Fraction.part_of(self, whole: u32) -> Int {
+  spec denominator = power(2, @halvings)
+  spec error = result * denominator - @numerator.value() * whole
+  claim -denominator < 2 * error <= denominator
+
   doubled = @numerator.mul(Nat.from_u64(2 * u64(whole))).shr(@halvings)
   Int(doubled.add(Nat.from_u64(1)).shr(1).to_u64() else panic("no figure is more than one"))
 }
