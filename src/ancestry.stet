@@ -1,6 +1,9 @@
 // Follows genes back through the pedigree, to say what share of them comes from each ancestor.
+part proofs/ancestry
+
 import big { power }
 import ./fraction { Fraction }
+import ./heredity { parts_through, scale_for }
 import ./pedigree { Palm, PalmId, Pedigree, Side, comes_before }
 
 // The chance that a copy of a gene came down through `palm`, by any path.
@@ -16,31 +19,117 @@ fn Contribution.new(pedigree: Pedigree, palm: PalmId, take share: Fraction) -> C
   Contribution { palm, generation, share }
 }
 
-// Every share in an offspring of `a` and `b` is a whole number of parts, if 2^this make one.
-pub spec fn scale_for(pedigree: Pedigree, a: PalmId, b: PalmId) -> Int {
-  max(pedigree.generations[a] else 0, pedigree.generations[b] else 0) + 2
+// The chance that a copy of a gene in an offspring of `a` and `b` came down through `ancestor`.
+pub spec fn parts_given(pedigree: Pedigree, ancestor: PalmId, a: PalmId, b: PalmId) -> Int {
+  parts_through(pedigree.palms, ancestor, a, scale_for(pedigree) - 1)
+    + parts_through(pedigree.palms, ancestor, b, scale_for(pedigree) - 1)
+}
+
+// Each palm that gives anything to the offspring is listed once, with exactly what it gives.
+pub spec fn are_contributions(
+  pedigree: Pedigree,
+  a: PalmId,
+  b: PalmId,
+  paths: [Contribution],
+) -> Bool {
+  paths.strictly_sorted(comes_first)
+    and (every path in paths {
+      fits(pedigree, path)
+        and path.share.in_parts(scale_for(pedigree)) == parts_given(pedigree, path.palm, a, b)
+    })
+    and every id in 0..pedigree.palms.size {
+      parts_given(pedigree, id, a, b) == 0 or paths.any(path => path.palm == id)
+    }
 }
 
 // The share can be halved for each generation that's left, and once more for an unknown parent.
-spec fn fits(pedigree: Pedigree, path: Contribution, scale: Int) -> Bool {
+pub spec fn fits(pedigree: Pedigree, path: Contribution) -> Bool {
   path.palm < pedigree.palms.size
     and pedigree.generations[path.palm] == path.generation
-    and path.share.halvings + path.generation < scale
+    and path.share.numerator.value() > 0
+    and path.share.halvings + path.generation < scale_for(pedigree)
 }
 
-// The parts of a contribution that come from the palm's unknown parents, if it has any.
-spec fn parts_ending_at(palms: [Palm], path: Contribution, scale: Int) -> Int {
-  palm = palms.get(path.palm) else return 0
-  half = path.share.in_parts(scale - 1)
-  (if palm.seed is none { half } else { 0 }) + (if palm.pollen is none { half } else { 0 })
+// Returns what `a`, `b` and each of their ancestors give to an offspring of the two, in the order
+// of `comes_first`. Both have to have figures.
+pub fn contributions(pedigree: Pedigree, a: PalmId, b: PalmId) -> List<Contribution> {
+  require pedigree.has_figures(a), pedigree.has_figures(b)
+  claim are_contributions(pedigree, a, b, result)
+  claim parts_ended(pedigree, result) == power(2, scale_for(pedigree))
+
+  var waiting = Heap<Contribution>(), found = List<Contribution>()
+  pass_half_to(a, pedigree, fraction.one(), edit waiting)
+  pass_half_to(b, pedigree, fraction.one(), edit waiting)
+  while take_next(pedigree, edit waiting) is some(path) {
+    invariant is_queue(pedigree, waiting.items()) and all_fit(pedigree, found)
+    invariant found.strictly_sorted(comes_first)
+    invariant if found.last() is some(last) { all_come_after(last, waiting.items()) }
+
+    // No part is lost or counted twice, in all or on the way to any one palm.
+    invariant parts_in(pedigree, waiting.items()) + parts_ended(pedigree, found)
+      == power(2, scale_for(pedigree))
+    invariant every id: PalmId {
+      parts_bound_for(pedigree, id, waiting.items()) + parts_found_at(pedigree, id, found)
+        == parts_given(pedigree, id, a, b)
+    }
+
+    pass_to_parents(pedigree, path, edit waiting)
+    found.push(path)
+  }
+
+  proof each_is_found_once(pedigree, a, b, found)
+  found
 }
 
-spec fn parts_ended(pedigree: Pedigree, paths: [Contribution], scale: Int) -> Int {
-  paths.sum(path => parts_ending_at(pedigree.palms, path, scale))
+// Takes out all the paths that have come to the next palm, and adds them up. That's done before its
+// parents are visited, since there can be exponentially many.
+fn take_next(_pedigree: Pedigree, edit waiting: Heap<Contribution>) -> Contribution? {
+  spec before = (old waiting).items()
+  proved require is_queue(_pedigree, before)
+  claim is_queue(_pedigree, waiting.items())
+  claim if result is none { before.is_empty() and waiting.is_empty() }
+  claim if result is some(path) {
+    is_taken_from(_pedigree, before, path, waiting.items())
+      and all_come_after(path, waiting.items())
+  }
+
+  var path = try waiting.pop(comes_first)
+  while waiting.peek()?.palm == path.palm {
+    invariant is_queue(_pedigree, waiting.items())
+    invariant is_taken_from(_pedigree, before, path, waiting.items())
+    invariant every each in waiting.items() { not comes_first(each, path) }
+
+    other = waiting.pop(comes_first) else panic("it was just seen")
+    merged = Contribution { ..path, share: path.share.add(other.share) }
+    proof merging_keeps_parts(_pedigree, path, other, merged)
+    path = merged
+  }
+
+  proof heap_root_is_minimum(waiting.items(), comes_first)
+  path
 }
 
-spec fn parts_in(waiting: Heap<Contribution>, scale: Int) -> Int {
-  waiting.items().sum(path => path.share.in_parts(scale))
+fn pass_to_parents(pedigree: Pedigree, path: Contribution, edit waiting: Heap<Contribution>) {
+  spec before = (old waiting).items()
+  proved require is_queue(pedigree, before), fits(pedigree, path), all_come_after(path, before)
+  claim is_queue(pedigree, waiting.items()) and all_come_after(path, waiting.items())
+  claim parts_in(pedigree, waiting.items()) + parts_ending_at(pedigree, path)
+    == parts_in(pedigree, before) + path.share.in_parts(scale_for(pedigree))
+  claim every id: PalmId {
+    parts_bound_for(pedigree, id, waiting.items()) + parts_at(pedigree, id, path)
+      == parts_bound_for(pedigree, id, before) + parts_reaching(pedigree, id, path)
+  }
+
+  palm = pedigree.palms[path.palm]
+
+  // Each half goes back at least one generation, so there's still room to halve it.
+  prove comes_before(pedigree.generations, palm.seed, path.generation)
+    and comes_before(pedigree.generations, palm.pollen, path.generation)
+  pass_half_to(palm.seed, pedigree, path.share, edit waiting)
+  pass_half_to(palm.pollen, pedigree, path.share, edit waiting)
+
+  // The share splits into two exact halves.
+  proof splitting_keeps_parts(pedigree, path)
 }
 
 fn pass_half_to(
@@ -49,67 +138,22 @@ fn pass_half_to(
   share: Fraction,
   edit waiting: Heap<Contribution>,
 ) {
-  claim every scale: Int {
-    parts_in(waiting, scale)
-      == parts_in(old waiting, scale) + if parent is none { 0 } else { share.in_parts(scale - 1) }
+  spec before = (old waiting).items()
+  spec scale = scale_for(pedigree)
+  proved require is_queue(pedigree, before), share.numerator.value() > 0
+  proved require comes_before(pedigree.generations, parent, scale - share.halvings - 1)
+  claim is_queue(pedigree, waiting.items())
+  claim every each in waiting.items() { each.palm == parent or before.has(each) }
+  claim parts_in(pedigree, waiting.items())
+    == parts_in(pedigree, before) + if parent is none { 0 } else { share.in_parts(scale - 1) }
+  claim every id: PalmId {
+    parts_bound_for(pedigree, id, waiting.items())
+      == parts_bound_for(pedigree, id, before) + half_reaching(pedigree, id, parent, share)
   }
 
   if parent is some(id) {
     waiting.push(Contribution(pedigree, id, share.half()), comes_first)
   }
-}
-
-// Returns what `a`, `b` and each of their ancestors give to an offspring of the two, in the order
-// of `comes_first`. Both have to have figures.
-pub fn contributions(pedigree: Pedigree, a: PalmId, b: PalmId) -> List<Contribution> {
-  require pedigree.has_figures(a), pedigree.has_figures(b)
-  spec scale = scale_for(pedigree, a, b)
-  claim every path in result { fits(pedigree, path, scale) }
-  claim parts_ended(pedigree, result, scale) == power(2, scale)
-
-  var waiting = Heap<Contribution>(), found = List<Contribution>()
-  pass_half_to(a, pedigree, fraction.one(), edit waiting)
-  pass_half_to(b, pedigree, fraction.one(), edit waiting)
-
-  // The paths to an ancestor are added up before its parents are visited, since there can be
-  // exponentially many of them.
-  while waiting.pop(comes_first) is some(path) {
-    invariant every each in waiting.items() { fits(pedigree, each, scale) }
-    invariant parts_in(waiting, scale) + parts_ended(pedigree, found, scale) == power(2, scale)
-
-    spec rest = parts_in(waiting, scale)
-    spec parts = path.share.in_parts(scale)
-    prove rest + parts + parts_ended(pedigree, found, scale) == power(2, scale)
-    if waiting.peek()?.palm == path.palm {
-      other = waiting.pop(comes_first) else panic("it was just seen")
-      share = path.share.add(other.share)
-      prove share.in_parts(scale) == parts + other.share.in_parts(scale) by {
-        fraction.rescale(path.share, share.halvings, scale)
-        fraction.rescale(other.share, share.halvings, scale)
-      }
-
-      prove parts_in(waiting, scale) == rest - other.share.in_parts(scale)
-      waiting.push(Contribution { ..path, share }, comes_first)
-      prove parts_in(waiting, scale) == rest + parts
-      continue
-    }
-
-    palm = pedigree.palms[path.palm]
-
-    // The share splits into two exact halves.
-    prove 2 * path.share.in_parts(scale - 1) == parts
-
-    // Each half goes back at least one generation, so there's still room to halve it.
-    prove comes_before(pedigree.generations, palm.seed, path.generation)
-      and comes_before(pedigree.generations, palm.pollen, path.generation)
-    prove every each in waiting.items() { fits(pedigree, each, scale) }
-    pass_half_to(palm.seed, pedigree, path.share, edit waiting)
-    prove every each in waiting.items() { fits(pedigree, each, scale) }
-    pass_half_to(palm.pollen, pedigree, path.share, edit waiting)
-    found.push(path)
-  }
-
-  found
 }
 
 // Where the records of a gene's descent end.
@@ -137,15 +181,15 @@ pub spec fn add_up_to_one(shares: [Share], scale: Int) -> Bool {
 // change them, so pass one palm twice to get its own.
 pub fn founder_shares(pedigree: Pedigree, a: PalmId, b: PalmId) -> List<Share>? {
   claim (result is not none) == (pedigree.has_figures(a) and pedigree.has_figures(b))
-  claim if result is some(shares) { add_up_to_one(shares, scale_for(pedigree, a, b)) }
+  claim if result is some(shares) { add_up_to_one(shares, scale_for(pedigree)) }
 
   if not (pedigree.has_figures(a) and pedigree.has_figures(b)) { return none }
-  spec scale = scale_for(pedigree, a, b)
+  spec scale = scale_for(pedigree)
   ancestors = contributions(pedigree, a, b)
   var shares = List<Share>()
   for at, contribution in reverse ancestors {
     invariant shares.sum(entry => entry.share.in_parts(scale))
-      == parts_ended(pedigree, ancestors[at..], scale)
+      == parts_ended(pedigree, ancestors[at..])
 
     if share_ending_at(pedigree.palms[contribution.palm], contribution) is some(share) {
       shares.push(share)

@@ -1,0 +1,38 @@
+// What the figures mean, by Mendel's rule that a gene comes from either parent with equal chances.
+// This is only for claims, so it's plain, and would be far too slow to run.
+//
+// Claims have no fractions, so a chance is a number of parts, of which 2^scale make one. Half of a
+// chance is then the same chance at a scale that's one less.
+part proofs/heredity
+
+import big { power }
+import ./pedigree { Palm, PalmId, Pedigree, comes_before }
+
+// A scale at which every figure in the pedigree is a whole number of parts.
+pub spec fn scale_for(pedigree: Pedigree) -> Int {
+  opaque
+
+  claim result >= 4
+  claim every generation in pedigree.generations { 2 * (generation else 0) + 4 <= result }
+
+  2 * last_generation(pedigree.generations) + 4
+}
+
+spec fn last_generation(generations: [Size?]) -> Int {
+  claim result >= 0 and every generation in generations { (generation else 0) <= result }
+
+  last = generations.last() else return 0
+  max(last_generation(generations[..generations.size - 1]), last else 0)
+}
+
+// The chance that a copy of a gene in `palm` came down through `ancestor`, which may be itself.
+pub spec fn parts_through(palms: [Palm], ancestor: PalmId, palm: PalmId?, scale: Int) -> Int {
+  decreases max(scale, 0)
+  claim result >= 0
+
+  id = palm else return 0
+  if id == ancestor { return power(2, scale) }
+  if scale <= 0 or id >= palms.size { return 0 }
+  parts_through(palms, ancestor, palms[id].seed, scale - 1)
+    + parts_through(palms, ancestor, palms[id].pollen, scale - 1)
+}
