@@ -3,7 +3,7 @@ part proofs/ancestry
 
 import big { power }
 import ./fraction { Fraction }
-import ./heredity { parts_through, scale_for }
+import ./heredity { palm_of, parts_from, parts_through, scale_for }
 import ./pedigree { Palm, PalmId, Pedigree, Side, comes_before }
 
 // The chance that a copy of a gene came down through `palm`, by any path.
@@ -177,11 +177,44 @@ pub spec fn add_up_to_one(shares: [Share], scale: Int) -> Bool {
     and shares.sum(entry => entry.share.in_parts(scale)) == power(2, scale)
 }
 
+// A founder has no known parent. An unknown parent is the missing one of a palm that has the other.
+pub spec fn is_recorded(palms: [Palm], source: Source) -> Bool {
+  palm = palms.get(palm_of(source)) else return false
+  match source {
+    :founder(_) => palm.seed is none and palm.pollen is none
+    :unknown_parent(_, :seed) => palm.seed is none and palm.pollen is not none
+    :unknown_parent(_, :pollen) => palm.seed is not none and palm.pollen is none
+  }
+}
+
+// The chance that a copy of a gene in an offspring of `a` and `b` came from `source`.
+pub spec fn parts_due(pedigree: Pedigree, source: Source, a: PalmId, b: PalmId) -> Int {
+  parts_from(pedigree.palms, source, a, scale_for(pedigree) - 1)
+    + parts_from(pedigree.palms, source, b, scale_for(pedigree) - 1)
+}
+
+pub spec fn is_due(pedigree: Pedigree, a: PalmId, b: PalmId, entry: Share) -> Bool {
+  parts = entry.share.in_parts(scale_for(pedigree))
+  is_recorded(pedigree.palms, entry.source)
+    and entry.share.halvings <= scale_for(pedigree)
+    and parts == parts_due(pedigree, entry.source, a, b)
+    and parts > 0
+}
+
 // Returns the founder shares of an offspring of `a` and `b`, the largest first. Selfing doesn't
 // change them, so pass one palm twice to get its own.
 pub fn founder_shares(pedigree: Pedigree, a: PalmId, b: PalmId) -> List<Share>? {
   claim (result is not none) == (pedigree.has_figures(a) and pedigree.has_figures(b))
   claim if result is some(shares) { add_up_to_one(shares, scale_for(pedigree)) }
+
+  // Each source that gives anything is listed once, as what it is and with exactly its share.
+  claim if result is some(shares) {
+    shares.all_distinct(entry => entry.source)
+      and (every entry in shares { is_due(pedigree, a, b, entry) })
+      and every source: Source {
+        parts_due(pedigree, source, a, b) == 0 or shares.any(entry => entry.source == source)
+      }
+  }
 
   if not (pedigree.has_figures(a) and pedigree.has_figures(b)) { return none }
   spec scale = scale_for(pedigree)
@@ -190,10 +223,31 @@ pub fn founder_shares(pedigree: Pedigree, a: PalmId, b: PalmId) -> List<Share>? 
   for at, contribution in reverse ancestors {
     invariant shares.sum(entry => entry.share.in_parts(scale))
       == parts_ended(pedigree, ancestors[at..])
+    invariant shares.all_distinct(entry => entry.source)
+    invariant every entry in shares {
+      is_due(pedigree, a, b, entry)
+        and any done in at..ancestors.size { ancestors[done].palm == palm_of(entry.source) }
+    }
+
+    invariant every done in at..ancestors.size {
+      every source: Source {
+        if palm_of(source) == ancestors[done].palm and is_recorded(pedigree.palms, source) {
+          shares.any(entry => entry.source == source)
+        }
+      }
+    }
 
     if share_ending_at(pedigree.palms[contribution.palm], contribution) is some(share) {
+      proof due_is_what_comes_through(pedigree, share.source, a, b)
+      prove is_due(pedigree, a, b, share)
       shares.push(share)
     }
+  }
+
+  prove every source: Source {
+    parts_due(pedigree, source, a, b) == 0 or shares.any(entry => entry.source == source)
+  } by {
+    due_is_what_comes_through(pedigree, source, a, b)
   }
 
   shares.sort_with((first, second) => first.share.compare(second.share) > 0)

@@ -6,6 +6,7 @@
 part proofs/heredity
 
 import big { power }
+import ./ancestry { Source, is_recorded }
 import ./pedigree { Palm, PalmId, Pedigree, comes_before }
 
 // A scale at which every figure in the pedigree is a whole number of parts.
@@ -35,4 +36,22 @@ pub spec fn parts_through(palms: [Palm], ancestor: PalmId, palm: PalmId?, scale:
   if scale <= 0 or id >= palms.size { return 0 }
   parts_through(palms, ancestor, palms[id].seed, scale - 1)
     + parts_through(palms, ancestor, palms[id].pollen, scale - 1)
+}
+
+// The chance that a copy of a gene in `palm` came from `source`.
+pub spec fn parts_from(palms: [Palm], source: Source, palm: PalmId?, scale: Int) -> Int {
+  decreases max(scale, 0)
+
+  id = palm else return 0
+  if scale <= 0 or id >= palms.size { return 0 }
+  (seed, pollen) = (palms[id].seed, palms[id].pollen)
+  if seed is none and pollen is none {
+    return if source == :founder(id) { power(2, scale) } else { 0 }
+  }
+
+  is_own_parent = (seed is none and source == :unknown_parent(id, :seed))
+    or (pollen is none and source == :unknown_parent(id, :pollen))
+  (if is_own_parent { power(2, scale - 1) } else { 0 })
+    + parts_from(palms, source, seed, scale - 1)
+    + parts_from(palms, source, pollen, scale - 1)
 }

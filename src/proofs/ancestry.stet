@@ -147,3 +147,23 @@ proof fn each_is_found_once(pedigree: Pedigree, a: PalmId, b: PalmId, found: [Co
     sum_differs_at(found, at, path => parts_at(pedigree, found[at].palm, path), _ => 0)
   }
 }
+
+proof fn due_is_what_comes_through(pedigree: Pedigree, source: Source, a: PalmId, b: PalmId) {
+  spec scale = scale_for(pedigree)
+  spec due = parts_due(pedigree, source, a, b)
+
+  require a < pedigree.palms.size, b < pedigree.palms.size
+  require pedigree.has_figures(a), pedigree.has_figures(b)
+
+  claim if is_recorded(pedigree.palms, source) {
+    parts_given(pedigree, palm_of(source), a, b)
+      == if source is :founder(_) { due } else { 2 * due }
+  } else {
+    due == 0
+  }
+
+  heredity.source_is_behind_its_palm(pedigree, source, a, scale - 1)
+  heredity.source_is_behind_its_palm(pedigree, source, b, scale - 1)
+  heredity.rescale_through(pedigree, palm_of(source), a, scale - 2, scale - 1)
+  heredity.rescale_through(pedigree, palm_of(source), b, scale - 2, scale - 1)
+}

@@ -44,3 +44,44 @@ pub proof fn none_through_later(pedigree: Pedigree, later: PalmId, palm: PalmId?
     none_through_later(pedigree, later, palms[id].pollen, scale - 1)
   }
 }
+
+// The palm at which the records end.
+pub spec fn palm_of(source: Source) -> PalmId {
+  match source {
+    :founder(id) => id
+    :unknown_parent(id, _) => id
+  }
+}
+
+// A founder is the source of all that comes through it, and an unknown parent of half of what comes
+// through its offspring.
+pub proof fn source_is_behind_its_palm(
+  pedigree: Pedigree,
+  source: Source,
+  palm: PalmId?,
+  scale: Int,
+) {
+  spec palms = pedigree.palms
+
+  require is_by(pedigree, palm, scale - 1)
+  decreases max(scale, 0)
+
+  claim parts_from(palms, source, palm, scale)
+    == if not is_recorded(palms, source) {
+      0
+    } else {
+      parts_through(
+        palms,
+        palm_of(source),
+        palm,
+        if source is :founder(_) { scale } else { scale - 1 },
+      )
+    }
+
+  if palm is some(id) {
+    source_is_behind_its_palm(pedigree, source, palms[id].seed, scale - 1)
+    source_is_behind_its_palm(pedigree, source, palms[id].pollen, scale - 1)
+    none_through_later(pedigree, id, palms[id].seed, scale - 2)
+    none_through_later(pedigree, id, palms[id].pollen, scale - 2)
+  }
+}
