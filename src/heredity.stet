@@ -3,7 +3,7 @@
 //
 // Claims have no fractions, so a chance is a number of parts, of which 2^scale make one. Half of a
 // chance is then the same chance at a scale that's one less.
-part proofs/heredity
+part proofs/heredity, proofs/kinship
 
 import big { power }
 import ./ancestry { Source, is_recorded }
@@ -54,4 +54,32 @@ pub spec fn parts_from(palms: [Palm], source: Source, palm: PalmId?, scale: Int)
   (if is_own_parent { power(2, scale - 1) } else { 0 })
     + parts_from(palms, source, seed, scale - 1)
     + parts_from(palms, source, pollen, scale - 1)
+}
+
+// The chance that a copy of a gene that's drawn from `a`, and one that's drawn from `b`, come from
+// one ancestral copy. That's their kinship, and the inbreeding of their offspring.
+pub spec fn kinship_parts(pedigree: Pedigree, a: PalmId?, b: PalmId?, scale: Int) -> Int {
+  decreases max(scale, 0)
+
+  // An unknown parent is related to nobody.
+  (some(x), some(y)) = (a, b) else return 0
+  if scale <= 0 or max(x, y) >= pedigree.palms.size { return 0 }
+
+  // Half of the time, one palm gives the same copy twice. Otherwise it gives one from each parent.
+  if x == y {
+    palm = pedigree.palms[x]
+    return power(2, scale - 1) + kinship_parts(pedigree, palm.seed, palm.pollen, scale - 1)
+  }
+
+  // The later palm can't be the other's ancestor, so its copy is as if drawn from either parent.
+  (later, other) = if is_later(pedigree, x, y) { (x, y) } else { (y, x) }
+  kinship_parts(pedigree, pedigree.palms[later].seed, other, scale - 1)
+    + kinship_parts(pedigree, pedigree.palms[later].pollen, other, scale - 1)
+}
+
+// Within a generation, any order would do.
+spec fn is_later(pedigree: Pedigree, x: PalmId, y: PalmId) -> Bool {
+  of_x = pedigree.generations.get(x) else none
+  of_y = pedigree.generations.get(y) else none
+  (of_x else 0, x) > (of_y else 0, y)
 }
