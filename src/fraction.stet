@@ -1,5 +1,7 @@
 // Exact fractions. Each generation halves a share of the genes, so every figure in a pedigree has a
 // power of two as its denominator, and a deep pedigree needs more digits than an Int has.
+part proofs/fraction
+
 import big { Nat, power }
 
 // The value is numerator / 2^halvings. It isn't kept in lowest terms, so use `compare` and not
@@ -9,6 +11,12 @@ pub type Fraction { pub readonly numerator: Nat, pub readonly halvings: Size }
 // The value as a number of parts, where 2^scale parts make one. It's exact from `halvings` up.
 pub spec fn Fraction.in_parts(self, scale: Int) -> Int {
   @numerator.value() * power(2, max(scale - @halvings, 0))
+}
+
+// Whether the value is parts / 2^scale.
+pub spec fn Fraction.is_exactly(self, parts: Int, scale: Int) -> Bool {
+  opaque
+  @numerator.value() * power(2, scale) == parts * power(2, @halvings)
 }
 
 pub fn zero() -> Fraction {
@@ -45,19 +53,6 @@ pub fn Fraction.add(self, other: Fraction) -> Fraction {
 
   halvings = max(@halvings, other.halvings)
   Fraction { numerator: @numerator_at(halvings).add(other.numerator_at(halvings)), halvings }
-}
-
-// Counting in smaller parts multiplies their number.
-pub proof fn rescale(value: Fraction, from: Int, to: Int) {
-  require value.halvings <= from <= to
-  claim value.in_parts(to) == value.in_parts(from) * power(2, to - from)
-
-  powers_multiply(from - value.halvings, to - from)
-}
-
-proof fn powers_multiply(m: Int, n: Int) {
-  require m >= 0, n >= 0
-  claim power(2, m + n) == power(2, m) * power(2, n)
 }
 
 pub fn Fraction.mul(self, other: Fraction) -> Fraction {
@@ -105,16 +100,6 @@ pub fn Fraction.reduced(self) -> Fraction {
   }
 
   Fraction { numerator: @numerator.shr(twos), halvings: @halvings - twos }
-}
-
-proof fn halves_again(whole: Int, twos: Int) {
-  spec rest = whole / power(2, twos)
-
-  require whole >= 0, twos >= 0, rest * power(2, twos) == whole, rest % 2 == 0
-
-  claim whole / power(2, twos + 1) * power(2, twos + 1) == whole
-
-  prove whole == rest / 2 * power(2, twos + 1)
 }
 
 // Returns the fraction in lowest terms, such as "3/8", "0" or "1".

@@ -2,8 +2,11 @@
 //
 // It's a sum with one term for each shared ancestor, so it never lists paths or pairs of palms, and
 // its memory grows only with the number of ancestors.
-import ./ancestry { comes_first, contributions }
+part proofs/inbreeding
+
+import ./ancestry { Contribution, comes_first, contributions }
 import ./fraction { Fraction }
+import ./heredity { kinship_parts, palm_variance, parts_through, scale_for, variance_parts }
 import ./pedigree { Palm, PalmId, Pedigree }
 
 // An ancestor of two palms, and the product of its contributions to each.
@@ -11,15 +14,37 @@ type Shared { palm: PalmId, weight: Fraction }
 
 // Returns the shared ancestors, parents first. A palm counts among its own ancestors here.
 fn shared_ancestors(pedigree: Pedigree, a: PalmId, b: PalmId) -> List<Shared> {
+  claim are_shared(pedigree, a, b, result)
+
   to_a = contributions(pedigree, a, a)
   to_b = contributions(pedigree, b, b)
+  proof {
+    selfing_changes_nothing(pedigree, a)
+    selfing_changes_nothing(pedigree, b)
+  }
+
   var shared = List<Shared>(), i = 0, j = 0
   while i < to_a.size and j < to_b.size {
+    invariant 0 <= i <= to_a.size and 0 <= j <= to_b.size
+    invariant shared.all_distinct(ancestor => ancestor.palm)
+    invariant every ancestor in shared {
+      has_weight(pedigree, a, b, ancestor) and any done in 0..i { to_a[done].palm == ancestor.palm }
+    }
+
+    invariant every x in 0..to_a.size {
+      every y in 0..to_b.size {
+        if to_a[x].palm == to_b[y].palm and (x < i or y < j) {
+          shared.any(ancestor => ancestor.palm == to_a[x].palm)
+        }
+      }
+    }
+
     if comes_first(to_a[i], to_b[j]) {
       i += 1
     } else if comes_first(to_b[j], to_a[i]) {
       j += 1
     } else {
+      proof shares_make_weight(pedigree, to_a[i], to_b[j])
       shared.push(Shared { palm: to_a[i].palm, weight: to_a[i].share.mul(to_b[j].share) })
       (i, j) = (i + 1, j + 1)
     }
@@ -32,7 +57,11 @@ fn shared_ancestors(pedigree: Pedigree, a: PalmId, b: PalmId) -> List<Shared> {
 // The inbreeding that's been worked out so far. Full sibs have the same, so it's kept by parents.
 type Families { by_parents: Map<(PalmId, PalmId), Fraction> = Map() }
 
-fn Families.inbreeding_of(self, palm: Palm) -> Fraction {
+fn Families.inbreeding_of(self, _pedigree: Pedigree, palm: Palm) -> Fraction {
+  proved require @are_right(_pedigree)
+  claim is_kinship(_pedigree, palm.seed, palm.pollen, result)
+
+  proof fraction.exact_in_parts(fraction.zero(), scale_for(_pedigree))
   (some(seed), some(pollen)) = (palm.seed, palm.pollen) else return fraction.zero()
   @by_parents.get((seed, pollen)) else panic("parents are worked out first")
 }
@@ -40,37 +69,86 @@ fn Families.inbreeding_of(self, palm: Palm) -> Fraction {
 // How much of a palm's makeup is left to chance by one parent (the Mendelian sampling variance).
 // An inbred parent leaves less, and an unknown one leaves its whole half.
 fn Families.variance_from(self, pedigree: Pedigree, parent: PalmId?) -> Fraction {
+  spec scale = scale_for(pedigree)
+  proved require @are_right(pedigree), heredity.is_by(pedigree, parent, scale)
+  claim result.is_exactly(variance_parts(pedigree, parent), scale)
+
+  proof fraction.exact_in_parts(fraction.one().half(), scale)
   id = parent else return fraction.one().half()
-  outbred = @inbreeding_of(pedigree.palms[id]).complement() else panic("a chance is at most one")
+  inbred = @inbreeding_of(pedigree, pedigree.palms[id])
+  outbred = inbred.complement() else panic("a chance is at most one")
+  proof quarter_is_variance(pedigree, id, inbred, outbred)
   outbred.half().half()
 }
 
-fn Families.kinship(self, pedigree: Pedigree, ancestors: [Shared]) -> Fraction {
+fn Families.variance_of(self, pedigree: Pedigree, id: PalmId) -> Fraction {
+  spec scale = scale_for(pedigree)
+  proved require @are_right(pedigree), heredity.is_by(pedigree, id, scale)
+  claim result.is_exactly(palm_variance(pedigree, id), scale)
+
+  palm = pedigree.palms[id]
+  by_seed = @variance_from(pedigree, palm.seed)
+  by_pollen = @variance_from(pedigree, palm.pollen)
+  spec (p, q) = (variance_parts(pedigree, palm.seed), variance_parts(pedigree, palm.pollen))
+  proof fraction.exact_sum(by_seed, p, by_pollen, q, scale)
+  by_seed.add(by_pollen)
+}
+
+fn Families.kinship(self, pedigree: Pedigree, a: PalmId, b: PalmId) -> Fraction {
+  spec scale = scale_for(pedigree)
+  proved require @are_right(pedigree)
+  claim is_kinship(pedigree, a, b, result)
+
+  ancestors = shared_ancestors(pedigree, a, b)
   var total = fraction.zero()
-  for ancestor in ancestors {
-    palm = pedigree.palms[ancestor.palm]
-    variance = @variance_from(pedigree, palm.seed).add(@variance_from(pedigree, palm.pollen))
-    total = total.add(ancestor.weight.mul(variance))
+  proof fraction.exact_in_parts(total, 3 * scale)
+  for at, ancestor in ancestors {
+    spec so_far = terms_of(pedigree, a, b, ancestors[..at])
+
+    invariant total.is_exactly(so_far, 3 * scale)
+
+    variance = @variance_of(pedigree, ancestor.palm)
+    term = ancestor.weight.mul(variance)
+    proof {
+      (p, q) = (weight_parts(pedigree, a, b, ancestor.palm), palm_variance(pedigree, ancestor.palm))
+      fraction.exact_product(ancestor.weight, p, 2 * scale, variance, q, scale)
+      fraction.exact_sum(total, so_far, term, p * q, 3 * scale)
+    }
+
+    total = total.add(term)
   }
 
-  total.half().reduced()
+  half = total.half()
+  proof {
+    fraction.exact_half(total, terms_of(pedigree, a, b, ancestors), 3 * scale)
+    half_is_kinship(pedigree, a, b, ancestors, half)
+  }
+
+  half.reduced()
+}
+
+// Whether `chance` is exactly the kinship of the two, as heredity.stet defines it.
+pub spec fn is_kinship(pedigree: Pedigree, a: PalmId?, b: PalmId?, chance: Fraction) -> Bool {
+  chance.is_exactly(kinship_parts(pedigree, a, b, scale_for(pedigree)), scale_for(pedigree))
 }
 
 // Returns the chance that both copies of a gene in an offspring of `a` and `b` come from one
 // ancestral copy. They're the same palm for a selfing.
 pub fn of_offspring(pedigree: Pedigree, a: PalmId, b: PalmId) -> Fraction? {
   claim (result is not none) == (pedigree.has_figures(a) and pedigree.has_figures(b))
+  claim if result is some(chance) { is_kinship(pedigree, a, b, chance) }
 
   if not (pedigree.has_figures(a) and pedigree.has_figures(b)) { return none }
-  ancestors = shared_ancestors(pedigree, a, b)
   var families = Families {}
-  for ancestor in ancestors {
+  for ancestor in shared_ancestors(pedigree, a, b) {
+    invariant families.are_right(pedigree)
+
     palm = pedigree.palms[ancestor.palm]
     (some(seed), some(pollen)) = (palm.seed, palm.pollen) else continue
     if families.by_parents.has((seed, pollen)) { continue }
-    kinship = families.kinship(pedigree, shared_ancestors(pedigree, seed, pollen))
+    kinship = families.kinship(pedigree, seed, pollen)
     families.by_parents[(seed, pollen)] = kinship
   }
 
-  families.kinship(pedigree, ancestors)
+  families.kinship(pedigree, a, b)
 }

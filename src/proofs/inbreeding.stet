@@ -1,0 +1,148 @@
+// Why the code's sum is the one in proofs/kinship.stet.
+part of inbreeding
+
+spec fn Families.are_right(self, pedigree: Pedigree) -> Bool {
+  every parents, chance in @by_parents { is_kinship(pedigree, parents.0, parents.1, chance) }
+}
+
+// An ancestor's weight, at twice the pedigree's scale.
+spec fn weight_parts(pedigree: Pedigree, a: PalmId, b: PalmId, id: PalmId) -> Int {
+  parts_through(pedigree.palms, id, a, scale_for(pedigree))
+    * parts_through(pedigree.palms, id, b, scale_for(pedigree))
+}
+
+spec fn has_weight(pedigree: Pedigree, a: PalmId, b: PalmId, ancestor: Shared) -> Bool {
+  heredity.is_by(pedigree, ancestor.palm, scale_for(pedigree))
+    and ancestor.weight.is_exactly(
+      weight_parts(pedigree, a, b, ancestor.palm),
+      2 * scale_for(pedigree),
+    )
+}
+
+// Each palm that gives something to both is listed once, with its weight.
+spec fn are_shared(pedigree: Pedigree, a: PalmId, b: PalmId, ancestors: [Shared]) -> Bool {
+  heredity.is_by(pedigree, a, scale_for(pedigree))
+    and heredity.is_by(pedigree, b, scale_for(pedigree))
+    and ancestors.all_distinct(ancestor => ancestor.palm)
+    and (every ancestor in ancestors { has_weight(pedigree, a, b, ancestor) })
+    and every id in 0..pedigree.palms.size {
+      weight_parts(pedigree, a, b, id) == 0 or ancestors.any(ancestor => ancestor.palm == id)
+    }
+}
+
+spec fn term_of(pedigree: Pedigree, a: PalmId, b: PalmId, id: Int) -> Int {
+  heredity.term(pedigree, id, a, scale_for(pedigree), b, scale_for(pedigree))
+}
+
+spec fn terms_of(pedigree: Pedigree, a: PalmId, b: PalmId, ancestors: [Shared]) -> Int {
+  ancestors.sum(ancestor => term_of(pedigree, a, b, ancestor.palm))
+}
+
+// ## Lemmas
+
+// A palm's ancestors give the same to it as to its offspring by selfing.
+proof fn selfing_changes_nothing(pedigree: Pedigree, palm: PalmId) {
+  spec scale = scale_for(pedigree)
+
+  require heredity.is_by(pedigree, palm, scale)
+
+  claim every id: PalmId {
+    ancestry.parts_given(pedigree, id, palm, palm) == parts_through(pedigree.palms, id, palm, scale)
+  } by {
+    heredity.rescale_through(pedigree, id, palm, scale - 1, scale)
+  }
+}
+
+proof fn shares_make_weight(pedigree: Pedigree, x: Contribution, y: Contribution) {
+  spec scale = scale_for(pedigree)
+
+  require ancestry.fits(pedigree, x), ancestry.fits(pedigree, y)
+
+  claim if x.share.mul(y.share) returns weight {
+    weight.is_exactly(x.share.in_parts(scale) * y.share.in_parts(scale), 2 * scale)
+  }
+
+  fraction.exact_in_parts(x.share, scale)
+  fraction.exact_in_parts(y.share, scale)
+  fraction.exact_product(
+    x.share,
+    x.share.in_parts(scale),
+    scale,
+    y.share,
+    y.share.in_parts(scale),
+    scale,
+  )
+}
+
+proof fn quarter_is_variance(pedigree: Pedigree, id: PalmId, inbred: Fraction, outbred: Fraction) {
+  spec scale = scale_for(pedigree)
+  spec palm = pedigree.palms[id]
+
+  require heredity.is_by(pedigree, id, scale), is_kinship(pedigree, palm.seed, palm.pollen, inbred)
+  require inbred.complement() == outbred
+
+  claim outbred.half().half().is_exactly(variance_parts(pedigree, id), scale)
+
+  own = kinship_parts(pedigree, palm.seed, palm.pollen, scale - 2)
+  heredity.rescale_kinship(pedigree, palm.seed, palm.pollen, scale - 2, scale)
+  fraction.exact_coarser(inbred, own, scale, scale - 2)
+  fraction.exact_complement(inbred, own, scale - 2)
+  fraction.exact_half(outbred, variance_parts(pedigree, id), scale - 2)
+  fraction.exact_half(outbred.half(), variance_parts(pedigree, id), scale - 1)
+}
+
+proof fn half_is_kinship(
+  pedigree: Pedigree,
+  a: PalmId,
+  b: PalmId,
+  ancestors: [Shared],
+  half: Fraction,
+) {
+  spec scale = scale_for(pedigree)
+  spec parts = terms_of(pedigree, a, b, ancestors)
+
+  require are_shared(pedigree, a, b, ancestors)
+
+  require half.is_exactly(parts, 3 * scale + 1)
+
+  claim is_kinship(pedigree, a, b, half.reduced())
+
+  other_terms_are_zero(pedigree, a, b, ancestors, pedigree.palms.size)
+  prove parts == heredity.all_terms(pedigree, a, scale, b, scale)
+  heredity.terms_add_up_to_kinship(pedigree, a, scale, b, scale)
+  heredity.rescale_kinship(pedigree, a, b, scale, 3 * scale + 1)
+  fraction.exact_reduced(half, parts, 3 * scale + 1)
+  fraction.exact_coarser(half.reduced(), kinship_parts(pedigree, a, b, scale), 3 * scale + 1, scale)
+}
+
+spec fn term_below(pedigree: Pedigree, a: PalmId, b: PalmId, id: PalmId, end: Int) -> Int {
+  if id < end { term_of(pedigree, a, b, id) } else { 0 }
+}
+
+// Among the palms below `end`, the shared ancestors' terms are all that there is to add up.
+proof fn other_terms_are_zero(
+  pedigree: Pedigree,
+  a: PalmId,
+  b: PalmId,
+  ancestors: [Shared],
+  end: Int,
+) {
+  require are_shared(pedigree, a, b, ancestors), 0 <= end <= pedigree.palms.size
+  decreases end
+  claim ancestors.sum(ancestor => term_below(pedigree, a, b, ancestor.palm, end))
+    == range_list(0, end).sum(id => term_of(pedigree, a, b, id))
+
+  if end > 0 {
+    other_terms_are_zero(pedigree, a, b, ancestors, end - 1)
+    if ancestors.find_where(ancestor => ancestor.palm == end - 1) is some(at) {
+      sum_differs_at(
+        ancestors,
+        at,
+        ancestor => term_below(pedigree, a, b, ancestor.palm, end),
+        ancestor => term_below(pedigree, a, b, ancestor.palm, end - 1),
+      )
+    } else {
+      prove term_of(pedigree, a, b, end - 1) == 0
+    }
+  }
+}
