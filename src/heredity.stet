@@ -7,7 +7,8 @@ part proofs/heredity, proofs/kinship
 
 import big { power }
 import ./ancestry { Source, is_recorded }
-import ./pedigree { Palm, PalmId, Pedigree, comes_before }
+import ./lineage { are_related, is_shared }
+import ./pedigree { Palm, PalmId, Pedigree, ancestors_are_no_later, comes_before }
 
 // A scale at which every figure in the pedigree is a whole number of parts.
 pub spec fn scale_for(pedigree: Pedigree) -> Int {

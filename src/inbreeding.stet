@@ -4,9 +4,11 @@
 // its memory grows only with the number of ancestors.
 part proofs/inbreeding
 
+import big { power }
 import ./ancestry { Contribution, comes_first, contributions }
 import ./fraction { Fraction }
 import ./heredity { kinship_parts, palm_variance, parts_through, scale_for, variance_parts }
+import ./lineage { are_related }
 import ./pedigree { Palm, PalmId, Pedigree }
 
 // An ancestor of two palms, and the product of its contributions to each.
@@ -138,6 +140,12 @@ pub fn of_offspring(pedigree: Pedigree, a: PalmId, b: PalmId) -> Fraction? {
   claim (result is not none) == (pedigree.has_figures(a) and pedigree.has_figures(b))
   claim if result is some(chance) { is_kinship(pedigree, a, b, chance) }
 
+  // Relatives are never called unrelated, however distant, nor the reverse. No cross is certain.
+  claim if result is some(chance) {
+    chance.is_zero() == not are_related(pedigree.palms, a, b)
+      and chance.numerator.value() < power(2, chance.halvings)
+  }
+
   if not (pedigree.has_figures(a) and pedigree.has_figures(b)) { return none }
   var families = Families {}
   for ancestor in shared_ancestors(pedigree, a, b) {
@@ -150,5 +158,13 @@ pub fn of_offspring(pedigree: Pedigree, a: PalmId, b: PalmId) -> Fraction? {
     families.by_parents[(seed, pollen)] = kinship
   }
 
-  families.kinship(pedigree, a, b)
+  chance = families.kinship(pedigree, a, b)
+  proof {
+    scale = scale_for(pedigree)
+    heredity.is_a_chance(pedigree, a, b, scale)
+    heredity.only_relatives_have_kinship(pedigree, a, b, scale)
+    fraction.exact_bounds(chance, kinship_parts(pedigree, a, b, scale), scale)
+  }
+
+  chance
 }

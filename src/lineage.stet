@@ -35,6 +35,14 @@ pub spec fn depends_on_loop(palms: [Palm], id: PalmId) -> Bool {
   }
 }
 
+pub spec fn is_shared(palms: [Palm], a: PalmId?, b: PalmId?, ancestor: PalmId) -> Bool {
+  is_or_descends_from(palms, a, ancestor) and is_or_descends_from(palms, b, ancestor)
+}
+
+pub spec fn are_related(palms: [Palm], a: PalmId?, b: PalmId?) -> Bool {
+  any ancestor: PalmId { is_shared(palms, a, b, ancestor) }
+}
+
 // ## Lemmas
 
 proof fn found_within(palms: [Palm], ancestor: PalmId, palm: PalmId?, steps: Steps) {
@@ -52,7 +60,7 @@ pub proof fn is_in_own_lineage(palms: [Palm], id: PalmId) {
 }
 
 // Whoever is in a parent's lineage is in its offspring's.
-pub proof fn passes_down(palms: [Palm], ancestor: PalmId, id: PalmId) {
+proof fn passes_down(palms: [Palm], ancestor: PalmId, id: PalmId) {
   claim if is_ancestor(palms, ancestor, id) { is_or_descends_from(palms, id, ancestor) }
 
   if id < palms.size {
@@ -65,6 +73,26 @@ pub proof fn passes_down(palms: [Palm], ancestor: PalmId, id: PalmId) {
       }
     } by {
       found_within(palms, ancestor, id, Steps { count: max(steps.count, 0) + 1 })
+    }
+  }
+}
+
+// A palm's lineage is itself and its parents' lineages, and nobody else.
+pub proof fn is_by_a_parent(palms: [Palm], ancestor: PalmId, id: PalmId) {
+  claim is_or_descends_from(palms, id, ancestor)
+    == (id == ancestor or is_ancestor(palms, ancestor, id))
+
+  is_in_own_lineage(palms, id)
+  passes_down(palms, ancestor, id)
+  unfold is_or_descends_from(palms, id, ancestor)
+  prove every steps: Steps {
+    if is_within(palms, ancestor, id, steps.count) {
+      id == ancestor or is_ancestor(palms, ancestor, id)
+    }
+  } by {
+    if id < palms.size {
+      found_within(palms, ancestor, palms[id].seed, Steps { count: steps.count - 1 })
+      found_within(palms, ancestor, palms[id].pollen, Steps { count: steps.count - 1 })
     }
   }
 }

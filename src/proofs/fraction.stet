@@ -107,6 +107,14 @@ pub proof fn exact_coarser(x: Fraction, p: Int, from: Int, to: Int) {
   factors_cancel(x.numerator.value() * power(2, to), p * power(2, x.halvings), power(2, from - to))
 }
 
+pub proof fn exact_bounds(x: Fraction, p: Int, scale: Int) {
+  require x.is_exactly(p, scale)
+  claim (x.numerator.value() == 0) == (p == 0)
+  claim if p < power(2, scale) { x.numerator.value() < power(2, x.halvings) }
+
+  unfold x.is_exactly(p, scale)
+}
+
 proof fn factors_cancel(a: Int, b: Int, factor: Int) {
   require a * factor == b * factor, factor > 0
   claim a == b

@@ -187,3 +187,55 @@ proof fn variance_is_the_rest(pedigree: Pedigree, parent: PalmId?, finer: Int) {
     rescale_kinship(pedigree, palm.seed, palm.pollen, scale - 2, finer + scale - 2)
   }
 }
+
+// ## What kinship says of two palms
+
+pub proof fn is_a_chance(pedigree: Pedigree, a: PalmId?, b: PalmId?, scale: Int) {
+  decreases max(scale, 0)
+  claim 0 <= kinship_parts(pedigree, a, b, scale) < power(2, scale)
+
+  palms = pedigree.palms
+  if a is some(x) and b is some(y) and scale > 0 and max(x, y) < palms.size {
+    (later, other) = if is_later(pedigree, x, y) { (x, y) } else { (y, x) }
+    is_a_chance(pedigree, palms[x].seed, palms[x].pollen, scale - 1)
+    is_a_chance(pedigree, palms[later].seed, other, scale - 1)
+    is_a_chance(pedigree, palms[later].pollen, other, scale - 1)
+  }
+}
+
+pub proof fn only_relatives_have_kinship(pedigree: Pedigree, a: PalmId?, b: PalmId?, scale: Int) {
+  spec palms = pedigree.palms
+
+  require has_room(pedigree, a, b, scale)
+  decreases max(scale, 0)
+
+  claim (kinship_parts(pedigree, a, b, scale) > 0) == are_related(palms, a, b)
+
+  if a is some(x) and b is some(y) {
+    (later, other) = if is_later(pedigree, x, y) { (x, y) } else { (y, x) }
+    (seed, pollen) = (palms[later].seed, palms[later].pollen)
+    if x == y {
+      is_a_chance(pedigree, seed, pollen, scale - 1)
+      lineage.is_in_own_lineage(palms, x)
+      prove is_shared(palms, a, b, x)
+    } else {
+      only_relatives_have_kinship(pedigree, seed, other, scale - 1)
+      only_relatives_have_kinship(pedigree, pollen, other, scale - 1)
+      is_a_chance(pedigree, seed, other, scale - 1)
+      is_a_chance(pedigree, pollen, other, scale - 1)
+      ancestors_are_no_later(palms, pedigree.generations, palms[other].seed, later)
+      ancestors_are_no_later(palms, pedigree.generations, palms[other].pollen, later)
+      lineage.is_by_a_parent(palms, later, other)
+      prove every id: PalmId {
+        is_shared(palms, a, b, id)
+          == (is_shared(palms, seed, other, id) or is_shared(palms, pollen, other, id))
+      } by {
+        lineage.is_by_a_parent(palms, id, later)
+      }
+    }
+  } else {
+    prove every id: PalmId { not is_shared(palms, a, b, id) } by {
+      ancestors_are_no_later(palms, pedigree.generations, none, id)
+    }
+  }
+}
