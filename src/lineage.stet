@@ -35,6 +35,10 @@ pub spec fn depends_on_loop(palms: [Palm], id: PalmId) -> Bool {
   }
 }
 
+pub spec fn is_in_a_lineage(palms: [Palm], of: [PalmId], ancestor: PalmId) -> Bool {
+  any palm in of { is_or_descends_from(palms, palm, ancestor) }
+}
+
 pub spec fn is_shared(palms: [Palm], a: PalmId?, b: PalmId?, ancestor: PalmId) -> Bool {
   is_or_descends_from(palms, a, ancestor) and is_or_descends_from(palms, b, ancestor)
 }

@@ -5,7 +5,7 @@
 part proofs/pedigree
 
 import graph
-import ./lineage { depends_on_loop, is_or_descends_from, is_own_ancestor }
+import ./lineage { depends_on_loop, is_in_a_lineage, is_or_descends_from, is_own_ancestor }
 
 // A palm's position in `Pedigree.palms`.
 pub type PalmId = Size
@@ -32,6 +32,8 @@ pub fn Palm.is_founder(self) -> Bool { @seed is none and @pollen is none }
 
 // Returns the known parents, without repeating one that pollinated itself.
 pub fn Palm.parents(self) -> List<PalmId> {
+  claim every id: PalmId { result.has(id) == (@seed == id or @pollen == id) }
+
   var parents = List<PalmId>()
   if @seed is some(seed) { parents.push(seed) }
   if @pollen is some(pollen) { parents.push_unique(pollen) }
@@ -263,7 +265,26 @@ pub fn Pedigree.loop_behind(self, id: PalmId) -> PalmId? {
 
 // Returns these palms and all of their ancestors, the nearest first.
 pub fn Pedigree.with_ancestors(self, palms: [PalmId]) -> Set<PalmId> {
-  graph.reachable(palms, id => @palms[id].parents())
+  require palms.all(palm => palm < @palms.size)
+  claim every id: PalmId { result.has(id) == is_in_a_lineage(@palms, palms, id) }
+
+  found = graph.reachable(palms, id => @palms[id].parents())
+  prove every at in 0..found.size { found.keys()[at] < @palms.size }
+  prove is_search_order(@palms, palms, found.keys())
+  prove lineage.is_inherited(@palms, id => found.has(id))
+  prove every at in 0..found.size { is_in_a_lineage(@palms, palms, found.keys()[at]) } by {
+    search_finds_only_ancestors(@palms, palms, found.keys(), at)
+  }
+
+  prove every id: PalmId {
+    every palm in palms {
+      if is_or_descends_from(@palms, palm, id) { found.has(id) }
+    }
+  } by {
+    lineage.holds_for_ancestors(@palms, palm, id, each => found.has(each))
+  }
+
+  found
 }
 
 // Each palm of `line` is a recorded parent of the one before it.

@@ -122,3 +122,32 @@ proof fn loops_stay_in_a_component(
     })
   }
 }
+
+// Each palm that's found is a start, or a parent of one that was found earlier.
+spec fn is_search_order(palms: [Palm], starts: [PalmId], found: [PalmId]) -> Bool {
+  every at, id in found {
+    starts.has(id) or any earlier in 0..at { is_parent(palms, id, found[earlier]) }
+  }
+}
+
+spec fn is_parent(palms: [Palm], parent: PalmId, id: PalmId) -> Bool {
+  id < palms.size and (palms[id].seed == parent or palms[id].pollen == parent)
+}
+
+proof fn search_finds_only_ancestors(palms: [Palm], starts: [PalmId], found: [PalmId], at: Int) {
+  require is_search_order(palms, starts, found), 0 <= at < found.size
+  decreases at
+  claim is_in_a_lineage(palms, starts, found[at])
+
+  lineage.is_in_own_lineage(palms, found[at])
+  if found[..at].find_where(id => is_parent(palms, found[at], id)) is some(earlier) {
+    search_finds_only_ancestors(palms, starts, found, earlier)
+    prove every start in starts {
+      if is_or_descends_from(palms, start, found[earlier]) {
+        is_or_descends_from(palms, start, found[at])
+      }
+    } by {
+      lineage.reaches_parent(palms, start, found[earlier], found[at])
+    }
+  }
+}
