@@ -267,11 +267,11 @@ pub fn Pedigree.loop_behind(self, id: PalmId) -> PalmId? {
 pub fn Pedigree.with_ancestors(self, palms: [PalmId]) -> Set<PalmId> {
   require palms.all(palm => palm < @palms.size)
   claim every id: PalmId { result.has(id) == is_in_a_lineage(@palms, palms, id) }
+  claim lineage.is_inherited(@palms, id => result.has(id))
 
   found = graph.reachable(palms, id => @palms[id].parents())
   prove every at in 0..found.size { found.keys()[at] < @palms.size }
   prove is_search_order(@palms, palms, found.keys())
-  prove lineage.is_inherited(@palms, id => found.has(id))
   prove every at in 0..found.size { is_in_a_lineage(@palms, palms, found.keys()[at]) } by {
     search_finds_only_ancestors(@palms, palms, found.keys(), at)
   }
