@@ -27,7 +27,7 @@ pub type App {
   // The founder shares of the palm under the cursor.
   pub readonly shares: Frozen<List<Share>?>,
   pub readonly marks: Marks = Marks {},
-  pub readonly highlight: Frozen<Highlight> = Frozen.of(Highlight {}),
+  pub readonly highlight: Frozen<Highlight>,
   pub readonly cross: Frozen<Cross>? = none,
   // While there's a cross, the strip shows its figures unless this is set.
   pub strip_follows_cursor: Bool = false,
@@ -39,6 +39,22 @@ pub type App {
   // A palm that's been singled out, and stays out of its collapsed family until the next zoom.
   revealed: PalmId? = none,
 }
+  // The figures and the lights are never those of an earlier cursor or of earlier marks.
+  claim @shares.value == founder_shares(@pedigree.value, @cursor, @cursor)
+  claim match (@marks.a, @marks.b, @cross) {
+    (some(a), some(b), some(cross)) => cross.inbreeding
+        == inbreeding.of_offspring(@pedigree.value, a, b)
+      and cross.shares == founder_shares(@pedigree.value, a, b)
+    (some(_), some(_), none) => false
+    else => @cross is none
+  }
+  claim @highlight.value.is_for(@marks, @pedigree.value)
+  claim @problems.value.has_every_loop(@pedigree.value)
+
+  // Every palm is on the map once, unless she has asked to see only the marked ancestry.
+  claim @layout.value.has_no_palm_twice(@pedigree.value)
+    and @layout.value.has_generations_in_order()
+  claim @is_focused or every place in @layout.places { place is not none }
 
 pub fn App.new(take pedigree: Pedigree) -> App {
   require not pedigree.palms.is_empty()
@@ -49,6 +65,7 @@ pub fn App.new(take pedigree: Pedigree) -> App {
     camera: Camera { ruler: Ruler(pedigree, :palms) },
     cursor,
     shares: Frozen.of(founder_shares(pedigree, cursor, cursor)),
+    highlight: Frozen.of(Marks {}.highlight(pedigree)),
     problems: Frozen.of(Problems(pedigree)),
     pedigree: Frozen.of(pedigree),
     layout: Frozen.of(layout),
@@ -121,21 +138,22 @@ pub fn App.zoom_out(edit self, steps: Int) {
   @zoom = Zoom.all.get(Int(@zoom) + steps) else return
   @camera.ruler = Ruler(@pedigree.value, @zoom)
   @revealed = none
-  @lay_out_again()
+  @lay_out_again(@is_focused)
 }
 
 // No zoom hides a palm that's lit.
-fn App.request(self) -> Request {
+fn App.request(self, is_focused: Bool) -> Request {
   var kept = Set.of(@highlight.lights.keys())
   if @revealed is some(palm) { kept.add(palm) }
-  only = if @is_focused { some(@pedigree.with_ancestors(@marks.palms())) } else { none }
+  only = if is_focused { some(@pedigree.with_ancestors(@marks.palms())) } else { none }
   Request { zoom: @zoom, kept, only }
 }
 
 // The cursor keeps its row on the screen, as far as the map's edges allow.
-fn App.lay_out_again(edit self) {
+fn App.lay_out_again(edit self, is_focused: Bool) {
   before = @camera.point_of(@layout.value, @cursor_place())
-  @layout = Frozen.of(Layout(@pedigree.value, @request()))
+  @layout = Frozen.of(Layout(@pedigree.value, @request(is_focused)))
+  @is_focused = is_focused
   if @layout.places[@cursor] is none { @set_cursor(@marks.palms()[0]) }
   after = @camera.point_of(@layout.value, @cursor_place())
   @camera.pan(@layout.value, 0, after.y - before.y)
@@ -147,10 +165,9 @@ fn App.lay_out_again(edit self) {
 // Puts the cursor on a palm, even one that's in a collapsed family or left out by the focus.
 pub fn App.go_to(edit self, palm: PalmId) {
   place = @layout.places[palm]
-  if place is none { @is_focused = false }
   if place.map(shown => @layout.spot(shown).is_collapsed()) else true {
     @revealed = palm
-    @lay_out_again()
+    @lay_out_again(@is_focused and place is not none)
   }
 
   @set_cursor(palm)
@@ -184,14 +201,12 @@ pub fn App.toggle_mark(edit self, mark: Mark) {
     return
   }
 
-  @marks.toggle(mark, @cursor)
-  @update_for_marks()
+  var marks = copy @marks
+  marks.toggle(mark, @cursor)
+  @set_marks(marks)
 }
 
-pub fn App.clear_marks(edit self) {
-  @marks = Marks {}
-  @update_for_marks()
-}
+pub fn App.clear_marks(edit self) { @set_marks(Marks {}) }
 
 pub fn App.toggle_focus(edit self) {
   if @marks.palms().is_empty() {
@@ -199,11 +214,11 @@ pub fn App.toggle_focus(edit self) {
     return
   }
 
-  @is_focused = not @is_focused
-  @lay_out_again()
+  @lay_out_again(not @is_focused)
 }
 
-fn App.update_for_marks(edit self) {
+fn App.set_marks(edit self, marks: Marks) {
+  @marks = marks
   pedigree = @pedigree.value
   @highlight = Frozen.of(@marks.highlight(pedigree))
   @cross = @marks.pair().map(((a, b)) => Frozen.of(Cross {
@@ -212,7 +227,6 @@ fn App.update_for_marks(edit self) {
   }))
 
   @strip_follows_cursor = false
-  if @marks.palms().is_empty() { @is_focused = false }
   if not @cursor_spot().is_collapsed() { @revealed = @cursor }
-  @lay_out_again()
+  @lay_out_again(@is_focused and not marks.palms().is_empty())
 }

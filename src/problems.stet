@@ -12,13 +12,15 @@ type Problem = own_ancestor(PalmId) | no_row(PalmId)
 
 pub type Problems { all: List<Problem>, own_ancestors: Size, without_figures: Size }
 
-pub fn Problems.new(pedigree: Pedigree) -> Problems {
-  // Each palm that's its own ancestor is in the report, and the banner is shown.
-  claim every id in 0..pedigree.palms.size {
-    if is_own_ancestor(pedigree.palms, id) {
-      result.all.has(:own_ancestor(id)) and result.own_ancestors > 0
-    }
+// Each palm that's its own ancestor is in the report, and is counted for the banner.
+pub spec fn Problems.has_every_loop(self, pedigree: Pedigree) -> Bool {
+  every id in 0..pedigree.palms.size {
+    if is_own_ancestor(pedigree.palms, id) { @all.has(:own_ancestor(id)) and @own_ancestors > 0 }
   }
+}
+
+pub fn Problems.new(pedigree: Pedigree) -> Problems {
+  claim result.has_every_loop(pedigree)
 
   var all = pedigree.loops.flat_map(members => members.map(palm => Problem.own_ancestor(palm)))
   own_ancestors = all.size
