@@ -1,7 +1,7 @@
 // Reads the breeder's file, which is a table with a row for each palm.
 import csv
 import unicode
-import ./pedigree { Palm, PalmId, Pedigree }
+import ./pedigree { Palm, PalmId, Pedigree, parents_are_listed }
 
 // Read as a name, any of these would make up a founder that relates all the palms that have it.
 const words_for_unknown: List<Text> = ["", "?", "-", "0", "na", "n/a", "unknown", "op"]
@@ -75,10 +75,62 @@ fn read_records(text: Str) -> List<Record> {
   records
 }
 
+// Two rows are about one palm, and differ in either parent. An unknown parent differs from a known
+// one.
+spec fn contradict(a: Record, b: Record) -> Bool {
+  a.palm.key == b.palm.key and (a.seed?.key != b.seed?.key or a.pollen?.key != b.pollen?.key)
+}
+
+spec fn has_contradiction(records: [Record]) -> Bool {
+  any a in records {
+    any b in records { contradict(a, b) }
+  }
+}
+
 type Register { palms: List<Palm> = [], ids: Map<Text, PalmId> = Map() }
+  claim parents_are_listed(@palms)
+
+  // Two names are never taken for one palm.
+  claim every _, id in @ids { id < @palms.size }
+  claim every key, id in @ids {
+    every other_key, other_id in @ids { (key == other_key) == (id == other_id) }
+  }
+
+spec fn Register.is_named(self, palm: PalmId?, name: Name?) -> Bool {
+  if name is some(known) { palm is not none and @ids.get(known.key) == palm } else { palm is none }
+}
+
+// The palm that has this key, if a row has been added for it.
+spec fn Register.row_for(self, key: Text) -> Palm? {
+  palm = try @palms.get(try @ids.get(key))
+  if palm.line is none { none } else { palm }
+}
+
+// Whether the row's palm has the parents that the row names, each on its own side.
+spec fn Register.agrees_with(self, record: Record) -> Bool {
+  @row_for(record.palm.key) is some(palm)
+    and @is_named(palm.seed, record.seed)
+    and @is_named(palm.pollen, record.pollen)
+}
+
+// A palm that has no row is a founder.
+spec fn Register.makes_up_no_parents(self) -> Bool {
+  every palm in @palms {
+    palm.line is not none or (palm.seed is none and palm.pollen is none)
+  }
+}
+
+// Each name stands for the palm that it did before.
+spec fn Register.keeps_names(self, before: Register) -> Bool {
+  every key, id in before.ids { @ids.get(key) == id }
+}
 
 // Adds the palm if it's new.
 fn Register.id_of(edit self, name: Name) -> PalmId {
+  claim @ids.get(name.key) == result and @keeps_names(old self)
+  claim every key: Text { @row_for(key) == (old self).row_for(key) }
+  claim if (old self).makes_up_no_parents() { @makes_up_no_parents() }
+
   if @ids.get(name.key) is some(id) { return id }
   id = @palms.size
   @ids[name.key] = id
@@ -87,6 +139,17 @@ fn Register.id_of(edit self, name: Name) -> PalmId {
 }
 
 fn Register.add(edit self, record: Record) {
+  spec earlier = (old self).row_for(record.palm.key)
+  claim fails == (earlier is not none and not (old self).agrees_with(record))
+  claim if succeeds { @agrees_with(record) and @keeps_names(old self) }
+  claim if succeeds {
+    every key: Text {
+      (key == record.palm.key and earlier is none) or @row_for(key) == (old self).row_for(key)
+    }
+  }
+
+  claim if (old self).makes_up_no_parents() { @makes_up_no_parents() }
+
   id = @id_of(record.palm)
   seed = record.seed.map(name => @id_of(name))
   pollen = record.pollen.map(name => @id_of(name))
@@ -99,13 +162,42 @@ fn Register.add(edit self, record: Record) {
   palm = Palm { ..palm, seed, pollen, line: record.line }
 }
 
-pub fn read(text: Str) -> Pedigree {
-  records = read_records(text)
-  if records.is_empty() { fail Refusal.no_palms }
+fn Register.of(records: [Record]) -> Register {
+  claim fails == has_contradiction(records)
+  claim if succeeds {
+    result.makes_up_no_parents() and every record in records { result.agrees_with(record) }
+  }
 
   // The palms come first, so that they keep their order and the spelling of their own rows.
   var register = Register {}
-  for record in records { _ = register.id_of(record.palm) }
-  for record in records { register.add(record) }
+  for record in records {
+    invariant register.makes_up_no_parents() and every key: Text { register.row_for(key) is none }
+
+    _ = register.id_of(record.palm)
+  }
+
+  for at, record in records {
+    invariant register.makes_up_no_parents()
+    invariant every done in records[..at] { register.agrees_with(done) }
+    invariant every key: Text {
+      register.row_for(key) is none or records[..at].any(done => done.palm.key == key)
+    }
+
+    register.add(record)
+  }
+
+  register
+}
+
+pub fn read(text: Str) -> Pedigree {
+  // Rows that contradict each other are refused. Otherwise, the pedigree has the registered palms.
+  claim if read_records(text) returns rows {
+    fails == (rows.is_empty() or has_contradiction(rows))
+      and if succeeds and Register.of(rows) returns register { result.palms == register.palms }
+  }
+
+  records = read_records(text)
+  if records.is_empty() { fail Refusal.no_palms }
+  register = Register.of(records)
   Pedigree(take register.palms)
 }
