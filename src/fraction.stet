@@ -104,6 +104,10 @@ pub fn Fraction.reduced(self) -> Fraction {
 
 // Returns the fraction in lowest terms, such as "3/8", "0" or "1".
 pub fn Fraction.exact(self) -> Text {
+  spec top = @reduced().numerator.value()
+  spec bottom = power(2, @reduced().halvings)
+  claim result == if bottom == 1 { decimal(top) } else { decimal(top) + "/" + decimal(bottom) }
+
   lowest = @reduced()
   if lowest.halvings == 0 { return "{lowest.numerator}" }
   "{lowest.numerator}/{Nat.from_u64(1).shl(lowest.halvings)}"

@@ -36,6 +36,9 @@ fn run_on_screen(edit app: App) -> ui.Ending {
 }
 
 fn main() -> u8 {
+  // Her records are never changed.
+  claim never uses files except [files.read]
+
   options = cli.read<Options>("palmmap") catch e { return cli.report(e) }
   pedigree = records.read(io.read_text(options.file.path())) catch e {
     return io.report(1, "palmmap: can't read the pedigree: {e}")
