@@ -43,3 +43,18 @@ pub fn is_ancestor(garden: Pedigree, ancestor: PalmId, id: PalmId) -> Bool {
 
   found.has(ancestor)
 }
+
+pub fn is_in_lineage(garden: Pedigree, ancestor: PalmId, id: PalmId) -> Bool {
+  ancestor == id or is_ancestor(garden, ancestor, id)
+}
+
+pub fn ids_of(garden: Pedigree) -> List<PalmId> {
+  List.filled_by(garden.palms.size, id => PalmId(id))
+}
+
+// The palms that are their own ancestors, among these palms and their ancestors.
+pub fn loops_behind(garden: Pedigree, palms: [PalmId]) -> List<PalmId> {
+  ids_of(garden).filter(id => {
+    is_ancestor(garden, id, id) and palms.any(palm => is_in_lineage(garden, id, palm))
+  })
+}

@@ -1,5 +1,8 @@
 // These read the map off the screen as a breeder would, and compare what it says with the records.
-import ./gardens { Picks, any_garden, garden_of, garden_without_loops, is_ancestor }
+import ./gardens {
+  Picks, any_garden, garden_of, garden_without_loops, ids_of, is_ancestor, is_in_lineage,
+  loops_behind,
+}
 import ./screens { frame_after }
 
 type Cell { char: Char, style: Style }
@@ -101,16 +104,10 @@ fn Picture.look_of(self, palm: Point) -> (Char, tui.Color, tui.Color) {
   (row[palm.x].char, row[palm.x].style.color, row[palm.x + 2].style.color)
 }
 
-fn is_in_lineage(garden: Pedigree, ancestor: PalmId, id: PalmId) -> Bool {
-  ancestor == id or is_ancestor(garden, ancestor, id)
-}
-
 // How the README and the help say that a palm looks, while `a` and `b` are marked.
 fn expected_look(garden: Pedigree, id: PalmId, a: PalmId, b: PalmId) -> (Char, tui.Color) {
-  ids = List.filled_by(garden.palms.size, other => PalmId(other))
-  looped = ids.filter(other => is_ancestor(garden, other, other))
-  is_withheld = looped.any(other => [a, b].any(mark => is_in_lineage(garden, other, mark)))
-  shared = ids.filter(other => {
+  is_withheld = not loops_behind(garden, [a, b]).is_empty()
+  shared = ids_of(garden).filter(other => {
     not is_withheld and [a, b].all(mark => is_in_lineage(garden, other, mark))
   })
 
@@ -121,7 +118,7 @@ fn expected_look(garden: Pedigree, id: PalmId, a: PalmId, b: PalmId) -> (Char, t
     ('◐', :cyan)
   } else if id == b or (is_below_shared and is_ancestor(garden, id, b)) {
     ('◑', :magenta)
-  } else if looped.has(id) {
+  } else if is_ancestor(garden, id, id) {
     ('↻', :red)
   } else {
     ('○', :usual)

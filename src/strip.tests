@@ -1,4 +1,7 @@
-import ./gardens { Picks, any_garden, garden_of, garden_without_loops, is_ancestor }
+import ./gardens {
+  Picks, any_garden, garden_of, garden_without_loops, ids_of, is_in_lineage, loops_behind,
+}
+import ./inbreeding
 import ./screens { frame_after, strip_rows }
 
 // The rows that follow the one that starts with `title`, as far as the total.
@@ -60,12 +63,6 @@ fn expect_shares(garden: Pedigree, a: PalmId, b: PalmId, rows: [Text]) {
     == if unknown.is_empty() { [founders] } else { [founders, unknown] }
 }
 
-fn depends_on_loop(garden: Pedigree, id: PalmId) -> Bool {
-  List.filled_by(garden.palms.size, other => PalmId(other)).any(other => {
-    is_ancestor(garden, other, other) and is_ancestor(garden, other, id)
-  })
-}
-
 test "the strip lists each source once with its share, unless a loop withholds them" (
   picks: [Picks; 7],
   first: u8,
@@ -76,12 +73,47 @@ test "the strip lists each source once with its share, unless a loop withholds t
   a = PalmId(first % 7)
   b = if is_cross { PalmId(second % 7) } else { a }
   frame = frame_after(garden, if is_cross { "/P{a}\ra/P{b}\rb" } else { "/P{a}\r" }, (100, 40))
-  if depends_on_loop(garden, a) or depends_on_loop(garden, b) {
-    expect frame.text().contains("Not given") and not frame.text().contains("%")
+  looped = loops_behind(garden, [a, b])
+  if not looped.is_empty() {
+    reason = strip_rows(frame).join(" ")
+    expect looped.any(id => reason.contains("Not given, because P{id} is recorded as its own"))
+    expect not frame.text().contains("%")
   } else {
     title = if is_cross { "Founder shares of the offspring" } else { "Founder shares of P{a}" }
     expect_shares(garden, a, b, rows_under(title, strip_rows(frame)))
   }
+}
+
+test "a cross is withheld because of either mark, and the strip names the loop" {
+  frame = frame_after(garden_of("L,L,\nM,L,\nA,,"), each("/M\ra/A\rb", "/A\ra/M\rb"), (100, 24))
+  expect strip_rows(frame).join(" ").contains("Not given, because L is recorded as its own")
+  expect not frame.text().contains("%")
+}
+
+// Returns a row's fraction and percentage. A fraction that doesn't fit is in the next row.
+fn figures_in(rows: [Text], name: Str) -> (Text, Text) {
+  at = rows.find_where(row => row.starts_with(name)) else panic("no {name} in {rows}")
+  words = rows[at].words().list()
+  if words[1].ends_with("%") { (rows[at + 1], words[1]) } else { (words[1], words[2]) }
+}
+
+test "the strip and the top row have the cross's inbreeding, and all its shared ancestors" (
+  picks: [Picks; 7],
+  first: u8,
+  second: u8,
+) {
+  garden = garden_without_loops(picks)
+  (a, b) = (PalmId(first % 7), PalmId(second % 7))
+  chance = inbreeding.of_offspring(garden, a, b) else panic("there are no loops")
+  shared = ids_of(garden).filter(id => [a, b].all(palm => is_in_lineage(garden, id, palm)))
+  count = shared.size.with_noun("shared ancestor", "shared ancestors")
+
+  frame = frame_after(garden, "/P{a}\ra/P{b}\rb", (100, 40))
+  expect frame.text().lines()[0].trim()
+    == "A: P{a}  × B: P{b}   expected inbreeding {chance.percent()}   ◆ {count}"
+  rows = strip_rows(frame)
+  expect figures_in(rows, "Inbreeding") == (chance.exact(), chance.percent())
+  expect rows.filter(row => row.starts_with("◆")).sorted() == shared.map(id => "◆ P{id}")
 }
 
 test "the cursor's palm has its own parents, each on its side" {

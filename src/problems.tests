@@ -1,0 +1,46 @@
+import ./gardens { Picks, any_garden, garden_of, ids_of, is_ancestor, is_in_lineage, loops_behind }
+import ./screens { frame_after }
+
+const down = "\x1b[B"
+
+// The report's row for a palm that's its own ancestor, which names the parents that lead back to
+// it.
+fn expected_row(garden: Pedigree, id: PalmId) -> Text {
+  var links = List<Text>()
+  for (side, parent) in [("seed", garden.palms[id].seed), ("pollen", garden.palms[id].pollen)] {
+    if parent is some(known) and is_in_lineage(garden, id, known) {
+      links.push("{side} parent P{known}")
+    }
+  }
+
+  "Line {id + 2}: P{id} is its own ancestor, through its {links.join(" and its ")}."
+}
+
+test "the banner and the report have each palm that's its own ancestor, and no other" (
+  picks: [Picks; 8],
+) {
+  garden = any_garden(picks)
+  looped = ids_of(garden).filter(id => is_ancestor(garden, id, id))
+  withheld = ids_of(garden).count(id => not loops_behind(garden, [id]).is_empty())
+  banner = frame_after(garden, "", (120, 24)).text().lines()[1]
+  expect banner.contains("Press !") == not looped.is_empty()
+  if not looped.is_empty() {
+    expect banner.starts_with(" ↻ {looped.size} palm") and banner.contains(", so {withheld} ha")
+  }
+
+  report = frame_after(garden, "!", (120, 24)).text()
+  expect report.count("is its own ancestor, through") == looped.size
+  for id in looped { expect report.contains(expected_row(garden, id)) }
+}
+
+test "a parent that's on another loop isn't blamed" {
+  report = frame_after(garden_of("K,K,L\nL,L,"), "!", (100, 24)).text()
+  expect report.contains("Line 2: K is its own ancestor, through its seed parent K.")
+}
+
+test "a long report scrolls to each of its palms" {
+  ring = List.filled_by(40, at => "R{at},R{(at + 1) % 40},").join("\n")
+  at = each(0..40)
+  report = frame_after(garden_of(ring), "!{down.repeat(at)}", (100, 24)).text()
+  expect report.contains("Line {at + 2}: R{at} is its own ancestor")
+}
