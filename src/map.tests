@@ -166,3 +166,68 @@ test "one mark colors all of its ancestors, and no others" (picks: [Picks; 9], c
     expect (picture.look_of(point).1 == color) == is_in_lineage(garden, id, marked)
   }
 }
+
+test "the lines to a lit palm have its color, and those to an unlit parent don't" {
+  garden = garden_of("G,,\nD,,\nP,G,\nQ,D,G\nX,P,\nY,Q,")
+  picture = picture_of(garden, "/X\ra/Y\rb/G\r")
+  points = picture.find_palms(garden)
+  colors_before = points[2..].map(point => picture.rows[point.y][point.x - 1].style.color)
+  expect colors_before == [:cyan, :magenta, :cyan, :magenta]
+  expect picture.rows[points[1].y][points[1].x + 4].style == Tone.plain.style
+}
+
+// ## Panning and zooming
+
+// Returns the rows that are drawn for the app's own view, with its titles. Dotted lines are left
+// out, since they're only drawn if one end is in view.
+fn rows_drawn(app: App) -> List<List<Char>> {
+  var titles = Frame.new((app.camera.columns, 1))
+  var frame = Frame.new((app.camera.columns, app.camera.rows))
+  draw_titles(app, edit titles)
+  draw(app, edit frame)
+  (titles.runs() + frame.runs()).map(runs => {
+    text = runs.map(run => run.text).join("").pad_end(frame.columns)
+    text.char_list().map(char => if char is '\u{2800}'..='\u{28ff}' { ' ' } else { char })
+  })
+}
+
+test "a view that's panned shows just that part of the whole map" (
+  picks: [Picks; 14],
+  across: u8,
+  down: u8,
+  columns: u8,
+  rows: u8,
+) {
+  var app = App(if each(true, false) { any_garden(picks) } else { garden_without_loops(picks) })
+  app.zoom_out(each(0, 3))
+  app.resize(Size(columns) % 60 + 1, Size(rows) % 8 + 1)
+  app.pan(across % 6, down % 8)
+  (camera, part) = (app.camera, rows_drawn(app))
+
+  app.resize(360, 40)
+  whole = rows_drawn(app)
+  (x, y) = (camera.origin.x, camera.origin.y)
+  expected = [whole[0]] + whole[y + 1..=y + camera.rows]
+  expect part == expected.map(row => copy row[x..x + camera.columns])
+}
+
+fn family_of(size: Size) -> Pedigree {
+  garden_of("Deli,,\nAvros,,\n" + List.filled_by(size, at => "S{at},Deli,Avros").join("\n"))
+}
+
+fn screen_of(garden: Pedigree, keys: Str) -> Text { frame_after(garden, keys, (100, 24)).text() }
+
+test "the first zoom collapses a family of seven, but not one of six" {
+  expect not screen_of(family_of(6), "-").contains("▤")
+  expect screen_of(family_of(7), "-").contains("▤ 7 palms")
+}
+
+test "the overview numbers the generations, and shortens a large family's size" {
+  text = screen_of(family_of(2500), "---")
+  expect text.contains("▤ 2k") and text.lines()[1].words().list()[..2] == ["G0", "G1"]
+}
+
+test "a title counts the shared ancestors that are below the view" {
+  founders = List.filled_by(40, at => "F{at},,").join("\n")
+  expect screen_of(garden_of("{founders}\nX,F38,F39"), "/X\rab/F0\r").contains("Founders ↓2")
+}

@@ -72,7 +72,8 @@ test "a file that isn't a pedigree is refused" {
   expect garden_of("") fails Refusal.no_palms
   expect read("palm,seed parent\nC,A") fails Refusal.not_one_column("pollen parent")
   expect read("palm,Palm,seed parent,pollen parent") fails Refusal.not_one_column("palm")
-  expect garden_of("{each("", "0", "self")},A,B") fails Refusal.unnamed_palm(2)
+  expect garden_of("{each("", "0", "self", "Selfed")},A,B") fails Refusal.unnamed_palm(2)
+  expect garden_of(each(",A,", ",,B")) fails Refusal.unnamed_palm(2)
   expect garden_of("C,A") fails csv.ParseError { line: 2, kind: :wrong_cell_count }
 }
 

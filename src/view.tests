@@ -132,6 +132,12 @@ test "two marks light their common ancestry, and give the offspring's figures" {
     """
 }
 
+test "the top row names each mark in the color of its lines" {
+  runs = after_typing(half_sibs, "ljajb").runs()[0]
+  expect runs.first_where(run => run.text.contains("A: D2"))?.style.color == :cyan
+  expect runs.first_where(run => run.text.contains("B: T1"))?.style.color == :magenta
+}
+
 test "both marks on one palm are a selfing" {
   expect under_cursor(half_sibs, "ab") == "⊗ Deli"
   expect strip_text(half_sibs, "ab").contains("Inbreeding 1/2 50.00%")
