@@ -61,7 +61,6 @@ pub fn contributions(pedigree: Pedigree, a: PalmId, b: PalmId) -> List<Contribut
   pass_half_to(a, pedigree, fraction.one(), edit waiting)
   pass_half_to(b, pedigree, fraction.one(), edit waiting)
   while take_next(pedigree, edit waiting) is some(path) {
-    invariant is_queue(pedigree, waiting.items()) and all_fit(pedigree, found)
     invariant found.strictly_sorted(comes_first)
     invariant if found.last() is some(last) { all_come_after(last, waiting.items()) }
 
@@ -105,7 +104,6 @@ fn take_next(_pedigree: Pedigree, edit waiting: Heap<Contribution>) -> Contribut
     path = merged
   }
 
-  proof heap_root_is_minimum(waiting.items(), comes_first)
   path
 }
 

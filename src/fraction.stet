@@ -91,13 +91,7 @@ pub fn Fraction.reduced(self) -> Fraction {
 
   // This doesn't use `trailing_zeros`, since nothing is proved about that.
   var twos: Size = 0
-  while twos < @halvings and not @numerator.has_bit(twos) {
-    invariant twos <= @halvings
-    invariant @numerator.value() / power(2, twos) * power(2, twos) == @numerator.value()
-
-    proof halves_again(@numerator.value(), twos)
-    twos += 1
-  }
+  while twos < @halvings and not @numerator.has_bit(twos) { twos += 1 }
 
   Fraction { numerator: @numerator.shr(twos), halvings: @halvings - twos }
 }

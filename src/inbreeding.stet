@@ -27,7 +27,6 @@ fn shared_ancestors(pedigree: Pedigree, a: PalmId, b: PalmId) -> List<Shared> {
 
   var shared = List<Shared>(), i = 0, j = 0
   while i < to_a.size and j < to_b.size {
-    invariant 0 <= i <= to_a.size and 0 <= j <= to_b.size
     invariant shared.all_distinct(ancestor => ancestor.palm)
     invariant every ancestor in shared {
       has_weight(pedigree, a, b, ancestor) and any done in 0..i { to_a[done].palm == ancestor.palm }
@@ -63,7 +62,6 @@ fn Families.inbreeding_of(self, _pedigree: Pedigree, palm: Palm) -> Fraction {
   proved require @are_right(_pedigree)
   claim is_kinship(_pedigree, palm.seed, palm.pollen, result)
 
-  proof fraction.exact_in_parts(fraction.zero(), scale_for(_pedigree))
   (some(seed), some(pollen)) = (palm.seed, palm.pollen) else return fraction.zero()
   @by_parents.get((seed, pollen)) else panic("parents are worked out first")
 }
@@ -75,7 +73,6 @@ fn Families.variance_from(self, pedigree: Pedigree, parent: PalmId?) -> Fraction
   proved require @are_right(pedigree), heredity.is_by(pedigree, parent, scale)
   claim result.is_exactly(variance_parts(pedigree, parent), scale)
 
-  proof fraction.exact_in_parts(fraction.one().half(), scale)
   id = parent else return fraction.one().half()
   inbred = @inbreeding_of(pedigree, pedigree.palms[id])
   outbred = inbred.complement() else panic("a chance is at most one")
@@ -103,7 +100,6 @@ fn Families.kinship(self, pedigree: Pedigree, a: PalmId, b: PalmId) -> Fraction 
 
   ancestors = shared_ancestors(pedigree, a, b)
   var total = fraction.zero()
-  proof fraction.exact_in_parts(total, 3 * scale)
   for at, ancestor in ancestors {
     spec so_far = terms_of(pedigree, a, b, ancestors[..at])
 
@@ -149,8 +145,6 @@ pub fn of_offspring(pedigree: Pedigree, a: PalmId, b: PalmId) -> Fraction? {
   if not (pedigree.has_figures(a) and pedigree.has_figures(b)) { return none }
   var families = Families {}
   for ancestor in shared_ancestors(pedigree, a, b) {
-    invariant families.are_right(pedigree)
-
     palm = pedigree.palms[ancestor.palm]
     (some(seed), some(pollen)) = (palm.seed, palm.pollen) else continue
     if families.by_parents.has((seed, pollen)) { continue }
@@ -163,7 +157,6 @@ pub fn of_offspring(pedigree: Pedigree, a: PalmId, b: PalmId) -> Fraction? {
     scale = scale_for(pedigree)
     heredity.is_a_chance(pedigree, a, b, scale)
     heredity.only_relatives_have_kinship(pedigree, a, b, scale)
-    fraction.exact_bounds(chance, kinship_parts(pedigree, a, b, scale), scale)
   }
 
   chance

@@ -53,14 +53,10 @@ proof fn found_within(palms: [Palm], ancestor: PalmId, palm: PalmId?, steps: Ste
   claim if is_within(palms, ancestor, palm, steps.count) {
     is_or_descends_from(palms, palm, ancestor)
   }
-
-  unfold is_or_descends_from(palms, palm, ancestor)
 }
 
 pub proof fn is_in_own_lineage(palms: [Palm], id: PalmId) {
   claim is_or_descends_from(palms, id, id)
-
-  found_within(palms, id, id, Steps { count: 0 })
 }
 
 // Whoever is in a parent's lineage is in its offspring's.
@@ -86,19 +82,7 @@ pub proof fn is_by_a_parent(palms: [Palm], ancestor: PalmId, id: PalmId) {
   claim is_or_descends_from(palms, id, ancestor)
     == (id == ancestor or is_ancestor(palms, ancestor, id))
 
-  is_in_own_lineage(palms, id)
   passes_down(palms, ancestor, id)
-  unfold is_or_descends_from(palms, id, ancestor)
-  prove every steps: Steps {
-    if is_within(palms, ancestor, id, steps.count) {
-      id == ancestor or is_ancestor(palms, ancestor, id)
-    }
-  } by {
-    if id < palms.size {
-      found_within(palms, ancestor, palms[id].seed, Steps { count: steps.count - 1 })
-      found_within(palms, ancestor, palms[id].pollen, Steps { count: steps.count - 1 })
-    }
-  }
 }
 
 // If the known parents of each palm that has a property have it too, so do all of its ancestors.
@@ -115,7 +99,6 @@ pub proof fn holds_for_ancestors(
 
   claim if palm is none { not is_or_descends_from(palms, palm, ancestor) }
 
-  unfold is_or_descends_from(palms, palm, ancestor)
   prove every steps: Steps {
     if palm is some(id) and has_property(id) and is_within(palms, ancestor, palm, steps.count) {
       has_property(ancestor)
@@ -158,12 +141,10 @@ pub proof fn reaches_parent(palms: [Palm], palm: PalmId?, id: PalmId, parent: Pa
   require id < palms.size, palms[id].seed == parent or palms[id].pollen == parent
   claim if is_or_descends_from(palms, palm, id) { is_or_descends_from(palms, palm, parent) }
 
-  unfold is_or_descends_from(palms, palm, id)
   prove every steps: Steps {
     if is_within(palms, id, palm, steps.count) { is_or_descends_from(palms, palm, parent) }
   } by {
     one_step_further(palms, palm, id, parent, steps.count)
-    found_within(palms, parent, palm, Steps { count: max(steps.count, 0) + 1 })
   }
 }
 

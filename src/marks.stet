@@ -68,11 +68,6 @@ pub spec fn Highlight.is_for(self, marks: Marks, pedigree: Pedigree) -> Bool {
 pub fn Marks.highlight(self, pedigree: Pedigree) -> Highlight {
   claim result.is_for(self, pedigree)
 
-  prove every id: PalmId { not is_or_descends_from(pedigree.palms, none, id) } by {
-    ancestors_are_no_later(pedigree.palms, pedigree.generations, none, id)
-  }
-
-  proof lineage.is_in_own_lineage(pedigree.palms, @a else @b else 0)
   match (@a, @b) {
     (none, none) => Highlight {}
     (some(a), none) => whole_ancestry(pedigree, a, :a)

@@ -132,7 +132,6 @@ fn find_loops(
   var loops = List<List<PalmId>>(), loop_numbers = Map<PalmId, Size>()
   var by_component = Map<u32, Size>()
   for id, palm in palms {
-    invariant none_have_generations(loops, generations)
     invariant every other in 0..id {
       generations[other] is not none
         or last_component(palms[other], components) < components[other]
@@ -167,16 +166,10 @@ fn find_generations(palms: [Palm], parents_first: [u32]) -> List<Size?> {
   claim every id in 0..palms.size { result[id] == due_generation(palms[id], result) }
 
   var generations = List<Size?>.filled(palms.size, none)
-  for id in parents_first {
-    invariant are_due(palms, generations)
-
-    give_generation(palms, id, edit generations)
-  }
+  for id in parents_first { give_generation(palms, id, edit generations) }
 
   // The library doesn't prove its order, so nobody's figures are withheld on its word alone.
   while first_overlooked(palms, generations) is some(id) {
-    invariant are_due(palms, generations)
-
     give_generation(palms, id, edit generations)
   }
 
@@ -238,10 +231,8 @@ pub proof fn only_loops_withhold_figures(pedigree: Pedigree, id: PalmId) {
         and is_or_descends_from(pedigree.palms, id, looped))
     } by {
       ancestors_are_no_later(pedigree.palms, pedigree.generations, id, looped)
-      loops_have_no_generation(pedigree.palms, pedigree.generations, looped)
     }
   } else {
-    lineage.is_in_own_lineage(pedigree.palms, id)
     leads_to_a_loop(pedigree, id, id, [])
   }
 }

@@ -170,14 +170,9 @@ fn Register.of(records: [Record]) -> Register {
 
   // The palms come first, so that they keep their order and the spelling of their own rows.
   var register = Register {}
-  for record in records {
-    invariant register.makes_up_no_parents() and every key: Text { register.row_for(key) is none }
-
-    _ = register.id_of(record.palm)
-  }
+  for record in records { _ = register.id_of(record.palm) }
 
   for at, record in records {
-    invariant register.makes_up_no_parents()
     invariant every done in records[..at] { register.agrees_with(done) }
     invariant every key: Text {
       register.row_for(key) is none or records[..at].any(done => done.palm.key == key)

@@ -143,8 +143,6 @@ proof fn each_is_found_once(pedigree: Pedigree, a: PalmId, b: PalmId, found: [Co
 
   prove every at in 0..found.size {
     parts_found_at(pedigree, found[at].palm, found) == found[at].share.in_parts(scale_for(pedigree))
-  } by {
-    sum_differs_at(found, at, path => parts_at(pedigree, found[at].palm, path), _ => 0)
   }
 }
 
@@ -162,8 +160,6 @@ proof fn due_is_what_comes_through(pedigree: Pedigree, source: Source, a: PalmId
     due == 0
   }
 
-  heredity.source_is_behind_its_palm(pedigree, source, a, scale - 1)
   heredity.source_is_behind_its_palm(pedigree, source, b, scale - 1)
   heredity.rescale_through(pedigree, palm_of(source), a, scale - 2, scale - 1)
-  heredity.rescale_through(pedigree, palm_of(source), b, scale - 2, scale - 1)
 }

@@ -14,23 +14,12 @@ proof fn powers_multiply(m: Int, n: Int) {
   claim power(2, m + n) == power(2, m) * power(2, n)
 }
 
-proof fn halves_again(whole: Int, twos: Int) {
-  spec rest = whole / power(2, twos)
-
-  require whole >= 0, twos >= 0, rest * power(2, twos) == whole, rest % 2 == 0
-
-  claim whole / power(2, twos + 1) * power(2, twos + 1) == whole
-
-  prove whole == rest / 2 * power(2, twos + 1)
-}
-
 // ## What each operation does to an exact value
 
 pub proof fn exact_in_parts(x: Fraction, scale: Int) {
   require x.halvings <= scale
   claim x.is_exactly(x.in_parts(scale), scale)
 
-  unfold x.is_exactly(x.in_parts(scale), scale)
   powers_multiply(scale - x.halvings, x.halvings)
 }
 
@@ -40,15 +29,12 @@ pub proof fn exact_sum(x: Fraction, p: Int, y: Fraction, q: Int, scale: Int) {
 
   sum = x.add(y)
   exact_over(x, p, scale, sum.halvings)
-  exact_over(y, q, scale, sum.halvings)
-  unfold sum.is_exactly(p + q, scale)
 }
 
 proof fn exact_over(x: Fraction, p: Int, scale: Int, halvings: Int) {
   require x.is_exactly(p, scale), x.halvings <= halvings
   claim x.in_parts(halvings) * power(2, scale) == p * power(2, halvings)
 
-  unfold x.is_exactly(p, scale)
   powers_multiply(halvings - x.halvings, x.halvings)
 }
 
@@ -56,29 +42,18 @@ pub proof fn exact_product(x: Fraction, p: Int, m: Int, y: Fraction, q: Int, n: 
   require x.is_exactly(p, m), y.is_exactly(q, n), m >= 0, n >= 0
   claim if x.mul(y) returns product { product.is_exactly(p * q, m + n) }
 
-  unfold x.is_exactly(p, m)
-  unfold y.is_exactly(q, n)
-  if x.mul(y) returns product { unfold product.is_exactly(p * q, m + n) }
   powers_multiply(m, n)
   powers_multiply(x.halvings, y.halvings)
-  prove (x.numerator.value() * power(2, m)) * (y.numerator.value() * power(2, n))
-    == (p * power(2, x.halvings)) * (q * power(2, y.halvings))
 }
 
 pub proof fn exact_half(x: Fraction, p: Int, scale: Int) {
   require x.is_exactly(p, scale), scale >= 0
   claim if x.half() returns half { half.is_exactly(p, scale + 1) }
-
-  unfold x.is_exactly(p, scale)
-  if x.half() returns half { unfold half.is_exactly(p, scale + 1) }
 }
 
 pub proof fn exact_complement(x: Fraction, p: Int, scale: Int) {
   require x.is_exactly(p, scale)
   claim if x.complement() is some(rest) { rest.is_exactly(power(2, scale) - p, scale) }
-
-  unfold x.is_exactly(p, scale)
-  if x.complement() is some(rest) { unfold rest.is_exactly(power(2, scale) - p, scale) }
 }
 
 pub proof fn exact_reduced(x: Fraction, p: Int, scale: Int) {
@@ -86,14 +61,7 @@ pub proof fn exact_reduced(x: Fraction, p: Int, scale: Int) {
   claim x.reduced().is_exactly(p, scale)
 
   lowest = x.reduced()
-  unfold x.is_exactly(p, scale)
-  unfold lowest.is_exactly(p, scale)
   powers_multiply(x.halvings - lowest.halvings, lowest.halvings)
-  factors_cancel(
-    lowest.numerator.value() * power(2, scale),
-    p * power(2, lowest.halvings),
-    power(2, x.halvings - lowest.halvings),
-  )
 }
 
 // The same value, counted in larger parts.
@@ -102,20 +70,11 @@ pub proof fn exact_coarser(x: Fraction, p: Int, from: Int, to: Int) {
   claim x.is_exactly(p, to)
 
   unfold x.is_exactly(p * power(2, from - to), from)
-  unfold x.is_exactly(p, to)
   powers_multiply(from - to, to)
-  factors_cancel(x.numerator.value() * power(2, to), p * power(2, x.halvings), power(2, from - to))
 }
 
 pub proof fn exact_bounds(x: Fraction, p: Int, scale: Int) {
   require x.is_exactly(p, scale)
   claim (x.numerator.value() == 0) == (p == 0)
   claim if p < power(2, scale) { x.numerator.value() < power(2, x.halvings) }
-
-  unfold x.is_exactly(p, scale)
-}
-
-proof fn factors_cancel(a: Int, b: Int, factor: Int) {
-  require a * factor == b * factor, factor > 0
-  claim a == b
 }

@@ -82,6 +82,5 @@ pub proof fn source_is_behind_its_palm(
     source_is_behind_its_palm(pedigree, source, palms[id].seed, scale - 1)
     source_is_behind_its_palm(pedigree, source, palms[id].pollen, scale - 1)
     none_through_later(pedigree, id, palms[id].seed, scale - 2)
-    none_through_later(pedigree, id, palms[id].pollen, scale - 2)
   }
 }

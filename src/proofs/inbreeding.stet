@@ -63,7 +63,6 @@ proof fn shares_make_weight(pedigree: Pedigree, x: Contribution, y: Contribution
   }
 
   fraction.exact_in_parts(x.share, scale)
-  fraction.exact_in_parts(y.share, scale)
   fraction.exact_product(
     x.share,
     x.share.in_parts(scale),
@@ -86,7 +85,6 @@ proof fn quarter_is_variance(pedigree: Pedigree, id: PalmId, inbred: Fraction, o
   own = kinship_parts(pedigree, palm.seed, palm.pollen, scale - 2)
   heredity.rescale_kinship(pedigree, palm.seed, palm.pollen, scale - 2, scale)
   fraction.exact_coarser(inbred, own, scale, scale - 2)
-  fraction.exact_complement(inbred, own, scale - 2)
   fraction.exact_half(outbred, variance_parts(pedigree, id), scale - 2)
   fraction.exact_half(outbred.half(), variance_parts(pedigree, id), scale - 1)
 }

@@ -166,7 +166,6 @@ proof fn kinship_of_a_selfing(pedigree: Pedigree, x: PalmId, finer: Int) {
 
   variance_is_the_rest(pedigree, seed, finer)
   variance_is_the_rest(pedigree, pollen, finer)
-  kinship_is_mutual(pedigree, seed, pollen, scale - 2)
   rescale_kinship(pedigree, seed, pollen, scale - 2, scale - 1)
 }
 
@@ -181,7 +180,6 @@ proof fn variance_is_the_rest(pedigree: Pedigree, parent: PalmId?, finer: Int) {
     == power(2, finer + scale - 1)
 
   big.exponents_add(2, finer, scale - 1)
-  big.exponents_add(2, finer, scale - 2)
   if parent is some(id) {
     palm = pedigree.palms[id]
     rescale_kinship(pedigree, palm.seed, palm.pollen, scale - 2, finer + scale - 2)
@@ -216,26 +214,17 @@ pub proof fn only_relatives_have_kinship(pedigree: Pedigree, a: PalmId?, b: Palm
     (seed, pollen) = (palms[later].seed, palms[later].pollen)
     if x == y {
       is_a_chance(pedigree, seed, pollen, scale - 1)
-      lineage.is_in_own_lineage(palms, x)
-      prove is_shared(palms, a, b, x)
     } else {
       only_relatives_have_kinship(pedigree, seed, other, scale - 1)
       only_relatives_have_kinship(pedigree, pollen, other, scale - 1)
-      is_a_chance(pedigree, seed, other, scale - 1)
-      is_a_chance(pedigree, pollen, other, scale - 1)
       ancestors_are_no_later(palms, pedigree.generations, palms[other].seed, later)
       ancestors_are_no_later(palms, pedigree.generations, palms[other].pollen, later)
-      lineage.is_by_a_parent(palms, later, other)
       prove every id: PalmId {
         is_shared(palms, a, b, id)
           == (is_shared(palms, seed, other, id) or is_shared(palms, pollen, other, id))
       } by {
         lineage.is_by_a_parent(palms, id, later)
       }
-    }
-  } else {
-    prove every id: PalmId { not is_shared(palms, a, b, id) } by {
-      ancestors_are_no_later(palms, pedigree.generations, none, id)
     }
   }
 }

@@ -171,8 +171,6 @@ proof fn hangs_from_generation_before(pedigree: Pedigree, id: PalmId) {
   } else {
     pedigree.generations[id] == if is_founder(pedigree, id) { some(0) } else { none }
   }
-
-  prove pedigree.generations[id] == due_generation(pedigree.palms[id], pedigree.generations)
 }
 
 proof fn siblings_go_together(pedigree: Pedigree, first: PalmId, second: PalmId) {
@@ -181,9 +179,6 @@ proof fn siblings_go_together(pedigree: Pedigree, first: PalmId, second: PalmId)
   about are_siblings(pedigree.palms, first, second)
   claim pedigree.generations[first] == pedigree.generations[second]
   claim anchor(pedigree, first) == anchor(pedigree, second)
-
-  prove pedigree.generations[first] == due_generation(pedigree.palms[first], pedigree.generations)
-  prove pedigree.generations[second] == due_generation(pedigree.palms[second], pedigree.generations)
 }
 
 proof fn all_are_placed(builder: Builder, id: PalmId) {
@@ -195,7 +190,5 @@ proof fn all_are_placed(builder: Builder, id: PalmId) {
 
   claim builder.is_placed(id) == builder.request.shows(id)
 
-  hangs_from_generation_before(pedigree, id)
-  prove builder.is_accounted_for([], id)
   if anchor(pedigree, id) is some(parent) { all_are_placed(builder, parent) }
 }

@@ -29,23 +29,13 @@ proof fn light_comes_from_parents(pedigree: Pedigree, a: PalmId, b: PalmId, id: 
       == (marks.is_on_line(pedigree, palm.seed) or marks.is_on_line(pedigree, palm.pollen))
 
   if palm.seed is some(seed) {
-    lineage.is_in_own_lineage(pedigree.palms, seed)
     lineage.reaches_parent(pedigree.palms, a, id, seed)
     lineage.reaches_parent(pedigree.palms, b, id, seed)
-  }
-
-  if palm.pollen is some(pollen) {
-    lineage.is_in_own_lineage(pedigree.palms, pollen)
-    lineage.reaches_parent(pedigree.palms, a, id, pollen)
-    lineage.reaches_parent(pedigree.palms, b, id, pollen)
   }
 
   prove every ancestor: PalmId {
     not is_or_descends_from(pedigree.palms, none, ancestor)
       and is_or_descends_from(pedigree.palms, id, ancestor)
         == (id == ancestor or lineage.is_ancestor(pedigree.palms, ancestor, id))
-  } by {
-    ancestors_are_no_later(pedigree.palms, pedigree.generations, none, ancestor)
-    lineage.is_by_a_parent(pedigree.palms, ancestor, id)
   }
 }

@@ -64,14 +64,7 @@ proof fn leads_to_a_loop(pedigree: Pedigree, start: PalmId, id: PalmId, passed: 
     pigeonhole_in_range(passed + [id], each => each, 0, palms.size)
     is_by_seed = due_after(palms[id].seed, pedigree.generations) is none
     parent = (if is_by_seed { palms[id].seed } else { palms[id].pollen }) else 0
-    prove pedigree.generations[id] == due_generation(palms[id], pedigree.generations)
-    prove palms[id].seed == parent or palms[id].pollen == parent
-    lineage.is_in_own_lineage(palms, parent)
     lineage.reaches_parent(palms, start, id, parent)
-    prove every each in passed { lineage.is_ancestor(palms, parent, each) } by {
-      lineage.reaches_parent(palms, palms[each].seed, id, parent)
-      lineage.reaches_parent(palms, palms[each].pollen, id, parent)
-    }
 
     leads_to_a_loop(pedigree, start, parent, passed + [id])
   }
@@ -139,7 +132,6 @@ proof fn search_finds_only_ancestors(palms: [Palm], starts: [PalmId], found: [Pa
   decreases at
   claim is_in_a_lineage(palms, starts, found[at])
 
-  lineage.is_in_own_lineage(palms, found[at])
   if found[..at].find_where(id => is_parent(palms, found[at], id)) is some(earlier) {
     search_finds_only_ancestors(palms, starts, found, earlier)
     prove every start in starts {
