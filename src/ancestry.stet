@@ -61,6 +61,8 @@ pub fn contributions(pedigree: Pedigree, a: PalmId, b: PalmId) -> List<Contribut
   pass_half_to(a, pedigree, fraction.one(), edit waiting)
   pass_half_to(b, pedigree, fraction.one(), edit waiting)
   while take_next(pedigree, edit waiting) is some(path) {
+    // Palms come out in order, so one that's been found can't be reached again.
+    invariant is_queue(pedigree, waiting.items()) and all_fit(pedigree, found)
     invariant found.strictly_sorted(comes_first)
     invariant if found.last() is some(last) { all_come_after(last, waiting.items()) }
 

@@ -145,6 +145,9 @@ pub fn of_offspring(pedigree: Pedigree, a: PalmId, b: PalmId) -> Fraction? {
   if not (pedigree.has_figures(a) and pedigree.has_figures(b)) { return none }
   var families = Families {}
   for ancestor in shared_ancestors(pedigree, a, b) {
+    // Each figure that's kept is exact, and so the ones that are worked out from it are too.
+    invariant families.are_right(pedigree)
+
     palm = pedigree.palms[ancestor.palm]
     (some(seed), some(pollen)) = (palm.seed, palm.pollen) else continue
     if families.by_parents.has((seed, pollen)) { continue }

@@ -160,6 +160,8 @@ proof fn due_is_what_comes_through(pedigree: Pedigree, source: Source, a: PalmId
     due == 0
   }
 
+  heredity.source_is_behind_its_palm(pedigree, source, a, scale - 1)  // as for b
   heredity.source_is_behind_its_palm(pedigree, source, b, scale - 1)
   heredity.rescale_through(pedigree, palm_of(source), a, scale - 2, scale - 1)
+  heredity.rescale_through(pedigree, palm_of(source), b, scale - 2, scale - 1)  // as for a
 }

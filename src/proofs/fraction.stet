@@ -72,9 +72,3 @@ pub proof fn exact_coarser(x: Fraction, p: Int, from: Int, to: Int) {
   unfold x.is_exactly(p * power(2, from - to), from)
   powers_multiply(from - to, to)
 }
-
-pub proof fn exact_bounds(x: Fraction, p: Int, scale: Int) {
-  require x.is_exactly(p, scale)
-  claim (x.numerator.value() == 0) == (p == 0)
-  claim if p < power(2, scale) { x.numerator.value() < power(2, x.halvings) }
-}

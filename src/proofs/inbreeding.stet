@@ -85,6 +85,7 @@ proof fn quarter_is_variance(pedigree: Pedigree, id: PalmId, inbred: Fraction, o
   own = kinship_parts(pedigree, palm.seed, palm.pollen, scale - 2)
   heredity.rescale_kinship(pedigree, palm.seed, palm.pollen, scale - 2, scale)
   fraction.exact_coarser(inbred, own, scale, scale - 2)
+  fraction.exact_complement(inbred, own, scale - 2)  // The variance is a quarter of this.
   fraction.exact_half(outbred, variance_parts(pedigree, id), scale - 2)
   fraction.exact_half(outbred.half(), variance_parts(pedigree, id), scale - 1)
 }

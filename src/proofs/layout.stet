@@ -190,5 +190,7 @@ proof fn all_are_placed(builder: Builder, id: PalmId) {
 
   claim builder.is_placed(id) == builder.request.shows(id)
 
+  // With no tasks left, a palm is placed if the one that it hangs from is, which is an earlier one.
+  hangs_from_generation_before(pedigree, id)
   if anchor(pedigree, id) is some(parent) { all_are_placed(builder, parent) }
 }

@@ -33,6 +33,12 @@ proof fn light_comes_from_parents(pedigree: Pedigree, a: PalmId, b: PalmId, id: 
     lineage.reaches_parent(pedigree.palms, b, id, seed)
   }
 
+  // It's the same on the pollen side.
+  if palm.pollen is some(pollen) {
+    lineage.reaches_parent(pedigree.palms, a, id, pollen)
+    lineage.reaches_parent(pedigree.palms, b, id, pollen)
+  }
+
   prove every ancestor: PalmId {
     not is_or_descends_from(pedigree.palms, none, ancestor)
       and is_or_descends_from(pedigree.palms, id, ancestor)

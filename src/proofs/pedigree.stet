@@ -66,6 +66,12 @@ proof fn leads_to_a_loop(pedigree: Pedigree, start: PalmId, id: PalmId, passed: 
     parent = (if is_by_seed { palms[id].seed } else { palms[id].pollen }) else 0
     lineage.reaches_parent(palms, start, id, parent)
 
+    // Each palm that's been passed descends from this parent, so meeting one again closes a loop.
+    prove every each in passed { lineage.is_ancestor(palms, parent, each) } by {
+      lineage.reaches_parent(palms, palms[each].seed, id, parent)
+      lineage.reaches_parent(palms, palms[each].pollen, id, parent)
+    }
+
     leads_to_a_loop(pedigree, start, parent, passed + [id])
   }
 }
