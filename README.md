@@ -50,21 +50,50 @@ recorded as its own ancestor. Arrows beside a column's title count its shared an
 of view.
 
 ## What's proved and what's tested
-Proved, for every pedigree:
-- The founder shares that are worked out for a palm or a cross, with those of unknown parents, add
-  up to exactly one. That each is the right size, and is printed correctly, is only tested.
-- No shares or inbreeding are worked out for a palm that's its own ancestor, for its descendants, or
-  for a cross with one of them. That every other palm gets its figures, and that every loop is
-  reported, is only tested.
-- A palm that has a generation has a later one than its parents.
+The numbers are those of the rules in NOTES.md. Each proof is for every pedigree. It covers any
+answer that's given, but doesn't show that the program never crashes or how long it takes.
+
+Proved:
+1. **Inbreeding.** A cross's inbreeding is exactly the kinship of its two palms, by the textbook's
+   recursive definition in src/heredity.stet. It's less than one, and it's above zero just when the
+   two have a shared ancestor, which may be one of them. That the definition agrees with counting
+   every way to inherit a gene is only tested.
+2. **Founder shares.** Each founder and each unknown parent that gives anything is listed once, with
+   exactly the chance that a gene came from it. Nothing else is listed, and the shares add up to
+   one. A founder has no known parent, and an unknown parent has the right offspring and side.
+3. **Loops.** Shares and inbreeding are withheld for a palm that's its own ancestor, for its
+   descendants and for a cross with one of them, and for nothing else. Only palms that have no
+   figures are listed as their own ancestors. That a mere descendant of a loop isn't listed is only
+   tested.
+4. **Lights.** The shared ancestors are exactly the palms that both marked palms are or descend
+   from, or none if the cross is withheld. The other lit palms are exactly the marked ones and those
+   between them and a shared ancestor. One mark lights itself and all of its ancestors.
+5. **The map's layout.** At every zoom, each palm is in exactly one spot, unless `f` has left it
+   out. A spot has one palm, or else siblings. It's in the column after their later parent's, or in
+   the last one if they depend on a loop. Rows, lines and headings are only tested.
+6. **Contradictions.** Once the rows are read, they're refused just when there are none, or two of
+   them give one palm a different seed or pollen parent. Otherwise each row's palm has the parents
+   that the row names. Splitting the file into rows, and matching spellings, are only tested.
+
+It's also proved that after any key, the figures and lights that the viewer holds are those of the
+present cursor and marks, and that a fraction's text is its exact value in lowest terms.
+
+Checked, and not proved outright:
+- Every palm that's its own ancestor is in the list of problems. The proof of that rests on an order
+  that the graph library gives, which is checked each time a file is loaded. If it were wrong, the
+  program would stop.
+- Your file is never changed. The compiler checks that files are only read, and as the program
+  runs, it can only read the one that you name.
 
 Only tested:
-- Inbreeding, against textbook crosses, the tabular method, and a count of every way in which a gene
-  can be inherited, for all pedigrees of four palms and generated ones of six.
-- Each share, against walking every path, and the lit ancestors, against a plain search.
-- That each palm has one place on the map at each zoom, reading the file, and the keys and screens.
-
-It can only read the file that you name, which is enforced as it runs.
+- All that's drawn. Tests read the screen for generated pedigrees, and compare it with plain models:
+  each palm's parents and generation on the map, the symbols and colors of the lights, each name,
+  fraction and percentage in the strip, the top row, and the report of loops. A panned view is
+  compared with the whole map.
+- What each key does, which families collapse, that lit palms don't, and what `f` leaves out.
+- Inbreeding against a count of every way to inherit a gene, for all pedigrees of four palms and
+  generated ones of six. Larger ones are compared with the tabular method.
+- That it doesn't crash, on random keys and screen sizes, on damaged files and on a million palms.
 
 ## Size
 A million palms in ten generations load in about a second and take about 400 MB, and marking two
