@@ -61,6 +61,16 @@ test "panning slides the map, and takes the cursor along" {
   expect under_cursor(nursery(), "JJJJJJJJJJJJ") == "○ S79"
 }
 
+test "the titles move with their columns when the terminal is resized" {
+  selfings = List.filled_by(5, at => "S{at + 1},S{at},self").join("\n")
+  var app = App(garden_of("S0,,\n{selfings}")), session = ui.Session.new((80, 24))
+  _ = render(edit session, edit app)
+  session.send_keys("lllll")
+  expect render(edit session, edit app).text().lines()[1].trim().starts_with("Gen 4")
+  session.resize((160, 24))
+  expect render(edit session, edit app).text().lines()[1].trim().starts_with("Founders")
+}
+
 test "zooming out collapses a family, and zooming in comes back to the same palm" {
   expect under_cursor(nursery(), "ljjj-") == "▤ 100 palms"
   expect under_cursor(nursery(), "ljjj------") == "▤ 100"
