@@ -282,3 +282,23 @@ test "any keys keep the figures and lights current, on a screen of any size" (
     expect_nothing_stale(app)
   }
 }
+
+test "the first frame after a key or a resize is complete, so drawing it again changes nothing" (
+  picks: [Picks; 10],
+  steps: [(u8, u8, u8); 4],
+) {
+  var app = App(garden_without_loops(picks)), session = ui.Session.new((60, 10))
+  _ = render(edit session, edit app)
+  for (key, columns, rows) in steps {
+    for is_resize in [false, true] {
+      if is_resize {
+        session.resize((Int(columns) % 130, Int(rows) % 30))
+      } else {
+        session.send_keys("ll{Char(busy_keys[key % busy_keys.size])}")
+      }
+
+      first = render(edit session, edit app).runs()
+      expect render(edit session, edit app).runs() == first
+    }
+  }
+}
