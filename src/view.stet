@@ -14,6 +14,8 @@ import ./strip
 // Two names of this width leave room for the inbreeding in a row of 80 columns.
 const marked_name_width = 18
 
+const title_rows = 1
+
 // This runs again after every key, so change the state only inside a handler.
 pub fn show(edit app: App) {
   // These come first, so that Page Up and Page Down go to the map and not to the strip.
@@ -88,13 +90,12 @@ fn show_status(app: App) {
   })
 }
 
+// A new size can move the camera, so nothing is drawn until the app has been told of it.
 fn show_map(edit app: App) {
-  ui.column(() => {
-    ui.canvas(height: :fixed(1), (edit frame) => map.draw_titles(app, edit frame))
-    ui.with_size((columns, rows) => {
-      app.resize(columns, rows)
-      ui.canvas((edit frame) => map.draw(app, edit frame))
-    })
+  ui.with_size((columns, rows) => {
+    app.resize(columns, max(rows - title_rows, 0))
+    ui.canvas(height: :fixed(title_rows), (edit frame) => map.draw_titles(app, edit frame))
+    ui.canvas((edit frame) => map.draw(app, edit frame))
   })
 }
 
