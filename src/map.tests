@@ -231,3 +231,24 @@ test "a title counts the shared ancestors that are below the view" {
   founders = List.filled_by(40, at => "F{at},,").join("\n")
   expect screen_of(garden_of("{founders}\nX,F38,F39"), "/X\rab/F0\r").contains("Founders ↓2")
 }
+
+// P1 and its ancestors, of which there are twice as many in each earlier generation.
+fn full_ancestry(generations: Size) -> Pedigree {
+  rows = List.filled_by((1 << generations) - 1, at => "P{at + 1},P{2 * at + 2},P{2 * at + 3}")
+  garden_of(rows.join("\n"))
+}
+
+// Adds up the numbers that follow arrows in a title.
+fn counted_in(title: Str) -> Int {
+  title.words().list().sum(word => {
+    digits = ["↑", "↓", "↕"].filter_map(arrow => word.strip_prefix(arrow)).first() else return 0
+    digits.to_int() else panic("{title} runs into something else")
+  })
+}
+
+test "a large count isn't cut short by the next title" {
+  titles = screen_of(full_ancestry(8), "/P1\rab---/P286\r").lines()[2]
+
+  // There are 256 founders, and the map has 20 rows.
+  expect counted_in(titles.cut_text("G1").0) == 236
+}
