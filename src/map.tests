@@ -252,3 +252,14 @@ test "a large count isn't cut short by the next title" {
   // There are 256 founders, and the map has 20 rows.
   expect counted_in(titles.cut_text("G1").0) == 236
 }
+
+test "each shared ancestor is either in view or counted in its column's title, at any zoom" {
+  (zoom, first_x, pitch) = each(("", 4, 20), ("--", 4, 20), ("---", 2, 10))
+  picture = picture_of(full_ancestry(8), "/P1\rab{zoom}/P{each(1, 20, 256, 270, 290, 384, 511)}\r")
+  for generation in 0..=8 {
+    x = first_x + generation * pitch
+    title = picture.rows[0][x..x + pitch].map(cell => "{cell.char}").join("")
+    in_view = picture.rows[1..].count(row => row[x].char is '◆' | '⊗')
+    expect title.ends_with(" ") and in_view + counted_in(title) == 256 >> generation
+  }
+}
