@@ -35,12 +35,16 @@ pub fn draw_titles(app: App, edit frame: Frame) {
 
     x = x_of(app, column, app.camera.ruler.symbol)
     frame.put(x, 0, title, Style { bold: true, underline: true })
-    frame.put(x + title.size, 0, shared_out_of_view(app, column), Tone.shared.style)
+
+    // A space is left before the next title.
+    room = max(app.camera.ruler.pitch() - title.size - 1, 0)
+    frame.put(x + title.size, 0, shared_out_of_view(app, column, room), Tone.shared.style)
   }
 }
 
-// Says how many of a column's shared ancestors are above the view, and how many below.
-fn shared_out_of_view(app: App, column: Size) -> Text {
+// Says how many of a column's shared ancestors are above the view, and how many below. If that
+// doesn't fit in `room` cells, it gives their sum.
+fn shared_out_of_view(app: App, column: Size, room: Size) -> Text {
   var above = 0, below = 0
   for palm in app.highlight.shared {
     place = app.layout.place_of(palm)
@@ -49,7 +53,8 @@ fn shared_out_of_view(app: App, column: Size) -> Text {
     if y < 0 { above += 1 } else if y >= app.camera.rows { below += 1 }
   }
 
-  (if above > 0 { " ↑{above}" } else { "" }) + (if below > 0 { " ↓{below}" } else { "" })
+  counts = (if above > 0 { " ↑{above}" } else { "" }) + (if below > 0 { " ↓{below}" } else { "" })
+  if tui.display_width(counts) <= room { counts } else { tui.truncate(" ↕{above + below}", room) }
 }
 
 pub table tone_of(light: Light) -> Tone {
