@@ -263,3 +263,13 @@ test "each shared ancestor is either in view or counted in its column's title, a
     expect title.ends_with(" ") and in_view + counted_in(title) == 256 >> generation
   }
 }
+
+test "the heading of a family that has no generation names its pollen parent in full" {
+  garden = garden_of("""
+    LM2T,,
+    LM2T.0001,LM2T,self
+    LM2T.0102,LM2T.0001,self
+    LM2T.0207,LM2T.0207,LM2T.0102
+    """)
+  expect frame_after(garden, "lll", (80, 24)).text().contains("LM2T.0207 × LM2T.0102")
+}
