@@ -3,6 +3,7 @@ import ./gardens {
   Picks, any_garden, garden_of, garden_without_loops, ids_of, is_ancestor, is_in_lineage,
   loops_behind,
 }
+import ./pedigree { Palm }
 import ./screens { frame_after }
 
 type Cell { char: Char, style: Style }
@@ -272,4 +273,22 @@ test "the heading of a family that has no generation names its pollen parent in 
     LM2T.0207,LM2T.0207,LM2T.0102
     """)
   expect frame_after(garden, "lll", (80, 24)).text().contains("LM2T.0207 × LM2T.0102")
+}
+
+test "panning to the right edge leaves nothing out of reach, however long the names are" (
+  picks: [Picks; 6],
+  name_size: u8,
+  columns: u8,
+) {
+  garden = if each(true, false) { any_garden(picks) } else { garden_without_loops(picks) }
+  padding = "x".repeat(name_size % 24)
+  var app = App(Pedigree(garden.palms.map(palm => Palm { ..palm, name: palm.name + padding })))
+  app.zoom_out(each(0, 2, 3))
+  app.resize(Size(columns) % 60 + 1, 20)
+  app.pan(100, 0)
+  (x, part) = (app.camera.origin.x, rows_drawn(app))
+
+  app.resize(300, 20)
+  rest = rows_drawn(app).map(row => copy row[x..])
+  expect rest == part.map(row => row + List.filled(300 - x - row.size, ' '))
 }
