@@ -36,6 +36,12 @@ pub fn Ruler.pitch(self) -> Size { @label() + @label_width + @gutter }
 
 pub fn Ruler.left_of(self, column: Int) -> Int { column * @pitch() }
 
+// The column that has no generation is wider, since each of its headings names both parents. It's
+// the last, so that moves no other.
+fn Ruler.width_of(self, column: Column) -> Size {
+  if column.generation is none { @symbol + 2 * @label_width + " × ".char_count() } else { @pitch() }
+}
+
 pub data Camera {
   ruler: Ruler,
   // The point of the map that's at the top left.
@@ -60,14 +66,16 @@ pub fn Camera.shows(self, layout: Layout, place: Place) -> Bool {
 // Returns the first of the layout's columns that's at least partly in view, and the one after the
 // last.
 pub fn Camera.columns_in_view(self, layout: Layout) -> (Size, Size) {
-  end = min((@origin.x + @columns).ceil_div(@ruler.pitch()), layout.columns.size)
-  (min(@origin.x / @ruler.pitch(), end), end)
+  first = min(@origin.x / @ruler.pitch(), layout.columns.size - 1)
+  (first, min((@origin.x + @columns).ceil_div(@ruler.pitch()), layout.columns.size))
 }
 
 // Moves by this many cells, as far as the map goes.
 pub fn Camera.pan(edit self, layout: Layout, across: Int, down: Int) {
+  last = layout.columns.size - 1
+  width = @ruler.left_of(last) + @ruler.width_of(layout.columns[last])
   @origin = Point {
-    x: (@origin.x + across).clamp(0, max(@ruler.left_of(layout.columns.size) - @columns, 0)),
+    x: (@origin.x + across).clamp(0, max(width - @columns, 0)),
     y: (@origin.y + down).clamp(0, max(layout.rows - @rows, 0)),
   }
 }
@@ -80,7 +88,7 @@ pub fn Camera.follow(edit self, layout: Layout, place: Place) {
   y = if is_far { @rows / 2 } else { max(min(point.y, @rows - 1 - room), room) }
 
   // The column before is worth seeing too, since it has a parent.
-  rightmost = max(@columns - (@ruler.pitch() - @ruler.symbol), 0)
+  rightmost = max(@columns - (@ruler.width_of(layout.columns[place.column]) - @ruler.symbol), 0)
   x = point.x.clamp(min(@ruler.pitch() + @ruler.symbol, rightmost), rightmost)
   @pan(layout, point.x - x, point.y - y)
 }
