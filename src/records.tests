@@ -15,6 +15,18 @@ test "columns are found by name, as a spreadsheet writes them" {
   expect read("palm\tseed parent\tpollen parent\nC\tA\t\n").palms.size == 2
 }
 
+test "other columns are ignored, even if they share a heading or are full of commas" {
+  text = each(
+    "palm,seed parent,notes,pollen parent,notes\nC,A,tall,B,\n",
+    "palm;seed parent;pollen parent;yield, kg, 2019, 2020, 2021\nC;A;B;180, 210\n",
+  )
+  expect read(text).palms == garden_of("C,A,B").palms
+}
+
+test "a line that has only spaces or separators is skipped" {
+  expect garden_of("C,A,B\n{each(" ", ",", ",,,,")}\n").palms == garden_of("C,A,B").palms
+}
+
 test "case and spaces around a name don't make another palm" {
   expect garden_of("C, lm2t ,Lm2T\nLM2T,,").palms
     == [Palm { name: "C", seed: 1, pollen: 1, line: 2 }, Palm { name: "LM2T", line: 3 }]
