@@ -23,6 +23,34 @@ test "other columns are ignored, even if they share a heading or are full of com
   expect read(text).palms == garden_of("C,A,B").palms
 }
 
+const other_cells: List<Text> = [
+  "",
+  " ",
+  "notes",
+  "a,b,c,d,e,f,g",
+  "a;b;c;d;e;f;g",
+  "a|b|c|d|e|f|g",
+  "a\tb\tc\td\te",
+  `12" bunch`,
+]
+
+test "no other columns change what's read" (others: List<(u8, [u8; 3])>) {
+  var rows: List<List<Text>> = [
+    ["palm", "seed parent", "pollen parent"],
+    ["C", "A", "B"],
+    ["A", "", "B"],
+  ]
+  for (position, cells) in others.first_items(4) {
+    for at in 0..3 {
+      rows[at].insert(position % (rows[at].size + 1), other_cells[cells[at] % other_cells.size])
+    }
+  }
+
+  var writer = csv.Writer.for_programs(each(',', ';', '\t'))
+  for row in rows { writer.write_row(row) }
+  expect read(writer.take_text()).palms == garden_of("C,A,B\nA,,B").palms
+}
+
 test "a line that has only spaces or separators is skipped" {
   expect garden_of("C,A,B\n{each(" ", ",", ",,,,")}\n").palms == garden_of("C,A,B").palms
 }
