@@ -54,22 +54,60 @@ fn Record.new(line: Size, palm_cell: Str, seed_cell: Str, pollen_cell: Str) -> R
   Record { line, palm, seed, pollen: if is_selfed { seed } else { pollen } }
 }
 
+fn heading_key(cell: Str) -> Text { unicode.name_key(cell).replace("_", " ").replace("-", " ") }
+
 fn find_column(headings: [Text], wanted: Str) -> Size {
-  keys = headings.map(heading => unicode.name_key(heading).replace("_", " ").replace("-", " "))
+  keys = headings.map(heading_key)
   if keys.count(key => key == wanted) > 1 { fail Refusal.not_one_column(wanted) }
   keys.find_where(key => key == wanted) else fail Refusal.not_one_column(wanted)
 }
 
+// Where a row's three names are, and how many cells it has.
+type Columns { palm: Size, seed: Size, pollen: Size, count: Size }
+
+fn Columns.new(headings: [Text]) -> Columns {
+  Columns {
+    palm: find_column(headings, "palm"),
+    seed: find_column(headings, "seed parent"),
+    pollen: find_column(headings, "pollen parent"),
+    count: headings.size,
+  }
+}
+
+fn Columns.record_in(self, row: [Text], line: Size) -> Record {
+  // This is often the only sign that a cell was split in two.
+  if row.size != @count { fail csv.ParseError { line, kind: :wrong_cell_count } }
+  Record(line, row[@palm], row[@seed], row[@pollen])
+}
+
+fn has_the_headings(row: [Text]) -> Bool {
+  ["palm", "seed parent", "pollen parent"].all(
+    wanted => row.any(cell => heading_key(cell) == wanted)
+  )
+}
+
+const separators: [csv.Separator; 3] = [',', ';', '\t']
+
+// A guess can be misled by the other columns, so it's only for a file that none of these fits.
+fn separator_of(text: Str) -> csv.Separator {
+  for separator in separators {
+    var reader = csv.reader(text, separator)
+    has_row = reader.next() catch _ { false }  // Quotes look misplaced with the wrong separator.
+    if has_row and has_the_headings(reader.row) { return separator }
+  }
+
+  csv.guess_separator(text)
+}
+
 fn read_records(text: Str) -> List<Record> {
-  if text.is_blank() { return [] }
-  var reader = csv.named_reader(text, csv.guess_separator(text)), records = List<Record>()
-  palm = find_column(reader.names, "palm")
-  seed = find_column(reader.names, "seed parent")
-  pollen = find_column(reader.names, "pollen parent")
+  // A `named_reader` would refuse a file in which two of the other columns share a heading.
+  var reader = csv.reader(text, separator_of(text)), records = List<Record>()
+  if text.is_blank() or not reader.next() { return [] }
+  columns = Columns(reader.row)
   while reader.next() {
     row = reader.row
     if row.all(cell => cell.is_blank()) { continue }  // Spreadsheets leave such rows at the end.
-    records.push(Record(reader.line, row[palm], row[seed], row[pollen]))
+    records.push(columns.record_in(row, reader.line))
   }
 
   records

@@ -114,7 +114,7 @@ test "a file that isn't a pedigree is refused" {
   expect read("palm,Palm,seed parent,pollen parent") fails Refusal.not_one_column("palm")
   expect garden_of("{each("", "0", "self", "Selfed")},A,B") fails Refusal.unnamed_palm(2)
   expect garden_of(each(",A,", ",,B")) fails Refusal.unnamed_palm(2)
-  expect garden_of("C,A") fails csv.ParseError { line: 2, kind: :wrong_cell_count }
+  expect garden_of(each("C,A", "C,A,B,D")) fails csv.ParseError { line: 2, kind: :wrong_cell_count }
 }
 
 test "a pedigree that's written out reads back the same" (first: Picks, rest: List<Picks>) {
