@@ -55,6 +55,12 @@ test "a line that has only spaces or separators is skipped" {
   expect garden_of("C,A,B\n{each(" ", ",", ",,,,")}\n").palms == garden_of("C,A,B").palms
 }
 
+test "the headings of a second table aren't a palm, and say where its parents are" {
+  palms = garden_of("A,,\nB,,\npalm,pollen parent,seed parent\nC,B,A").palms
+  expect palms.map(palm => palm.name) == ["A", "B", "C"]
+  expect palms[2] == Palm { name: "C", seed: 0, pollen: 1, line: 5 }
+}
+
 test "case and spaces around a name don't make another palm" {
   expect garden_of("C, lm2t ,Lm2T\nLM2T,,").palms
     == [Palm { name: "C", seed: 1, pollen: 1, line: 2 }, Palm { name: "LM2T", line: 3 }]
