@@ -61,6 +61,36 @@ test "the headings of a second table aren't a palm, and say where its parents ar
   expect palms[2] == Palm { name: "C", seed: 0, pollen: 1, line: 5 }
 }
 
+// Each is a table's headings, and the layout of its rows.
+const tables: List<(Text, Text)> = [
+  ("palm,seed parent,pollen parent", "NAME,SEED,POLLEN"),
+  ("\u{feff}Palm,Pollen_Parent,Seed_Parent", "NAME,POLLEN,SEED"),
+  ("\u{feff}seed parent, PALM ,pollen-parent", "SEED,NAME,POLLEN"),
+  ("kind,pollen parent,seed parent,palm", "palm,POLLEN,SEED,NAME"),
+]
+
+test "a pedigree reads the same however it's split into tables" (
+  picks: [Picks; 6],
+  choices: [u8; 6],
+) {
+  palms = any_garden(picks).palms
+  var lines = List<Text>(), layout = ""
+  for id, palm in palms {
+    if id == 0 or choices[id] % 2 == 1 {
+      (headings, new_layout) = tables[choices[id] / 2 % tables.size]
+      lines.push(headings)
+      layout = new_layout
+    }
+
+    seed = palm.seed.map(parent => palms[parent].name) else ""
+    pollen = palm.pollen.map(parent => palms[parent].name) else ""
+    lines.push(layout.replace("NAME", palm.name).replace("SEED", seed).replace("POLLEN", pollen))
+  }
+
+  expect read(lines.join("\n")).palms.map(palm => (palm.name, palm.seed, palm.pollen))
+    == palms.map(palm => (palm.name, palm.seed, palm.pollen))
+}
+
 test "case and spaces around a name don't make another palm" {
   expect garden_of("C, lm2t ,Lm2T\nLM2T,,").palms
     == [Palm { name: "C", seed: 1, pollen: 1, line: 2 }, Palm { name: "LM2T", line: 3 }]
