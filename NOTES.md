@@ -30,6 +30,9 @@
   `-` for its space. A palm is shown as its own row spells it.
 - `?`, `-`, `0`, `NA`, `n/a`, `unknown` and `OP` mean an unknown parent, as a blank does, and `selfed`
   means `self`. None of those can be a palm's name, and `self` needs a known seed parent.
+- Blank rows are skipped. Any other row needs as many cells as there are headings.
+- A later row that has all three headings starts another table, as where two files were joined. Its
+  columns may be in another order, but its separator has to be the same.
 - A row may be repeated with the same parents. With different ones, the file is refused.
 - A refused file gets a message and exit code 1, as does a missing terminal. Ctrl-C exits with 130.
 - A parent that has no row is a founder. It's listed under `!`, since it may be a misspelling.

@@ -54,7 +54,10 @@ fn Record.new(line: Size, palm_cell: Str, seed_cell: Str, pollen_cell: Str) -> R
   Record { line, palm, seed, pollen: if is_selfed { seed } else { pollen } }
 }
 
-fn heading_key(cell: Str) -> Text { unicode.name_key(cell).replace("_", " ").replace("-", " ") }
+// Where files have been joined, each may still begin with its byte-order mark.
+fn heading_key(cell: Str) -> Text {
+  unicode.name_key(cell.trim_prefix("\u{feff}")).replace("_", " ").replace("-", " ")
+}
 
 fn find_column(headings: [Text], wanted: Str) -> Size {
   keys = headings.map(heading_key)
@@ -103,11 +106,15 @@ fn read_records(text: Str) -> List<Record> {
   // A `named_reader` would refuse a file in which two of the other columns share a heading.
   var reader = csv.reader(text, separator_of(text)), records = List<Record>()
   if text.is_blank() or not reader.next() { return [] }
-  columns = Columns(reader.row)
+  var columns = Columns(reader.row)
   while reader.next() {
     row = reader.row
     if row.all(cell => cell.is_blank()) { continue }  // Spreadsheets leave such rows at the end.
-    records.push(columns.record_in(row, reader.line))
+    if has_the_headings(row) {
+      columns = Columns(row)  // Another table has been joined on.
+    } else {
+      records.push(columns.record_in(row, reader.line))
+    }
   }
 
   records
