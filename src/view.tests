@@ -191,6 +191,10 @@ test "a palm is found by name, even in a collapsed family" {
   expect under_cursor(nursery(), "/s4\x1b") == "○ Deli"
 }
 
+test "a name with an accent finds that palm, and not one that's spelled without" {
+  expect under_cursor("La Me,,\nLa Mé,,", "/La Mé\r") == "○ La Mé"
+}
+
 test "f hides all but the marked palms and their ancestors" {
   focused = "la{end}bkf"
   expect under_cursor(nursery(), focused) == "A S0"
