@@ -1,5 +1,6 @@
 // The dialog that finds a palm by its name.
 import text_search
+import unicode
 import extra/term_ui as ui
 import extra/tui { Style }
 import ./pedigree { PalmId, Pedigree }
@@ -14,16 +15,20 @@ pub type Outcome = still_open | canceled | chosen(PalmId)
 
 pub fn Finder.new() -> Finder { Finder {} }
 
-// Returns the palms whose names contain `typed`. The shortest come first, so a whole name does.
+// Returns the palms whose names contain `typed`, with or without their accents. The palm that the
+// file would mean by that name comes first, and then the shortest.
 fn search(pedigree: Pedigree, typed: Str) -> List<PalmId> {
-  wanted = text_search.fold(typed.trim())
+  typed_key = unicode.name_key(typed)
+  wanted = text_search.fold(typed_key)
   if wanted.is_empty() { return [] }
-  var matches = List<PalmId>()
+  var matches = List<PalmId>(), exact: PalmId? = none
   for id, palm in pedigree.palms {
-    if text_search.fold(palm.name).contains(wanted) { matches.push(id) }
+    key = unicode.name_key(palm.name)
+    if key == typed_key { exact = id }
+    if text_search.fold(key).contains(wanted) { matches.push(id) }
   }
 
-  matches.sort_by_int(id => pedigree.palms[id].name.size)
+  matches.sort_by_int(id => if exact == id { 0 } else { pedigree.palms[id].name.size })
   matches
 }
 
