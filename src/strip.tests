@@ -120,3 +120,14 @@ test "the cursor's palm has its own parents, each on its side" {
   rows = strip_rows(frame_after(garden_of("C,,A"), "/C\r", (100, 24)))
   expect rows[..3] == ["C", "Seed parent unknown", "Pollen parent A"]
 }
+
+// P1 has eight founders, from P8 to P15.
+fn eight_founders() -> Pedigree {
+  garden_of(List.filled_by(7, at => "P{at + 1},P{2 * at + 2},P{2 * at + 3}").join("\n"))
+}
+
+test "scrolling on a short screen doesn't pass over a founder" {
+  seen =
+    ["", "]"].flat_map(keys => strip_rows(frame_after(eight_founders(), "lll{keys}", (80, 11))))
+  expect seen.any(row => row.starts_with("P10 1/8"))
+}
