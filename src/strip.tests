@@ -2,7 +2,7 @@ import ./gardens {
   Picks, any_garden, garden_of, garden_without_loops, ids_of, is_in_lineage, loops_behind,
 }
 import ./inbreeding
-import ./screens { frame_after, strip_rows }
+import ./screens { frame_after, render, strip_rows }
 
 // The rows that follow the one that starts with `title`, as far as the total.
 fn rows_under(title: Str, rows: [Text]) -> List<Text> {
@@ -130,4 +130,20 @@ test "scrolling on a short screen doesn't pass over a founder" {
   seen =
     ["", "]"].flat_map(keys => strip_rows(frame_after(eight_founders(), "lll{keys}", (80, 11))))
   expect seen.any(row => row.starts_with("P10 1/8"))
+}
+
+test "scrolling either way shows every share, on any screen that has a row for them" {
+  (rows, has_cross, key) = (each(9..=18), each(true, false), each("]", "["))
+  var app = App(eight_founders()), session = ui.Session.new((80, rows))
+  _ = render(edit session, edit app)
+  session.send_keys(if has_cross { "lllab" } else { "lll" })
+  if key == "[" { session.send_keys("]".repeat(30)) }
+  var seen = List<Text>()
+  for _ in 0..30 {
+    seen += strip_rows(render(edit session, edit app))
+    session.send_keys(key)
+  }
+
+  for founder in 8..=15 { expect seen.any(row => row.starts_with("P{founder} 1/8")) }
+  expect seen.any(row => row.starts_with("Total 1"))
 }
