@@ -47,9 +47,19 @@ pub fn show(app: App) {
 
 // A list that has another name starts again from the top.
 fn show_list(name: Str, pedigree: Pedigree, shares: [Share], items: [Item]) {
-  ui.scroll_list(name, items.size, takes_focus: false, at => show_item(pedigree, shares, items[at]))
-  if ui.is_pressed(:char('[')) { ui.scroll_by(name, -scroll_step) }
-  if ui.is_pressed(:char(']')) { ui.scroll_by(name, scroll_step) }
+  ui.with_size((_, rows) => {
+    ui.scroll_list(
+      name,
+      items.size,
+      takes_focus: false,
+      at => show_item(pedigree, shares, items[at]),
+    )
+
+    // A step that's longer than the list would pass over some of it.
+    step = min(scroll_step, rows)
+    if ui.is_pressed(:char('[')) { ui.scroll_by(name, -step) }
+    if ui.is_pressed(:char(']')) { ui.scroll_by(name, step) }
+  })
 }
 
 fn name_of(pedigree: Pedigree, palm: PalmId?) -> Text {
