@@ -233,6 +233,13 @@ test "f hides all but the marked palms and their ancestors" {
   expect screen(nursery(), "f").contains("Mark a palm")
 }
 
+// X and Y are related through Z, so X's other parent, S4, isn't lit when they're marked.
+fn nursery_with_cross() -> Text { "{nursery()}\nZ,,\nX,S4,Z\nY,Z," }
+
+test "a palm that was jumped to stays out of its family when f brings the others back" {
+  expect under_cursor(nursery_with_cross(), "--/X\ra/Y\rbf/S4\rf") == "○ S4"
+}
+
 test "each palm that's its own ancestor is reported, with the record to check" {
   rows = "A,,\nK,L,A\nL,A,K\nM,L,A\nS,S,S\nC,A,Typo"
   expect screen(rows, "").contains("↻ 3 palms are their own ancestors, so 4 have no figures.")
