@@ -240,6 +240,24 @@ test "a palm that was jumped to stays out of its family when f brings the others
   expect under_cursor(nursery_with_cross(), "--/X\ra/Y\rbf/S4\rf") == "○ S4"
 }
 
+test "while the cursor stays on a palm that was jumped to, only a zoom collapses it" (
+  keys: [u8; 3],
+) {
+  var app = App(garden_of(nursery_with_cross())), session = ui.Session.new((80, 12))
+  _ = render(edit session, edit app)
+  zoom = each("-", "--")
+  marks = each("", "/X\ra", "/X\ra/Y\rb", "/X\ra/Y\rbf")
+  session.send_keys("{zoom}{marks}{each("/S4\r", "/S7\r", "/X\rs")}")
+  _ = render(edit session, edit app)
+  jumped_to = app.cursor
+  for key in keys {
+    session.send_keys("{Char("fabc\t"[key % 5])}")
+    _ = render(edit session, edit app)
+    if app.cursor != jumped_to { return }
+    expect app.cursor_spot().palms == [jumped_to]
+  }
+}
+
 test "each palm that's its own ancestor is reported, with the record to check" {
   rows = "A,,\nK,L,A\nL,A,K\nM,L,A\nS,S,S\nC,A,Typo"
   expect screen(rows, "").contains("↻ 3 palms are their own ancestors, so 4 have no figures.")
