@@ -41,7 +41,7 @@
 - A family is the palms with the same seed parent and the same pollen parent. Founders aren't one.
 - The first zoom out collapses families of more than six, but not their palms that are parents. The
   second collapses every family, and the third drops the names. Lit palms never collapse, and nor
-  does one that was just jumped to, until the next zoom.
+  does one that was just jumped to, until the next zoom, jump or change of marks.
 - A collapsed family can't be marked. The strip names one of its palms, and has that one's shares.
 - One mark lights all of that palm's ancestors. Two marks of which either depends on a loop light
   only themselves.

@@ -164,9 +164,9 @@ fn App.lay_out_again(edit self, is_focused: Bool) {
 
 // Puts the cursor on a palm, even one that's in a collapsed family or left out by the focus.
 pub fn App.go_to(edit self, palm: PalmId) {
+  @revealed = palm
   place = @layout.places[palm]
   if place.map(shown => @layout.spot(shown).is_collapsed()) else true {
-    @revealed = palm
     @lay_out_again(@is_focused and place is not none)
   }
 
