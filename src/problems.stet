@@ -22,6 +22,11 @@ pub spec fn Problems.has_every_loop(self, pedigree: Pedigree) -> Bool {
 pub fn Problems.new(pedigree: Pedigree) -> Problems {
   claim result.has_every_loop(pedigree)
 
+  // No palm that has figures is reported as its own ancestor.
+  claim every problem in result.all {
+    if problem is :own_ancestor(id) { pedigree.generations.get(id) is some(none) }
+  }
+
   var all = pedigree.loops.flat_map(members => members.map(palm => Problem.own_ancestor(palm)))
   own_ancestors = all.size
   for id, palm in pedigree.palms {
