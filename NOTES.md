@@ -11,6 +11,20 @@
   looks unrelated. Its ancestors and other relatives keep their figures.
 - **Whose founder shares does the strip show?** Those of the palm under the cursor, or of the
   offspring once two palms are marked. It doesn't average the whole garden.
+- **Can two palms' names differ only in case?** They're taken for one. Rows for `D1a` and `D1A` with
+  the same parents become one palm, with no warning, and their offspring then look more related than
+  they are. The file could be refused instead, or the two spellings listed under `!`.
+- **Are there other words for an unknown parent?** Any that isn't in the list below, such as `none`
+  or `open`, is a founder that relates all the palms that name it. Two half sibs by `none` get 25%
+  and not 12.5%. It's listed under `!`, but the figure is still given.
+- **Are files ever typed by hand, with ditto marks?** A cell that begins with `"` runs to the next
+  `"`, as in any CSV. So two ditto marks in a column of notes swallow the rows from one to the other,
+  with no warning. Refusing line breaks in cells would stop that, but spreadsheets write those too.
+- **Do names run past 18 characters?** The top row and the strip's parents cut them at about that,
+  and the map at 20, so names that differ only at the end look alike there. The strip has the whole
+  name of the palm under the cursor.
+- **Do pedigrees run to dozens of generations?** The screen and Ctrl-C both wait while a cross is
+  worked out, with no sign of progress. That's over ten seconds for 60 generations of 200 parents.
 
 ## Rules that must always hold
 1. The inbreeding that I'm given for a cross is exactly the chance that both copies of a gene in the

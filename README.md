@@ -55,9 +55,9 @@ answer that's given, but doesn't show that the program never crashes or how long
 
 Proved:
 1. **Inbreeding.** A cross's inbreeding is exactly the kinship of its two palms, by the textbook's
-   recursive definition in src/heredity.stet. It's less than one, and it's above zero just when the
-   two have a shared ancestor, which may be one of them. That the definition agrees with counting
-   every way to inherit a gene is only tested.
+   recursive definition in src/heredity.stet, which takes founders and unknown parents as unrelated.
+   It's less than one, and it's above zero just when the two have a shared ancestor, which may be
+   one of them. That the definition agrees with counting every way to inherit a gene is only tested.
 2. **Founder shares.** Each founder and each unknown parent that gives anything is listed once, with
    exactly the chance that a gene came from it. Nothing else is listed, and the shares add up to
    one. A founder has no known parent, and an unknown parent has the right offspring and side.
@@ -73,7 +73,8 @@ Proved:
    the last one if they depend on a loop. Rows, lines and headings are only tested.
 6. **Contradictions.** Once the rows are read, they're refused just when there are none, or two of
    them give one palm a different seed or pollen parent. Otherwise each row's palm has the parents
-   that the row names. Splitting the file into rows, and matching spellings, are only tested.
+   that the row names. Reading the rows is only tested: finding the columns, the words for unknown
+   and selfed, which spellings are one name, and that each palm keeps its name.
 
 It's also proved that after any key, the figures and lights that the viewer holds are those of the
 present cursor and marks, and that a fraction's text is its exact value in lowest terms.
@@ -89,8 +90,9 @@ Only tested:
 - All that's drawn. Tests read the screen for generated pedigrees, and compare it with plain models:
   each palm's parents and generation on the map, the symbols and colors of the lights, each name,
   fraction and percentage in the strip, the top row, and the report of loops. A panned view is
-  compared with the whole map.
-- What each key does, which families collapse, that lit palms don't, and what `f` leaves out.
+  compared with the whole map, and the first frame after a resize with the next.
+- What each key does, finding a palm, which families collapse, that lit palms don't, and what `f`
+  leaves out.
 - Inbreeding against a count of every way to inherit a gene, for all pedigrees of four palms and
   generated ones of six. Larger ones are compared with the tabular method.
 - That it doesn't crash, on random keys and screen sizes, on damaged files and on a million palms.
