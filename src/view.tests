@@ -341,6 +341,21 @@ test "any keys keep the figures and lights current, on a screen of any size" (
   }
 }
 
+// Each cell that isn't blank, with its column and row. The scroll bar is left out, since its length
+// is the library's estimate, which changes as more of a list's items are measured.
+fn cells_of(frame: tui.Frame) -> List<(Size, Size, Char, Style)> {
+  var cells = List<(Size, Size, Char, Style)>()
+  for y, runs in frame.runs() {
+    for x, (char, style) in runs.flat_map(
+      run => run.text.char_list().map(char => (char, run.style))
+    ) {
+      if char != '┃' and (char, style) != (' ', Style {}) { cells.push((x, y, char, style)) }
+    }
+  }
+
+  cells
+}
+
 test "the first frame after a key or a resize is complete, so drawing it again changes nothing" (
   picks: [Picks; 10],
   steps: [(u8, u8, u8); 4],
@@ -355,8 +370,8 @@ test "the first frame after a key or a resize is complete, so drawing it again c
         session.send_keys("ll{Char(busy_keys[key % busy_keys.size])}")
       }
 
-      first = render(edit session, edit app).runs()
-      expect render(edit session, edit app).runs() == first
+      first = cells_of(render(edit session, edit app))
+      expect cells_of(render(edit session, edit app)) == first
     }
   }
 }
