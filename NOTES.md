@@ -18,8 +18,8 @@
   or `open`, is a founder that relates all the palms that name it. Two half sibs by `none` get 25%
   and not 12.5%. It's listed under `!`, but the figure is still given.
 - **Are files ever typed by hand, with ditto marks?** A cell that begins with `"` runs to the next
-  `"`, as in any CSV. So two ditto marks in a column of notes swallow the rows from one to the other,
-  with no warning. Refusing line breaks in cells would stop that, but spreadsheets write those too.
+  `"`, as in any CSV. So two ditto marks in a column of notes swallow the rows down to the second,
+  with no warning. Refusing line breaks in cells would stop that, but spreadsheets write those.
 - **Do names run past 18 characters?** The top row and the strip's parents cut them at about that,
   and the map at 20, so names that differ only at the end look alike there. The strip has the whole
   name of the palm under the cursor.
