@@ -1,16 +1,6 @@
 # Notes
 
 ## Open questions about the spec
-- **What tells a founder from a palm with unknown parents?** A palm with neither parent known is a
-  founder. A palm with one known parent gets half of its genes from "the unknown seed (or pollen)
-  parent of" that palm, and each of those is listed separately.
-- **Are founders related?** They and the unknown parents are taken as unrelated and not inbred, so
-  inbreeding is relative to the records. If open pollination was really selfing, it's understated.
-- **Which figures depend on a palm that's its own ancestor?** All of its own and its descendants',
-  including their generation, and those of any cross with one of them, even where the other palm
-  looks unrelated. Its ancestors and other relatives keep their figures.
-- **Whose founder shares does the strip show?** Those of the palm under the cursor, or of the
-  offspring once two palms are marked. It doesn't average the whole garden.
 - **Can two palms' names differ only in case?** They're taken for one. Rows for `D1a` and `D1A` with
   the same parents become one palm, with no warning, and their offspring then look more related than
   they are. The file could be refused instead, or the two spellings listed under `!`.
@@ -23,8 +13,6 @@
 - **Do names run past 18 characters?** The top row and the strip's parents cut them at about that,
   and the map at 20, so names that differ only at the end look alike there. The strip has the whole
   name of the palm under the cursor.
-- **Do pedigrees run to dozens of generations?** The screen and Ctrl-C both wait while a cross is
-  worked out, with no sign of progress. That's over ten seconds for 60 generations of 200 parents.
 
 ## Rules that must always hold
 1. The inbreeding that I'm given for a cross is exactly the chance that both copies of a gene in the
@@ -40,6 +28,15 @@
 6. A file whose records contradict each other is refused, and my file is never changed.
 
 ## Other rules
+- A palm with neither parent known is a founder. A palm with one known parent gets half of its genes
+  from "the unknown seed (or pollen) parent of" that palm, and each of those is listed separately.
+- Founders and unknown parents are taken as unrelated and not inbred, so inbreeding is relative to
+  the records. If open pollination was really selfing, it's understated.
+- The figures that depend on a palm that's its own ancestor are all of its own and its descendants',
+  including their generation, and those of any cross with one of them, even where the other palm
+  looks unrelated. Its ancestors and other relatives keep their figures.
+- The strip shows the founder shares of the palm under the cursor, or of the offspring once two
+  palms are marked. It doesn't average the whole garden.
 - Names and headings match whatever their case and the spaces around them. A heading may have `_` or
   `-` for its space. A palm is shown as its own row spells it.
 - `?`, `-`, `0`, `NA`, `n/a`, `unknown` and `OP` mean an unknown parent, as a blank does, and `selfed`
