@@ -51,6 +51,12 @@ test "a file that contradicts itself is refused, with its lines" {
     == ["palmmap: can't read the pedigree: line 3: Tenera has different parents on line 2"]
 }
 
+test "a palm that's named by a word for an unknown parent is refused" {
+  Fs.files["garden.csv"].extend("None,Deli,\n")
+  Terminal.attached = false  // If the file were accepted, the program would wait for a key.
+  expect main() == 1 and Log.lines.any(line => line.contains("line 3: the palm has no name"))
+}
+
 test "the disk is left as it was, whether the file is shown or refused" {
   run_as_written()
   row = each("Tenera,Dura,Pisifera\n", "Tenera,Tenera,Pisifera\n")

@@ -278,6 +278,34 @@ test "parents that have no row are reported, and sound records aren't" {
   expect screen(half_sibs, "!\r").contains("None were found.")
 }
 
+test "a database's empty parents aren't a founder that two palms share" {
+  rows = "Deli,NULL,NULL\nAVROS,{each("NULL,NULL", "#N/A,.")}"
+  expect screen(rows, "ajb").contains("expected inbreeding 0.00%   ◆ 0 shared ancestors")
+  expect strip_text(rows, "ajb").ends_with("""
+    Founder shares of the offspring
+    Deli 1/2 50.00% ██▌
+    AVROS 1/2 50.00% ██▌
+    Total 1 100.00% █████
+    """)
+  expect screen(rows, "").contains(" 2 palms") and screen(rows, "!").contains("None were found.")
+}
+
+test "open pollination is by two unknown parents, but a name that begins with open is one palm" {
+  expect strip_text("Deli,,\nD1,Deli,none\nD2,Deli, Open Pollinated ", "/D1\ra/D2\rb").contains("""
+    Inbreeding 1/8 12.50% ▋
+
+    Founder shares of the offspring
+    Deli 1/2 50.00% ██▌
+    Unknown parents
+    pollen of D1 1/4 25.00% █▎
+    pollen of D2 1/4 25.00% █▎
+    """)
+
+  rows = "Deli,,\nD1,Deli,Open-7\nD2,Deli,Open-7"
+  expect strip_text(rows, "/D1\ra/D2\rb").contains("Inbreeding 1/4 ")
+  expect screen(rows, "!").contains("Open-7 is named as a parent but has no row")
+}
+
 test "? lists the keys until it's closed" {
   expect screen(half_sibs, "").contains("? keys")
   expect screen(half_sibs, "?").contains("zoom out and in")
