@@ -4,9 +4,6 @@
 - **Can two palms' names differ only in case?** They're taken for one. Rows for `D1a` and `D1A` with
   the same parents become one palm, with no warning, and their offspring then look more related than
   they are. The file could be refused instead, or the two spellings listed under `!`.
-- **Are there other words for an unknown parent?** Any that isn't in the list below, such as `none`
-  or `open`, is a founder that relates all the palms that name it. Two half sibs by `none` get 25%
-  and not 12.5%. It's listed under `!`, but the figure is still given.
 - **Are files ever typed by hand, with ditto marks?** A cell that begins with `"` runs to the next
   `"`, as in any CSV. So two ditto marks in a column of notes swallow the rows down to the second,
   with no warning. Refusing line breaks in cells would stop that, but spreadsheets write those.
@@ -26,6 +23,7 @@
 5. Every palm is on the map once, by itself or in one collapsed family, in a later generation than
    its parents.
 6. A file whose records contradict each other is refused, and my file is never changed.
+7. None of the words that README.md lists for an unknown parent ever relates two palms.
 
 ## Other rules
 - A palm with neither parent known is a founder. A palm with one known parent gets half of its genes
@@ -39,8 +37,7 @@
   palms are marked. It doesn't average the whole garden.
 - Names and headings match whatever their case and the spaces around them. A heading may have `_` or
   `-` for its space. A palm is shown as its own row spells it.
-- `?`, `-`, `0`, `NA`, `n/a`, `unknown` and `OP` mean an unknown parent, as a blank does, and `selfed`
-  means `self`. None of those can be a palm's name, and `self` needs a known seed parent.
+- `selfed` means `self`. Neither can be a palm's name, and both need a known seed parent.
 - Blank rows are skipped. Any other row needs as many cells as there are headings.
 - A later row that has all three headings starts another table, as where two files were joined. Its
   columns may be in another order, but its separator has to be the same.

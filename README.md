@@ -23,8 +23,12 @@ order, and others are ignored. The rows can be in any order too.
     D2,Deli,
     S1,D1,D1
 
-Leave an unknown parent blank. For a selfing, give the same parent twice, or `self` as the pollen
-parent.
+For a selfing, give the same parent twice, or `self` as the pollen parent.
+
+Leave an unknown parent blank, or fill its whole cell with one of these, in any case: `?`, `-`, `.`,
+`0`, `NA`, `n/a`, `#N/A`, `NaN`, `null`, `none`, `nil`, `unknown`, `OP`, `open`, `open pollinated`
+or `open-pollinated`. None of them can be a palm's name. Any other word is taken for a palm, and
+relates all the palms that name it.
 
 ## Keys
 | Key | What it does |

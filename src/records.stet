@@ -4,7 +4,12 @@ import unicode
 import ./pedigree { Palm, PalmId, Pedigree, parents_are_listed }
 
 // Read as a name, any of these would make up a founder that relates all the palms that have it.
-const words_for_unknown: List<Text> = ["", "?", "-", "0", "na", "n/a", "unknown", "op"]
+// README.md gives the whole list.
+const words_for_unknown: List<Text> = [
+  "", "?", "-", ".", "0", "na", "n/a", "#n/a", "nan", "null", "none", "nil", "unknown",
+  "op", "open", "open pollinated", "open-pollinated",
+]
+
 const words_for_selfed: List<Text> = ["self", "selfed"]
 
 pub type Refusal =
