@@ -57,6 +57,31 @@ test "a palm that's named by a word for an unknown parent is refused" {
   expect main() == 1 and Log.lines.any(line => line.contains("line 3: the palm has no name"))
 }
 
+test "a file in which ditto marks would swallow a row is refused, with the first one's line" {
+  Fs.files["garden.csv"] = copy each(
+    """
+      palm,seed parent,pollen parent,notes
+      Deli,,,
+      AVROS,,,
+      D1,Deli,AVROS,tall
+      D2,Deli,AVROS,"
+      D3,Deli,AVROS,"
+      E1,D1,D3,
+      """,
+    """
+      palm,seed parent,pollen parent
+      Deli,,
+      AVROS,,
+      D1,Deli,AVROS
+      D2,",AVROS
+      D3,",AVROS
+      """,
+  ).bytes
+  Terminal.attached = false  // If the file were accepted, the program would wait for a key.
+  expect main() == 1
+  expect Log.lines.any(line => line.contains("line 5: ") and line.contains("like a ditto mark"))
+}
+
 test "the disk is left as it was, whether the file is shown or refused" {
   run_as_written()
   row = each("Tenera,Dura,Pisifera\n", "Tenera,Tenera,Pisifera\n")
