@@ -51,6 +51,61 @@ test "no other columns change what's read" (others: List<(u8, [u8; 3])>) {
   expect read(writer.take_text()).palms == garden_of("C,A,B\nA,,B").palms
 }
 
+// What `read` says of a file that it refuses.
+fn refusal_of(text: Str) -> Text? {
+  _ = read(text) catch e { return "{e}" }
+  none
+}
+
+fn is_ditto_refusal(text: Str, line: Size) -> Bool {
+  refusal_of(text) is some(said) and said.starts_with("line {line}: ") and said.contains("ditto")
+}
+
+// These are as they stand in a file, with | for its separator. Some quotes in them look like ditto
+// marks, but close a cell, or are doubled, or open a cell that ends on the same line.
+const sound_notes: List<Text> = [
+  "",
+  "tall",
+  `""`,
+  `" "`,
+  `"| tall"`,
+  `"tall|"`,
+  `"12"" bunch"`,
+  "\"tall|\nthin shell\"",
+  "\" tall\n\"",
+  "\"\"\"\nas above\"",
+  "\"as above|\"\"\n\"\"|\n\"",
+]
+
+const ditto_marks: List<Text> = [`"`, `"  `, "\"\u{a0}"]
+
+test "either every row is read, or the file is refused at its first ditto mark" (
+  choices: [(u8, u8); 5],
+  position: u8,
+) {
+  notes = sound_notes + ditto_marks
+  column = 1 + position % 4
+  var headings: List<Text> = ["plot", "palm", "seed parent", "pollen parent"]
+  headings.insert(column, "notes")
+  var text = "{headings.join("|")}\n", first_ditto: Size? = none
+  for id, (plot, note) in choices {
+    var cells: List<Text> = [sound_notes[plot % sound_notes.size], "P{id}", "A", "B"]
+    cells.insert(column, notes[note % notes.size])
+    if first_ditto is none and ditto_marks.has(cells[column]) {
+      first_ditto = text.count("\n") + cells[0].count("\n") + 1
+    }
+
+    text.add("{cells.join("|")}\n")
+  }
+
+  file = text.replace("|", each(",", ";", "\t")).replace("\n", each("\n", "\r\n"))
+  if first_ditto is some(line) {
+    expect is_ditto_refusal(file, line)
+  } else {
+    expect read(file).palms.map(palm => palm.name) == ["P0", "P1", "P2", "P3", "P4", "A", "B"]
+  }
+}
+
 test "a line that has only spaces or separators is skipped" {
   expect garden_of("C,A,B\n{each(" ", ",", ",,,,")}\n").palms == garden_of("C,A,B").palms
 }

@@ -2,6 +2,7 @@ import unicode
 import ./ancestry { founder_shares }
 import ./inbreeding
 import ./gardens { Picks, any_garden, garden_of, garden_without_loops }
+import ./records
 import ./screens { frame_after, render, strip_rows }
 
 const right = "\x1b[C"
@@ -304,6 +305,20 @@ test "open pollination is by two unknown parents, but a name that begins with op
   rows = "Deli,,\nD1,Deli,Open-7\nD2,Deli,Open-7"
   expect strip_text(rows, "/D1\ra/D2\rb").contains("Inbreeding 1/4 ")
   expect screen(rows, "!").contains("Open-7 is named as a parent but has no row")
+}
+
+test "quoted notes that aren't ditto marks are read, with or without line breaks" {
+  garden = records.read("""
+    palm,seed parent,pollen parent,notes
+    Deli,,,""
+    AVROS,,,", tall"
+    D1,Deli,AVROS,"tall,
+    thin shell"
+    D2,Deli,AVROS,
+    """)
+  text = frame_after(garden, "/D1\ra/D2\rb!", (100, 24)).text()
+  expect text.contains(" 4 palms") and text.contains("None were found.")
+  expect text.contains("expected inbreeding 25.00%")
 }
 
 test "? lists the keys until it's closed" {
