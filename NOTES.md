@@ -4,9 +4,6 @@
 - **Can two palms' names differ only in case?** They're taken for one. Rows for `D1a` and `D1A` with
   the same parents become one palm, with no warning, and their offspring then look more related than
   they are. The file could be refused instead, or the two spellings listed under `!`.
-- **Are files ever typed by hand, with ditto marks?** A cell that begins with `"` runs to the next
-  `"`, as in any CSV. So two ditto marks in a column of notes swallow the rows down to the second,
-  with no warning. Refusing line breaks in cells would stop that, but spreadsheets write those.
 - **Do names run past 18 characters?** The top row and the strip's parents cut them at about that,
   and the map at 20, so names that differ only at the end look alike there. The strip has the whole
   name of the palm under the cursor.
@@ -24,6 +21,7 @@
    its parents.
 6. A file whose records contradict each other is refused, and my file is never changed.
 7. None of the words that README.md lists for an unknown parent ever relates two palms.
+8. Rows that a pair of ditto marks would swallow are never dropped in silence.
 
 ## Other rules
 - A palm with neither parent known is a founder. A palm with one known parent gets half of its genes

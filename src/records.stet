@@ -15,6 +15,7 @@ const words_for_selfed: List<Text> = ["self", "selfed"]
 pub type Refusal =
   | no_palms
   | not_one_column(Text)
+  | ditto_mark(line: Size)
   | unnamed_palm(line: Size)
   | selfed_without_seed_parent(line: Size)
   | different_parents(line: Size, name: Text, first_line: Size)
@@ -24,6 +25,8 @@ pub Refusal is Shown {
     match self {
       :no_palms => "there are no palms in it"
       :not_one_column(heading) => "the first row has to have exactly one column named {heading}"
+      :ditto_mark(line) =>
+        "line {line}: a quote that stands alone looks like a ditto mark, so write out what it means"
       :unnamed_palm(line) =>
         "line {line}: the palm has no name, or one that means unknown or selfed"
       :selfed_without_seed_parent(line) => "line {line}: a selfed palm needs its seed parent's name"
@@ -107,9 +110,53 @@ fn separator_of(text: Str) -> csv.Separator {
   csv.guess_separator(text)
 }
 
+// Returns where the quoted cell that opens at `opening` ends: at its closing quote, or else with
+// the text. A doubled quote doesn't close it.
+fn end_of_quoted_cell(text: [u8], opening: Size) -> Size {
+  var at = opening + 1
+  loop {
+    at += text[at..].find_or_end('"')
+    if text.get(at + 1) != '"' { return at }
+    at += 2
+  }
+}
+
+// Whether a cell that has this between its quotes was opened by a quote that stands alone, and runs
+// on to a later line.
+fn looks_like_a_ditto(quoted: Str, separator: csv.Separator) -> Bool {
+  (first_line, some(_)) = quoted.cut('\n') else return false
+  unicode.trim(first_line.cut(separator).0).is_empty()
+}
+
+// Returns the line of the first ditto mark. The reader can't find it, since it doesn't show which
+// quotes were doubled, and may fail at the end of such a cell before it returns the row.
+fn find_ditto_mark(text: Str, separator: csv.Separator) -> Size? {
+  var from = 0
+  while text.bytes[from..].find('"') is some(offset) {
+    opening = from + offset
+
+    // The reader refuses a quote that's inside a cell.
+    if opening > 0 and text[opening - 1] != separator and text[opening - 1] != '\n' { return none }
+    end = end_of_quoted_cell(text, opening)
+    if looks_like_a_ditto(text[opening + 1..end], separator) {
+      return text[..opening].count("\n") + 1
+    }
+
+    if end == text.size { break }
+    from = end + 1
+  }
+
+  none
+}
+
 fn read_records(text: Str) -> List<Record> {
+  separator = separator_of(text)
+  if find_ditto_mark(text.trim_prefix("\u{feff}"), separator) is some(line) {
+    fail Refusal.ditto_mark(line)
+  }
+
   // A `named_reader` would refuse a file in which two of the other columns share a heading.
-  var reader = csv.reader(text, separator_of(text)), records = List<Record>()
+  var reader = csv.reader(text, separator), records = List<Record>()
   if text.is_blank() or not reader.next() { return [] }
   var columns = Columns(reader.row)
   while reader.next() {

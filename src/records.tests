@@ -106,6 +106,23 @@ test "either every row is read, or the file is refused at its first ditto mark" 
   }
 }
 
+test "a byte-order mark before a quoted heading doesn't hide a ditto mark" {
+  expect read(
+    "\u{feff}\"palm\",seed parent,pollen parent\nC,A,\"\nD,A,\""
+  ) fails Refusal.ditto_mark(2)
+}
+
+test "a real note that begins like a ditto mark is refused too, if it has several lines" {
+  note = each("\"\ntall\"", "\" , tall\nthin shell\"")
+  expect read("palm,seed parent,pollen parent,notes\nC,A,B,{note}") fails Refusal.ditto_mark(2)
+}
+
+test "other misplaced quotes aren't called ditto marks" {
+  expect garden_of("C,A,12\" B\nD,A,\"\nE,A,\"") fails csv.ParseError { line: 2, kind: :bare_quote }
+  expect garden_of("C,A,\"B\nD,A,B") fails csv.ParseError { kind: :unclosed_quote, .. }
+  expect garden_of("C,\",\"") fails csv.ParseError { line: 2, kind: :wrong_cell_count }
+}
+
 test "a line that has only spaces or separators is skipped" {
   expect garden_of("C,A,B\n{each(" ", ",", ",,,,")}\n").palms == garden_of("C,A,B").palms
 }
