@@ -1,5 +1,5 @@
 import ./gardens { Picks, any_garden, garden_of, ids_of, is_ancestor, is_in_lineage, loops_behind }
-import ./screens { frame_after }
+import ./screens { frame_after, strip_rows }
 
 const down = "\x1b[B"
 
@@ -43,4 +43,27 @@ test "a long report scrolls to each of its palms" {
   at = each(0..40)
   report = frame_after(garden_of(ring), "!{down.repeat(at)}", (100, 24)).text()
   expect report.contains("Line {at + 2}: R{at} is its own ancestor")
+}
+
+// P's seed parent is D1a, and Q's is D1A. These rows go between the founders and those two.
+fn garden_with_d1(rows: Str, last_row: Str) -> Pedigree {
+  garden_of("Deli,,\nAVROS,,\nX,,\nY,,\n{rows}\nP,D1a,X\nQ,D1A,Y\n{last_row}")
+}
+
+test "two rows that spell a name differently are one palm, and she's told" {
+  garden = garden_with_d1("D1a,Deli,AVROS\nD1A,Deli,AVROS", "D1A,Deli,AVROS")
+  crossed = frame_after(garden, "/P\ra/Q\rb", (100, 24)).text()
+  expect crossed.contains(" 7 palms") and crossed.contains("expected inbreeding 12.50%")
+  expect crossed.lines()[1].contains("Press !")
+
+  report = frame_after(garden, "!", (100, 24)).text()
+  expect report.contains("D1a on line 6 and D1A on line 7 were taken for one palm.")
+  expect report.count("were taken") == 1
+  expect strip_rows(frame_after(garden, "!\r", (100, 24)))[0] == "D1a"
+}
+
+test "a spelling that's only in a parent's cell isn't listed" {
+  text = frame_after(garden_with_d1("D1a,Deli,AVROS", ""), "/P\ra/Q\rb!", (100, 24)).text()
+  expect text.contains("expected inbreeding 12.50%")
+  expect text.contains("None were found.") and not text.contains("Press !")
 }
