@@ -1,3 +1,4 @@
+import unicode
 import ./gardens { Picks, any_garden, garden_of, ids_of, is_ancestor, is_in_lineage, loops_behind }
 import ./screens { frame_after, strip_rows }
 
@@ -66,4 +67,45 @@ test "a spelling that's only in a parent's cell isn't listed" {
   text = frame_after(garden_with_d1("D1a,Deli,AVROS", ""), "/P\ra/Q\rb!", (100, 24)).text()
   expect text.contains("expected inbreeding 12.50%")
   expect text.contains("None were found.") and not text.contains("Press !")
+}
+
+// Each is a way to type a name, and a number for the palm that it stands for.
+const typed_names: List<(Text, Int)> = [
+  ("D1a", 0),
+  ("D1A", 0),
+  ("d1a", 0),
+  (" D1a ", 0),
+  ("D1A\u{a0}", 0),
+  ("Straße", 1),
+  ("STRASSE", 1),
+  ("Mé", 2),
+  ("MÉ", 2),
+  ("Me\u{301}", 2),
+  ("Me", 3),
+]
+
+test "each other spelling in a palm's rows is listed once, and leads to the palm" (
+  choices: [u8; 8],
+) {
+  rows = choices.map(choice => typed_names[choice % typed_names.size])
+  names = rows.map(row => Text(unicode.trim(row.0)))
+
+  // The first row spells each name in yet another way, as a parent.
+  garden = garden_of("C,d1A,strasse\n" + rows.map(row => "{row.0},,").join("\n") + "\nD,mÉ,mE")
+  var expected = List<(Text, Text)>()
+  for at, name in names {
+    first = rows.find_where(row => row.1 == rows[at].1) else panic("this row is one")
+    if at != first and names.find(name) == at {
+      lines = "{names[first]} on line {first + 3} and {name} on line {at + 3}"
+      expected.push(("{lines} were taken for one palm.", names[first]))
+    }
+  }
+
+  text = frame_after(garden, "!", (100, 24)).text()
+  expect text.count("were taken") == expected.size
+  expect text.lines()[1].contains("spelling") == not expected.is_empty()
+  for at, (entry, palm) in expected {
+    expect text.contains(entry)
+    expect strip_rows(frame_after(garden, "!{down.repeat(at)}\r", (100, 24)))[0].starts_with(palm)
+  }
 }
