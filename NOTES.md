@@ -1,9 +1,6 @@
 # Notes
 
 ## Open questions about the spec
-- **Can two palms' names differ only in case?** They're taken for one. Rows for `D1a` and `D1A` with
-  the same parents become one palm, with no warning, and their offspring then look more related than
-  they are. The file could be refused instead, or the two spellings listed under `!`.
 - **Do names run past 18 characters?** The top row and the strip's parents cut them at about that,
   and the map at 20, so names that differ only at the end look alike there. The strip has the whole
   name of the palm under the cursor.
@@ -22,6 +19,7 @@
 6. A file whose records contradict each other is refused, and my file is never changed.
 7. None of the words that README.md lists for an unknown parent ever relates two palms.
 8. Rows that a pair of ditto marks would swallow are never dropped in silence.
+9. Two rows that spell a name differently are never merged without my being told.
 
 ## Other rules
 - A palm with neither parent known is a founder. A palm with one known parent gets half of its genes
@@ -34,7 +32,11 @@
 - The strip shows the founder shares of the palm under the cursor, or of the offspring once two
   palms are marked. It doesn't average the whole garden.
 - Names and headings match whatever their case and the spaces around them. A heading may have `_` or
-  `-` for its space. A palm is shown as its own row spells it.
+  `-` for its space. A palm is shown as its first row spells it.
+- Each other spelling in a palm's later rows is listed once under `!`, with the first line of both.
+  Spaces around a name don't count, and nor does a spelling that's only in a parent's cell.
+- The row above the map counts the names that vary in spelling, and the parents that have no row. If
+  there's a loop, it tells only of that.
 - `selfed` means `self`. Neither can be a palm's name, and both need a known seed parent.
 - Blank rows are skipped. Any other row needs as many cells as there are headings.
 - A later row that has all three headings starts another table, as where two files were joined. Its

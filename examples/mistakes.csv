@@ -7,3 +7,4 @@ D3,D4,AVROS
 D4,D3,D1
 D5,D4,D2
 D6,D1,self
+d6,D1,self

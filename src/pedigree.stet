@@ -40,8 +40,13 @@ pub fn Palm.parents(self) -> List<PalmId> {
   parents
 }
 
+// How a later row of a palm spells its name, where that isn't as its first row does.
+pub data Spelling { palm: PalmId, name: Text }
+
 pub type Pedigree {
   pub readonly palms: List<Palm>,
+  // Each has the line of the first row that's spelled that way.
+  pub readonly other_spellings: Map<Spelling, Size>,
   // A founder's generation is 0, and any other palm's is one more than its later parent's.
   pub readonly generations: List<Size?>,
   // Each loop is a group of palms that are all recorded as ancestors of one another.
@@ -102,7 +107,10 @@ spec fn none_have_generations(loops: [List<PalmId>], generations: [Size?]) -> Bo
   }
 }
 
-pub fn Pedigree.new(take palms: List<Palm>) -> Pedigree {
+pub fn Pedigree.new(
+  take palms: List<Palm>,
+  take other_spellings: Map<Spelling, Size> = Map(),
+) -> Pedigree {
   require palms.all(palm => (palm.seed else 0) < palms.size and (palm.pollen else 0) < palms.size)
   claim result.palms == old palms
 
@@ -114,7 +122,7 @@ pub fn Pedigree.new(take palms: List<Palm>) -> Pedigree {
   components = ancestry.strongly_connected_components()
   generations = find_generations(palms, components.order)
   (loops, loop_numbers) = find_loops(palms, generations, components.labels)
-  Pedigree { palms, generations, loops, loop_numbers }
+  Pedigree { palms, other_spellings, generations, loops, loop_numbers }
 }
 
 // Returns the loops, and each looped palm's position among them. A parent's component is never

@@ -3,14 +3,29 @@ import extra/term_ui as ui
 import extra/tui { Style }
 import ./finder { Outcome }
 import ./lineage { is_own_ancestor }
-import ./pedigree { PalmId, Pedigree, Side }
+import ./pedigree { PalmId, Pedigree, Side, Spelling }
 
 pub const warning_style = Style { color: :red, bold: true }
 
 // A parent that has no row is taken as a founder, but it may be a misspelling that hides a kinship.
-type Problem = own_ancestor(PalmId) | no_row(PalmId)
+// Rows that spell a name differently are taken as one palm, but they may be two sibs.
+type Problem = own_ancestor(PalmId) | other_spelling(Spelling) | no_row(PalmId)
 
-pub type Problems { all: List<Problem>, own_ancestors: Size, without_figures: Size }
+fn Problem.palm(self) -> PalmId {
+  match self {
+    :own_ancestor(palm) | :no_row(palm) => palm
+    :other_spelling(spelling) => spelling.palm
+  }
+}
+
+pub type Problems {
+  all: List<Problem>,
+  // These all count palms.
+  own_ancestors: Size,
+  without_figures: Size,
+  spelled_differently: Size,
+  without_rows: Size,
+}
 
 // Each palm that's its own ancestor is in the report, and is counted for the banner.
 pub spec fn Problems.has_every_loop(self, pedigree: Pedigree) -> Bool {
@@ -29,11 +44,18 @@ pub fn Problems.new(pedigree: Pedigree) -> Problems {
 
   var all = pedigree.loops.flat_map(members => members.map(palm => Problem.own_ancestor(palm)))
   own_ancestors = all.size
+  for spelling, _ in pedigree.other_spellings { all.push(:other_spelling(spelling)) }
   for id, palm in pedigree.palms {
     if palm.line is none { all.push(:no_row(id)) }
   }
 
-  Problems { all, own_ancestors, without_figures: pedigree.generations.count(each => each is none) }
+  Problems {
+    all,
+    own_ancestors,
+    without_figures: pedigree.generations.count(each => each is none),
+    spelled_differently: Set.of(pedigree.other_spellings.map((spelling, _) => spelling.palm)).size,
+    without_rows: all.count(problem => problem is :no_row(_)),
+  }
 }
 
 // Shows a row that stays on the screen, if there's anything to report.
@@ -43,8 +65,15 @@ pub fn Problems.show_banner(self) {
     affected = @without_figures.with_noun("has", "have")
     ui.label(" ↻ {looped}, so {affected} no figures. Press ! to see.", style: warning_style)
   } else if not @all.is_empty() {
-    parents = @all.size.with_noun("parent has", "parents have")
-    ui.label(" {parents} no row in the file. Press ! to see.")
+    parents = @without_rows.with_noun("parent has", "parents have")
+    names = @spelled_differently.with_noun("name varies", "names vary")
+    warning = match (@without_rows, @spelled_differently) {
+      (_, 0) => "{parents} no row in the file"
+      (0, _) => "{names} in spelling from row to row"
+      else => "{parents} no row, and {names} in spelling"
+    }
+
+    ui.label(" {warning}. Press ! to see.")
   }
 }
 
@@ -52,6 +81,12 @@ fn describe(pedigree: Pedigree, problem: Problem) -> Text {
   match problem {
     :no_row(id) =>
       "{pedigree.palms[id].name} is named as a parent but has no row, so it's a founder."
+    :other_spelling(spelling) => {
+      palm = pedigree.palms[spelling.palm]
+      first_line = palm.line else panic("a palm that has a later row has a first one")
+      other = "{spelling.name} on line {pedigree.other_spellings[spelling]}"
+      "{palm.name} on line {first_line} and {other} were taken for one palm."
+    }
     :own_ancestor(id) => {
       palm = pedigree.palms[id]
       links = Side.all.filter_map(side => {
@@ -75,8 +110,8 @@ pub fn Problems.show_report(self, pedigree: Pedigree, edit selected: Size) -> Ou
     })
 
     ui.label("Enter goes to the palm · Esc closes", style: Style { dim: true })
-    if ui.is_pressed(:enter) and @all.get(selected) is some(:own_ancestor(palm) | :no_row(palm)) {
-      outcome = :chosen(palm)
+    if ui.is_pressed(:enter) and @all.get(selected) is some(problem) {
+      outcome = :chosen(problem.palm())
     }
 
     if ui.is_pressed(:escape) or ui.is_pressed(:char('!')) or ui.is_pressed(:char('q')) {

@@ -109,3 +109,14 @@ test "each other spelling in a palm's rows is listed once, and leads to the palm
     expect strip_rows(frame_after(garden, "!{down.repeat(at)}\r", (100, 24)))[0].starts_with(palm)
   }
 }
+
+test "the warning row tells of spellings and of parents with no row, unless a loop takes it" {
+  (rows, warning) = each(
+    ("", "1 name varies in spelling from row to row."),
+    ("C,X,Y\nc,X,Y", "2 parents have no row, and 2 names vary in spelling."),
+    ("C,C,X", "↻ 1 palm is its own ancestor, so 1 has no figures."),
+  )
+  garden = garden_of("D1a,,\nD1A,,\nd1a,,\n{rows}")
+  expect frame_after(garden, "", (80, 24)).text().lines()[1].trim() == "{warning} Press ! to see."
+  expect frame_after(garden, "!", (80, 24)).text().contains("D1a on line 2 and d1a on line 4 were")
+}

@@ -1,7 +1,7 @@
 // Reads the breeder's file, which is a table with a row for each palm.
 import csv
 import unicode
-import ./pedigree { Palm, PalmId, Pedigree, parents_are_listed }
+import ./pedigree { Palm, PalmId, Pedigree, Spelling, parents_are_listed }
 
 // Read as a name, any of these would make up a founder that relates all the palms that have it.
 // README.md gives the whole list.
@@ -184,7 +184,11 @@ spec fn has_contradiction(records: [Record]) -> Bool {
   }
 }
 
-type Register { palms: List<Palm> = [], ids: Map<Text, PalmId> = Map() }
+type Register {
+  palms: List<Palm> = [],
+  ids: Map<Text, PalmId> = Map(),
+  other_spellings: Map<Spelling, Size> = Map(),
+}
   claim parents_are_listed(@palms)
 
   // Two names are never taken for one palm.
@@ -235,6 +239,13 @@ fn Register.id_of(edit self, name: Name) -> PalmId {
   id
 }
 
+// Adds a row's palm if it's new, and otherwise notes a new way to spell it.
+fn Register.add_name(edit self, record: Record) {
+  palm = @id_of(record.palm)
+  if record.palm.text == @palms[palm].name { return }
+  _ = @other_spellings.get_or_insert(Spelling { palm, name: record.palm.text }, record.line)
+}
+
 fn Register.add(edit self, record: Record) {
   spec earlier = (old self).row_for(record.palm.key)
   claim fails == (earlier is not none and not (old self).agrees_with(record))
@@ -267,7 +278,7 @@ fn Register.of(records: [Record]) -> Register {
 
   // The palms come first, so that they keep their order and the spelling of their own rows.
   var register = Register {}
-  for record in records { _ = register.id_of(record.palm) }
+  for record in records { register.add_name(record) }
 
   for at, record in records {
     invariant every done in records[..at] { register.agrees_with(done) }
@@ -291,5 +302,5 @@ pub fn read(text: Str) -> Pedigree {
   records = read_records(text)
   if records.is_empty() { fail Refusal.no_palms }
   register = Register.of(records)
-  Pedigree(take register.palms)
+  Pedigree(take register.palms, take register.other_spellings)
 }
