@@ -85,6 +85,10 @@ Proved:
    that the row names. Reading the rows is only tested: finding the columns, the words for unknown
    and selfed, which spellings are one name, and that each palm keeps its name.
 
+So is rule 9, on spellings: once the rows are read, each one either spells its palm's name as the
+palm has it, or has its spelling in the list of problems. That the list has no other spellings, and
+gives the right lines, is only tested.
+
 It's also proved that after any key, the figures and lights that the viewer holds are those of the
 present cursor and marks, and that a fraction's text is its exact value in lowest terms.
 
@@ -96,10 +100,12 @@ Checked, and not proved outright:
   runs, it can only read the one that you name.
 
 Only tested:
+- Rules 7 and 8, on generated files: each word for an unknown parent in any case, and ditto marks
+  among sound quoted notes.
 - All that's drawn. Tests read the screen for generated pedigrees, and compare it with plain models:
   each palm's parents and generation on the map, the symbols and colors of the lights, each name,
-  fraction and percentage in the strip, the top row, and the report of loops. A panned view is
-  compared with the whole map, and the first frame after a resize with the next.
+  fraction and percentage in the strip, the top row, the warning row and the report. A panned view
+  is compared with the whole map, and the first frame after a resize with the next.
 - What each key does, finding a palm, which families collapse, that lit palms don't, and what `f`
   leaves out.
 - Inbreeding against a count of every way to inherit a gene, for all pedigrees of four palms and

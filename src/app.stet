@@ -50,6 +50,7 @@ pub type App {
   }
   claim @highlight.value.is_for(@marks, @pedigree.value)
   claim @problems.value.has_every_loop(@pedigree.value)
+  claim @problems.value.has_every_spelling(@pedigree.value)
 
   // Every palm is on the map once, unless she has asked to see only the marked ancestry.
   claim @layout.value.has_no_palm_twice(@pedigree.value)

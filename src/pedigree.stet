@@ -112,7 +112,7 @@ pub fn Pedigree.new(
   take other_spellings: Map<Spelling, Size> = Map(),
 ) -> Pedigree {
   require palms.all(palm => (palm.seed else 0) < palms.size and (palm.pollen else 0) < palms.size)
-  claim result.palms == old palms
+  claim result.palms == old palms and result.other_spellings == old other_spellings
 
   ancestry = graph.Graph.of(palms, (edges, palm) => {
     for parent in palm.parents() { edges.add(parent) }

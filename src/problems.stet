@@ -34,8 +34,15 @@ pub spec fn Problems.has_every_loop(self, pedigree: Pedigree) -> Bool {
   }
 }
 
+// So is each other spelling.
+pub spec fn Problems.has_every_spelling(self, pedigree: Pedigree) -> Bool {
+  every spelling, _ in pedigree.other_spellings {
+    @all.has(:other_spelling(spelling)) and @spelled_differently > 0
+  }
+}
+
 pub fn Problems.new(pedigree: Pedigree) -> Problems {
-  claim result.has_every_loop(pedigree)
+  claim result.has_every_loop(pedigree) and result.has_every_spelling(pedigree)
 
   // No palm that has figures is reported as its own ancestor.
   claim every problem in result.all {

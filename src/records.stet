@@ -226,6 +226,13 @@ spec fn Register.keeps_names(self, before: Register) -> Bool {
   every key, id in before.ids { @ids.get(key) == id }
 }
 
+// Whether the row spells its palm's name as it's shown, or in a way that's been noted.
+spec fn Register.knows_spelling(self, record: Record) -> Bool {
+  palm = @ids.get(record.palm.key) else return false
+  @palms[palm].name == record.palm.text
+    or @other_spellings.has(Spelling { palm, name: record.palm.text })
+}
+
 // Adds the palm if it's new.
 fn Register.id_of(edit self, name: Name) -> PalmId {
   claim @ids.get(name.key) == result and @keeps_names(old self)
@@ -276,6 +283,10 @@ fn Register.of(records: [Record]) -> Register {
     result.makes_up_no_parents() and every record in records { result.agrees_with(record) }
   }
 
+  claim if succeeds {
+    every record in records { result.knows_spelling(record) }
+  }
+
   // The palms come first, so that they keep their order and the spelling of their own rows.
   var register = Register {}
   for record in records { register.add_name(record) }
@@ -293,10 +304,12 @@ fn Register.of(records: [Record]) -> Register {
 }
 
 pub fn read(text: Str) -> Pedigree {
-  // Rows that contradict each other are refused. Otherwise, the pedigree has the registered palms.
+  // Rows that contradict each other are refused. Otherwise, the pedigree has what's registered.
   claim if read_records(text) returns rows {
     fails == (rows.is_empty() or has_contradiction(rows))
-      and if succeeds and Register.of(rows) returns register { result.palms == register.palms }
+      and if succeeds and Register.of(rows) returns register {
+        result.palms == register.palms and result.other_spellings == register.other_spellings
+      }
   }
 
   records = read_records(text)
