@@ -1,0 +1,93 @@
+// These read generated names off each part of the screen that shows one.
+import extra/term_ui as ui
+import extra/tui { Frame, display_width }
+import ./gardens { garden_of }
+import ./screens { frame_after }
+
+// A name repeats its pattern, between letters that keep it apart from the other's.
+data Pattern { pieces: [u8; 3], count: u8 }
+
+const pieces: List<Text> = ["M", "0", "-", ".", " ", "é", "e\u{301}", "椰"]
+
+fn Pattern.name(self, letter: Str) -> Text {
+  middle = List.filled_by(@count % 70, at => pieces[@pieces[at % 3] % pieces.size])
+  "{letter}{middle.join("")}{letter}"
+}
+
+// A screen of 80 columns or more, with the cursor on the offspring of two founders.
+fn frame_of(seed: Str, pollen: Str, keys: Str, extra_columns: u8) -> Frame {
+  garden = garden_of("{seed},,\n{pollen},,\nC,{seed},{pollen}")
+  frame_after(garden, "l{keys}", (80 + Int(extra_columns) % 100, 30))
+}
+
+// A name that's been cut has its own start and end, and at least half of what's shown is its end.
+fn expect_whole_or_cut_in_the_middle(shown: Str, name: Str) {
+  if shown == name { return }
+  (start, some(end)) = shown.cut_text("…") else panic("{shown} isn't {name}")
+  expect name.starts_with(start) and name.ends_with(end) and not start.is_empty()
+  expect 2 * display_width(end) >= display_width(shown)
+}
+
+// A wide character can't be split, so a name that's cut may be a column short.
+fn expect_as_on_the_map(shown: Str, name: Str) {
+  expect_whole_or_cut_in_the_middle(shown, name)
+  expect if display_width(name) <= 40 { shown == name } else { 39 <= display_width(shown) <= 40 }
+}
+
+fn between(text: Str, before: Str, after: Str) -> Text {
+  rest = text.cut_text(before).1 else panic("no {before} in {text}")
+  rest.cut_text(after).0
+}
+
+fn without_spaces(text: Str) -> Text { text.words().list().join("") }
+
+test "the map has a name whole up to 40 columns, and otherwise keeps its end" (
+  first: Pattern,
+  second: Pattern,
+  columns: u8,
+) {
+  (seed, pollen) = (first.name("S"), second.name("P"))
+  zoom = each("", "--")
+  on_seed = ui.highlighted_text(frame_of(seed, pollen, "{zoom}s", columns))
+  expect_as_on_the_map(between(on_seed, "○ ", "\n"), seed)
+  below_top_row = frame_of(seed, pollen, zoom, columns).text().lines()[1..].join("\n")
+  expect_as_on_the_map(between(below_top_row, "× ", "│").trim(), pollen)
+}
+
+test "the top row has the inbreeding, and cuts no more of the names than that takes" (
+  first: Pattern,
+  second: Pattern,
+  columns: u8,
+) {
+  (seed, pollen) = (first.name("S"), second.name("P"))
+  frame = frame_of(seed, pollen, "salpb", columns)
+  top = frame.text().lines()[0]
+  (a, b) = (between(top, " A: ", "  × B: "), between(top, "× B: ", "   expected"))
+  row = " A: {a}  × B: {b}   expected inbreeding 0.00%"
+  expect top.starts_with(row)
+  expect_whole_or_cut_in_the_middle(a, seed)
+  expect_whole_or_cut_in_the_middle(b, pollen)
+
+  lost = display_width(seed + pollen) - display_width(a + b)
+  if display_width(row) + lost <= frame.columns {
+    expect (a, b) == (seed, pollen)
+  } else {
+    expect display_width(row) >= frame.columns - 2
+    expect display_width(a) >= min(display_width(seed), 19)
+    expect display_width(b) >= min(display_width(pollen), 19)
+  }
+}
+
+test "the strip has both parents' names whole" (first: Pattern, second: Pattern, columns: u8) {
+  (seed, pollen) = (first.name("S"), second.name("P"))
+  lines = frame_of(seed, pollen, "", columns).text().lines()
+  strip = lines.filter_map(line => line.split_text("│").last()).join("")
+  expect without_spaces(between(strip, "Seed parent", "Line 4"))
+    == without_spaces("{seed} Pollen parent {pollen}")
+}
+
+test "the list of palms that were found has each name whole" (pattern: Pattern) {
+  name = pattern.name("S")
+  selected = ui.highlighted_text(frame_of(name, "P", "/S", 0))
+  expect without_spaces(selected).contains(without_spaces(name))
+}
