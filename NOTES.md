@@ -1,9 +1,7 @@
 # Notes
 
 ## Open questions about the spec
-- **Do names run past 18 characters?** The top row and the strip's parents cut them at about that,
-  and the map at 20, so names that differ only at the end look alike there. The strip has the whole
-  name of the palm under the cursor.
+None.
 
 ## Rules that must always hold
 1. The inbreeding that I'm given for a cross is exactly the chance that both copies of a gene in the
@@ -54,5 +52,13 @@
 - One mark lights all of that palm's ancestors. Two marks of which either depends on a loop light
   only themselves.
 - A marked palm counts as a shared ancestor if the other is the same palm or descends from it.
+- The map has names of up to 40 columns whole, in family headings too, and its columns are as wide
+  as the longest. A name at the edge of the view may need a pan. The strip and the list under `/`
+  have every name whole, on more rows if need be.
+- The top row has both marked names whole if they fit with the inbreeding, which is always whole on
+  80 columns or more. Otherwise they share the room evenly. The count of shared ancestors gets what's
+  left.
+- A name that's cut on the map or in the top row loses its middle, and at least half of what's shown
+  is its end.
 - Percentages are rounded to two places, so they may not add up to 100. One that would round to
   nothing or to everything is shown as `<0.01%` or `>99.99%`.

@@ -106,6 +106,7 @@ Only tested:
   each palm's parents and generation on the map, the symbols and colors of the lights, each name,
   fraction and percentage in the strip, the top row, the warning row and the report. A panned view
   is compared with the whole map, and the first frame after a resize with the next.
+- That long names are whole, or keep their ends, for generated names and screen widths.
 - What each key does, finding a palm, which families collapse, that lit palms don't, and what `f`
   leaves out.
 - Inbreeding against a count of every way to inherit a gene, for all pedigrees of four palms and

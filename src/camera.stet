@@ -4,8 +4,8 @@ import ./layout { Column, Layout, Place, Zoom }
 import ./pedigree { Pedigree }
 import ./sheet { Point }
 
-// Longer names are cut short on the map. The least leaves room for a collapsed family's size.
-const name_widths = (9, 20)
+// Longer names lose their middles on the map. The least leaves room for a collapsed family's size.
+const name_widths = (9, 40)
 
 // How many rows stay in view beyond the cursor.
 const margin = 2

@@ -48,7 +48,7 @@ pub fn Finder.show(edit self, pedigree: Pedigree) -> Outcome {
       @selected,
       takes_focus: false,
       height: :fixed(10),
-      at => { ui.label(pedigree.palms[matches[at]].name) },
+      at => { ui.text(pedigree.palms[matches[at]].name) },
     )
 
     found = matches.size.with_noun("match", "matches")

@@ -3,6 +3,7 @@ import extra/tui { Frame, Style }
 import ./app { App }
 import ./layout { Column, Family, Place, Spot }
 import ./marks { Light }
+import ./names
 import ./pedigree { PalmId, Pedigree, Side }
 import ./problems { warning_style }
 import ./sheet { Point, Sheet, Tone }
@@ -206,7 +207,7 @@ fn heading(app: App, family: Family) -> Text {
 }
 
 fn short_name(app: App, palm: PalmId?) -> Text {
-  tui.truncate(app.pedigree.palms[palm else return "unknown"].name, app.camera.ruler.label_width)
+  names.shorten(app.pedigree.palms[palm else return "unknown"].name, app.camera.ruler.label_width)
 }
 
 fn label(app: App, spot: Spot) -> Text {

@@ -281,14 +281,14 @@ test "panning to the right edge leaves nothing out of reach, however long the na
   columns: u8,
 ) {
   garden = if each(true, false) { any_garden(picks) } else { garden_without_loops(picks) }
-  padding = "x".repeat(name_size % 24)
+  padding = "x".repeat(name_size % 44)
   var app = App(Pedigree(garden.palms.map(palm => Palm { ..palm, name: palm.name + padding })))
   app.zoom_out(each(0, 2, 3))
   app.resize(Size(columns) % 60 + 1, 20)
   app.pan(100, 0)
   (x, part) = (app.camera.origin.x, rows_drawn(app))
 
-  app.resize(300, 20)
+  app.resize(400, 20)
   rest = rows_drawn(app).map(row => copy row[x..])
-  expect rest == part.map(row => row + List.filled(300 - x - row.size, ' '))
+  expect rest == part.map(row => row + List.filled(400 - x - row.size, ' '))
 }

@@ -91,3 +91,19 @@ test "the list of palms that were found has each name whole" (pattern: Pattern) 
   selected = ui.highlighted_text(frame_of(name, "P", "/S", 0))
   expect without_spaces(selected).contains(without_spaces(name))
 }
+
+test "any two texts are fitted into any room" (first: Text, second: Text, room: u8) {
+  (a, b) = shorten_both(first, second, room % 40)
+  expect display_width(a) + display_width(b) <= room % 40
+}
+
+test "a tab or a line break in a name doesn't push the inbreeding off the top row" {
+  name = "\"Deli{each("\t", "\n")}dura{"\t7".repeat(each(0..20))}\""
+  expect frame_of(name, "P", "sab", 0).text().lines()[0].contains("expected inbreeding 50.00%")
+}
+
+test "on a narrow screen, the top row still has the end of each name" {
+  garden = garden_of("Deli-dura-Banting-0001,,\nDeli-dura-Banting-0002,,")
+  top = frame_after(garden, "ajb", (each(28..80), 24)).text().lines()[0]
+  expect top.contains("0001  × B: D") and top.contains("0002")
+}

@@ -10,8 +10,9 @@ import ./sheet { Tone }
 
 const width = 36
 
-// What's left after the padding and the scroll bar.
-const text_width = width - 3
+// What's left after the padding, and then after the scroll bar.
+const inner_width = width - 2
+const text_width = inner_width - 1
 const bar_width = 5
 const percent_width = 8
 const scroll_step = 5
@@ -77,13 +78,21 @@ fn describe_cursor(app: App) {
   }
 
   ui.text(title, style: heading_style)
-  ui.label("Seed parent    {name_of(pedigree, palm.seed)}")
-  ui.label("Pollen parent  {name_of(pedigree, palm.pollen)}")
+  show_parent("Seed parent    ", name_of(pedigree, palm.seed))
+  show_parent("Pollen parent  ", name_of(pedigree, palm.pollen))
   if palm.line is some(line) {
     ui.label("Line {line} of the file", style: quiet_style)
   } else {
     ui.label("Only named as a parent", style: quiet_style)
   }
+}
+
+// A name that doesn't fit beside its label goes below it, on as many rows as it takes.
+fn show_parent(label: Str, name: Str) {
+  row = label + name
+  if tui.display_width(row) <= inner_width { return ui.label(row) }
+  ui.label(label)
+  ui.text(name)
 }
 
 // Says why these palms have no figures.

@@ -6,13 +6,14 @@ import ./finder { Finder }
 import ./help
 import ./map
 import ./marks { Mark }
+import ./names
 import ./pedigree { PalmId }
 import ./problems { warning_style }
 import ./sheet { Tone }
 import ./strip
 
-// Two names of this width leave room for the inbreeding in a row of 80 columns.
-const marked_name_width = 18
+// On a narrow screen, the two marked names keep this many columns, even if the inbreeding is cut.
+const least_room_for_names = 18
 
 const title_rows = 1
 
@@ -20,7 +21,10 @@ const title_rows = 1
 pub fn show(edit app: App) {
   // These come first, so that Page Up and Page Down go to the map and not to the strip.
   handle_keys(edit app)
-  ui.styled_text(summary(app), wraps: false)
+  ui.with_size(
+    height: :fixed(1),
+    (columns, _) => ui.styled_text(summary(app, columns), wraps: false),
+  )
   app.problems.value.show_banner()
   ui.row(() => {
     show_map(edit app)
@@ -45,32 +49,43 @@ fn show_dialog(edit app: App) {
   if outcome is not :still_open { app.dialog = :closed }
 }
 
-// The top row, which has the marks and what comes of crossing them.
-fn summary(app: App) -> List<Run> {
-  marks: List<Run> = [
-    mark_run(app, :a, app.marks.a),
-    Run { text: "  ×" },
-    mark_run(app, :b, app.marks.b),
-  ]
-  cross = app.cross else return marks
-  chance = cross.inbreeding
-    else return marks + [Run { text: "   no figures, because of a loop", style: warning_style }]
+// The top row, which has the marks and what comes of crossing them. The inbreeding has the first
+// call on its room, then the names, and last the count of shared ancestors.
+fn summary(app: App, columns: Size) -> List<Run> {
+  (a, b) = (name_run(app, :a, app.marks.a), name_run(app, :b, app.marks.b))
+  figure = figure_run(app)
+  after_labels = columns - " A:   × B: ".char_count()
 
-  shared = app.highlight.shared.size.with_noun("shared ancestor", "shared ancestors")
-  marks + [
-    Run {
-      text: "   expected inbreeding {chance.percent()}   ◆ {shared}",
-      style: Tone.shared.style,
-    },
+  // A row that's too long gives its last column to an ellipsis.
+  least_room = (after_labels - 1).clamp(0, least_room_for_names)
+  room = max(after_labels - tui.display_width(figure.text), least_room)
+  (short_a, short_b) = names.shorten_both(a.text, b.text, room)
+  var runs: List<Run> = [
+    Run { text: " A: {short_a}", style: a.style },
+    Run { text: "  ×" },
+    Run { text: " B: {short_b}", style: b.style },
+    figure,
   ]
+
+  has_room_left = runs.sum(run => tui.display_width(run.text)) < columns
+  if has_room_left and app.cross?.inbreeding is not none {
+    shared = app.highlight.shared.size.with_noun("shared ancestor", "shared ancestors")
+    runs.push(Run { text: "   ◆ {shared}", style: Tone.shared.style })
+  }
+
+  runs
 }
 
-fn mark_run(app: App, mark: Mark, marked: PalmId?) -> Run {
-  letter = mark.name.upper_ascii()
-  palm = marked
-    else return Run { text: " {letter}: press {mark.name} on a palm", style: Style { dim: true } }
-  name = tui.truncate(app.pedigree.palms[palm].name, marked_name_width)
-  Run { text: " {letter}: {name}", style: map.tone_of(:line_to(mark)).style }
+fn name_run(app: App, mark: Mark, marked: PalmId?) -> Run {
+  palm = marked else return Run { text: "press {mark.name} on a palm", style: Style { dim: true } }
+  Run { text: app.pedigree.palms[palm].name, style: map.tone_of(:line_to(mark)).style }
+}
+
+fn figure_run(app: App) -> Run {
+  cross = app.cross else return Run { text: "" }
+  chance = cross.inbreeding
+    else return Run { text: "   no figures, because of a loop", style: warning_style }
+  Run { text: "   expected inbreeding {chance.percent()}", style: Tone.shared.style }
 }
 
 fn show_status(app: App) {
