@@ -54,7 +54,8 @@ None.
 - A marked palm counts as a shared ancestor if the other is the same palm or descends from it.
 - The map has names of up to 40 columns whole, in family headings too, and its columns are as wide
   as the longest. A name at the edge of the view may need a pan. The strip and the list under `/`
-  have every name whole, on more rows if need be.
+  have every name whole, on more rows if need be. On a screen of a dozen rows, those may leave the
+  strip no room for the shares.
 - The top row has both marked names whole if they fit with the inbreeding, which is always whole on
   80 columns or more. Otherwise they share the room evenly. The count of shared ancestors gets what's
   left.

@@ -70,12 +70,20 @@ pub fn Camera.columns_in_view(self, layout: Layout) -> (Size, Size) {
   (first, min((@origin.x + @columns).ceil_div(@ruler.pitch()), layout.columns.size))
 }
 
+// How far right the view goes. It doesn't lose the start of the last column's names just to show
+// the blank gutter after them.
+fn Camera.rightmost_origin(self, layout: Layout) -> Size {
+  last = layout.columns.size - 1
+  column = layout.columns[last]
+  to_edge = @ruler.width_of(column) - @columns
+  blank = if column.generation is none { 0 } else { @ruler.gutter }
+  max(@ruler.left_of(last) + @ruler.symbol.clamp(to_edge - blank, to_edge), 0)
+}
+
 // Moves by this many cells, as far as the map goes.
 pub fn Camera.pan(edit self, layout: Layout, across: Int, down: Int) {
-  last = layout.columns.size - 1
-  width = @ruler.left_of(last) + @ruler.width_of(layout.columns[last])
   @origin = Point {
-    x: (@origin.x + across).clamp(0, max(width - @columns, 0)),
+    x: (@origin.x + across).clamp(0, @rightmost_origin(layout)),
     y: (@origin.y + down).clamp(0, max(layout.rows - @rows, 0)),
   }
 }

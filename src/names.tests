@@ -107,3 +107,10 @@ test "on a narrow screen, the top row still has the end of each name" {
   top = frame_after(garden, "ajb", (each(28..80), 24)).text().lines()[0]
   expect top.contains("0001  × B: D") and top.contains("0002")
 }
+
+test "panning by columns on 80 columns keeps a name whole, and takes the cursor along" {
+  padding = "x".repeat(each(30..=39))
+  garden = garden_of("A{padding},,\nB{padding},A{padding},\nC{padding},B{padding},")
+  (keys, letter) = each(("llL", "C"), ("llLH", "B"), ("LLLHH", "A"))
+  expect ui.highlighted_text(frame_after(garden, keys, (80, 24))) == "○ {letter}{padding}"
+}
