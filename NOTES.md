@@ -57,8 +57,8 @@ None.
   have every name whole, on more rows if need be. On a screen of a dozen rows, those may leave the
   strip no room for the shares.
 - The top row has both marked names whole if they fit with the inbreeding, which is always whole on
-  80 columns or more. Otherwise they share the room evenly. The count of shared ancestors gets what's
-  left.
+  80 columns or more. Otherwise they share the room evenly. The count of shared ancestors gets
+  what's left.
 - A name that's cut on the map or in the top row loses its middle, and at least half of what's shown
   is its end.
 - Percentages are rounded to two places, so they may not add up to 100. One that would round to

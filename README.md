@@ -85,9 +85,9 @@ Proved:
    that the row names. Reading the rows is only tested: finding the columns, the words for unknown
    and selfed, which spellings are one name, and that each palm keeps its name.
 
-So is rule 9, on spellings: once the rows are read, each one either spells its palm's name as the
-palm has it, or has its spelling in the list of problems. That the list has no other spellings, and
-gives the right lines, is only tested.
+Rule 9, on spellings, is proved too. Once the rows are read, each one either spells its palm's name
+as the palm has it, or has its spelling in the list of problems. That no other spelling is listed,
+that the lines are right, and that the list is shown, are only tested.
 
 It's also proved that after any key, the figures and lights that the viewer holds are those of the
 present cursor and marks, and that a fraction's text is its exact value in lowest terms.
