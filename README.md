@@ -52,11 +52,12 @@ refused too.
 | `!` | List the problems in the records |
 | `?` `q` | Help, and quit |
 
-A family hangs by a solid line from one parent, and its heading names the other after `×`. A dotted
-line to that one appears when it's lit or the cursor is on either end. `◆` is a shared ancestor, `◐`
-and `◑` are on the lines from those to A and B, `▤` is a collapsed family, and `↻` is a palm that's
-recorded as its own ancestor. Arrows beside a column's title count its shared ancestors that are out
-of view: `↑` above, `↓` below, or `↕` both together where there's no room for two counts.
+A family hangs by a solid line from one parent, and its heading names the other after `×`, with `♀`
+for a seed parent or `♂` for a pollen parent. A dotted line to that one appears when it's lit or the
+cursor is on either end. `◆` is a shared ancestor, `◐` and `◑` are on the lines from those to A and
+B, `▤` is a collapsed family, and `↻` is a palm that's recorded as its own ancestor. Arrows beside a
+column's title count its shared ancestors that are out of view: `↑` above, `↓` below, or `↕` both
+together where there's no room for two counts.
 
 ## What's proved and what's tested
 The numbers are those of the rules in NOTES.md. Each proof is for every pedigree. It covers any

@@ -7,12 +7,15 @@ import ./sheet { Point }
 // Longer names lose their middles on the map. The least leaves room for a collapsed family's size.
 const name_widths = (9, 40)
 
+// What the strip leaves for the map on a screen of 80 columns.
+const usual_columns = 43
+
 // How many rows stay in view beyond the cursor.
 const margin = 2
 
 // Offsets within a column, which looks like this:
 //
-//     ─┬─┬─ × pollen parent
+//     ─┬─┬─ × ♂ pollen parent
 //      │ ╰─ ○ palm ─────────
 pub data Ruler { bracket: Size, symbol: Size, label_width: Size, gutter: Size }
 
@@ -34,12 +37,29 @@ pub fn Ruler.label(self) -> Size { @symbol + 2 }
 
 pub fn Ruler.pitch(self) -> Size { @label() + @label_width + @gutter }
 
+// Returns where a heading of this width starts. That's above the symbols, but the widest start a
+// cell sooner, since 80 columns would otherwise lose the end of the name.
+pub fn Ruler.heading(self, column: Column, width: Size) -> Int {
+  if column.generation is none { @symbol } else { @symbol - max(width - usual_columns, 0) }
+}
+
 pub fn Ruler.left_of(self, column: Int) -> Int { column * @pitch() }
 
 // The column that has no generation is wider, since each of its headings names both parents. It's
 // the last, so that moves no other.
 fn Ruler.width_of(self, column: Column) -> Size {
-  if column.generation is none { @symbol + 2 * @label_width + " × ".char_count() } else { @pitch() }
+  if column.generation is none {
+    @symbol + 2 * @label_width + "♀  × ♂ ".char_count()
+  } else {
+    @pitch()
+  }
+}
+
+// How far a column's text can reach. A heading may run on into the gutter.
+fn Ruler.end_of_text(self, column: Column) -> Int {
+  if column.generation is none { return @width_of(column) }
+  widest = "× ♂ ".char_count() + @label_width
+  @heading(column, widest) + widest
 }
 
 pub data Camera {
@@ -75,9 +95,8 @@ pub fn Camera.columns_in_view(self, layout: Layout) -> (Size, Size) {
 fn Camera.rightmost_origin(self, layout: Layout) -> Size {
   last = layout.columns.size - 1
   column = layout.columns[last]
-  to_edge = @ruler.width_of(column) - @columns
-  blank = if column.generation is none { 0 } else { @ruler.gutter }
-  max(@ruler.left_of(last) + @ruler.symbol.clamp(to_edge - blank, to_edge), 0)
+  (to_end, to_edge) = (@ruler.end_of_text(column) - @columns, @ruler.width_of(column) - @columns)
+  max(@ruler.left_of(last) + @ruler.symbol.clamp(to_end, to_edge), 0)
 }
 
 // Moves by this many cells, as far as the map goes.

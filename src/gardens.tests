@@ -5,6 +5,22 @@ import ./records
 // Each row is a palm, its seed parent and its pollen parent.
 pub fn garden_of(rows: Str) -> Pedigree { records.read("palm,seed parent,pollen parent\n{rows}") }
 
+// The rows of a small garden, which has a pair of reciprocal families and a selfing.
+pub const season_rows = """
+  palm,seed parent,pollen parent,pollen candidate
+  Deli,,,
+  AVROS,,,no
+  LaMe,,,
+  D1,Deli,AVROS,yes
+  D2,Deli,AVROS,yes
+  R1,LaMe,Deli,yes
+  H1,Deli,LaMe,YES
+  L1,LaMe,self,yes
+  E1,D1,D2,yes
+  """
+
+pub fn season() -> Pedigree { records.read(season_rows) }
+
 // Few enough choices that generated palms are often related. 0 stands for an unknown parent.
 pub type Pick = Size where it <= 12
 pub data Picks { seed: Pick, pollen: Pick }

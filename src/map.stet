@@ -187,8 +187,10 @@ fn draw_labels(app: App, at: Size, edit frame: Frame) {
   if app.zoom.shows_names {
     (first, end) = near_view(app, column.families, family => family.row)
     for family in column.families[first..end] {
-      point = point_at(app, at, app.camera.ruler.symbol, family.row)
-      frame.put(point.x, point.y, heading(app, family), Style { ..Tone.plain.style, italic: true })
+      text = heading(app, family)
+      point =
+        point_at(app, at, app.camera.ruler.heading(column, tui.display_width(text)), family.row)
+      frame.put(point.x, point.y, text, Style { ..Tone.plain.style, italic: true })
     }
   }
 
@@ -199,10 +201,10 @@ fn draw_labels(app: App, at: Size, edit frame: Frame) {
 // Names the parents that no solid line leads to.
 fn heading(app: App, family: Family) -> Text {
   match family.hangs_from {
-    none => "{short_name(app, family.seed)} × {short_name(app, family.pollen)}"
+    none => "♀ {short_name(app, family.seed)} × ♂ {short_name(app, family.pollen)}"
     _ if family.seed == family.pollen => "× itself"
-    some(:seed) => "× {short_name(app, family.pollen)}"
-    some(:pollen) => "× {short_name(app, family.seed)}"
+    some(:seed) => "× ♂ {short_name(app, family.pollen)}"
+    some(:pollen) => "× ♀ {short_name(app, family.seed)}"
   }
 }
 

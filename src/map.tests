@@ -1,7 +1,7 @@
 // These read the map off the screen as a breeder would, and compare what it says with the records.
 import ./gardens {
   Picks, any_garden, garden_of, garden_without_loops, ids_of, is_ancestor, is_in_lineage,
-  loops_behind,
+  loops_behind, season,
 }
 import ./pedigree { Palm }
 import ./screens { frame_after }
@@ -30,9 +30,9 @@ fn Picture.char_at(self, x: Int, y: Int) -> Char { @rows[y].get(x)?.char else ' 
 // Returns the text that starts here, as far as the next line or the next column.
 fn Picture.words_at(self, x: Int, y: Int) -> Text {
   var words = ""
-  for at in x..x + 14 {
+  for at in x..x + 20 {
     char = @char_at(at, y)
-    if not (char is ' '..='~' | '×') { break }
+    if words.ends_with("  ") or not (char is ' '..='~' | '×' | '♀' | '♂') { break }
     words.push_char(char)
   }
 
@@ -61,21 +61,35 @@ fn Picture.junction_above(self, x: Int, from_y: Int) -> Int {
   y
 }
 
-// Returns the two parents that the map gives a palm: the one that its solid line leads to, if it
-// has such a line, and those in its family's heading.
+// Returns the seed and the pollen parent that the map gives a palm: the one that its solid line
+// leads to, if it has such a line, and those in its family's heading.
 fn Picture.parents_of(self, palm: Point) -> List<Text> {
   heading_y = @junction_above(palm.x - 2, palm.y)
   heading = @words_at(palm.x, heading_y)
-  other = heading.strip_prefix("× ") else return heading.split_text(" × ").map(name => Text(name))
+  if heading.strip_prefix("♀ ") is some(both) {
+    return both.split_text(" × ♂ ").map(name => Text(name))
+  }
+
   hung_from = @words_at(palm.x - 18, @junction_above(palm.x - 4, heading_y))
-  [hung_from, if other == "itself" { hung_from } else { other }]
+  if heading.strip_prefix("× ♀ ") is some(seed) { return [seed, hung_from] }
+  if heading.strip_prefix("× ♂ ") is some(pollen) { return [hung_from, pollen] }
+  expect heading == "× itself"
+  [hung_from, hung_from]
 }
 
 test "a family that hangs from its pollen parent names its seed parent" {
   garden = garden_of("Deli,,\nT1,Deli,Deli\nX1,{each("Deli", "")},T1")
   picture = picture_of(garden, "")
   seed = if garden.palms[2].seed is none { "unknown" } else { "Deli" }
-  expect picture.parents_of(picture.find_palms(garden)[2]) == ["T1", seed]
+  expect picture.parents_of(picture.find_palms(garden)[2]) == [seed, "T1"]
+}
+
+test "reciprocal families can be told apart" {
+  lines = screen_of(season(), "").lines()
+  for (palm, heading) in [("R1", "× ♂ Deli"), ("H1", "× ♂ LaMe"), ("L1", "× itself")] {
+    row = lines.find_where(line => line.contains("○ {palm}")) else panic("{palm} isn't drawn")
+    expect lines[row - 1].contains(heading)
+  }
 }
 
 test "the map gives each palm the parents that it has, in earlier columns" (picks: [Picks; 9]) {
@@ -90,7 +104,7 @@ test "the map gives each palm the parents that it has, in earlier columns" (pick
       expect title == "Founders"
     } else if garden.generations[id] is some(generation) {
       expect title == "Gen {generation}"
-      expect picture.parents_of(points[id]).sorted() == recorded.sorted()
+      expect picture.parents_of(points[id]) == recorded
       expect palm.parents().all(parent => points[parent].x < points[id].x)
     } else {
       expect title == "No generation"
@@ -272,7 +286,7 @@ test "the heading of a family that has no generation names its pollen parent in 
     LM2T.0102,LM2T.0001,self
     LM2T.0207,LM2T.0207,LM2T.0102
     """)
-  expect frame_after(garden, "lll", (80, 24)).text().contains("LM2T.0207 × LM2T.0102")
+  expect frame_after(garden, "lll", (80, 24)).text().contains("♀ LM2T.0207 × ♂ LM2T.0102")
 }
 
 test "panning to the right edge leaves nothing out of reach, however long the names are" (

@@ -51,7 +51,7 @@ test "the map has a name whole up to 40 columns, and otherwise keeps its end" (
   on_seed = ui.highlighted_text(frame_of(seed, pollen, "{zoom}s", columns))
   expect_as_on_the_map(between(on_seed, "○ ", "\n"), seed)
   below_top_row = frame_of(seed, pollen, zoom, columns).text().lines()[1..].join("\n")
-  expect_as_on_the_map(between(below_top_row, "× ", "│").trim(), pollen)
+  expect_as_on_the_map(between(below_top_row, "♂ ", "│").trim(), pollen)
 }
 
 test "the top row has the inbreeding, and cuts no more of the names than that takes" (
@@ -113,4 +113,11 @@ test "panning by columns on 80 columns keeps a name whole, and takes the cursor 
   garden = garden_of("A{padding},,\nB{padding},A{padding},\nC{padding},B{padding},")
   (keys, letter) = each(("llL", "C"), ("llLH", "B"), ("LLLHH", "A"))
   expect ui.highlighted_text(frame_after(garden, keys, (80, 24))) == "○ {letter}{padding}"
+}
+
+test "on 80 columns, a heading has its sign and the whole of a name, even after a pan" {
+  pollen = "P".repeat(each(36..=40))
+  garden = garden_of("S,,\n{pollen},,\nC,S,{pollen}")
+  frame = frame_after(garden, each("l", "lL"), (80, 24))
+  expect frame.text().contains("♂ {pollen}") and ui.highlighted_text(frame) == "○ C"
 }

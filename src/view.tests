@@ -39,10 +39,10 @@ fn under_cursor(rows: Str, keys: Str) -> Text {
 test "palms are drawn by generation, and the cursor's lines lead to both parents" {
   expect map_rows(half_sibs, "ll", 6) == """
         Founders            Gen 1               Gen 2
-        ○ Deli ───────────┬─× Avros
+        ○ Deli ───────────┬─× ♂ Avros
                           ├─○ D1
-                          ╰─○ D2 ─────────────┬─× T1
-        ○ Avros ──────────┬─× unknown   ⢀⠔⠁   ╰─○ X1
+                          ╰─○ D2 ─────────────┬─× ♂ T1
+        ○ Avros ──────────┬─× ♂ unknown ⢀⠔⠁   ╰─○ X1
                           ╰─○ T1 ⠒⠒⠒⠒⠒⠒⠒⠁
     """
 }
@@ -136,10 +136,10 @@ test "two marks light their common ancestry, and give the offspring's figures" {
   expect strip_text(half_sibs, "{keys}\t").contains("Founder shares of T1")
   expect map_rows(half_sibs, keys, 6) == """
         Founders            Gen 1               Gen 2
-        ○ Deli ───────────┬─× Avros
+        ○ Deli ───────────┬─× ♂ Avros
                      ⢠⠊   ├─○ D1
-                    ⡠⠃    ╰─A D2 ─────────────┬─× T1
-        ◆ Avros ──────────┬─× unknown   ⢀⠔⠁   ╰─○ X1
+                    ⡠⠃    ╰─A D2 ─────────────┬─× ♂ T1
+        ◆ Avros ──────────┬─× ♂ unknown ⢀⠔⠁   ╰─○ X1
                           ╰─B T1 ⠒⠒⠒⠒⠒⠒⠒⠁
     """
 }
@@ -343,7 +343,7 @@ fn trial_frame(columns: Int) -> tui.Frame {
 
 test "trial names are whole on the map and in the top row of a wide screen" {
   text = trial_frame(160).text()
-  expect text.contains("A {m1} ") and text.contains("B {m2} ") and text.contains("× {m2} ")
+  expect text.contains("A {m1} ") and text.contains("B {m2} ") and text.contains("× ♂ {m2} ")
   expect text.starts_with(" A: {m1}  × B: {m2}   expected inbreeding 25.00%")
 }
 
