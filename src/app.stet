@@ -3,7 +3,7 @@ import ./ancestry { Share, founder_shares }
 import ./camera { Camera, Ruler, nearest_spot }
 import ./finder { Finder }
 import ./fraction { Fraction }
-import ./inbreeding
+import ./inbreeding { Families }
 import ./layout { Layout, Place, Request, Spot, Zoom }
 import ./marks { Highlight, Mark, Marks }
 import ./pedigree { PalmId, Pedigree, Side }
@@ -24,7 +24,8 @@ pub type App {
   pub readonly camera: Camera,
   // This is always a palm on the map, though it may be inside a collapsed family.
   pub readonly cursor: PalmId,
-  // The founder shares of the palm under the cursor.
+  // The inbreeding and the founder shares of the palm under the cursor.
+  pub readonly own_inbreeding: Fraction?,
   pub readonly shares: Frozen<List<Share>?>,
   pub readonly marks: Marks = Marks {},
   pub readonly highlight: Frozen<Highlight>,
@@ -38,9 +39,13 @@ pub type App {
   pub notice: Text = "",
   // A palm that's been singled out, and stays out of its collapsed family until the next zoom.
   revealed: PalmId? = none,
+  // Without this, each move of the cursor in a deep pedigree would take seconds.
+  families: Frozen<Families>,
 }
   // The figures and the lights are never those of an earlier cursor or of earlier marks.
   claim @shares.value == founder_shares(@pedigree.value, @cursor, @cursor)
+  claim inbreeding.is_own_figure(@pedigree.value, @cursor, @own_inbreeding)
+  claim @families.value.are_right(@pedigree.value)
   claim match (@marks.a, @marks.b, @cross) {
     (some(a), some(b), some(cross)) => cross.inbreeding
         == inbreeding.of_offspring(@pedigree.value, a, b)
@@ -62,9 +67,12 @@ pub fn App.new(take pedigree: Pedigree) -> App {
 
   layout = Layout(pedigree, Request {})
   cursor = layout.columns[0].spots[0].palms[0]
+  var families = Families()
   App {
     camera: Camera { ruler: Ruler(pedigree, :palms) },
     cursor,
+    own_inbreeding: families.of_palm(pedigree, cursor),
+    families: Frozen.of(families),
     shares: Frozen.of(founder_shares(pedigree, cursor, cursor)),
     highlight: Frozen.of(Marks {}.highlight(pedigree)),
     problems: Frozen.of(Problems(pedigree)),
@@ -88,6 +96,7 @@ fn App.follow_cursor(edit self) { @camera.follow(@layout.value, @cursor_place())
 
 fn App.set_cursor(edit self, palm: PalmId) {
   @cursor = palm
+  @own_inbreeding = @families.edit_value(families => families.of_palm(@pedigree.value, palm))
   @shares = Frozen.of(founder_shares(@pedigree.value, palm, palm))
 }
 

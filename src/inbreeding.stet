@@ -56,7 +56,10 @@ fn shared_ancestors(pedigree: Pedigree, a: PalmId, b: PalmId) -> List<Shared> {
 }
 
 // The inbreeding that's been worked out so far. Full sibs have the same, so it's kept by parents.
-type Families { by_parents: Map<(PalmId, PalmId), Fraction> = Map() }
+// In a deep pedigree that's nearly all of the work, so keep one of these to ask about many palms.
+pub type Families { by_parents: Map<(PalmId, PalmId), Fraction> = Map() }
+
+pub fn Families.new() -> Families { Families {} }
 
 fn Families.inbreeding_of(self, _pedigree: Pedigree, palm: Palm) -> Fraction {
   proved require @are_right(_pedigree)
@@ -125,9 +128,64 @@ fn Families.kinship(self, pedigree: Pedigree, a: PalmId, b: PalmId) -> Fraction 
   half.reduced()
 }
 
+// Works out the inbreeding of each ancestor that the two share, unless it's known already.
+fn Families.add_shared(edit self, pedigree: Pedigree, a: PalmId, b: PalmId) {
+  proved require @are_right(pedigree)
+  claim @are_right(pedigree)
+
+  for ancestor in shared_ancestors(pedigree, a, b) {
+    // Each figure that's kept is exact, and so the ones that are worked out from it are too.
+    invariant @are_right(pedigree)
+
+    palm = pedigree.palms[ancestor.palm]
+    (some(seed), some(pollen)) = (palm.seed, palm.pollen) else continue
+    if @by_parents.has((seed, pollen)) { continue }
+    kinship = @kinship(pedigree, seed, pollen)
+    @by_parents[(seed, pollen)] = kinship
+  }
+}
+
 // Whether `chance` is exactly the kinship of the two, as heredity.stet defines it.
 pub spec fn is_kinship(pedigree: Pedigree, a: PalmId?, b: PalmId?, chance: Fraction) -> Bool {
   chance.is_exactly(kinship_parts(pedigree, a, b, scale_for(pedigree)), scale_for(pedigree))
+}
+
+// Whether it's the inbreeding of an offspring of the two, or is rightly withheld.
+pub spec fn is_figure_for(pedigree: Pedigree, a: PalmId, b: PalmId, figure: Fraction?) -> Bool {
+  has_figures =
+    pedigree.generations.get(a) is some(some(_)) and pedigree.generations.get(b) is some(some(_))
+  if figure is some(chance) {
+    has_figures and is_kinship(pedigree, a, b, chance)
+  } else {
+    not has_figures
+  }
+}
+
+// Whether it's the palm's own inbreeding, which is its parents' kinship, or is rightly withheld.
+pub spec fn is_own_figure(pedigree: Pedigree, id: PalmId, figure: Fraction?) -> Bool {
+  palm = pedigree.palms.get(id) else return false
+  (figure is not none) == (pedigree.generations.get(id) is some(some(_)))
+    and if figure is some(chance) { is_kinship(pedigree, palm.seed, palm.pollen, chance) }
+}
+
+pub fn Families.of_offspring(edit self, pedigree: Pedigree, a: PalmId, b: PalmId) -> Fraction? {
+  proved require @are_right(pedigree)
+  claim @are_right(pedigree) and is_figure_for(pedigree, a, b, result)
+
+  if not (pedigree.has_figures(a) and pedigree.has_figures(b)) { return none }
+  @add_shared(pedigree, a, b)
+  @kinship(pedigree, a, b)
+}
+
+// Returns a palm's own inbreeding. An unknown parent is related to nobody.
+pub fn Families.of_palm(edit self, pedigree: Pedigree, id: PalmId) -> Fraction? {
+  proved require @are_right(pedigree)
+  claim @are_right(pedigree) and is_own_figure(pedigree, id, result)
+
+  if not pedigree.has_figures(id) { return none }
+  palm = pedigree.palms[id]
+  (some(seed), some(pollen)) = (palm.seed, palm.pollen) else return fraction.zero()
+  @of_offspring(pedigree, seed, pollen)
 }
 
 // Returns the chance that both copies of a gene in an offspring of `a` and `b` come from one
@@ -142,20 +200,8 @@ pub fn of_offspring(pedigree: Pedigree, a: PalmId, b: PalmId) -> Fraction? {
       and chance.numerator.value() < power(2, chance.halvings)
   }
 
-  if not (pedigree.has_figures(a) and pedigree.has_figures(b)) { return none }
-  var families = Families {}
-  for ancestor in shared_ancestors(pedigree, a, b) {
-    // Each figure that's kept is exact, and so the ones that are worked out from it are too.
-    invariant families.are_right(pedigree)
-
-    palm = pedigree.palms[ancestor.palm]
-    (some(seed), some(pollen)) = (palm.seed, palm.pollen) else continue
-    if families.by_parents.has((seed, pollen)) { continue }
-    kinship = families.kinship(pedigree, seed, pollen)
-    families.by_parents[(seed, pollen)] = kinship
-  }
-
-  chance = families.kinship(pedigree, a, b)
+  var families = Families()
+  chance = try families.of_offspring(pedigree, a, b)
   proof {
     scale = scale_for(pedigree)
     heredity.is_a_chance(pedigree, a, b, scale)

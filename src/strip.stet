@@ -1,4 +1,4 @@
-// The side strip: the palm under the cursor, and the founder shares.
+// The side strip: the palm under the cursor, the inbreeding and the founder shares.
 import extra/term_ui as ui
 import extra/tui { Style }
 import ./ancestry { Share, Source }
@@ -24,6 +24,7 @@ const quiet_style = Style { dim: true }
 type Item =
   | words(Text, Style)
   | inbreeding(Fraction)
+  | own_inbreeding(Fraction)
   | share(Size)
   | total
   | shared_ancestor(PalmId)
@@ -105,8 +106,9 @@ fn withheld(title: Str, pedigree: Pedigree, palms: [PalmId]) -> List<Item> {
 
 fn palm_items(app: App) -> List<Item> {
   title = "Founder shares of {name_of(app.pedigree.value, app.cursor)}"
-  shares = app.shares.value else return withheld(title, app.pedigree.value, [app.cursor])
-  share_items(title, shares)
+  (some(chance), some(shares)) = (app.own_inbreeding, app.shares.value)
+    else return withheld(title, app.pedigree.value, [app.cursor])
+  [Item.own_inbreeding(chance)] + share_items(title, shares)
 }
 
 fn cross_items(app: App, cross: Cross) -> List<Item> {
@@ -142,6 +144,7 @@ fn show_item(pedigree: Pedigree, shares: [Share], item: Item) {
   match item {
     :words(text, style) => ui.text(text, style: style)
     :inbreeding(chance) => show_share("Inbreeding", chance, Tone.shared.style)
+    :own_inbreeding(chance) => show_share("Own inbreeding", chance, Style {})
     :shared_ancestor(palm) => ui.text("◆ {name_of(pedigree, palm)}", style: Tone.shared.style)
     :share(at) => show_share(source_name(pedigree, shares[at].source), shares[at].share, Style {})
     :total => {

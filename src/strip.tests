@@ -1,7 +1,9 @@
 import ./gardens {
-  Picks, any_garden, garden_of, garden_without_loops, ids_of, is_in_lineage, loops_behind,
+  Picks, any_garden, garden_of, garden_without_loops, ids_of, is_in_lineage, loops_behind, season,
+  season_rows,
 }
 import ./inbreeding
+import ./records
 import ./screens { frame_after, render, strip_rows }
 
 // The rows that follow the one that starts with `title`, as far as the total.
@@ -114,6 +116,36 @@ test "the strip and the top row have the cross's inbreeding, and all its shared 
   rows = strip_rows(frame)
   expect figures_in(rows, "Inbreeding") == (chance.exact(), chance.percent())
   expect rows.filter(row => row.starts_with("◆")).sorted() == shared.map(id => "◆ P{id}")
+}
+
+test "a palm's own inbreeding is above its founder shares" {
+  (name, figures) =
+    each(("E1", "1/4 25.00%"), ("L1", "1/2 50.00%"), ("D1", "0 0.00%"), ("Deli", "0 0.00%"))
+  rows = strip_rows(frame_after(season(), "/{name}\r", (80, 24)))
+  expect rows[5].starts_with("Own inbreeding {figures}") and rows[6] == "Founder shares of {name}"
+}
+
+test "a palm that's its own ancestor has no inbreeding" {
+  garden = records.read(season_rows.replace("H1,Deli,LaMe", "H1,H1,LaMe"))
+  text = frame_after(garden, "/H1\r", (80, 24)).text()
+  expect text.contains("Not given") and not text.contains("inbreeding")
+}
+
+test "a palm's own inbreeding is that of its parents' cross, whichever palms came before" (
+  picks: [Picks; 9],
+  visits: [u8; 5],
+) {
+  garden = garden_without_loops(picks)
+  palm = garden.palms[visits[4] % 9]
+  chance = if (palm.seed, palm.pollen) is (some(seed), some(pollen)) {
+    inbreeding.of_offspring(garden, seed, pollen) else panic("there are no loops")
+  } else {
+    fraction.zero()
+  }
+
+  keys = visits.map(visit => "/P{visit % 9}\r").join("")
+  rows = strip_rows(frame_after(garden, keys, (100, 40))).map(row => Text(row.trim_prefix("Own ")))
+  expect figures_in(rows, "inbreeding") == (chance.exact(), chance.percent())
 }
 
 test "the cursor's palm has its own parents, each on its side" {

@@ -86,6 +86,7 @@ test "the strip has exact shares, with unknown parents apart" {
     Pollen parent T1
     Line 7 of the file
     ──────────────────────────────────
+    Own inbreeding 1/8 12.50% ▋
     Founder shares of X1
     Avros 1/2 50.00% ██▌
     Deli 1/4 25.00% █▎
@@ -157,7 +158,8 @@ test "both marks on one palm are a selfing" {
 
 test "the figures follow the marks as they move or come off" {
   expect screen(half_sibs, "ljajbkkb").contains("inbreeding 25.00%")
-  expect not screen(half_sibs, "ljajb{each("b", "c")}").lower_ascii().contains("inbreeding")
+  unmarked = screen(half_sibs, "ljajb{each("b", "c")}")
+  expect not unmarked.replace("Own inbreeding", "").lower_ascii().contains("inbreeding")
 }
 
 test "lit palms stay out of collapsed families, which can't be marked" {

@@ -1,7 +1,7 @@
 // Why the code's sum is the one in proofs/kinship.stet.
 part of inbreeding
 
-spec fn Families.are_right(self, pedigree: Pedigree) -> Bool {
+pub spec fn Families.are_right(self, pedigree: Pedigree) -> Bool {
   every parents, chance in @by_parents { is_kinship(pedigree, parents.0, parents.1, chance) }
 }
 
