@@ -30,6 +30,10 @@ Leave an unknown parent blank, or fill its whole cell with one of these, in any 
 or `open-pollinated`. None of them can be a palm's name. Any other word is taken for a palm, and
 relates all the palms that name it.
 
+A column `pollen candidate` is optional. Its cells are `yes`, `no` or blank, in any case, and a palm
+is a candidate if any of its rows says `yes`. Any other word is refused, as are both for one palm.
+If no table has that column, every palm that has a row is a candidate.
+
 Don't use `"` as a ditto mark, since it opens a quoted cell that would swallow the rows below. The
 file is refused if a cell runs on to a later line, and its opening `"` has only spaces between it
 and the next separator or the end of the line. A real note of several lines that begins that way is

@@ -2,6 +2,7 @@
 import sockets { FakeSignals }
 import system { FakeDisk, FakeEnv, FakeLog, FakeStdin, FakeStdout }
 import unix { FakeTerminal }
+import ./gardens { season_rows }
 
 fn disk_with_garden() -> FakeDisk {
   var disk = FakeDisk.new()
@@ -49,6 +50,13 @@ test "a file that contradicts itself is refused, with its lines" {
   expect main() == 1
   expect Log.lines
     == ["palmmap: can't read the pedigree: line 3: Tenera has different parents on line 2"]
+}
+
+test "a wrong answer for pollen candidate is refused, with its line" {
+  Fs.files["garden.csv"] =
+    copy "{season_rows}\n{each("D2,Deli,AVROS,no", "D3,Deli,AVROS,maybe")}".bytes
+  Terminal.attached = false  // If the file were accepted, the program would wait for a key.
+  expect main() == 1 and Log.lines.any(line => line.contains("line 11: "))
 }
 
 test "a palm that's named by a word for an unknown parent is refused" {

@@ -47,6 +47,8 @@ pub type Pedigree {
   pub readonly palms: List<Palm>,
   // Each has the line of the first row that's spelled that way.
   pub readonly other_spellings: Map<Spelling, Size>,
+  // The palms whose rows say yes to "pollen candidate". This is none if no table has that column.
+  pub readonly named_candidates: Set<PalmId>?,
   // A founder's generation is 0, and any other palm's is one more than its later parent's.
   pub readonly generations: List<Size?>,
   // Each loop is a group of palms that are all recorded as ancestors of one another.
@@ -110,9 +112,11 @@ spec fn none_have_generations(loops: [List<PalmId>], generations: [Size?]) -> Bo
 pub fn Pedigree.new(
   take palms: List<Palm>,
   take other_spellings: Map<Spelling, Size> = Map(),
+  take named_candidates: Set<PalmId>? = none,
 ) -> Pedigree {
   require palms.all(palm => (palm.seed else 0) < palms.size and (palm.pollen else 0) < palms.size)
   claim result.palms == old palms and result.other_spellings == old other_spellings
+  claim result.named_candidates == old named_candidates
 
   ancestry = graph.Graph.of(palms, (edges, palm) => {
     for parent in palm.parents() { edges.add(parent) }
@@ -122,7 +126,7 @@ pub fn Pedigree.new(
   components = ancestry.strongly_connected_components()
   generations = find_generations(palms, components.order)
   (loops, loop_numbers) = find_loops(palms, generations, components.labels)
-  Pedigree { palms, other_spellings, generations, loops, loop_numbers }
+  Pedigree { palms, other_spellings, named_candidates, generations, loops, loop_numbers }
 }
 
 // Returns the loops, and each looped palm's position among them. A parent's component is never
@@ -223,6 +227,11 @@ fn generation_of(palm: Palm, generations: [Size?]) -> Size? {
 fn first_generation_after(generations: [Size?], parent: PalmId?) -> Size? {
   id = parent else return 0
   Size((try generations[id]) + 1)
+}
+
+// Whether the palm may be ranked as pollen.
+pub fn Pedigree.is_candidate(self, id: PalmId) -> Bool {
+  if @named_candidates is some(named) { named.has(id) } else { @palms[id].line is not none }
 }
 
 pub fn Pedigree.has_figures(self, id: PalmId) -> Bool { @generations[id] is not none }

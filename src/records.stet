@@ -19,6 +19,8 @@ pub type Refusal =
   | unnamed_palm(line: Size)
   | selfed_without_seed_parent(line: Size)
   | different_parents(line: Size, name: Text, first_line: Size)
+  | not_yes_or_no(line: Size)
+  | yes_and_no(line: Size, name: Text, first_line: Size)
 
 pub Refusal is Shown {
   fn text(self) -> LogLine {
@@ -32,6 +34,9 @@ pub Refusal is Shown {
       :selfed_without_seed_parent(line) => "line {line}: a selfed palm needs its seed parent's name"
       :different_parents(line, name, first_line) =>
         "line {line}: {name} has different parents on line {first_line}"
+      :not_yes_or_no(line) => "line {line}: pollen candidate has to be yes, no or blank"
+      :yes_and_no(line, name, first_line) =>
+        "line {line}: {name} has the opposite answer for pollen candidate on line {first_line}"
     }
   }
 }
@@ -39,7 +44,10 @@ pub Refusal is Shown {
 // A name as it was written, and the key that it's compared by.
 type Name { text: Text, key: Text }
 
-type Record { line: Size, palm: Name, seed: Name?, pollen: Name? }
+type Record { line: Size, palm: Name, seed: Name?, pollen: Name?, is_candidate: Bool? = none }
+
+// All of the file's rows, and whether any of its tables has the column "pollen candidate".
+type Rows { records: List<Record>, names_candidates: Bool }
 
 fn Name.new(cell: Str) -> Name {
   Name { text: unicode.trim(cell), key: unicode.name_key(cell) }
@@ -73,14 +81,25 @@ fn find_column(headings: [Text], wanted: Str) -> Size {
   keys.find_where(key => key == wanted) else fail Refusal.not_one_column(wanted)
 }
 
-// Where a row's three names are, and how many cells it has.
-type Columns { palm: Size, seed: Size, pollen: Size, count: Size }
+fn read_yes_or_no(cell: Str, line: Size) -> Bool? {
+  match unicode.trim(cell).lower_ascii() {
+    "yes" => true
+    "no" => false
+    "" => none
+    else => fail Refusal.not_yes_or_no(line)
+  }
+}
+
+// Where a row's three names and its answer are, and how many cells it has.
+type Columns { palm: Size, seed: Size, pollen: Size, candidate: Size?, count: Size }
 
 fn Columns.new(headings: [Text]) -> Columns {
+  has_candidate = headings.any(cell => heading_key(cell) == "pollen candidate")
   Columns {
     palm: find_column(headings, "palm"),
     seed: find_column(headings, "seed parent"),
     pollen: find_column(headings, "pollen parent"),
+    candidate: if has_candidate { find_column(headings, "pollen candidate") } else { none },
     count: headings.size,
   }
 }
@@ -88,7 +107,9 @@ fn Columns.new(headings: [Text]) -> Columns {
 fn Columns.record_in(self, row: [Text], line: Size) -> Record {
   // This is often the only sign that a cell was split in two.
   if row.size != @count { fail csv.ParseError { line, kind: :wrong_cell_count } }
-  Record(line, row[@palm], row[@seed], row[@pollen])
+  var record = Record(line, row[@palm], row[@seed], row[@pollen])
+  if @candidate is some(column) { record.is_candidate = read_yes_or_no(row[column], line) }
+  record
 }
 
 fn has_the_headings(row: [Text]) -> Bool {
@@ -149,7 +170,7 @@ fn find_ditto_mark(text: Str, separator: csv.Separator) -> Size? {
   none
 }
 
-fn read_records(text: Str) -> List<Record> {
+fn read_rows(text: Str) -> Rows {
   separator = separator_of(text)
   if find_ditto_mark(text.trim_prefix("\u{feff}"), separator) is some(line) {
     fail Refusal.ditto_mark(line)
@@ -157,19 +178,20 @@ fn read_records(text: Str) -> List<Record> {
 
   // A `named_reader` would refuse a file in which two of the other columns share a heading.
   var reader = csv.reader(text, separator), records = List<Record>()
-  if text.is_blank() or not reader.next() { return [] }
-  var columns = Columns(reader.row)
+  if text.is_blank() or not reader.next() { return Rows { records, names_candidates: false } }
+  var columns = Columns(reader.row), names_candidates = columns.candidate is not none
   while reader.next() {
     row = reader.row
     if row.all(cell => cell.is_blank()) { continue }  // Spreadsheets leave such rows at the end.
     if has_the_headings(row) {
       columns = Columns(row)  // Another table has been joined on.
+      if columns.candidate is not none { names_candidates = true }
     } else {
       records.push(columns.record_in(row, reader.line))
     }
   }
 
-  records
+  Rows { records, names_candidates }
 }
 
 // Two rows are about one palm, and differ in either parent. An unknown parent differs from a known
@@ -303,17 +325,65 @@ fn Register.of(records: [Record]) -> Register {
   register
 }
 
+// One row says that a palm is a candidate, and another that it isn't.
+spec fn has_yes_and_no(records: [Record]) -> Bool {
+  any a in records {
+    any b in records {
+      a.palm.key == b.palm.key and a.is_candidate == true and b.is_candidate == false
+    }
+  }
+}
+
+// Whether these are just the palms that have a row that says yes.
+spec fn Register.are_candidates(self, records: [Record], palms: Set<PalmId>) -> Bool {
+  every id: PalmId {
+    palms.has(id) == records.any(row => row.is_candidate == true and @ids.get(row.palm.key) == id)
+  }
+}
+
+fn Register.candidates_in(self, records: [Record]) -> Set<PalmId> {
+  claim fails == has_yes_and_no(records)
+  claim if succeeds { @are_candidates(records, result) }
+
+  var candidates = Set<PalmId>(), first_answers = Map<PalmId, Size>()
+  for at, record in records {
+    is_candidate = record.is_candidate else continue
+    id = @ids[record.palm.key]
+    first = records[first_answers.get_or_insert(id, at)]
+    if first.is_candidate != is_candidate {
+      fail Refusal.yes_and_no(record.line, @palms[id].name, first.line)
+    }
+
+    if is_candidate { candidates.add(id) }
+  }
+
+  candidates
+}
+
 pub fn read(text: Str) -> Pedigree {
   // Rows that contradict each other are refused. Otherwise, the pedigree has what's registered.
-  claim if read_records(text) returns rows {
-    fails == (rows.is_empty() or has_contradiction(rows))
-      and if succeeds and Register.of(rows) returns register {
-        result.palms == register.palms and result.other_spellings == register.other_spellings
+  claim if read_rows(text) returns rows {
+    fails
+        == (rows.records.is_empty()
+          or has_contradiction(rows.records)
+          or has_yes_and_no(rows.records))
+      and if succeeds and Register.of(rows.records) returns register {
+        result.palms == register.palms
+          and result.other_spellings == register.other_spellings
+          and (result.named_candidates is not none) == rows.names_candidates
+          and if result.named_candidates is some(named) {
+            register.are_candidates(rows.records, named)
+          }
       }
   }
 
-  records = read_records(text)
-  if records.is_empty() { fail Refusal.no_palms }
-  register = Register.of(records)
-  Pedigree(take register.palms, take register.other_spellings)
+  rows = read_rows(text)
+  if rows.records.is_empty() { fail Refusal.no_palms }
+  register = Register.of(rows.records)
+  candidates = register.candidates_in(rows.records)
+  Pedigree(
+    take register.palms,
+    take register.other_spellings,
+    if rows.names_candidates { some(candidates) } else { none },
+  )
 }

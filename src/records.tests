@@ -1,4 +1,4 @@
-import ./gardens { Picks, any_garden, garden_of }
+import ./gardens { Picks, any_garden, garden_of, ids_of, season_rows }
 
 test "a parent may come after its offspring, or have no row" {
   expect garden_of("C,A,B\nA,,").palms == [
@@ -257,6 +257,45 @@ test "rows for one palm are accepted only if they all mean the same parents" {
     names =
       [palms[0].seed, palms[0].pollen].map(parent => parent.map(id => palms[id].name) else "?")
     expect names.join(" ") == first.1 and palms.size == 3 and palms[0].line == 2
+  }
+}
+
+fn candidates_of(text: Str) -> Text {
+  garden = read(text)
+  ids_of(garden).filter(id => garden.is_candidate(id)).map(id => garden.palms[id].name).join(" ")
+}
+
+test "the candidates are the palms that have a row that says yes" {
+  expect candidates_of(season_rows + each("", "\nd2,Deli,AVROS,")) == "D1 D2 R1 H1 L1 E1"
+  expect candidates_of("Pollen_Candidate,palm,seed parent,pollen parent\n Yes ,C,A,B") == "C"
+}
+
+test "without that column, they're the palms that have a row" {
+  expect candidates_of("palm,seed parent,pollen parent\nC,A,B\nA,,") == "C A"
+}
+
+test "if one table has that column, the rows of the others are blank" {
+  plain = "palm,seed parent,pollen parent\nA,,\n"
+  (rows, expected) = each(("B,,,yes\n", "B"), ("B,,,\n", ""), ("", ""))
+  named = "palm,seed parent,pollen parent,pollen candidate\n{rows}"
+  expect candidates_of(each(plain + named, named + plain)) == expected
+}
+
+test "any other answer is refused, as is a second such column" {
+  answer = each("maybe", "y", "1", "-", "none", "yes no")
+  expect read("{season_rows}\nD3,Deli,AVROS,{answer}") fails Refusal.not_yes_or_no(11)
+  expect read(
+    "palm,seed parent,pollen parent,pollen candidate,pollen candidate\nA,,,yes,no"
+  ) fails Refusal.not_one_column("pollen candidate")
+}
+
+test "yes and no for one palm are refused at the later row, and a blank agrees with either" {
+  answers = List.filled_by(3, _ => Text(each("yes", "no", "")))
+  text = "palm,seed parent,pollen parent,pollen candidate\nC,,,{answers.join("\nc,,,")}"
+  if (answers.find("yes"), answers.find("no")) is (some(yes), some(no)) {
+    expect read(text) fails Refusal.yes_and_no(max(yes, no) + 2, "C", min(yes, no) + 2)
+  } else {
+    expect candidates_of(text) == if answers.has("yes") { "C" } else { "" }
   }
 }
 
