@@ -21,6 +21,20 @@ pub const season_rows = """
 
 pub fn season() -> Pedigree { records.read(season_rows) }
 
+// The same, but H1 is its own seed parent.
+pub fn season_with_loop() -> Pedigree {
+  records.read(season_rows.replace("H1,Deli,LaMe", "H1,H1,LaMe"))
+}
+
+// Twenty selfings, from S20 in the first row to the founder S0 in the last.
+pub fn selfed_line() -> Pedigree {
+  garden_of(List.filled_by(20, at => "S{20 - at},S{19 - at},self\n").join("") + "S0,,")
+}
+
+pub fn id_of(garden: Pedigree, name: Str) -> PalmId {
+  garden.palms.find_where(palm => palm.name == name) else panic("there's no {name}")
+}
+
 // Few enough choices that generated palms are often related. 0 stands for an unknown parent.
 pub type Pick = Size where it <= 12
 pub data Picks { seed: Pick, pollen: Pick }

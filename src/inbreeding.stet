@@ -188,6 +188,31 @@ pub fn Families.of_palm(edit self, pedigree: Pedigree, id: PalmId) -> Fraction? 
   @of_offspring(pedigree, seed, pollen)
 }
 
+// Returns the inbreeding of an offspring of `mother` and each palm, in one pass over the pedigree
+// (Colleau, 2002). A palm's figure is the mean of its parents', and a term of its own if it's among
+// her ancestors.
+pub fn Families.with_each(edit self, pedigree: Pedigree, mother: PalmId) -> List<Fraction?> {
+  require pedigree.has_figures(mother)
+  proved require @are_right(pedigree)
+
+  @add_shared(pedigree, mother, mother)
+  given = Map.of(contributions(pedigree, mother, mother), path => (path.palm, path.share))
+  var chances = List<Fraction?>.filled(pedigree.palms.size, none)
+  for id in pedigree.parents_first() {
+    palm = pedigree.palms[id]
+    var total = chance_with(palm.seed, chances).add(chance_with(palm.pollen, chances))
+    if given.get(id) is some(share) { total = total.add(share.mul(@variance_of(pedigree, id))) }
+    chances[id] = total.half().reduced()
+  }
+
+  chances
+}
+
+fn chance_with(parent: PalmId?, chances: [Fraction?]) -> Fraction {
+  id = parent else return fraction.zero()
+  chances[id] else panic("parents are worked out first")
+}
+
 // Returns the chance that both copies of a gene in an offspring of `a` and `b` come from one
 // ancestral copy. They're the same palm for a selfing.
 pub fn of_offspring(pedigree: Pedigree, a: PalmId, b: PalmId) -> Fraction? {

@@ -236,6 +236,13 @@ pub fn Pedigree.is_candidate(self, id: PalmId) -> Bool {
 
 pub fn Pedigree.has_figures(self, id: PalmId) -> Bool { @generations[id] is not none }
 
+// Returns the palms that have figures, each after its parents.
+pub fn Pedigree.parents_first(self) -> List<PalmId> {
+  var ids = List.filled_by(@palms.size, id => PalmId(id)).filter(id => @has_figures(id))
+  ids.sort_by_int(id => @generations[id] else panic("it has figures"))
+  ids
+}
+
 // Figures are withheld from the palms that are their own ancestors and from their descendants, and
 // from no others.
 pub proof fn only_loops_withhold_figures(pedigree: Pedigree, id: PalmId) {

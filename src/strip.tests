@@ -1,9 +1,8 @@
 import ./gardens {
   Picks, any_garden, garden_of, garden_without_loops, ids_of, is_in_lineage, loops_behind, season,
-  season_rows,
+  season_with_loop,
 }
 import ./inbreeding
-import ./records
 import ./screens { frame_after, render, strip_rows }
 
 // The rows that follow the one that starts with `title`, as far as the total.
@@ -126,8 +125,7 @@ test "a palm's own inbreeding is above its founder shares" {
 }
 
 test "a palm that's its own ancestor has no inbreeding" {
-  garden = records.read(season_rows.replace("H1,Deli,LaMe", "H1,H1,LaMe"))
-  text = frame_after(garden, "/H1\r", (80, 24)).text()
+  text = frame_after(season_with_loop(), "/H1\r", (80, 24)).text()
   expect text.contains("Not given") and not text.contains("inbreeding")
 }
 
