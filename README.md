@@ -54,6 +54,7 @@ refused too.
 | Tab | Switch the strip between the offspring and the palm under the cursor |
 | `[` `]` | Scroll the strip |
 | `!` | List the problems in the records |
+| `r` | Rank the pollen candidates for the palm under the cursor |
 | `?` `q` | Help, and quit |
 
 A family hangs by a solid line from one parent, and its heading names the other after `×`, with `♀`

@@ -8,12 +8,13 @@ import ./layout { Layout, Place, Request, Spot, Zoom }
 import ./marks { Highlight, Mark, Marks }
 import ./pedigree { PalmId, Pedigree, Side }
 import ./problems { Problems }
+import ./ranking { Ranking, rank }
 
 // What's expected of an offspring of the two marked palms. There are no figures if they'd depend on
 // a loop.
 pub data Cross { inbreeding: Fraction?, shares: List<Share>? }
 
-pub type Dialog = closed | help | find(Finder) | problems(selected: Size)
+pub type Dialog = closed | help | find(Finder) | problems(selected: Size) | ranking(Ranking)
 
 // The state is copied for each key, so its large parts are Frozen.
 pub type App {
@@ -216,6 +217,10 @@ pub fn App.toggle_mark(edit self, mark: Mark) {
   @set_marks(marks)
 }
 
+pub fn App.mark_pair(edit self, seed: PalmId, pollen: PalmId) {
+  @set_marks(Marks { a: seed, b: pollen })
+}
+
 pub fn App.clear_marks(edit self) { @set_marks(Marks {}) }
 
 pub fn App.toggle_focus(edit self) {
@@ -239,4 +244,19 @@ fn App.set_marks(edit self, marks: Marks) {
   @strip_follows_cursor = false
   if not @cursor_spot().is_collapsed() { @revealed = @cursor }
   @lay_out_again(@is_focused and not marks.palms().is_empty())
+}
+
+// ## Choosing crosses
+
+pub fn App.rank_pollen(edit self) {
+  if @cursor_spot().is_collapsed() {
+    @notice = "That's a collapsed family. Zoom in with + to rank pollen for one of its palms."
+  } else if not @pedigree.has_figures(@cursor) {
+    @notice = "This palm depends on a loop, so there are no figures to rank its pollen by."
+  } else if @pedigree.named_candidates is some(named) and named.is_empty() {
+    @notice = "There are no candidates, since no row has yes under pollen candidate."
+  } else {
+    candidates = @families.edit_value(families => rank(@pedigree.value, @cursor, edit families))
+    @dialog = :ranking(Ranking { mother: @cursor, candidates: Frozen.of(candidates) })
+  }
 }

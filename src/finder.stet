@@ -11,7 +11,11 @@ pub type Finder {
   selected: Size = 0,
 }
 
-pub type Outcome = still_open | canceled | chosen(PalmId)
+pub type Outcome =
+  | still_open
+  | canceled
+  | chosen(PalmId)
+  | chosen_pair(seed: PalmId, pollen: PalmId)
 
 pub fn Finder.new() -> Finder { Finder {} }
 

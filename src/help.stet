@@ -16,6 +16,7 @@ const keys: List<(Text, Text)> = [
   ("Tab", "switch the strip between offspring and cursor"),
   ("[  ]", "scroll the strip"),
   ("!", "list the problems in the records"),
+  ("r", "rank the pollen candidates for this palm"),
   ("q", "quit"),
 ]
 

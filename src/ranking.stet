@@ -6,6 +6,9 @@ import ./pedigree { PalmId, Pedigree }
 // A pollen palm, and the inbreeding of its offspring by the mother, unless it depends on a loop.
 pub data Candidate { palm: PalmId, inbreeding: Fraction? }
 
+// A ranking as it's shown. The state is copied for each key, so its rows are Frozen.
+pub data Ranking { mother: PalmId, candidates: Frozen<List<Candidate>>, selected: Size = 0 }
+
 fn is_lower(first: Fraction?, second: Fraction?) -> Bool {
   chance = first else return false
   other = second else return true

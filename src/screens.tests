@@ -28,3 +28,20 @@ pub fn strip_rows(frame: Frame) -> List<Text> {
 
   rows
 }
+
+// The rows inside a dialog's border, with their runs of spaces closed up, and without blank ones.
+pub fn dialog_rows(frame: Frame) -> List<Text> {
+  lines = frame.text().lines()
+  top = lines.find_where(line => line.contains("╭")) else return []
+  border = lines[top].char_list()
+  (left, right) = (border.find('╭') else return [], border.find('╮') else return [])
+  var rows = List<Text>()
+  for line in lines[top + 1..] {
+    chars = line.char_list()
+    if chars[left] == '╰' { break }
+    inside = chars[left + 1..right].filter(char => char != '┃').map(char => "{char}").join("")
+    if not inside.is_blank() { rows.push(inside.words().list().join(" ")) }
+  }
+
+  rows
+}

@@ -9,6 +9,7 @@ import ./marks { Mark }
 import ./names
 import ./pedigree { PalmId }
 import ./problems { warning_style }
+import ./ranking_dialog
 import ./sheet { Tone }
 import ./strip
 
@@ -43,10 +44,17 @@ fn show_dialog(edit app: App) {
     :help => help.show()
     :find(finder) => finder.show(pedigree.value)
     :problems(selected) => problems.value.show_report(pedigree.value, edit selected)
+    :ranking(ranking) => ranking_dialog.show(pedigree.value, edit ranking)
   }
 
-  if outcome is :chosen(palm) { app.go_to(palm) }
-  if outcome is not :still_open { app.dialog = :closed }
+  match outcome {
+    :still_open => return
+    :canceled => {}
+    :chosen(palm) => app.go_to(palm)
+    :chosen_pair(seed, pollen) => app.mark_pair(seed, pollen)
+  }
+
+  app.dialog = :closed
 }
 
 // The top row, which has the marks and what comes of crossing them. The inbreeding has the first
@@ -148,6 +156,7 @@ fn handle_keys(edit app: App) {
   if is_typed('n') { app.go_to_next_shared_ancestor() }
   if is_typed('s') { app.go_to_parent(:seed) }
   if is_typed('p') { app.go_to_parent(:pollen) }
+  if is_typed('r') { app.rank_pollen() }
   if is_typed('/') { app.dialog = :find(Finder()) }
   if is_typed('!') { app.dialog = :problems(0) }
   if is_typed('?') { app.dialog = :help }

@@ -1,0 +1,72 @@
+import ./gardens { garden_of, season, season_rows, season_with_loop }
+import ./records
+import ./screens { dialog_rows, frame_after }
+
+const up = "\x1b[A"
+const down = "\x1b[B"
+const page_up = "\x1b[5~"
+const page_down = "\x1b[6~"
+const home = "\x1b[H"
+const end = "\x1b[F"
+
+fn screen(garden: Pedigree, keys: Str) -> Text { frame_after(garden, keys, (80, 24)).text() }
+
+test "r shows the candidates for the palm under the cursor" {
+  expect dialog_rows(frame_after(season(), "/D1\rr", (80, 24)))[..8] == [
+    "For D1",
+    "Pollen parent Inbreeding",
+    "L1 0.00%",
+    "R1 12.50%",
+    "H1 12.50%",
+    "D2 25.00%",
+    "E1 37.50%",
+    "D1 50.00%",
+  ]
+}
+
+test "Enter marks the mother A and the candidate B, whatever was marked before" {
+  text = screen(season(), "{each("", "/D1\ra/R1\rb", "/R1\ra/D1\rb", "abf")}/D1\rr{down}\r")
+  expect text.starts_with(" A: D1  × B: R1   expected inbreeding 12.50%")
+  expect not text.contains("Pollen candidates")
+}
+
+test "Esc closes the ranking, and changes nothing" {
+  expect screen(season(), "/D1\rar{down}bc{each("\x1b", "q")}") == screen(season(), "/D1\ra")
+}
+
+// A page is one row less than the 17 that are shown. The mother herself comes last.
+test "the keys move through a long ranking" {
+  founders = garden_of(List.filled_by(200, at => "F{at},,").join("\n"))
+  (keys, pollen) = each(
+    ("{down}{down}{up}", "F2"),
+    (page_down, "F17"),
+    ("{end}{page_up}", "F184"),
+    (end, "F0"),
+    ("{end}{home}", "F1"),
+  )
+  expect screen(founders, "r{keys}\r").starts_with(" A: F0  × B: {pollen} ")
+}
+
+test "a candidate that depends on a loop is shown last, with no figure" {
+  expect dialog_rows(frame_after(season_with_loop(), "/D1\rr", (80, 24)))[7] == "H1 no figure"
+}
+
+test "r says why there's no ranking" {
+  (garden, keys, reason) = each(
+    (
+      season(),
+      "/D1\r--",
+      "That's a collapsed family. Zoom in with + to rank pollen for one of its palms.",
+    ),
+    (season_with_loop(), "/H1\r", "This palm depends on a loop"),
+    (records.read(season_rows.lower_ascii().replace("yes", "")), "", "There are no candidates"),
+  )
+  (before, after) = (screen(garden, keys).lines(), screen(garden, "{keys}r").lines())
+  expect after[..23] == before[..23] and after[23].contains(reason)
+}
+
+test "the ranking has each name whole" {
+  name = "MPOB-PK-2019-TRIAL0.395-".repeat(each(1..=6)) + "0001"
+  rows = dialog_rows(frame_after(garden_of("{name},,"), "r", (80, 24)))
+  expect rows.join("").replace(" 50.00%", "").count(name) == 2
+}
