@@ -107,6 +107,17 @@ pub fn Fraction.exact(self) -> Text {
   "{lowest.numerator}/{Nat.from_u64(1).shl(lowest.halvings)}"
 }
 
+// Returns the exact value with no trailing zeros, such as "0.375", "0" or "1".
+pub fn Fraction.as_decimal(self) -> Text {
+  lowest = @reduced()
+  places = lowest.halvings
+  if places == 0 { return "{lowest.numerator}" }
+
+  // A half is five tenths. The numerator is odd, so the last digit is a five.
+  digits = "{lowest.numerator.mul(Nat.from_u64(5).pow(places))}".pad_start(places + 1, '0')
+  "{digits[..digits.size - places]}.{digits[digits.size - places..]}"
+}
+
 // Returns this part of `whole`, to the nearest whole number. A tie goes up.
 pub fn Fraction.part_of(self, whole: u32) -> Int {
   spec denominator = power(2, @halvings)

@@ -16,6 +16,20 @@ test "a fraction is written in lowest terms" {
   expect over(1, 70).exact() == "1/1180591620717411303424"
 }
 
+test "a decimal is exact, and has no trailing zeros" {
+  expect over(0, 9).as_decimal() == "0" and over(8, 3).as_decimal() == "1"
+  expect over(4, 5).as_decimal() == "0.125" and over(1, 4).as_decimal() == "0.0625"
+  expect over(1, 21).complement()?.as_decimal() == "0.999999523162841796875"
+  expect over(1, 70).as_decimal()
+    == "0.0000000000000000000008470329472543003390683225006796419620513916015625"
+}
+
+test "a decimal reads back as the same value" (numerator: u16, halvings: Halvings) {
+  text = over(numerator, halvings).as_decimal()
+  expect text.to_float() == as_float(over(numerator, halvings))
+  expect not text.contains(".") or text.ends_with("5")
+}
+
 test "a percentage is rounded, but never to nothing or to everything" {
   expect over(3, 3).percent() == "37.50%"
   expect over(1, 5).percent() == "3.13%"

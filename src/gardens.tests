@@ -21,7 +21,10 @@ pub const season_rows = """
 
 pub fn season() -> Pedigree { records.read(season_rows) }
 
-// The same, but H1 is its own seed parent.
+// A crossing list for that garden.
+pub const season_list = "seed parent,pollen parent,inbreeding\nD1,L1,0\nD1,H1,0.125\nD2,H1,0.125\n"
+
+// The same garden, but H1 is its own seed parent.
 pub fn season_with_loop() -> Pedigree {
   records.read(season_rows.replace("H1,Deli,LaMe", "H1,H1,LaMe"))
 }

@@ -71,7 +71,7 @@ fn Record.new(line: Size, palm_cell: Str, seed_cell: Str, pollen_cell: Str) -> R
 }
 
 // Where files have been joined, each may still begin with its byte-order mark.
-fn heading_key(cell: Str) -> Text {
+pub fn heading_key(cell: Str) -> Text {
   unicode.name_key(cell.trim_prefix("\u{feff}")).replace("_", " ").replace("-", " ")
 }
 
