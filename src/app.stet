@@ -1,10 +1,13 @@
 // The state of the viewer, and what the breeder can do to it. This module draws nothing.
+import io
 import ./ancestry { Share, founder_shares }
 import ./camera { Camera, Ruler, nearest_spot }
+import ./crosses { Crosses, Listed, Pair }
 import ./finder { Finder }
 import ./fraction { Fraction }
 import ./inbreeding { Families }
 import ./layout { Layout, Place, Request, Spot, Zoom }
+import ./list_file { ListFile }
 import ./marks { Highlight, Mark, Marks }
 import ./pedigree { PalmId, Pedigree, Side }
 import ./problems { Problems }
@@ -35,8 +38,10 @@ pub type App {
   pub strip_follows_cursor: Bool = false,
   // Whether the map has only the marked palms and their ancestors.
   pub readonly is_focused: Bool = false,
+  // The crossing list, as it's saved. There's none without --list.
+  pub readonly list: Frozen<ListFile>?,
   pub dialog: Dialog = :closed,
-  // Why the last key did nothing.
+  // Why the last key did nothing, or what opening the list has changed.
   pub notice: Text = "",
   // A palm that's been singled out, and stays out of its collapsed family until the next zoom.
   revealed: PalmId? = none,
@@ -63,7 +68,7 @@ pub type App {
     and @layout.value.has_generations_in_order()
   claim @is_focused or every place in @layout.places { place is not none }
 
-pub fn App.new(take pedigree: Pedigree) -> App {
+pub fn App.new(take pedigree: Pedigree, take list: ListFile? = none) -> App {
   require not pedigree.palms.is_empty()
 
   layout = Layout(pedigree, Request {})
@@ -77,6 +82,7 @@ pub fn App.new(take pedigree: Pedigree) -> App {
     shares: Frozen.of(founder_shares(pedigree, cursor, cursor)),
     highlight: Frozen.of(Marks {}.highlight(pedigree)),
     problems: Frozen.of(Problems(pedigree)),
+    list: list.map(file => Frozen.of(file)),
     pedigree: Frozen.of(pedigree),
     layout: Frozen.of(layout),
   }
@@ -259,4 +265,55 @@ pub fn App.rank_pollen(edit self) {
     candidates = @families.edit_value(families => rank(@pedigree.value, @cursor, edit families))
     @dialog = :ranking(Ranking { mother: @cursor, candidates: Frozen.of(candidates) })
   }
+}
+
+const how_to_start_a_list = "To keep a crossing list, start with: palmmap FILE --list CROSSES"
+
+pub fn App.toggle_marked_cross(edit self) {
+  if @marks.pair() is some((seed, pollen)) {
+    @toggle_cross(Pair { seed, pollen })
+  } else if @list is none {
+    @notice = how_to_start_a_list
+  } else {
+    @notice = "Mark the seed parent with a and the pollen parent with b, and x lists the cross."
+  }
+}
+
+// Adds the cross to the list, or removes it if it's there.
+pub fn App.toggle_cross(edit self, pair: Pair) {
+  list = copy @list else {
+    @notice = how_to_start_a_list
+    return
+  }
+
+  figure =
+    @families.edit_value(families => families.of_offspring(@pedigree.value, pair.seed, pair.pollen))
+  changed = list.crosses.toggled(Listed { pair, inbreeding: figure }) else {
+    @notice = "That cross has no figures, because of a loop, so it can't be listed."
+    return
+  }
+
+  if @save(list.value, changed) is some(reason) { @notice = "The list wasn't saved: {reason}." }
+}
+
+// Saves the list again if its figures have changed since it was last saved.
+pub fn App.save_fresh_figures(edit self) {
+  list = copy @list else return
+  if list.stale_figures == 0 { return }
+  count = list.stale_figures.with_noun("figure", "figures")
+  @notice = match @save(list.value, list.crosses) {
+    none => "{count} changed, and the crossing list was saved again."
+    some(reason) => "{count} changed, but the list wasn't saved: {reason}."
+  }
+}
+
+// Makes these crosses the list, or else returns why they couldn't be saved.
+fn App.save(edit self, list: ListFile, listed: Crosses) -> Text? {
+  saved = list.save(listed, @pedigree.value) catch e {
+    // The path would leave no room for the reason.
+    return if e is io.Error(failure) { "{failure.reason}" } else { "{e}" }
+  }
+
+  @list = Frozen.of(saved)
+  none
 }

@@ -17,6 +17,7 @@ const keys: List<(Text, Text)> = [
   ("[  ]", "scroll the strip"),
   ("!", "list the problems in the records"),
   ("r", "rank the pollen candidates for this palm"),
+  ("x", "add A × B to the crossing list, or remove it"),
   ("q", "quit"),
 ]
 

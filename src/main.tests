@@ -1,8 +1,9 @@
 // These tests run the real main on a fake terminal. Time is simulated, so waiting takes no time.
+import file_details
 import sockets { FakeSignals }
 import system { FakeDisk, FakeEnv, FakeLog, FakeStdin, FakeStdout }
 import unix { FakeTerminal }
-import ./gardens { season_rows }
+import ./gardens { season_list, season_rows }
 
 fn disk_with_garden() -> FakeDisk {
   var disk = FakeDisk.new()
@@ -11,7 +12,7 @@ fn disk_with_garden() -> FakeDisk {
 }
 
 with Env = FakeEnv { vars: Map(), arguments: ["garden.csv"] },
-  Fs, Disk = disk_with_garden(),
+  Fs, Disk, FileInfo, FileControl = disk_with_garden(),
   Log = FakeLog.new(),
   Signals = FakeSignals.new(),
   Stdin = FakeStdin { input: [], stays_open: true },
@@ -103,4 +104,68 @@ test "the disk is left as it was, whether the file is shown or refused" {
 test "a missing file is reported" {
   Fs.files.clear()
   expect main() == 1 and Log.lines.any(line => line.contains("no such file"))
+}
+
+// ## The crossing list
+
+const list_path = "field/crosses.csv"
+
+fn start_with_list(garden: Str, list: Text?) {
+  run_as_written()
+  Env.arguments = ["garden.csv", "--list", list_path]
+  io.save("garden.csv", garden)
+  io.make_folders("field")
+  if list is some(text) { io.save("field/crosses.csv", text) }
+}
+
+fn saved_list() -> Text? { Fs.files.get(list_path)?.utf8_lossy() }
+
+test "x starts the list with the marked cross" {
+  start_with_list(season_rows, none)
+  Stdin.after(1s, "/D2\ra/H1\rbx")
+  Stdin.after(2s, "q")
+  expect main() == 0 and saved_list() == "seed parent,pollen parent,inbreeding\nD2,H1,0.125\n"
+  expect io.read_text("garden.csv") == season_rows
+}
+
+test "a list whose figures have changed is saved again, and she's told how many" {
+  (row, figure) = each(("H1,Deli,AVROS", "0.25"), ("H1,H1,LaMe", ""))
+  start_with_list(season_rows.replace("H1,Deli,LaMe", row), season_list)
+  Stdin.after(1s, "q")
+  expect main() == 0 and saved_list() == season_list.replace("0.125", figure)
+  expect Stdout.out.contains("2 figures changed, and the crossing list was saved again.")
+}
+
+test "she's told if the new figures can't be saved" {
+  stale = season_list.replace("L1,0", "L1,0.5")
+  start_with_list(season_rows, stale)
+  Fs.free_bytes = 0
+  Stdin.after(1s, "q")
+  expect main() == 0 and saved_list() == stale
+  expect Stdout.out.contains("1 figure changed, but the list wasn't saved: ")
+}
+
+test "a list isn't written if its figures are right, or if there's no screen to tell her on" {
+  has_screen = each(true, false)
+  text = if has_screen { season_list.lower_ascii() } else { season_list.replace("0.125", "") }
+  start_with_list(season_rows, text)
+  Terminal.attached = has_screen
+  Stdin.after(1s, "q")
+  _ = main()
+  expect saved_list() == text and not Stdout.out.contains("changed")
+}
+
+test "a wrong list is refused with its line, and neither file changes" {
+  (row, path, line) = each(
+    ("D9,L1,0", list_path, 5),
+    ("d1, h1 ,0.125", list_path, 5),
+    ("", "garden.csv", 1),
+    ("", "link.csv", 1),
+  )
+  start_with_list(season_rows, "{season_list}{row}\n")
+  file_details.make_symlink("garden.csv", "link.csv")
+  Env.arguments[2] = path
+  before = copy Fs.files
+  expect main() == 1 and Fs.files == before
+  expect Log.lines[0].starts_with("palmmap: can't read the crossing list: line {line}: ")
 }

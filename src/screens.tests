@@ -10,7 +10,12 @@ pub fn render(edit session: ui.Session, edit app: App) -> Frame {
 }
 
 pub fn frame_after(take garden: Pedigree, keys: Str, size: (Int, Int)) -> Frame {
-  var app = App(garden), session = ui.Session.new(size)
+  var app = App(garden)
+  type_into(edit app, keys, size)
+}
+
+pub fn type_into(edit app: App, keys: Str, size: (Int, Int) = (80, 24)) -> Frame {
+  var session = ui.Session.new(size)
   _ = render(edit session, edit app)
   session.send_keys(keys, uses_alt: false)
   render(edit session, edit app)

@@ -2,6 +2,7 @@
 import extra/term_ui as ui
 import extra/tui { Run, Style }
 import ./app { App, Move }
+import ./crosses { Pair }
 import ./finder { Finder }
 import ./help
 import ./map
@@ -109,7 +110,14 @@ fn show_status(app: App) {
 
   ui.row(style: Style { dim: true }, () => {
     ui.label(" {palms} · {app.zoom.title}", width: :fill)
-    ui.label("-+ zoom  / find  ? keys  q quit ")
+    if (app.list, app.marks.pair()) is (some(list), some((seed, pollen))) {
+      is_listed = list.crosses.has(Pair { seed, pollen })
+      ui.label(if is_listed { "✓ A × B is listed" } else { "A × B isn't listed" })
+    } else {
+      ui.label("-+ zoom  / find")
+    }
+
+    ui.label("  ? keys  q quit ")
   })
 }
 
@@ -157,6 +165,7 @@ fn handle_keys(edit app: App) {
   if is_typed('s') { app.go_to_parent(:seed) }
   if is_typed('p') { app.go_to_parent(:pollen) }
   if is_typed('r') { app.rank_pollen() }
+  if is_typed('x') { app.toggle_marked_cross() }
   if is_typed('/') { app.dialog = :find(Finder()) }
   if is_typed('!') { app.dialog = :problems(0) }
   if is_typed('?') { app.dialog = :help }
