@@ -223,9 +223,7 @@ pub fn App.toggle_mark(edit self, mark: Mark) {
   @set_marks(marks)
 }
 
-pub fn App.mark_pair(edit self, seed: PalmId, pollen: PalmId) {
-  @set_marks(Marks { a: seed, b: pollen })
-}
+pub fn App.mark_pair(edit self, pair: Pair) { @set_marks(Marks { a: pair.seed, b: pair.pollen }) }
 
 pub fn App.clear_marks(edit self) { @set_marks(Marks {}) }
 

@@ -1,7 +1,10 @@
 // These keep a crossing list from the keyboard, on a screen of 80 by 24, and read what's saved.
 import system { FakeDisk }
 import ./gardens { season, season_list, season_with_loop }
-import ./screens { type_into }
+import ./screens { dialog_rows, type_into }
+
+const down = "\x1b[B"
+const end = "\x1b[F"
 
 with Fs, Disk, FileInfo, FileControl = FakeDisk.new()
 
@@ -28,6 +31,29 @@ test "x adds the marked cross or removes it, and the bottom row says whether it'
   expect saved_list() == "{season_list}H1,D1,0.125\n"
   expect bottom_row_after(edit app, "x").contains("A × B isn't listed")
   expect saved_list() == season_list
+}
+
+test "x lists crosses from the ranking, which shows them and counts the uses of each pollen" {
+  var app = viewer_of(season(), none)
+  expect dialog_rows(type_into(edit app, "/D1\rrx{down}{down}x"))[2..5]
+    == ["L1 0.00% 1 ✓ listed", "R1 12.50% 0", "H1 12.50% 1 ✓ listed"]
+  _ = type_into(edit app, "q/D2\ra/H1\rbx")
+  expect saved_list() == season_list
+  expect dialog_rows(type_into(edit app, "/E1\rr"))[2..6]
+    == ["L1 0.00% 1", "R1 12.50% 0", "H1 12.50% 2", "D1 37.50% 0"]
+}
+
+test "in the ranking, x removes a cross that has no figure, and won't add it again" {
+  var app = viewer_of(season_with_loop(), season_list)
+  expect dialog_rows(type_into(edit app, "/D1\rr{end}"))[7] == "H1 no figure 2 ✓ listed"
+  frame = type_into(edit app, "xx")
+  expect dialog_rows(frame)[7] == "H1 no figure 1" and frame.text().contains("can't be listed.")
+}
+
+test "a save that fails is told of below the ranking, at any height" {
+  var app = viewer_of(season(), season_list)
+  io.remove_tree("field")
+  expect type_into(edit app, "rx", (80, each(8..60))).text().contains(" The list wasn't saved: ")
 }
 
 test "if the list's folder has gone, she's told, and the list stays as it was" {
@@ -60,6 +86,6 @@ test "x needs two marks" {
 
 test "without a list, x only says how to start one" {
   var app = App(season())
-  expect bottom_row_after(edit app, each("x", "abx")).contains("palmmap FILE --list CROSSES")
+  expect bottom_row_after(edit app, each("x", "abx", "rx")).contains("palmmap FILE --list CROSSES")
   expect Fs.files.is_empty()
 }

@@ -3,6 +3,7 @@ import text_search
 import unicode
 import extra/term_ui as ui
 import extra/tui { Style }
+import ./crosses { Pair }
 import ./pedigree { PalmId, Pedigree }
 
 pub type Finder {
@@ -15,7 +16,9 @@ pub type Outcome =
   | still_open
   | canceled
   | chosen(PalmId)
-  | chosen_pair(seed: PalmId, pollen: PalmId)
+  | chosen_pair(Pair)
+  // The cross is to be added or removed, and the dialog stays open.
+  | toggled(Pair)
 
 pub fn Finder.new() -> Finder { Finder {} }
 

@@ -1,35 +1,37 @@
 // The dialog that shows the pollen candidates for one mother.
 import extra/term_ui as ui
 import extra/tui { Style }
+import ./crosses { Crosses, Pair }
 import ./finder { Outcome }
 import ./pedigree { Pedigree }
 import ./ranking { Ranking }
 
-const figure_width = 12
+const cell_widths = [12, 7, 10]
 
-pub fn show(pedigree: Pedigree, edit ranking: Ranking) -> Outcome {
+pub fn show(pedigree: Pedigree, crosses: Crosses, edit ranking: Ranking) -> Outcome {
   var outcome = Outcome.still_open
   (mother, candidates) = (ranking.mother, ranking.candidates)
   ui.dialog("ranking", "Pollen candidates", width: :fixed(76), height: :percent(92), () => {
     ui.text("For {pedigree.palms[mother].name}", style: Style { bold: true })
     ui.row(style: Style { dim: true }, () => {
-      ui.column(width: :fill, () => show_row("Pollen parent", "Inbreeding"))
+      ui.column(width: :fill, () => show_row("Pollen parent", ["Inbreeding", "Uses", ""]))
       ui.label(" ")  // above the scroll bar
     })
 
     ranking.selected = ui.list("candidates", candidates.size, ranking.selected, at => {
-      candidate = candidates[at]
-      show_row(
-        pedigree.palms[candidate.palm].name,
-        candidate.inbreeding?.percent() else "no figure",
-      )
+      pollen = candidates[at].palm
+      figure = candidates[at].inbreeding?.percent() else "no figure"
+      listing = if crosses.has(Pair { seed: mother, pollen }) { "✓ listed" } else { "" }
+      show_row(pedigree.palms[pollen].name, [figure, "{crosses.uses_of(pollen)}", listing])
     })
 
-    ui.label("Enter marks the pair · Esc closes", style: Style { dim: true })
-    if ui.is_pressed(:enter) {
-      outcome = :chosen_pair(mother, candidates[ranking.selected].palm)
-    }
+    ui.label("Enter marks the pair · x lists or removes it · Esc closes", style: Style {
+      dim: true,
+    })
 
+    pair = Pair { seed: mother, pollen: candidates[ranking.selected].palm }
+    if ui.is_pressed(:enter) { outcome = :chosen_pair(pair) }
+    if ui.is_pressed(:char('x')) { outcome = :toggled(pair) }
     if ui.is_pressed(:escape) or ui.is_pressed(:char('q')) { outcome = :canceled }
   })
 
@@ -37,9 +39,11 @@ pub fn show(pedigree: Pedigree, edit ranking: Ranking) -> Outcome {
 }
 
 // A long name takes more rows.
-fn show_row(name: Str, figure: Str) {
+fn show_row(name: Str, cells: [Str; 3]) {
   ui.row(() => {
     ui.text(name, width: :fill)
-    ui.label(figure, align: :right, width: :fixed(figure_width))
+    for at, cell in cells {
+      ui.label(cell, align: :right, width: :fixed(cell_widths[at]))
+    }
   })
 }

@@ -14,13 +14,13 @@ fn screen(garden: Pedigree, keys: Str) -> Text { frame_after(garden, keys, (80, 
 test "r shows the candidates for the palm under the cursor" {
   expect dialog_rows(frame_after(season(), "/D1\rr", (80, 24)))[..8] == [
     "For D1",
-    "Pollen parent Inbreeding",
-    "L1 0.00%",
-    "R1 12.50%",
-    "H1 12.50%",
-    "D2 25.00%",
-    "E1 37.50%",
-    "D1 50.00%",
+    "Pollen parent Inbreeding Uses",
+    "L1 0.00% 0",
+    "R1 12.50% 0",
+    "H1 12.50% 0",
+    "D2 25.00% 0",
+    "E1 37.50% 0",
+    "D1 50.00% 0",
   ]
 }
 
@@ -48,7 +48,7 @@ test "the keys move through a long ranking" {
 }
 
 test "a candidate that depends on a loop is shown last, with no figure" {
-  expect dialog_rows(frame_after(season_with_loop(), "/D1\rr", (80, 24)))[7] == "H1 no figure"
+  expect dialog_rows(frame_after(season_with_loop(), "/D1\rr", (80, 24)))[7] == "H1 no figure 0"
 }
 
 test "r says why there's no ranking" {
@@ -68,5 +68,5 @@ test "r says why there's no ranking" {
 test "the ranking has each name whole" {
   name = "MPOB-PK-2019-TRIAL0.395-".repeat(each(1..=6)) + "0001"
   rows = dialog_rows(frame_after(garden_of("{name},,"), "r", (80, 24)))
-  expect rows.join("").replace(" 50.00%", "").count(name) == 2
+  expect rows.join("").replace(" 50.00% 0", "").count(name) == 2
 }

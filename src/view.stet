@@ -2,7 +2,7 @@
 import extra/term_ui as ui
 import extra/tui { Run, Style }
 import ./app { App, Move }
-import ./crosses { Pair }
+import ./crosses { Crosses, Pair }
 import ./finder { Finder }
 import ./help
 import ./map
@@ -39,20 +39,22 @@ pub fn show(edit app: App) {
 }
 
 fn show_dialog(edit app: App) {
-  (pedigree, problems) = (app.pedigree, app.problems)
+  (pedigree, problems, list) = (app.pedigree, app.problems, app.list)
   outcome = match edit app.dialog {
     :closed => return
     :help => help.show()
     :find(finder) => finder.show(pedigree.value)
     :problems(selected) => problems.value.show_report(pedigree.value, edit selected)
-    :ranking(ranking) => ranking_dialog.show(pedigree.value, edit ranking)
+    :ranking(ranking) =>
+      ranking_dialog.show(pedigree.value, list?.crosses else Crosses(), edit ranking)
   }
 
   match outcome {
     :still_open => return
+    :toggled(pair) => return app.toggle_cross(pair)
     :canceled => {}
     :chosen(palm) => app.go_to(palm)
-    :chosen_pair(seed, pollen) => app.mark_pair(seed, pollen)
+    :chosen_pair(pair) => app.mark_pair(pair)
   }
 
   app.dialog = :closed
