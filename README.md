@@ -56,6 +56,7 @@ refused too.
 | `!` | List the problems in the records |
 | `r` | Rank the pollen candidates for the palm under the cursor |
 | `x` | Add A × B to the crossing list, with A as the seed parent, or remove it |
+| `v` | Show the crossing list |
 | `?` `q` | Help, and quit |
 
 A family hangs by a solid line from one parent, and its heading names the other after `×`, with `♀`

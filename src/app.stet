@@ -17,7 +17,13 @@ import ./ranking { Ranking, rank }
 // a loop.
 pub data Cross { inbreeding: Fraction?, shares: List<Share>? }
 
-pub type Dialog = closed | help | find(Finder) | problems(selected: Size) | ranking(Ranking)
+pub type Dialog =
+  | closed
+  | help
+  | find(Finder)
+  | problems(selected: Size)
+  | ranking(Ranking)
+  | crosses(selected: Size)
 
 // The state is copied for each key, so its large parts are Frozen.
 pub type App {
@@ -266,6 +272,10 @@ pub fn App.rank_pollen(edit self) {
 }
 
 const how_to_start_a_list = "To keep a crossing list, start with: palmmap FILE --list CROSSES"
+
+pub fn App.view_list(edit self) {
+  if @list is none { @notice = how_to_start_a_list } else { @dialog = :crosses(0) }
+}
 
 pub fn App.toggle_marked_cross(edit self) {
   if @marks.pair() is some((seed, pollen)) {

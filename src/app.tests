@@ -1,9 +1,12 @@
 // These keep a crossing list from the keyboard, on a screen of 80 by 24, and read what's saved.
 import system { FakeDisk }
-import ./gardens { season, season_list, season_with_loop }
+import ./gardens { garden_of, season, season_list, season_with_loop }
 import ./screens { dialog_rows, type_into }
 
 const down = "\x1b[B"
+const page_up = "\x1b[5~"
+const page_down = "\x1b[6~"
+const home = "\x1b[H"
 const end = "\x1b[F"
 
 with Fs, Disk, FileInfo, FileControl = FakeDisk.new()
@@ -21,6 +24,12 @@ fn saved_list() -> Text { io.read_text("field/crosses.csv") }
 
 fn bottom_row_after(edit app: App, keys: Str) -> Text {
   type_into(edit app, keys).text().lines()[23]
+}
+
+// The rows of crosses that v shows, without what's beside them.
+fn crosses_after(edit app: App, keys: Str) -> List<Text> {
+  rows = dialog_rows(type_into(edit app, keys))
+  rows[1..rows.size - 1].map(row => Text(row.cut_text("│").0.trim())).filter(row => row != "")
 }
 
 test "x adds the marked cross or removes it, and the bottom row says whether it's listed" {
@@ -61,7 +70,7 @@ test "if the list's folder has gone, she's told, and the list stays as it was" {
   io.remove_tree("field")
   expect bottom_row_after(edit app, each("/H1\ra/D1\rbx", "/D1\ra/H1\rbx"))
     == " The list wasn't saved: no such file or folder."
-  expect app.list?.crosses.file_text(season()) == season_list
+  expect crosses_after(edit app, "vx") == ["D1 × L1 0.00%", "D1 × H1 12.50%", "D2 × H1 12.50%"]
 }
 
 test "x doesn't save over what something else has written" {
@@ -84,8 +93,57 @@ test "x needs two marks" {
   expect saved_list() == season_list
 }
 
-test "without a list, x only says how to start one" {
+test "without a list, x and v only say how to start one" {
   var app = App(season())
-  expect bottom_row_after(edit app, each("x", "abx", "rx")).contains("palmmap FILE --list CROSSES")
+  expect bottom_row_after(edit app, each("x", "abx", "rx", "v"))
+    .contains("palmmap FILE --list CROSSES")
   expect Fs.files.is_empty()
+}
+
+test "v shows the crosses in the order added, and x removes the selected one" {
+  var app = viewer_of(season(), season_list)
+  expect crosses_after(edit app, "/D1\rabxv")
+    == ["D1 × L1 0.00%", "D1 × H1 12.50%", "D2 × H1 12.50%", "D1 × D1 50.00%"]
+  expect crosses_after(edit app, "{down}x{end}x") == ["D1 × L1 0.00%", "D2 × H1 12.50%"]
+  expect saved_list() == season_list.replace("D1,H1,0.125\n", "")
+  expect crosses_after(edit app, "xxx\r") == ["No crosses are listed yet."]
+  expect saved_list() == "seed parent,pollen parent,inbreeding\n"
+}
+
+test "v has the crosses that depend on a loop, with no figure" {
+  var app = viewer_of(season_with_loop(), season_list)
+  expect crosses_after(edit app, "v") == ["D1 × L1 0.00%", "D1 × H1 no figure", "D2 × H1 no figure"]
+}
+
+test "Esc closes the list, and changes nothing" {
+  var app = viewer_of(season(), season_list)
+  before = type_into(edit app, "a").text()
+  expect type_into(edit app, "v{down}bc{each("\x1b", "q")}").text() == before
+}
+
+// F0 is crossed with each of a hundred founders.
+fn long_list() -> App {
+  rows = List.filled_by(100, at => "F0,F{at},").join("\n")
+  garden = garden_of(List.filled_by(100, at => "F{at},,").join("\n"))
+  viewer_of(garden, "seed parent,pollen parent,inbreeding\n{rows}")
+}
+
+test "the keys move through a long list, and Enter marks the selected pair" {
+  var app = long_list()
+  (keys, pollen) = each(
+    (down, "F1"),
+    (page_down, "F17"),
+    ("{end}{page_down}", "F99"),
+    ("{end}{page_up}", "F82"),
+    ("{end}{home}", "F0"),
+  )
+  text = type_into(edit app, "{each("", "jjabf")}v{keys}\r").text()
+  expect text.starts_with(" A: F0  × B: {pollen} ") and not text.contains("Crossing list")
+}
+
+test "the list has each name whole" {
+  (seed, pollen) = ("S".repeat(each(28, 40, 90)), "P".repeat(each(28, 40, 90)))
+  var app = viewer_of(garden_of("{seed},,\n{pollen},,"), none)
+  expect crosses_after(edit app, "ajbxv").join("").replace(" ", "").replace("0.00%", "")
+    == "{seed}×{pollen}"
 }

@@ -18,6 +18,7 @@ const keys: List<(Text, Text)> = [
   ("!", "list the problems in the records"),
   ("r", "rank the pollen candidates for this palm"),
   ("x", "add A × B to the crossing list, or remove it"),
+  ("v", "show that list, which --list CROSSES opens"),
   ("q", "quit"),
 ]
 

@@ -3,6 +3,7 @@ import extra/term_ui as ui
 import extra/tui { Run, Style }
 import ./app { App, Move }
 import ./crosses { Crosses, Pair }
+import ./crosses_dialog
 import ./finder { Finder }
 import ./help
 import ./map
@@ -40,13 +41,14 @@ pub fn show(edit app: App) {
 
 fn show_dialog(edit app: App) {
   (pedigree, problems, list) = (app.pedigree, app.problems, app.list)
+  listed = list?.crosses else Crosses()
   outcome = match edit app.dialog {
     :closed => return
     :help => help.show()
     :find(finder) => finder.show(pedigree.value)
     :problems(selected) => problems.value.show_report(pedigree.value, edit selected)
-    :ranking(ranking) =>
-      ranking_dialog.show(pedigree.value, list?.crosses else Crosses(), edit ranking)
+    :ranking(ranking) => ranking_dialog.show(pedigree.value, listed, edit ranking)
+    :crosses(selected) => crosses_dialog.show(pedigree.value, listed, edit selected)
   }
 
   match outcome {
@@ -168,6 +170,7 @@ fn handle_keys(edit app: App) {
   if is_typed('p') { app.go_to_parent(:pollen) }
   if is_typed('r') { app.rank_pollen() }
   if is_typed('x') { app.toggle_marked_cross() }
+  if is_typed('v') { app.view_list() }
   if is_typed('/') { app.dialog = :find(Finder()) }
   if is_typed('!') { app.dialog = :problems(0) }
   if is_typed('?') { app.dialog = :help }
