@@ -128,11 +128,47 @@ pub fn Fraction.part_of(self, whole: u32) -> Int {
   Int(doubled.add(Nat.from_u64(1)).shr(1).to_u64() else panic("no figure is more than one"))
 }
 
+pub fn Fraction.percent(self) -> Text {
+  percent_text(@part_of(10_000), @is_zero(), @compare(one()) < 0)
+}
+
 // Returns a percentage with two decimals. Rounding never makes a little look like nothing, or
 // nearly everything look like all.
-pub fn Fraction.percent(self) -> Text {
-  hundredths = @part_of(10_000)
-  if hundredths == 0 and not @is_zero() { return "<0.01%" }
-  if hundredths == 10_000 and @compare(one()) < 0 { return ">99.99%" }
+fn percent_text(hundredths: Int, is_zero: Bool, is_below_one: Bool) -> Text {
+  if hundredths == 0 and not is_zero { return "<0.01%" }
+  if hundredths == 10_000 and is_below_one { return ">99.99%" }
   "{hundredths / 100}.{(hundredths % 100).zero_pad(2)}%"
+}
+
+// ## Means
+
+// The mean of `count` fractions that add up to `total`. Its denominator needn't be a power of two.
+pub data Mean { total: Fraction, count: Size } where count > 0
+
+// Returns the mean in lowest terms, such as "5/12".
+pub fn Mean.exact(self) -> Text {
+  (lowest, count) = (@total.reduced(), Nat.from_u64(u64(@count)))
+  common = lowest.numerator.gcd(count)
+  (numerator, divisor) = (quotient(lowest.numerator, common), quotient(count, common))
+  if divisor.to_u64() == 1 {
+    return Fraction { numerator, halvings: lowest.halvings }.exact()
+  }
+
+  "{numerator}/{divisor.shl(lowest.halvings)}"
+}
+
+fn quotient(number: Nat, divisor: Nat) -> Nat {
+  number.div_rem(divisor)?.quotient else panic("a count isn't zero")
+}
+
+// Returns this part of `whole`, to the nearest whole number. A tie goes up.
+pub fn Mean.part_of(self, whole: u32) -> Int {
+  doubled_total = @total.numerator.mul(Nat.from_u64(2 * u64(whole))).shr(@total.halvings)
+  doubled = quotient(doubled_total, Nat.from_u64(u64(@count)))
+  Int(doubled.add(Nat.from_u64(1)).shr(1).to_u64() else panic("no figure is more than one"))
+}
+
+pub fn Mean.percent(self) -> Text {
+  count = Fraction { numerator: Nat.from_u64(u64(@count)), halvings: 0 }
+  percent_text(@part_of(10_000), @total.is_zero(), @total.compare(count) < 0)
 }

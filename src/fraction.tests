@@ -53,3 +53,24 @@ test "the arithmetic agrees with floats" (a: u16, i: Halvings, b: u16, j: Halvin
     expect as_float(x) > 1.0
   }
 }
+
+test "a mean is written in lowest terms, and rounded like any other figure" {
+  twelfth = Mean { total: over(2, 3), count: 3 }
+  expect twelfth.exact() == "1/12" and twelfth.percent() == "8.33%"
+  expect Mean { total: over(0, 4), count: 7 }.exact() == "0"
+  expect Mean { total: over(12, 2), count: 3 }.exact() == "1"
+  expect Mean { total: over(12, 2), count: 3 }.percent() == "100.00%"
+  expect Mean { total: over(1, 70), count: 3 }.exact() == "1/3541774862152233910272"
+  expect Mean { total: over(1, 70), count: 3 }.percent() == "<0.01%"
+  expect Mean { total: over((3 << 20) - 1, 20), count: 3 }.percent() == ">99.99%"
+}
+
+test "a mean agrees with arithmetic on Ints" (numerator: u16, halvings: Halvings, others: u8) {
+  count = Size(others) + 1
+  mean = Mean { total: over(numerator, halvings), count }
+  (top, bottom) = (Int(numerator), Int(count) << halvings)
+  common = top.gcd(bottom)
+  expect mean.exact()
+    == if common == bottom { "{top / common}" } else { "{top / common}/{bottom / common}" }
+  expect mean.part_of(10_000) == (20_000 * top + bottom) / (2 * bottom)
+}
