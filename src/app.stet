@@ -12,6 +12,7 @@ import ./marks { Highlight, Mark, Marks }
 import ./pedigree { PalmId, Pedigree, Side }
 import ./problems { Problems }
 import ./ranking { Ranking, rank }
+import ./totals { Totals, totals_of }
 
 // What's expected of an offspring of the two marked palms. There are no figures if they'd depend on
 // a loop.
@@ -23,7 +24,7 @@ pub type Dialog =
   | find(Finder)
   | problems(selected: Size)
   | ranking(Ranking)
-  | crosses(selected: Size)
+  | crosses(selected: Size, totals: Frozen<Totals?>)
 
 // The state is copied for each key, so its large parts are Frozen.
 pub type App {
@@ -273,8 +274,12 @@ pub fn App.rank_pollen(edit self) {
 
 const how_to_start_a_list = "To keep a crossing list, start with: palmmap FILE --list CROSSES"
 
-pub fn App.view_list(edit self) {
-  if @list is none { @notice = how_to_start_a_list } else { @dialog = :crosses(0) }
+pub fn App.view_list(edit self, selected: Size = 0) {
+  if @list is some(list) {
+    @dialog = :crosses(selected, Frozen.of(totals_of(@pedigree.value, list.crosses.all)))
+  } else {
+    @notice = how_to_start_a_list
+  }
 }
 
 pub fn App.toggle_marked_cross(edit self) {
@@ -302,6 +307,9 @@ pub fn App.toggle_cross(edit self, pair: Pair) {
   }
 
   if @save(list.value, changed) is some(reason) { @notice = "The list wasn't saved: {reason}." }
+
+  // The totals take a while for a long list, so they're only kept up while they're shown.
+  if @dialog is :crosses(selected, _) { @view_list(selected) }
 }
 
 // Saves the list again if its figures have changed since it was last saved.

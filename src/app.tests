@@ -1,6 +1,7 @@
 // These keep a crossing list from the keyboard, on a screen of 80 by 24, and read what's saved.
 import system { FakeDisk }
-import ./gardens { garden_of, season, season_list, season_with_loop }
+import ./gardens { garden_of, season, season_list, season_rows, season_with_loop }
+import ./records
 import ./screens { dialog_rows, type_into }
 
 const down = "\x1b[B"
@@ -30,6 +31,12 @@ fn bottom_row_after(edit app: App, keys: Str) -> Text {
 fn crosses_after(edit app: App, keys: Str) -> List<Text> {
   rows = dialog_rows(type_into(edit app, keys))
   rows[1..rows.size - 1].map(row => Text(row.cut_text("│").0.trim())).filter(row => row != "")
+}
+
+// The rows that v shows beside the crosses.
+fn means_after(edit app: App, keys: Str) -> List<Text> {
+  rows = dialog_rows(type_into(edit app, keys))
+  rows.filter_map(row => row.cut_text("│ ").1.map(beside => Text(beside)))
 }
 
 test "x adds the marked cross or removes it, and the bottom row says whether it's listed" {
@@ -146,4 +153,57 @@ test "the list has each name whole" {
   var app = viewer_of(garden_of("{seed},,\n{pollen},,"), none)
   expect crosses_after(edit app, "ajbxv").join("").replace(" ", "").replace("0.00%", "")
     == "{seed}×{pollen}"
+}
+
+test "v gives the mean inbreeding and founder shares of the whole list" {
+  var app = viewer_of(season(), season_list)
+  expect means_after(edit app, "v") == [
+    "Mean of 3 crosses",
+    "Inbreeding 1/12 8.33% ▍",
+    "Founder shares of the list",
+    "Deli 5/12 41.67% ██▏",
+    "LaMe 1/3 33.33% █▋",
+    "AVROS 1/4 25.00% █▎",
+    "Total 1 100.00% █████",
+  ]
+}
+
+test "the means follow each removal, and an empty list has none" {
+  var app = viewer_of(season(), season_list)
+  expect means_after(edit app, "vx")[..2] == ["Mean of 2 crosses", "Inbreeding 1/8 12.50% ▋"]
+  expect means_after(edit app, "xx").is_empty()
+}
+
+test "the mean follows a corrected pedigree" {
+  garden = records.read(season_rows.replace("H1,Deli,LaMe", "H1,Deli,AVROS"))
+  var app = viewer_of(garden, season_list)
+  expect means_after(edit app, "v")[1].starts_with("Inbreeding 1/6 16.67%")
+}
+
+test "the means are withheld, with the reason, until no cross depends on a loop" {
+  var app = viewer_of(season_with_loop(), season_list)
+  for keys in ["v", "{end}x"] {
+    expect means_after(edit app, keys)[1..].join(" ")
+      == "Not given, because H1 is recorded as its own ancestor."
+  }
+
+  expect means_after(edit app, "x")[..2] == ["Mean of 1 cross", "Inbreeding 0 0.00%"]
+}
+
+test "the list's unknown parents are apart from its founders, and from each other" {
+  var app = viewer_of(garden_of("A,,\nB,A,\nC,A,"), none)
+  expect means_after(edit app, "/B\rabx/C\rbxv")[3..] == [
+    "A 1/2 50.00% ██▌",
+    "Unknown parents",
+    "pollen of B 3/8 37.50% █▉",
+    "pollen of C 1/8 12.50% ▋",
+    "Total 1 100.00% █████",
+  ]
+}
+
+test "the list's shares scroll" {
+  var app = long_list()
+  expect not means_after(edit app, "v").join(" ").contains("Total")
+  expect means_after(edit app, "]".repeat(30)).last() == "Total 1 100.00% █████"
+  expect means_after(edit app, "]][[")[0] == "Mean of 100 crosses"
 }

@@ -1,24 +1,28 @@
-// The dialog that shows the crossing list.
+// The dialog that shows the crossing list, and its means beside it.
 import extra/term_ui as ui
 import extra/tui { Style }
 import ./crosses { Crosses, Listed }
 import ./finder { Outcome }
 import ./pedigree { Pedigree }
+import ./strip
+import ./totals { Totals }
 
-pub fn show(pedigree: Pedigree, crosses: Crosses, edit selected: Size) -> Outcome {
+pub fn show(pedigree: Pedigree, crosses: Crosses, totals: Totals?, edit selected: Size) -> Outcome {
   var outcome = Outcome.still_open
   ui.dialog("crosses", "Crossing list", width: :fixed(80), height: :percent(92), () => {
-    ui.row(style: Style { dim: true }, () => {
-      ui.label("Seed × pollen parent", width: :fill)
-      ui.label("Inbreeding ")
+    ui.row(() => {
+      ui.column(width: :fill, () => show_crosses(pedigree, crosses.all, edit selected))
+      if not crosses.all.is_empty() {
+        ui.separator()
+        ui.label(" ")
+        strip.show_means(pedigree, crosses.all, totals)
+      }
     })
 
-    if crosses.all.is_empty() { ui.label("No crosses are listed yet.") }
-    selected = ui.list("crosses", crosses.all.size, selected, at => {
-      show_cross(pedigree, crosses.all[at])
-    })
-
-    ui.label("Enter marks the pair · x removes it · Esc closes", style: Style { dim: true })
+    ui.label(
+      "Enter marks the pair · x removes it · [ ] scroll the shares · Esc closes",
+      style: Style { dim: true },
+    )
     if crosses.all.get(selected) is some(cross) {
       if ui.is_pressed(:enter) { outcome = :chosen_pair(cross.pair) }
       if ui.is_pressed(:char('x')) { outcome = :toggled(cross.pair) }
@@ -28,6 +32,16 @@ pub fn show(pedigree: Pedigree, crosses: Crosses, edit selected: Size) -> Outcom
   })
 
   outcome
+}
+
+fn show_crosses(pedigree: Pedigree, crosses: [Listed], edit selected: Size) {
+  ui.row(style: Style { dim: true }, () => {
+    ui.label("Seed × pollen parent", width: :fill)
+    ui.label("Inbreeding ")
+  })
+
+  if crosses.is_empty() { ui.label("No crosses are listed yet.") }
+  selected = ui.list("crosses", crosses.size, selected, at => show_cross(pedigree, crosses[at]))
 }
 
 // Long names take more rows.

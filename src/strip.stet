@@ -1,12 +1,15 @@
-// The side strip: the palm under the cursor, the inbreeding and the founder shares.
+// The side strip: the palm under the cursor, the inbreeding and the founder shares. The crossing
+// list has such a strip too, for its means.
 import extra/term_ui as ui
 import extra/tui { Style }
 import ./ancestry { Share, Source }
 import ./app { App, Cross }
-import ./fraction { Fraction }
+import ./crosses { Listed }
+import ./fraction { Fraction, Mean }
 import ./pedigree { PalmId, Pedigree }
 import ./problems { warning_style }
 import ./sheet { Tone }
+import ./totals { Totals }
 
 const width = 36
 
@@ -47,14 +50,22 @@ pub fn show(app: App) {
   })
 }
 
-// A list that has another name starts again from the top.
-fn show_list(name: Str, pedigree: Pedigree, shares: [Share], items: [Item]) {
+// Shows the means of a list that isn't empty, or why it has none.
+pub fn show_means(pedigree: Pedigree, crosses: [Listed], totals: Totals?) {
+  ui.column(width: :fixed(inner_width), () => {
+    items = list_items(pedigree, crosses, totals)
+    show_list("means", pedigree, totals?.shares else [], items, crosses.size)
+  })
+}
+
+// A list that has another name starts again from the top. Each figure is divided by `count`.
+fn show_list(name: Str, pedigree: Pedigree, shares: [Share], items: [Item], count: Size = 1) {
   ui.with_size((_, rows) => {
     ui.scroll_list(
       name,
       items.size,
       takes_focus: false,
-      at => show_item(pedigree, shares, items[at]),
+      at => show_item(pedigree, shares, items[at], count),
     )
 
     // A step that's longer than the list would pass over some of it.
@@ -126,6 +137,21 @@ fn cross_items(app: App, cross: Cross) -> List<Item> {
   items + app.highlight.shared.map(palm => Item.shared_ancestor(palm))
 }
 
+fn list_items(pedigree: Pedigree, crosses: [Listed], totals: Totals?) -> List<Item> {
+  title = "Mean of {crosses.size.with_noun("cross", "crosses")}"
+  sums = totals else return withheld(title, pedigree, crosses.flat_map(cross => [
+    cross.pair.seed,
+    cross.pair.pollen,
+  ]))
+
+  items: List<Item> = [
+    :words(title, heading_style),
+    :inbreeding(sums.inbreeding),
+    :words("", Style {}),
+  ]
+  items + share_items("Founder shares of the list", sums.shares)
+}
+
 fn share_items(title: Str, shares: [Share]) -> List<Item> {
   var items: List<Item> = [:words(title, heading_style)]
   var unknown = List<Item>()
@@ -140,17 +166,18 @@ fn share_items(title: Str, shares: [Share]) -> List<Item> {
   items + unknown + [:total]
 }
 
-fn show_item(pedigree: Pedigree, shares: [Share], item: Item) {
+fn show_item(pedigree: Pedigree, shares: [Share], item: Item, count: Size) {
   match item {
     :words(text, style) => ui.text(text, style: style)
-    :inbreeding(chance) => show_share("Inbreeding", chance, Tone.shared.style)
-    :own_inbreeding(chance) => show_share("Own inbreeding", chance, Style {})
+    :inbreeding(chance) => show_share("Inbreeding", chance, count, Tone.shared.style)
+    :own_inbreeding(chance) => show_share("Own inbreeding", chance, count, Style {})
     :shared_ancestor(palm) => ui.text("◆ {name_of(pedigree, palm)}", style: Tone.shared.style)
-    :share(at) => show_share(source_name(pedigree, shares[at].source), shares[at].share, Style {})
+    :share(at) =>
+      show_share(source_name(pedigree, shares[at].source), shares[at].share, count, Style {})
     :total => {
       var total = fraction.zero()
       for entry in shares { total = total.add(entry.share) }
-      show_share("Total", total, quiet_style)
+      show_share("Total", total, count, quiet_style)
     }
   }
 }
@@ -163,7 +190,8 @@ fn source_name(pedigree: Pedigree, source: Source) -> Text {
 }
 
 // A name or a fraction is never cut short. If they don't fit in one row, they take more.
-fn show_share(name: Str, share: Fraction, style: Style) {
+fn show_share(name: Str, total: Fraction, count: Size, style: Style) {
+  share = Mean { total, count }
   exact = share.exact()
   room = text_width - percent_width - 1 - bar_width
   gap = room - tui.display_width(name) - exact.size
@@ -182,7 +210,7 @@ fn show_share(name: Str, share: Fraction, style: Style) {
 
 const partial_blocks: [Str; 8] = ["", "▏", "▎", "▍", "▌", "▋", "▊", "▉"]
 
-fn bar(share: Fraction) -> Text {
+fn bar(share: Mean) -> Text {
   eighths = share.part_of(8 * bar_width)
   "█".repeat(eighths / 8) + partial_blocks[eighths % 8]
 }

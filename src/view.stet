@@ -48,7 +48,8 @@ fn show_dialog(edit app: App) {
     :find(finder) => finder.show(pedigree.value)
     :problems(selected) => problems.value.show_report(pedigree.value, edit selected)
     :ranking(ranking) => ranking_dialog.show(pedigree.value, listed, edit ranking)
-    :crosses(selected) => crosses_dialog.show(pedigree.value, listed, edit selected)
+    :crosses(selected, totals) =>
+      crosses_dialog.show(pedigree.value, listed, totals.value, edit selected)
   }
 
   match outcome {
