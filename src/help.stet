@@ -7,18 +7,18 @@ const keys: List<(Text, Text)> = [
   ("arrows or h j k l", "move the cursor, as do PgUp, PgDn, Home and End"),
   ("the same with Shift", "pan the map"),
   ("-  +", "zoom out and in"),
-  ("a  b", "mark or unmark a palm; both on one is a selfing"),
-  ("c", "clear the marks"),
+  ("a  b  c", "mark or unmark (both on one is a selfing); clear"),
   ("f", "show only the marked palms and their ancestors"),
   ("n", "go to the next shared ancestor"),
   ("s  p", "go to the seed or the pollen parent"),
   ("/", "find a palm by name"),
-  ("Tab", "switch the strip between offspring and cursor"),
+  ("Tab", "strip: offspring, or this palm's own inbreeding"),
   ("[  ]", "scroll the strip"),
   ("!", "list the problems in the records"),
   ("r", "rank the pollen candidates for this palm"),
-  ("x", "add A × B to the crossing list, or remove it"),
-  ("v", "show that list, which --list CROSSES opens"),
+  ("x", "list or unlist A × B, or the row under r or v"),
+  ("v", "show the crossing list; start with --list CROSSES"),
+  ("Enter  Esc", "under r or v: mark the row's pair, or just close"),
   ("q", "quit"),
 ]
 
@@ -27,6 +27,7 @@ const legend: List<(Text, Text)> = [
   ("A  B  ⊗", "the marked palms, and one that has both marks"),
   ("◆  ◐  ◑", "a shared ancestor, on a line to A, on a line to B"),
   ("───  ⠒⠒⠒", "from one parent, and from the one named after ×"),
+  ("♀  ♂", "in a heading, the seed or the pollen parent"),
 ]
 
 const first_column_width = 21

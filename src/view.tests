@@ -3,7 +3,7 @@ import ./ancestry { founder_shares }
 import ./inbreeding
 import ./gardens { Picks, any_garden, garden_of, garden_without_loops }
 import ./records
-import ./screens { frame_after, render, strip_rows }
+import ./screens { dialog_rows, frame_after, render, strip_rows }
 
 const right = "\x1b[C"
 const shift_down = "\x1b[1;2B"
@@ -327,6 +327,19 @@ test "? lists the keys until it's closed" {
   expect screen(half_sibs, "").contains("? keys")
   expect screen(half_sibs, "?").contains("zoom out and in")
   expect screen(half_sibs, "?a\x1b") == screen(half_sibs, "")
+}
+
+test "the help is whole on 80 by 24, and has the ranking and the crossing list" {
+  text = frame_after(garden_of(half_sibs), "?", (80, 24)).text()
+  for words in [
+    "move the cursor", "rank the pollen", "list or unlist", "--list CROSSES", "Enter  Esc",
+    "own inbreeding", "♀  ♂",
+  ] {
+    expect text.contains(words)
+  }
+
+  expect not dialog_rows(frame_after(garden_of(half_sibs), "?", (80, 24)))
+    .any(row => row.contains("…"))
 }
 
 test "long names don't push the inbreeding off the top row" {
