@@ -66,10 +66,11 @@ test "in the ranking, x removes a cross that has no figure, and won't add it aga
   expect dialog_rows(frame)[7] == "H1 no figure 1" and frame.text().contains("can't be listed.")
 }
 
-test "a save that fails is told of below the ranking, at any height" {
+test "a save that fails is told of in the ranking and in the list, at any height" {
   var app = viewer_of(season(), season_list)
   io.remove_tree("field")
-  expect type_into(edit app, "rx", (80, each(8..60))).text().contains(" The list wasn't saved: ")
+  frame = type_into(edit app, each("rx", "vx"), (80, each(8..60)))
+  expect dialog_rows(frame).last() == "The list wasn't saved: no such file or folder."
 }
 
 test "if the list's folder has gone, she's told, and the list stays as it was" {
@@ -102,8 +103,9 @@ test "x needs two marks" {
 
 test "without a list, x and v only say how to start one" {
   var app = App(season())
-  expect bottom_row_after(edit app, each("x", "abx", "rx", "v"))
-    .contains("palmmap FILE --list CROSSES")
+  expect bottom_row_after(edit app, each("x", "abx", "v")).contains("palmmap FILE --list CROSSES")
+  expect dialog_rows(type_into(edit app, "rx")).last()?.contains("palmmap FILE --list CROSSES")
+    == true
   expect Fs.files.is_empty()
 }
 

@@ -3,11 +3,18 @@ import extra/term_ui as ui
 import extra/tui { Style }
 import ./crosses { Crosses, Listed }
 import ./finder { Outcome }
+import ./pair_keys
 import ./pedigree { Pedigree }
 import ./strip
 import ./totals { Totals }
 
-pub fn show(pedigree: Pedigree, crosses: Crosses, totals: Totals?, edit selected: Size) -> Outcome {
+pub fn show(
+  pedigree: Pedigree,
+  crosses: Crosses,
+  totals: Totals?,
+  notice: Str,
+  edit selected: Size,
+) -> Outcome {
   var outcome = Outcome.still_open
   ui.dialog("crosses", "Crossing list", width: :fixed(80), height: :percent(92), () => {
     ui.row(() => {
@@ -19,16 +26,8 @@ pub fn show(pedigree: Pedigree, crosses: Crosses, totals: Totals?, edit selected
       }
     })
 
-    ui.label(
-      "Enter marks the pair · x removes it · [ ] scroll the shares · Esc closes",
-      style: Style { dim: true },
-    )
-    if crosses.all.get(selected) is some(cross) {
-      if ui.is_pressed(:enter) { outcome = :chosen_pair(cross.pair) }
-      if ui.is_pressed(:char('x')) { outcome = :toggled(cross.pair) }
-    }
-
-    if ui.is_pressed(:escape) or ui.is_pressed(:char('q')) { outcome = :canceled }
+    pair = crosses.all.get(selected)?.pair
+    outcome = pair_keys.show(pair, "x removes it · [ ] scroll the shares", notice)
   })
 
   outcome

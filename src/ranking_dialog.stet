@@ -3,12 +3,13 @@ import extra/term_ui as ui
 import extra/tui { Style }
 import ./crosses { Crosses, Pair }
 import ./finder { Outcome }
+import ./pair_keys
 import ./pedigree { Pedigree }
 import ./ranking { Ranking }
 
 const cell_widths = [12, 7, 10]
 
-pub fn show(pedigree: Pedigree, crosses: Crosses, edit ranking: Ranking) -> Outcome {
+pub fn show(pedigree: Pedigree, crosses: Crosses, notice: Str, edit ranking: Ranking) -> Outcome {
   var outcome = Outcome.still_open
   (mother, candidates) = (ranking.mother, ranking.candidates)
   ui.dialog("ranking", "Pollen candidates", width: :fixed(76), height: :percent(92), () => {
@@ -25,14 +26,8 @@ pub fn show(pedigree: Pedigree, crosses: Crosses, edit ranking: Ranking) -> Outc
       show_row(pedigree.palms[pollen].name, [figure, "{crosses.uses_of(pollen)}", listing])
     })
 
-    ui.label("Enter marks the pair · x lists or removes it · Esc closes", style: Style {
-      dim: true,
-    })
-
     pair = Pair { seed: mother, pollen: candidates[ranking.selected].palm }
-    if ui.is_pressed(:enter) { outcome = :chosen_pair(pair) }
-    if ui.is_pressed(:char('x')) { outcome = :toggled(pair) }
-    if ui.is_pressed(:escape) or ui.is_pressed(:char('q')) { outcome = :canceled }
+    outcome = pair_keys.show(pair, "x lists or removes it", notice)
   })
 
   outcome

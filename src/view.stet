@@ -47,9 +47,9 @@ fn show_dialog(edit app: App) {
     :help => help.show()
     :find(finder) => finder.show(pedigree.value)
     :problems(selected) => problems.value.show_report(pedigree.value, edit selected)
-    :ranking(ranking) => ranking_dialog.show(pedigree.value, listed, edit ranking)
+    :ranking(ranking) => ranking_dialog.show(pedigree.value, listed, app.notice, edit ranking)
     :crosses(selected, totals) =>
-      crosses_dialog.show(pedigree.value, listed, totals.value, edit selected)
+      crosses_dialog.show(pedigree.value, listed, totals.value, app.notice, edit selected)
   }
 
   match outcome {
@@ -103,7 +103,7 @@ fn figure_run(app: App) -> Run {
 }
 
 fn show_status(app: App) {
-  if not app.notice.is_empty() {
+  if not app.notice.is_empty() and app.dialog is :closed {
     return ui.label(" {app.notice}", style: Style { bold: true })
   }
 
