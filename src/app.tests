@@ -1,8 +1,12 @@
 // These keep a crossing list from the keyboard, on a screen of 80 by 24, and read what's saved.
 import system { FakeDisk }
-import ./gardens { garden_of, season, season_list, season_rows, season_with_loop }
+import extra/term_ui as ui
+import ./gardens {
+  Picks, any_garden, garden_of, garden_without_loops, season, season_list, season_rows,
+  season_with_loop,
+}
 import ./records
-import ./screens { dialog_rows, type_into }
+import ./screens { dialog_rows, render, type_into }
 
 const down = "\x1b[B"
 const page_up = "\x1b[5~"
@@ -208,4 +212,44 @@ test "the list's shares scroll" {
   expect not means_after(edit app, "v").join(" ").contains("Total")
   expect means_after(edit app, "]".repeat(30)).last() == "Total 1 100.00% █████"
   expect means_after(edit app, "]][[")[0] == "Mean of 100 crosses"
+}
+
+const busy_keys: List<Text> = [
+  "x",
+  "x",
+  "x",
+  "r",
+  "v",
+  "a",
+  "b",
+  "j",
+  "l",
+  "-",
+  "f",
+  "]",
+  "\r",
+  "\x1b",
+  down,
+  end,
+]
+
+test "after any keys, on a screen of any size, the saved list reopens as the viewer has it" (
+  picks: [Picks; 7],
+  choices: [u8; 24],
+  columns: u8,
+  rows: u8,
+) {
+  garden = if each(true, false) { any_garden(picks) } else { garden_without_loops(picks) }
+  var app = viewer_of(garden, none)
+  var session = ui.Session.new((Int(columns) % 130, Int(rows) % 30))
+  _ = render(edit session, edit app)
+  for choice in choices {
+    session.send_keys(busy_keys[choice % busy_keys.size], uses_alt: false)
+    _ = render(edit session, edit app)
+    reopened = ListFile.open("field/crosses.csv", "garden.csv", garden)
+    expect reopened.crosses == app.list?.crosses and reopened.stale_figures == 0
+    if app.dialog is :crosses(_, totals) {
+      expect totals.value == totals_of(garden, reopened.crosses.all)
+    }
+  }
 }

@@ -1,9 +1,8 @@
-// Types into the built program, PROGRAM, on a terminal of its own, and checks what it draws for a
-// pedigree of a million palms.
+// Types into the built program, PROGRAM, on a terminal of its own, and checks what it draws and
+// saves for a pedigree of a million palms.
 import exec
 import io
 import net
-import settings
 import tasks
 import extra/tui
 
@@ -33,7 +32,7 @@ fn huge_garden() -> Text {
 }
 
 fn main() {
-  program = settings.program("PROGRAM") else panic("PROGRAM isn't set")
+  program = Env.get("PROGRAM") else panic("PROGRAM isn't set")
   options = exec.Start {
     input: :terminal,
     output: :terminal,
@@ -43,7 +42,8 @@ fn main() {
   }
 
   io.save("garden.csv", huge_garden())
-  :started(child) = exec.start("{program} garden.csv", options) else panic("it didn't start")
+  :started(child) =
+    exec.start("{program} garden.csv --list crosses.csv", options) else panic("it didn't start")
   terminal = Exec.stream(child, :input) else panic("it has no terminal")
   var screen = tui.Pane.new(120, 24, 0)
   wait_for(terminal, edit screen, "1,000,002 palms")
@@ -54,7 +54,18 @@ fn main() {
   wait_for(terminal, edit screen, "20 shared ancestors")
   terminal.add("-".bytes)
   wait_for(terminal, edit screen, "▤ 198 palms")
-  terminal.add("q".bytes)
+
+  // Every palm is a candidate, and the mother herself comes last.
+  terminal.add("r\x1b[Fx".bytes)
+  wait_for(terminal, edit screen, "✓ listed")
+  terminal.add("qv".bytes)
+  wait_for(terminal, edit screen, "Mean of 1 cross")
+  if io.read_text("crosses.csv")
+      != "seed parent,pollen parent,inbreeding\nG10-1,G10-1,0.9296875\n" {
+    panic("it saved {io.read_text("crosses.csv")}")
+  }
+
+  terminal.add("qq".bytes)
 
   // Read to the end, since it can't end while the terminal's buffer is full.
   while tasks.limit_waits(60s, () => terminal.next()) is not none {}
