@@ -2,7 +2,7 @@
 import io
 import ./ancestry { Share, founder_shares }
 import ./camera { Camera, Ruler, nearest_spot }
-import ./crosses { Crosses, Listed, Pair }
+import ./crosses { Crosses, Pair }
 import ./finder { Finder }
 import ./fraction { Fraction }
 import ./inbreeding { Families }
@@ -299,9 +299,9 @@ pub fn App.toggle_cross(edit self, pair: Pair) {
     return
   }
 
-  figure =
-    @families.edit_value(families => families.of_offspring(@pedigree.value, pair.seed, pair.pollen))
-  changed = list.crosses.toggled(Listed { pair, inbreeding: figure }) else {
+  toggled =
+    @families.edit_value(families => list.crosses.toggled(pair, @pedigree.value, edit families))
+  changed = toggled else {
     @notice = "That cross has no figures, because of a loop, so it can't be listed."
     return
   }

@@ -25,13 +25,13 @@ pub fn Crosses.uses_of(self, pollen: PalmId) -> Size {
 
 // Returns the list without this cross if it has it, and otherwise with it at the end. It's none if
 // that would add a cross that has no figure.
-pub fn Crosses.toggled(self, cross: Listed) -> Crosses? {
-  if @has(cross.pair) {
-    return Crosses { all: @all.filter(other => other.pair != cross.pair) }
+pub fn Crosses.toggled(self, pair: Pair, pedigree: Pedigree, edit families: Families) -> Crosses? {
+  if @has(pair) {
+    return Crosses { all: @all.filter(cross => cross.pair != pair) }
   }
 
-  if cross.inbreeding is none { return none }
-  Crosses { all: @all + [cross] }
+  inbreeding = try families.of_offspring(pedigree, pair.seed, pair.pollen)
+  Crosses { all: @all + [Listed { pair, inbreeding }] }
 }
 
 // ## The text

@@ -1,11 +1,8 @@
 import ./gardens { id_of, season, season_list, season_rows, season_with_loop, selfed_line }
 
-fn cross_of(garden: Pedigree, seed: PalmId, pollen: PalmId) -> Listed {
-  Listed { pair: Pair { seed, pollen }, inbreeding: inbreeding.of_offspring(garden, seed, pollen) }
-}
-
 fn Crosses.after_x(self, garden: Pedigree, seed: Str, pollen: Str) -> Crosses? {
-  @toggled(cross_of(garden, id_of(garden, seed), id_of(garden, pollen)))
+  var families = Families()
+  @toggled(Pair { seed: id_of(garden, seed), pollen: id_of(garden, pollen) }, garden, edit families)
 }
 
 test "the reverse of a cross is another one, which comes last, and goes when it's toggled again" {
@@ -85,10 +82,10 @@ fn expect_to_reopen(names: [Text], choices: [(u8, u8)]) {
 
   // The pedigree refuses some names, such as those that mean an unknown parent.
   garden = records.read(writer.take_text()) catch _ { return }
-  var crosses = Crosses()
+  var crosses = Crosses(), families = Families()
   for (seed, pollen) in choices {
-    cross = cross_of(garden, seed % garden.palms.size, pollen % garden.palms.size)
-    crosses = crosses.toggled(cross) else panic("there are no loops")
+    pair = Pair { seed: seed % garden.palms.size, pollen: pollen % garden.palms.size }
+    crosses = crosses.toggled(pair, garden, edit families) else panic("there are no loops")
   }
 
   expect read(crosses.file_text(garden), garden) == (crosses, 0)

@@ -1,9 +1,9 @@
 import file_details
 import system { FakeDisk }
 import tasks
-import ./crosses { Listed, Pair }
+import ./crosses { Pair }
 import ./gardens { season, season_list, season_rows }
-import ./inbreeding
+import ./inbreeding { Families }
 
 fn disk_with_season() -> FakeDisk {
   var disk = FakeDisk.new()
@@ -17,12 +17,9 @@ fn open_list() -> ListFile { ListFile.open("crosses.csv", "garden.csv", season()
 
 // Adds a selfing of one of the founders, and saves the list.
 fn with_selfing(list: ListFile, palm: Size) -> ListFile {
-  cross = Listed {
-    pair: Pair { seed: palm, pollen: palm },
-    inbreeding: inbreeding.of_offspring(season(), palm, palm),
-  }
-
-  list.save(list.crosses.toggled(cross) else panic("it has a figure"), season())
+  var families = Families()
+  toggled = list.crosses.toggled(Pair { seed: palm, pollen: palm }, season(), edit families)
+  list.save(toggled else panic("it has a figure"), season())
 }
 
 fn saved_text() -> Text? { Fs.files.get("crosses.csv")?.utf8_lossy() }
