@@ -26,6 +26,9 @@ pub fn Crosses.uses_of(self, pollen: PalmId) -> Size {
 // Returns the list without this cross if it has it, and otherwise with it at the end. It's none if
 // that would add a cross that has no figure.
 pub fn Crosses.toggled(self, pair: Pair, pedigree: Pedigree, edit families: Families) -> Crosses? {
+  proved require families.are_right(pedigree)
+  claim families.are_right(pedigree)
+
   if @has(pair) {
     return Crosses { all: @all.filter(cross => cross.pair != pair) }
   }

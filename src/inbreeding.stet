@@ -194,6 +194,7 @@ pub fn Families.of_palm(edit self, pedigree: Pedigree, id: PalmId) -> Fraction? 
 pub fn Families.with_each(edit self, pedigree: Pedigree, mother: PalmId) -> List<Fraction?> {
   require pedigree.has_figures(mother)
   proved require @are_right(pedigree)
+  claim @are_right(pedigree)
 
   @add_shared(pedigree, mother, mother)
   given = Map.of(contributions(pedigree, mother, mother), path => (path.palm, path.share))

@@ -20,6 +20,7 @@ fn is_lower(first: Fraction?, second: Fraction?) -> Bool {
 pub fn rank(pedigree: Pedigree, mother: PalmId, edit families: Families) -> List<Candidate> {
   require pedigree.has_figures(mother)
   proved require families.are_right(pedigree)
+  claim families.are_right(pedigree)
 
   var candidates = List<Candidate>()
   for palm, inbreeding in take families.with_each(pedigree, mother) {

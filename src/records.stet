@@ -347,6 +347,23 @@ fn Register.candidates_in(self, records: [Record]) -> Set<PalmId> {
 
   var candidates = Set<PalmId>(), first_answers = Map<PalmId, Size>()
   for at, record in records {
+    invariant @are_candidates(records[..at], candidates)
+
+    // Each answer so far agrees with its palm's first.
+    invariant every id, first in first_answers {
+      first < at
+        and @ids.get(records[first].palm.key) == id
+        and records[first].is_candidate is not none
+    }
+
+    invariant every done in records[..at] {
+      if done.is_candidate is not none {
+        @ids.get(done.palm.key) is some(id)
+          and first_answers.get(id) is some(first)
+          and records[first].is_candidate == done.is_candidate
+      }
+    }
+
     is_candidate = record.is_candidate else continue
     id = @ids[record.palm.key]
     first = records[first_answers.get_or_insert(id, at)]
