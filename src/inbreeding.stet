@@ -194,16 +194,24 @@ pub fn Families.of_palm(edit self, pedigree: Pedigree, id: PalmId) -> Fraction? 
 pub fn Families.with_each(edit self, pedigree: Pedigree, mother: PalmId) -> List<Fraction?> {
   require pedigree.has_figures(mother)
   proved require @are_right(pedigree)
-  claim @are_right(pedigree)
+  claim @are_right(pedigree) and result.size == pedigree.palms.size
+  claim every id in 0..result.size { is_figure_for(pedigree, mother, id, result[id]) }
 
   @add_shared(pedigree, mother, mother)
-  given = Map.of(contributions(pedigree, mother, mother), path => (path.palm, path.share))
+  given = shares_given_to(pedigree, mother)
+  order = pedigree.parents_first()
   var chances = List<Fraction?>.filled(pedigree.palms.size, none)
-  for id in pedigree.parents_first() {
-    palm = pedigree.palms[id]
-    var total = chance_with(palm.seed, chances).add(chance_with(palm.pollen, chances))
-    if given.get(id) is some(share) { total = total.add(share.mul(@variance_of(pedigree, id))) }
-    chances[id] = total.half().reduced()
+  for at, id in order {
+    invariant are_kinships_so_far(pedigree, mother, chances)
+    invariant every done in order[..at] { chances[done] is not none }
+
+    by_seed = chance_with(pedigree.palms[id].seed, chances)
+    by_pollen = chance_with(pedigree.palms[id].pollen, chances)
+    own = @own_term(pedigree, mother, given, id)
+    total = by_seed.add(by_pollen).add(own)
+    half = total.half()
+    proof parents_give_kinship(pedigree, mother, id, by_seed, by_pollen, own, total, half)
+    chances[id] = half.reduced()
   }
 
   chances
@@ -212,6 +220,38 @@ pub fn Families.with_each(edit self, pedigree: Pedigree, mother: PalmId) -> List
 fn chance_with(parent: PalmId?, chances: [Fraction?]) -> Fraction {
   id = parent else return fraction.zero()
   chances[id] else panic("parents are worked out first")
+}
+
+// Returns the share of her genes that came down through each of her ancestors, and through herself.
+fn shares_given_to(pedigree: Pedigree, mother: PalmId) -> Map<PalmId, Fraction> {
+  claim are_given_to(pedigree, mother, result)
+
+  paths = contributions(pedigree, mother, mother)
+  proof selfing_changes_nothing(pedigree, mother)
+  Map.of(paths, path => (path.palm, path.share))
+}
+
+fn Families.own_term(
+  self,
+  pedigree: Pedigree,
+  _mother: PalmId,
+  given: Map<PalmId, Fraction>,
+  id: PalmId,
+) -> Fraction {
+  spec scale = scale_for(pedigree)
+  spec through = parts_through(pedigree.palms, id, _mother, scale)
+  proved require @are_right(pedigree), heredity.is_by(pedigree, id, scale)
+  proved require are_given_to(pedigree, _mother, given)
+  claim result.is_exactly(through * palm_variance(pedigree, id), 2 * scale)
+
+  share = given.get(id) else return fraction.zero()
+  variance = @variance_of(pedigree, id)
+  proof {
+    fraction.exact_in_parts(share, scale)
+    fraction.exact_product(share, through, scale, variance, palm_variance(pedigree, id), scale)
+  }
+
+  share.mul(variance)
 }
 
 // Returns the chance that both copies of a gene in an offspring of `a` and `b` come from one

@@ -238,6 +238,8 @@ pub fn Pedigree.has_figures(self, id: PalmId) -> Bool { @generations[id] is not 
 
 // Returns the palms that have figures, each after its parents.
 pub fn Pedigree.parents_first(self) -> List<PalmId> {
+  claim every id: PalmId { result.has(id) == (@generations.get(id) is some(some(_))) }
+
   var ids = List.filled_by(@palms.size, id => PalmId(id)).filter(id => @has_figures(id))
   ids.sort_by_int(id => @generations[id] else panic("it has figures"))
   ids

@@ -72,3 +72,12 @@ pub proof fn exact_coarser(x: Fraction, p: Int, from: Int, to: Int) {
   unfold x.is_exactly(p * power(2, from - to), from)
   powers_multiply(from - to, to)
 }
+
+// The same value, counted in smaller parts.
+pub proof fn exact_finer(x: Fraction, p: Int, from: Int, to: Int) {
+  require 0 <= from <= to, x.is_exactly(p, from)
+  claim x.is_exactly(p * power(2, to - from), to)
+
+  unfold x.is_exactly(p, from)
+  powers_multiply(from, to - from)
+}

@@ -109,6 +109,17 @@ proof fn half_is_kinship(
   other_terms_are_zero(pedigree, a, b, ancestors, pedigree.palms.size)
   prove parts == heredity.all_terms(pedigree, a, scale, b, scale)
   heredity.terms_add_up_to_kinship(pedigree, a, scale, b, scale)
+  reduced_is_kinship(pedigree, a, b, half)
+}
+
+proof fn reduced_is_kinship(pedigree: Pedigree, a: PalmId, b: PalmId, half: Fraction) {
+  spec scale = scale_for(pedigree)
+  spec parts = kinship_parts(pedigree, a, b, 3 * scale + 1)
+
+  require heredity.has_room(pedigree, a, b, scale), half.is_exactly(parts, 3 * scale + 1)
+
+  claim is_kinship(pedigree, a, b, half.reduced())
+
   heredity.rescale_kinship(pedigree, a, b, scale, 3 * scale + 1)
   fraction.exact_reduced(half, parts, 3 * scale + 1)
   fraction.exact_coarser(half.reduced(), kinship_parts(pedigree, a, b, scale), 3 * scale + 1, scale)
@@ -144,4 +155,67 @@ proof fn other_terms_are_zero(
       prove term_of(pedigree, a, b, end - 1) == 0
     }
   }
+}
+
+// ## One mother and every palm
+
+spec fn are_given_to(pedigree: Pedigree, mother: PalmId, given: Map<PalmId, Fraction>) -> Bool {
+  scale = scale_for(pedigree)
+  every id in 0..pedigree.palms.size {
+    parts_through(pedigree.palms, id, mother, scale) == (given.get(id)?.in_parts(scale) else 0)
+      and (given.get(id)?.halvings else 0) <= scale
+  }
+}
+
+spec fn are_kinships_so_far(pedigree: Pedigree, mother: PalmId, chances: [Fraction?]) -> Bool {
+  chances.size == pedigree.palms.size and every id in 0..chances.size {
+    chances[id] is none or is_figure_for(pedigree, mother, id, chances[id])
+  }
+}
+
+// A kinship at the pedigree's own scale is the same one at three times that.
+proof fn finer_kinship(pedigree: Pedigree, a: PalmId?, b: PalmId?, chance: Fraction) {
+  spec scale = scale_for(pedigree)
+
+  require heredity.has_room(pedigree, a, b, scale), is_kinship(pedigree, a, b, chance)
+
+  claim chance.is_exactly(kinship_parts(pedigree, a, b, 3 * scale), 3 * scale)
+
+  heredity.rescale_kinship(pedigree, a, b, scale, 3 * scale)
+  fraction.exact_finer(chance, kinship_parts(pedigree, a, b, scale), scale, 3 * scale)
+}
+
+proof fn parents_give_kinship(
+  pedigree: Pedigree,
+  mother: PalmId,
+  id: PalmId,
+  by_seed: Fraction,
+  by_pollen: Fraction,
+  own: Fraction,
+  total: Fraction,
+  half: Fraction,
+) {
+  spec scale = scale_for(pedigree)
+  spec (seed, pollen) = (pedigree.palms[id].seed, pedigree.palms[id].pollen)
+  spec own_parts = parts_through(pedigree.palms, id, mother, scale) * palm_variance(pedigree, id)
+
+  require heredity.is_by(pedigree, mother, scale), heredity.is_by(pedigree, id, scale)
+  require is_kinship(pedigree, mother, seed, by_seed),
+    is_kinship(pedigree, mother, pollen, by_pollen)
+  require own.is_exactly(own_parts, 2 * scale), total == by_seed.add(by_pollen).add(own)
+  require half == total.half()
+
+  claim is_kinship(pedigree, mother, id, half.reduced())
+
+  p = kinship_parts(pedigree, mother, seed, 3 * scale)
+  q = kinship_parts(pedigree, mother, pollen, 3 * scale)
+  r = own_parts * power(2, scale)
+  finer_kinship(pedigree, mother, seed, by_seed)
+  finer_kinship(pedigree, mother, pollen, by_pollen)
+  fraction.exact_finer(own, own_parts, 2 * scale, 3 * scale)
+  fraction.exact_sum(by_seed, p, by_pollen, q, 3 * scale)
+  fraction.exact_sum(by_seed.add(by_pollen), p + q, own, r, 3 * scale)
+  fraction.exact_half(total, p + q + r, 3 * scale)
+  heredity.kinship_by_parents(pedigree, id, mother)
+  reduced_is_kinship(pedigree, mother, id, half)
 }

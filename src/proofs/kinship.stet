@@ -186,6 +186,52 @@ proof fn variance_is_the_rest(pedigree: Pedigree, parent: PalmId?, finer: Int) {
   }
 }
 
+// ## Kinship from a palm's parents
+
+// Whichever palm is the later, x's kinship with y is the mean of its parents', and x's own term.
+pub proof fn kinship_by_parents(pedigree: Pedigree, x: PalmId, y: PalmId) {
+  spec scale = scale_for(pedigree)
+  spec (seed, pollen) = (pedigree.palms[x].seed, pedigree.palms[x].pollen)
+
+  require is_by(pedigree, x, scale), is_by(pedigree, y, scale)
+
+  claim kinship_parts(pedigree, y, x, 3 * scale + 1)
+    == kinship_parts(pedigree, y, seed, 3 * scale)
+      + kinship_parts(pedigree, y, pollen, 3 * scale)
+      + parts_through(pedigree.palms, x, y, scale) * palm_variance(pedigree, x) * power(2, scale)
+
+  terms_by_parents(pedigree, x, scale, y, scale)
+  terms_add_up_to_kinship(pedigree, y, scale, x, scale)
+  terms_add_up_to_kinship(pedigree, y, scale, seed, scale - 1)
+  terms_add_up_to_kinship(pedigree, y, scale, pollen, scale - 1)
+}
+
+proof fn terms_by_parents(pedigree: Pedigree, x: PalmId, m: Int, y: PalmId, n: Int) {
+  spec (seed, pollen) = (pedigree.palms[x].seed, pedigree.palms[x].pollen)
+
+  require is_by(pedigree, x, m), m > 0
+
+  claim all_terms(pedigree, y, n, x, m)
+    == all_terms(pedigree, y, n, seed, m - 1)
+      + all_terms(pedigree, y, n, pollen, m - 1)
+      + term(pedigree, x, y, n, x, m)
+
+  none_through_later(pedigree, x, seed, m - 1)
+  none_through_later(pedigree, x, pollen, m - 1)
+  prove every id in 0..pedigree.palms.size {
+    id == x
+      or term(pedigree, id, y, n, x, m)
+        == term(pedigree, id, y, n, seed, m - 1) + term(pedigree, id, y, n, pollen, m - 1)
+  }
+
+  sum_differs_at(
+    range_list(0, pedigree.palms.size),
+    x,
+    id => term(pedigree, id, y, n, x, m),
+    id => term(pedigree, id, y, n, seed, m - 1) + term(pedigree, id, y, n, pollen, m - 1),
+  )
+}
+
 // ## What kinship says of two palms
 
 pub proof fn is_a_chance(pedigree: Pedigree, a: PalmId?, b: PalmId?, scale: Int) {
