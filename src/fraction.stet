@@ -80,8 +80,22 @@ pub fn Fraction.compare(self, other: Fraction) -> Int {
   claim (result < 0) == (@in_parts(scale) < other.in_parts(scale))
   claim (result > 0) == (@in_parts(scale) > other.in_parts(scale))
 
-  halvings = max(@halvings, other.halvings)
-  @numerator_at(halvings).compare(other.numerator_at(halvings))
+  if @halvings >= other.halvings {
+    @compare_to_coarser(other)
+  } else {
+    -other.compare_to_coarser(self)
+  }
+}
+
+// This shifts down and not up, since a sort is only proved right if its comparison can't run out of
+// room.
+fn Fraction.compare_to_coarser(self, other: Fraction) -> Int {
+  require @halvings >= other.halvings
+  claim result == (@numerator.value() - other.in_parts(@halvings)).sign()
+
+  extra = @halvings - other.halvings
+  order = @numerator.shr(extra).compare(other.numerator)
+  if order == 0 and not @numerator.low_bits(extra).is_zero() { 1 } else { order }
 }
 
 // Returns the same value in lowest terms.

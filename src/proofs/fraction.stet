@@ -81,3 +81,11 @@ pub proof fn exact_finer(x: Fraction, p: Int, from: Int, to: Int) {
   unfold x.is_exactly(p, from)
   powers_multiply(from, to - from)
 }
+
+pub proof fn exact_order(x: Fraction, p: Int, y: Fraction, q: Int, scale: Int) {
+  require x.is_exactly(p, scale), y.is_exactly(q, scale)
+  claim (x.compare(y) < 0) == (p < q) and (x.compare(y) > 0) == (p > q)
+
+  exact_over(x, p, scale, max(x.halvings, y.halvings))
+  exact_over(y, q, scale, max(x.halvings, y.halvings))
+}
