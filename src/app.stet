@@ -66,6 +66,7 @@ pub type App {
     (some(_), some(_), none) => false
     else => @cross is none
   }
+  claim if @list is some(list) { list.crosses.are_current(@pedigree.value) }
   claim @highlight.value.is_for(@marks, @pedigree.value)
   claim @problems.value.has_every_loop(@pedigree.value)
   claim @problems.value.has_every_spelling(@pedigree.value)
@@ -77,6 +78,7 @@ pub type App {
 
 pub fn App.new(take pedigree: Pedigree, take list: ListFile? = none) -> App {
   require not pedigree.palms.is_empty()
+  proved require if list is some(file) { file.crosses.are_current(pedigree) }
 
   layout = Layout(pedigree, Request {})
   cursor = layout.columns[0].spots[0].palms[0]
@@ -325,6 +327,9 @@ pub fn App.save_fresh_figures(edit self) {
 
 // Makes these crosses the list, or else returns why they couldn't be saved.
 fn App.save(edit self, list: ListFile, listed: Crosses) -> Text? {
+  proved require listed.are_current(@pedigree.value)
+  claim if result is none { ListFile.save returned _ } else { identical(@list, old @list) }
+
   saved = list.save(listed, @pedigree.value) catch e {
     // The path would leave no room for the reason.
     return if e is io.Error(failure) { "{failure.reason}" } else { "{e}" }

@@ -2,7 +2,7 @@
 import csv
 import unicode
 import ./fraction { Fraction }
-import ./inbreeding { Families }
+import ./inbreeding { Families, is_figure_for }
 import ./pedigree { PalmId, Pedigree }
 import ./records { heading_key }
 
@@ -14,6 +14,14 @@ pub data Listed { pair: Pair, inbreeding: Fraction? }
 
 // These are in the order in which they were added.
 pub type Crosses { pub readonly all: List<Listed> = [] }
+  claim @all.all_distinct(cross => cross.pair)
+
+// Each cross has the figure that the pedigree gives it now.
+pub spec fn Crosses.are_current(self, pedigree: Pedigree) -> Bool {
+  every cross in @all {
+    is_figure_for(pedigree, cross.pair.seed, cross.pair.pollen, cross.inbreeding)
+  }
+}
 
 pub fn Crosses.new() -> Crosses { Crosses {} }
 
@@ -28,6 +36,16 @@ pub fn Crosses.uses_of(self, pollen: PalmId) -> Size {
 pub fn Crosses.toggled(self, pair: Pair, pedigree: Pedigree, edit families: Families) -> Crosses? {
   proved require families.are_right(pedigree)
   claim families.are_right(pedigree)
+  claim (result is none)
+    == (not @has(pair) and is_figure_for(pedigree, pair.seed, pair.pollen, none))
+
+  // Only that cross comes or goes, and the others keep their order.
+  claim if result is some(after) {
+    after.has(pair) == not @has(pair)
+      and after.all.filter(cross => cross.pair != pair) == @all.filter(cross => cross.pair != pair)
+      and (@has(pair) or after.all.last()?.pair == pair)
+      and if @are_current(pedigree) { after.are_current(pedigree) }
+  }
 
   if @has(pair) {
     return Crosses { all: @all.filter(cross => cross.pair != pair) }
@@ -105,6 +123,8 @@ fn read_rows(text: Str, pedigree: Pedigree) -> Map<Pair, SavedRow> {
 
 // Returns the crosses with their figures worked out afresh, and how many differ from the text's.
 pub fn read(text: Str, pedigree: Pedigree) -> (Crosses, Size) {
+  claim if succeeds { result.0.are_current(pedigree) }
+
   var all = List<Listed>(), changed: Size = 0, families = Families()
   for pair, row in read_rows(text, pedigree) {
     cross = Listed { pair, inbreeding: families.of_offspring(pedigree, pair.seed, pair.pollen) }

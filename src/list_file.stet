@@ -26,6 +26,8 @@ pub Unsaved is Shown {
 
 // This only reads. The pedigree's own file is refused for its headings.
 pub fn ListFile.open(path: Path, pedigree_path: Path, pedigree: Pedigree) -> ListFile {
+  claim if succeeds { result.crosses.are_current(pedigree) }
+
   text = io.read_text(path) catch io.Error { reason: :missing, .. } {
     Crosses().file_text(pedigree)
   }
@@ -36,6 +38,12 @@ pub fn ListFile.open(path: Path, pedigree_path: Path, pedigree: Pedigree) -> Lis
 
 // Returns the list as it is once these crosses are saved.
 pub fn ListFile.save(self, listed: Crosses, pedigree: Pedigree) -> ListFile {
+  claim if succeeds {
+    result.crosses == listed and ListFile.replace(text: result.held) returned _
+  }
+
+  claim never uses files except [ListFile.replace]
+
   text = listed.file_text(pedigree)
   @replace(@held, text) catch io.Error(failure) {
     // A failing disk may have put the new file in place all the same. If that can't be undone, the
@@ -52,6 +60,13 @@ pub fn ListFile.save(self, listed: Crosses, pedigree: Pedigree) -> ListFile {
 
 // Saves `text`, unless there's a file that doesn't hold what's expected.
 fn ListFile.replace(self, expected: Str, text: Str) {
+  claim before io.update(path: written) {
+    last io.is_same_file(written, @pedigree_path) returned false
+  }
+
+  claim if succeeds { io.update returned _ }
+  claim never uses files except [files.read, io.update]
+
   // A link may have been changed since the list was opened.
   if io.is_same_file(@path, @pedigree_path) { fail Unsaved.is_the_pedigree }
   io.update(@path, found => {
