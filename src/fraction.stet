@@ -161,24 +161,34 @@ pub data Mean { total: Fraction, count: Size } where count > 0
 
 // Returns the mean in lowest terms, such as "5/12".
 pub fn Mean.exact(self) -> Text {
-  (lowest, count) = (@total.reduced(), Nat.from_u64(u64(@count)))
-  common = lowest.numerator.gcd(count)
-  (numerator, divisor) = (quotient(lowest.numerator, common), quotient(count, common))
-  if divisor.to_u64() == 1 {
+  claim if @count == 1 and @total.exact() returns text { result == text }
+
+  lowest = @total.reduced()
+  common = @count.gcd(divide(lowest.numerator, @count).1)
+  (numerator, divisor) = (divide(lowest.numerator, common).0, @count / common)
+  if divisor == 1 {
     return Fraction { numerator, halvings: lowest.halvings }.exact()
   }
 
-  "{numerator}/{divisor.shl(lowest.halvings)}"
+  "{numerator}/{Nat.from_u64(u64(divisor)).shl(lowest.halvings)}"
 }
 
-fn quotient(number: Nat, divisor: Nat) -> Nat {
-  number.div_rem(divisor)?.quotient else panic("a count isn't zero")
+// Returns the quotient and the remainder.
+fn divide(number: Nat, divisor: Size) -> (Nat, Int) {
+  claim divisor > 0 and result.0.value() == number.value() / divisor
+
+  division = number.div_rem(Nat.from_u64(u64(divisor))) else panic("a count isn't zero")
+  (division.quotient, Int(division.remainder.to_u64() else panic("it's less than the divisor")))
 }
 
 // Returns this part of `whole`, to the nearest whole number. A tie goes up.
 pub fn Mean.part_of(self, whole: u32) -> Int {
+  spec denominator = power(2, @total.halvings) * @count
+  spec error = result * denominator - @total.numerator.value() * whole
+  claim -denominator < 2 * error <= denominator
+
   doubled_total = @total.numerator.mul(Nat.from_u64(2 * u64(whole))).shr(@total.halvings)
-  doubled = quotient(doubled_total, Nat.from_u64(u64(@count)))
+  doubled = divide(doubled_total, @count).0
   Int(doubled.add(Nat.from_u64(1)).shr(1).to_u64() else panic("no figure is more than one"))
 }
 

@@ -1,7 +1,5 @@
-import ./crosses { Pair }
 import ./fraction { Mean }
 import ./gardens { Picks, any_garden, garden_without_loops, loops_behind, season, season_list }
-import ./inbreeding
 import ./pedigree { PalmId }
 
 test "each cross counts equally" {

@@ -9,6 +9,14 @@ pub proof fn rescale(value: Fraction, from: Int, to: Int) {
   powers_multiply(from - value.halvings, to - from)
 }
 
+pub proof fn sum_in_parts(x: Fraction, y: Fraction, scale: Int) {
+  require x.halvings <= scale, y.halvings <= scale
+  claim x.add(y).in_parts(scale) == x.in_parts(scale) + y.in_parts(scale)
+
+  rescale(x, max(x.halvings, y.halvings), scale)
+  rescale(y, max(x.halvings, y.halvings), scale)
+}
+
 proof fn powers_multiply(m: Int, n: Int) {
   require m >= 0, n >= 0
   claim power(2, m + n) == power(2, m) * power(2, n)
