@@ -203,6 +203,8 @@ pub fn Families.with_each(edit self, pedigree: Pedigree, mother: PalmId) -> List
   var chances = List<Fraction?>.filled(pedigree.palms.size, none)
   for at, id in order {
     invariant are_kinships_so_far(pedigree, mother, chances)
+
+    // No palm that has figures is passed over.
     invariant every done in order[..at] { chances[done] is not none }
 
     by_seed = chance_with(pedigree.palms[id].seed, chances)

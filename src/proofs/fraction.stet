@@ -86,7 +86,6 @@ pub proof fn exact_finer(x: Fraction, p: Int, from: Int, to: Int) {
   require 0 <= from <= to, x.is_exactly(p, from)
   claim x.is_exactly(p * power(2, to - from), to)
 
-  unfold x.is_exactly(p, from)
   powers_multiply(from, to - from)
 }
 

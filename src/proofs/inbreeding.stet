@@ -214,6 +214,8 @@ proof fn parents_give_kinship(
   finer_kinship(pedigree, mother, pollen, by_pollen)
   fraction.exact_finer(own, own_parts, 2 * scale, 3 * scale)
   fraction.exact_sum(by_seed, p, by_pollen, q, 3 * scale)
+
+  // So the three terms add up exactly.
   fraction.exact_sum(by_seed.add(by_pollen), p + q, own, r, 3 * scale)
   fraction.exact_half(total, p + q + r, 3 * scale)
   heredity.kinship_by_parents(pedigree, id, mother)

@@ -201,6 +201,8 @@ pub proof fn kinship_by_parents(pedigree: Pedigree, x: PalmId, y: PalmId) {
       + parts_through(pedigree.palms, x, y, scale) * palm_variance(pedigree, x) * power(2, scale)
 
   terms_by_parents(pedigree, x, scale, y, scale)
+
+  // Each of those three sums is a kinship.
   terms_add_up_to_kinship(pedigree, y, scale, x, scale)
   terms_add_up_to_kinship(pedigree, y, scale, seed, scale - 1)
   terms_add_up_to_kinship(pedigree, y, scale, pollen, scale - 1)
@@ -218,6 +220,8 @@ proof fn terms_by_parents(pedigree: Pedigree, x: PalmId, m: Int, y: PalmId, n: I
 
   none_through_later(pedigree, x, seed, m - 1)
   none_through_later(pedigree, x, pollen, m - 1)
+
+  // Any other ancestor reaches x by one of its parents.
   prove every id in 0..pedigree.palms.size {
     id == x
       or term(pedigree, id, y, n, x, m)
