@@ -59,7 +59,7 @@
   second collapses every family, and the third drops the names. Lit palms never collapse, and nor
   does one that was just jumped to, until the next zoom, jump or change of marks.
 - A heading has `♀` or `♂` before each parent that it names, even `unknown`. Under "No generation"
-  that's both of them.
+  that's both of them. On 80 columns, a name of 40 leaves the heading's `×` out of view.
 - A collapsed family can't be marked. The strip names one of its palms, and has that one's shares.
 - One mark lights all of that palm's ancestors. Two marks of which either depends on a loop light
   only themselves.

@@ -3,7 +3,8 @@
 A terminal viewer for an oil palm pedigree. It draws each palm once, in a column for its generation,
 and collapses large families as you zoom out. Mark two palms, and it lights up the ancestors that
 they share and gives the expected inbreeding of their offspring. A side strip has each founder's
-exact share.
+exact share, and a palm's own inbreeding. It also ranks the pollen for a mother palm, and keeps a
+crossing list to take to the field.
 
     stet release -o out/palmmap
     out/palmmap examples/garden.csv
@@ -66,6 +67,28 @@ B, `▤` is a collapsed family, and `↻` is a palm that's recorded as its own a
 column's title count its shared ancestors that are out of view: `↑` above, `↓` below, or `↕` both
 together where there's no room for two counts.
 
+## Choosing crosses
+`r` ranks the candidates as pollen for the palm under the cursor, the lowest inbreeding first. Each
+row also says how many listed crosses use that pollen, and whether this one is listed.
+
+    out/palmmap examples/garden.csv --list crosses.csv
+
+That opens a crossing list, or starts one. `x` adds the marked cross or removes it, and `v` shows
+the list, with its mean inbreeding and founder shares. In both `r` and `v`, the arrows, PgUp, PgDn,
+Home and End move, `x` adds or removes the selected cross, Enter marks its pair, and Esc closes. In
+`v`, `[` and `]` scroll the shares.
+
+Each change is saved at once. If it can't be, you're told, and the list stays as it was. That
+includes when something else has changed the file, so quit before you edit it. It looks like this:
+
+    seed parent,pollen parent,inbreeding
+    D1,L1,0
+    D1,H1,0.125
+
+Each time it's opened, the figures are worked out afresh, and saved again if any have changed. A
+cross that has come to depend on a loop stays, with an empty cell. A list is refused if it has other
+headings, a palm that isn't in the pedigree, or one cross twice.
+
 ## What's proved and what's tested
 The numbers are those of the rules in NOTES.md. Each proof is for every pedigree. It covers any
 answer that's given, but doesn't show that the program never crashes or how long it takes.
@@ -74,7 +97,8 @@ Proved:
 1. **Inbreeding.** A cross's inbreeding is exactly the kinship of its two palms, by the textbook's
    recursive definition in src/heredity.stet, which takes founders and unknown parents as unrelated.
    It's less than one, and it's above zero just when the two have a shared ancestor, which may be
-   one of them. That the definition agrees with counting every way to inherit a gene is only tested.
+   one of them. A palm's own inbreeding is exactly the kinship of its parents. That the definition
+   agrees with counting every way to inherit a gene is only tested.
 2. **Founder shares.** Each founder and each unknown parent that gives anything is listed once, with
    exactly the chance that a gene came from it. Nothing else is listed, and the shares add up to
    one. A founder has no known parent, and an unknown parent has the right offspring and side.
@@ -89,27 +113,45 @@ Proved:
    out. A spot has one palm, or else siblings. It's in the column after their later parent's, or in
    the last one if they depend on a loop. Rows, lines and headings are only tested.
 6. **Contradictions.** Once the rows are read, they're refused just when there are none, or two of
-   them give one palm a different seed or pollen parent. Otherwise each row's palm has the parents
-   that the row names. Reading the rows is only tested: finding the columns, the words for unknown
-   and selfed, which spellings are one name, and that each palm keeps its name.
+   them give one palm a different seed or pollen parent, or `yes` and `no`. Otherwise each row's
+   palm has the parents that the row names, and if there's a column for it, the candidates are just
+   the palms that have a `yes`. Reading the rows is only tested: finding the columns, the words for
+   yes, no, unknown and selfed, which spellings are one name, and that each palm keeps its name.
 
 Rule 9, on spellings, is proved too. Once the rows are read, each one either spells its palm's name
 as the palm has it, or has its spelling in the list of problems. That no other spelling is listed,
 that the lines are right, and that the list is shown, are only tested.
 
+So is rule 10, on the ranking. It has each candidate once and no other palm, each with exactly the
+kinship that rule 1 gives that pair, or with no figure just when rule 3 withholds it. The lowest
+comes first, those with no figure last, and ties in the order of the pedigree's palms. That this is
+the order of their first rows, and that `r` shows the ranking of the right palm, are only tested.
+
+Of the crossing list, it's proved that no cross is in it twice, and that each has the exact figure
+that the pedigree gives it now. Adding or removing one leaves the others in their order, and a new
+one comes last. The totals of its inbreeding and of each founder's share are exact, and are withheld
+just when it's empty or a cross has no figure. Dividing them into the means that are shown, and the
+order of the shares, are only tested.
+
 It's also proved that after any key, the figures and lights that the viewer holds are those of the
-present cursor and marks, and that a fraction's text is its exact value in lowest terms.
+present cursor and marks, and that a fraction's text is its exact value in lowest terms, except for
+a mean of several crosses and for the saved decimals, which are only tested.
 
 Checked, and not proved outright:
 - Every palm that's its own ancestor is in the list of problems. The proof of that rests on an order
   that the graph library gives, which is checked each time a file is loaded. If it were wrong, the
   program would stop.
-- Your file is never changed. The compiler checks that files are only read, and as the program
-  runs, it can only read the one that you name.
+- Your pedigree is never changed. The compiler checks that only one function writes a file, and it's
+  proved to do so only after the system has said that the list and the pedigree aren't the same file.
+  As the program runs, it can only write the file that `--list` names.
 
 Only tested:
 - Rules 7 and 8, on generated files: each word for an unknown parent in any case, and ditto marks
   among sound quoted notes.
+- Rule 11, that a saved list reopens the same, for awkward and generated names and after random keys.
+- Which lists are refused, and the count of changed figures.
+- That a save is whole or not made, with a failure or a power cut at each of its steps, and with two
+  viewers saving at once.
 - All that's drawn. Tests read the screen for generated pedigrees, and compare it with plain models:
   each palm's parents and generation on the map, the symbols and colors of the lights, each name,
   fraction and percentage in the strip, the top row, the warning row and the report. A panned view
@@ -123,5 +165,10 @@ Only tested:
 
 ## Size
 A million palms in ten generations load in about a second and take about 400 MB, and marking two
-takes a fifth of a second. Depth costs more than width, and the screen waits meanwhile: a cross
-after 40 generations of 200 parents each takes about five seconds.
+takes a fifth of a second. Ranking them all takes about a second, and ranking 50,000 in eight
+generations a twentieth of that. A list of 8,000 crosses opens in a second, and its means take half
+of one.
+
+Depth costs more than width, and the screen waits meanwhile: a cross after 40 generations of 200
+parents each takes about five seconds. So do opening a list of such crosses, and the cursor's first
+jump to such a palm, for its own inbreeding. Later moves reuse that work.
