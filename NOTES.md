@@ -2,8 +2,9 @@
 
 ## Open questions about the spec
 - Should `x` save over a list that something else has changed since it was opened, such as a
-  spreadsheet or a second viewer? That would lose those changes, so for now it doesn't: I'm told that
-  it wasn't saved, and have to open the list again. A list that has only gone missing is saved anew.
+  spreadsheet or a second viewer? That would lose those changes, so for now it doesn't: I'm told
+  that it wasn't saved, and have to open the list again. A list that has only gone missing is saved
+  anew.
 
 ## Rules that must always hold
 1. The inbreeding that I'm given for a cross is exactly the chance that both copies of a gene in the
@@ -16,8 +17,8 @@
    from, unless rule 3 withholds the cross.
 5. Every palm is on the map once, by itself or in one collapsed family, in a later generation than
    its parents.
-6. A file whose records contradict each other is refused. My pedigree file is never changed, whatever
-   I give as the list.
+6. A file whose records contradict each other is refused. My pedigree file is never changed,
+   whatever I give as the list.
 7. None of the words that README.md lists for an unknown parent ever relates two palms.
 8. Rows that a pair of ditto marks would swallow are never dropped in silence.
 9. Two rows that spell a name differently are never merged without my being told.
@@ -34,8 +35,8 @@
   including their generation, and those of any cross with one of them, even where the other palm
   looks unrelated. Its ancestors and other relatives keep their figures.
 - The strip shows the inbreeding and the founder shares of the palm under the cursor, or of the
-  offspring once two palms are marked. It doesn't average the whole garden. A palm that has an unknown
-  parent has an inbreeding of 0.
+  offspring once two palms are marked. It doesn't average the whole garden. A palm that has an
+  unknown parent has an inbreeding of 0.
 - Names and headings match whatever their case and the spaces around them. A heading may have `_` or
   `-` for its space. A palm is shown as its first row spells it.
 - Each other spelling in a palm's later rows is listed once under `!`, with the first line of both.
@@ -49,7 +50,8 @@
 - A row may be repeated with the same parents. With different ones, the file is refused.
 - `yes` and `no` for one palm are refused at the later row. A blank contradicts neither.
 - Once any table has the column `pollen candidate`, even one with no rows, the rows of the others
-  count as blank. A table that has it twice is refused. A parent that has no row is never a candidate.
+  count as blank. A table that has it twice is refused. A parent that has no row is never a
+  candidate.
 - A refused file gets a message and exit code 1, as does a missing terminal. Ctrl-C exits with 130.
 - A parent that has no row is a founder. It's listed under `!`, since it may be a misspelling.
 - A palm's generation is one more than its later parent's. Palms that depend on a loop go in a last
@@ -75,17 +77,19 @@
   is its end.
 - Percentages are rounded to two places, so they may not add up to 100. One that would round to
   nothing or to everything is shown as `<0.01%` or `>99.99%`.
-- The ranking goes by exact values, so rows that read alike may not be tied. Candidates that depend on
-  a loop are in the order of their first rows too. The ranking and the list have every name whole.
-- Enter in the ranking or the list sets both marks, and leaves the cursor where it is, unless `f` then
-  hides that palm. `q` closes them, as Esc does.
+- The ranking goes by exact values, so rows that read alike may not be tied. Candidates that depend
+  on a loop are in the order of their first rows too. The ranking and the list have every name
+  whole.
+- Enter in the ranking or the list sets both marks, and leaves the cursor where it is, unless `f`
+  then hides that palm. `q` closes them, as Esc does.
 - While two palms are marked and a list is open, the bottom row says whether A × B is listed.
 - Any palm on the map can be in a listed cross, even one that isn't a candidate or has no row.
 - A new list's file is made by the first `x`. Removing the last cross leaves its headings.
 - A list's headings match as the pedigree's do, but have to be in their order, so an empty file is
   refused. Blank rows are skipped, and any other needs three cells. `self` isn't a name there.
-- A list is refused if a cell of its inbreeding runs on to a later line, as ditto marks would make it.
-- A figure has changed if its text differs at all, so `0.50` isn't `0.5`. If none has, opening a list
-  doesn't write it. If saving the new figures fails, I'm told, and the viewer still has them.
+- A list is refused if a cell of its inbreeding runs on to a later line, as ditto marks would make
+  it.
+- A figure has changed if its text differs at all, so `0.50` isn't `0.5`. If none has, opening a
+  list doesn't write it. If saving the new figures fails, I'm told, and the viewer still has them.
 - Names are saved as the pedigree spells them, with nothing added to stop a spreadsheet from taking
   one for a number or a formula. Lines end in LF.

@@ -125,7 +125,8 @@ that the lines are right, and that the list is shown, are only tested.
 So is rule 10, on the ranking. It has each candidate once and no other palm, each with exactly the
 kinship that rule 1 gives that pair, or with no figure just when rule 3 withholds it. The lowest
 comes first, those with no figure last, and ties in the order of the pedigree's palms. That this is
-the order of their first rows, and that `r` shows the ranking of the right palm, are only tested.
+the order of their first rows, that it goes by the candidates that were read, or by every row
+without that column, and that `r` shows the ranking of the right palm, are only tested.
 
 Of the crossing list, it's proved that no cross is in it twice, and that each has the exact figure
 that the pedigree gives it now. Adding or removing one leaves the others in their order, and a new
@@ -142,13 +143,14 @@ Checked, and not proved outright:
   that the graph library gives, which is checked each time a file is loaded. If it were wrong, the
   program would stop.
 - Your pedigree is never changed. The compiler checks that only one function writes a file, and it's
-  proved to do so only after the system has said that the list and the pedigree aren't the same file.
-  As the program runs, it can only write the file that `--list` names.
+  proved to do so only after the system has said that the list and the pedigree aren't the same
+  file. As the program runs, it can only write the file that `--list` names.
 
 Only tested:
 - Rules 7 and 8, on generated files: each word for an unknown parent in any case, and ditto marks
   among sound quoted notes.
-- Rule 11, that a saved list reopens the same, for awkward and generated names and after random keys.
+- Rule 11, that a saved list reopens the same, for awkward and generated names and after random
+  keys.
 - Which lists are refused, and the count of changed figures.
 - That a save is whole or not made, with a failure or a power cut at each of its steps, and with two
   viewers saving at once.
