@@ -1,10 +1,10 @@
 # Notes
 
 ## Open questions about the spec
-- Should `x` save over a list that something else has changed since it was opened, such as a
-  spreadsheet or a second viewer? That would lose those changes, so for now it doesn't: I'm told
-  that it wasn't saved, and have to open the list again. A list that has only gone missing is saved
-  anew.
+- Should a palm that depends on a loop have a count of recorded ancestors? The ticket gives one to
+  each row of the ranking, but rule 3 withholds all of such a palm's figures, and a palm that's its
+  own parent could fill all 14 places with itself. So for now it has none, even if the loop is
+  further back than its great-grandparents. Its cell is blank, and the strip names the loop.
 
 ## Rules that must always hold
 1. The inbreeding that I'm given for a cross is exactly the chance that both copies of a gene in the
@@ -25,6 +25,9 @@
 10. The ranking has every candidate once, in order, each with exactly the figure that marking that
     pair gives.
 11. A saved list reopens with the same crosses in the same order, whatever the palms' names.
+12. A palm's count of recorded ancestors is the same in the strip and in every mother's ranking.
+13. That count only informs me. It changes no inbreeding, no ranking's order and no saved list.
+14. On 80 columns by 24 rows, the ranking has its names whole, and I can read all of the help.
 
 ## Other rules
 - A palm with neither parent known is a founder. A palm with one known parent gets half of its genes
@@ -37,6 +40,8 @@
 - The strip shows the inbreeding and the founder shares of the palm under the cursor, or of the
   offspring once two palms are marked. It doesn't average the whole garden. A palm that has an
   unknown parent has an inbreeding of 0.
+- A count of recorded ancestors that's below 14 stands out in the strip as it does in the ranking.
+  The offspring's strip and `v` have no count.
 - Names and headings match whatever their case and the spaces around them. A heading may have `_` or
   `-` for its space. A palm is shown as its first row spells it.
 - Each other spelling in a palm's later rows is listed once under `!`, with the first line of both.
@@ -62,7 +67,7 @@
   does one that was just jumped to, until the next zoom, jump or change of marks.
 - A heading has `♀` or `♂` before each parent that it names, even `unknown`. Under "No generation"
   that's both of them. On 80 columns, a name of 40 leaves the heading's `×` out of view.
-- A collapsed family can't be marked. The strip names one of its palms, and has that one's shares.
+- A collapsed family can't be marked. The strip names one of its palms, and has that one's figures.
 - One mark lights all of that palm's ancestors. Two marks of which either depends on a loop light
   only themselves.
 - A marked palm counts as a shared ancestor if the other is the same palm or descends from it.
@@ -85,6 +90,8 @@
 - While two palms are marked and a list is open, the bottom row says whether A × B is listed.
 - Any palm on the map can be in a listed cross, even one that isn't a candidate or has no row.
 - A new list's file is made by the first `x`. Removing the last cross leaves its headings.
+- `x` doesn't save over a list that something else has changed since it was opened. I'm told, and
+  have to open it again. A list that has only gone missing is saved anew.
 - A list's headings match as the pedigree's do, but have to be in their order, so an empty file is
   refused. Blank rows are skipped, and any other needs three cells. `self` isn't a name there.
 - A list is refused if a cell of its inbreeding runs on to a later line, as ditto marks would make
