@@ -29,6 +29,23 @@ pub fn season_with_loop() -> Pedigree {
   records.read(season_rows.replace("H1,Deli,LaMe", "H1,H1,LaMe"))
 }
 
+// The rows of a garden whose records have gaps. O1 has no known father, and Ekona has no row.
+pub const patchy_rows = """
+  palm,seed parent,pollen parent,pollen candidate
+  Deli,,,
+  AVROS,,,
+  LaMe,,,yes
+  D1,Deli,AVROS,yes
+  D2,Deli,AVROS,
+  O1,D2,OP,yes
+  E1,D1,D2,yes
+  S1,E1,self,yes
+  T1,S1,O1,yes
+  N1,D1,Ekona,yes
+  """
+
+pub fn patchy() -> Pedigree { records.read(patchy_rows) }
+
 // Twenty selfings, from S20 in the first row to the founder S0 in the last.
 pub fn selfed_line() -> Pedigree {
   garden_of(List.filled_by(20, at => "S{20 - at},S{19 - at},self\n").join("") + "S0,,")
