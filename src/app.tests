@@ -2,7 +2,7 @@
 import system { FakeDisk }
 import extra/term_ui as ui
 import ./gardens {
-  Picks, any_garden, garden_of, garden_without_loops, season, season_list, season_rows,
+  Picks, any_garden, garden_of, garden_without_loops, patchy, season, season_list, season_rows,
   season_with_loop,
 }
 import ./records
@@ -56,11 +56,17 @@ test "x adds the marked cross or removes it, and the bottom row says whether it'
 test "x lists crosses from the ranking, which shows them and counts the uses of each pollen" {
   var app = viewer_of(season(), none)
   expect dialog_rows(type_into(edit app, "/D1\rrx{down}{down}x"))[2..5]
-    == ["L1 0.00% 1 ✓ listed", "R1 12.50% 0", "H1 12.50% 1 ✓ listed"]
+    == ["L1 0.00% 2/14 1 ✓ listed", "R1 12.50% 2/14 0", "H1 12.50% 2/14 1 ✓ listed"]
   _ = type_into(edit app, "q/D2\ra/H1\rbx")
   expect saved_list() == season_list
   expect dialog_rows(type_into(edit app, "/E1\rr"))[2..6]
-    == ["L1 0.00% 1", "R1 12.50% 0", "H1 12.50% 2", "D1 37.50% 0"]
+    == ["L1 0.00% 2/14 1", "R1 12.50% 2/14 0", "H1 12.50% 2/14 2", "D1 37.50% 2/14 0"]
+}
+
+test "a listed row has its count of recorded ancestors in view, and the count isn't saved" {
+  var app = viewer_of(patchy(), none)
+  expect dialog_rows(type_into(edit app, "/D1\rr{down}x"))[3] == "O1 12.50% 3/14 1 ✓ listed"
+  expect saved_list() == "seed parent,pollen parent,inbreeding\nD1,O1,0.125\n"
 }
 
 test "in the ranking, x removes a cross that has no figure, and won't add it again" {

@@ -1,6 +1,6 @@
-import ./gardens { garden_of, season, season_rows, season_with_loop }
+import ./gardens { garden_of, patchy, patchy_rows, season, season_rows, season_with_loop }
 import ./records
-import ./screens { dialog_rows, frame_after }
+import ./screens { counts_that_stand_out, dialog_rows, frame_after }
 
 const up = "\x1b[A"
 const down = "\x1b[B"
@@ -14,13 +14,43 @@ fn screen(garden: Pedigree, keys: Str) -> Text { frame_after(garden, keys, (80, 
 test "r shows the candidates for the palm under the cursor" {
   expect dialog_rows(frame_after(season(), "/D1\rr", (80, 24)))[..8] == [
     "For D1",
-    "Pollen parent Inbreeding Uses",
-    "L1 0.00% 0",
-    "R1 12.50% 0",
-    "H1 12.50% 0",
-    "D2 25.00% 0",
-    "E1 37.50% 0",
-    "D1 50.00% 0",
+    "Pollen parent Inbreeding Recorded Uses",
+    "L1 0.00% 2/14 0",
+    "R1 12.50% 2/14 0",
+    "H1 12.50% 2/14 0",
+    "D2 25.00% 2/14 0",
+    "E1 37.50% 6/14 0",
+    "D1 50.00% 2/14 0",
+  ]
+}
+
+test "each row has its candidate's count of recorded ancestors, which breaks no tie" {
+  expect dialog_rows(frame_after(patchy(), "/D1\rr", (80, 24)))[2..9] == [
+    "LaMe 0.00% 0/14 0",
+    "O1 12.50% 3/14 0",
+    "T1 25.00% 11/14 0",
+    "N1 25.00% 4/14 0",
+    "E1 37.50% 6/14 0",
+    "S1 37.50% 14/14 0",
+    "D1 50.00% 2/14 0",
+  ]
+}
+
+test "every count below 14 stands out, whichever row is selected" {
+  frame = frame_after(patchy(), "/D1\rr{down.repeat(each(0..7))}", (80, 24))
+  expect counts_that_stand_out(frame) == ["0/14", "3/14", "11/14", "4/14", "6/14", "2/14"]
+}
+
+test "the counts follow a corrected pedigree" {
+  garden = records.read(patchy_rows.replace("O1,D2,OP", "O1,D2,D1"))
+  expect dialog_rows(frame_after(garden, "/D1\rr", (80, 24)))[2..9] == [
+    "LaMe 0.00% 0/14 0",
+    "N1 25.00% 4/14 0",
+    "O1 37.50% 6/14 0",
+    "E1 37.50% 6/14 0",
+    "S1 37.50% 14/14 0",
+    "T1 37.50% 14/14 0",
+    "D1 50.00% 2/14 0",
   ]
 }
 
@@ -47,7 +77,7 @@ test "the keys move through a long ranking" {
   expect screen(founders, "r{keys}\r").starts_with(" A: F0  × B: {pollen} ")
 }
 
-test "a candidate that depends on a loop is shown last, with no figure" {
+test "a candidate that depends on a loop is shown last, with no figure and no count" {
   expect dialog_rows(frame_after(season_with_loop(), "/D1\rr", (80, 24)))[7] == "H1 no figure 0"
 }
 
@@ -68,5 +98,10 @@ test "r says why there's no ranking" {
 test "the ranking has each name whole" {
   name = "MPOB-PK-2019-TRIAL0.395-".repeat(each(1..=6)) + "0001"
   rows = dialog_rows(frame_after(garden_of("{name},,"), "r", (80, 24)))
-  expect rows.join("").replace(" 50.00% 0", "").count(name) == 2
+  expect rows.join("").replace(" 50.00% 0/14 0", "").count(name) == 2
+}
+
+test "on 80 columns, a name of 40 takes one row" {
+  name = "P".repeat(40)
+  expect dialog_rows(frame_after(garden_of("{name},,"), "r", (80, 24)))[2] == "{name} 50.00% 0/14 0"
 }

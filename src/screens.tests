@@ -34,6 +34,14 @@ pub fn strip_rows(frame: Frame) -> List<Text> {
   rows
 }
 
+// The counts of recorded ancestors that stand out, in a color and also on a screen that has none.
+pub fn counts_that_stand_out(frame: Frame) -> List<Text> {
+  frame.runs()
+    .flat_map(row => row.filter(run => run.style.color != :usual and run.style.bold))
+    .filter(run => run.text.contains("/14") and not run.style.dim)
+    .map(run => Text(run.text.trim()))
+}
+
 // The rows inside a dialog's border, with their runs of spaces closed up, and without blank ones.
 pub fn dialog_rows(frame: Frame) -> List<Text> {
   lines = frame.text().lines()
