@@ -1,13 +1,14 @@
 // The side strip: the palm under the cursor, the inbreeding and the founder shares. The crossing
 // list has such a strip too, for its means.
 import extra/term_ui as ui
-import extra/tui { Style }
+import extra/tui { Run, Style }
 import ./ancestry { Share, Source }
 import ./app { App, Cross }
 import ./crosses { Listed }
 import ./fraction { Fraction, Mean }
 import ./pedigree { PalmId, Pedigree }
 import ./problems { warning_style }
+import ./recorded_label
 import ./sheet { Tone }
 import ./totals { Totals }
 
@@ -28,6 +29,7 @@ type Item =
   | words(Text, Style)
   | inbreeding(Fraction)
   | own_inbreeding(Fraction)
+  | recorded(Run)
   | share(Size)
   | total
   | shared_ancestor(PalmId)
@@ -117,9 +119,10 @@ fn withheld(title: Str, pedigree: Pedigree, palms: [PalmId]) -> List<Item> {
 
 fn palm_items(app: App) -> List<Item> {
   title = "Founder shares of {name_of(app.pedigree.value, app.cursor)}"
-  (some(chance), some(shares)) = (app.own_inbreeding, app.shares.value)
+  count = recorded_label.of(app.pedigree.value, app.cursor)
+  (some(chance), some(label), some(shares)) = (app.own_inbreeding, count, app.shares.value)
     else return withheld(title, app.pedigree.value, [app.cursor])
-  [Item.own_inbreeding(chance)] + share_items(title, shares)
+  [Item.own_inbreeding(chance), :recorded(label)] + share_items(title, shares)
 }
 
 fn cross_items(app: App, cross: Cross) -> List<Item> {
@@ -171,6 +174,7 @@ fn show_item(pedigree: Pedigree, shares: [Share], item: Item, count: Size) {
     :words(text, style) => ui.text(text, style: style)
     :inbreeding(chance) => show_share("Inbreeding", chance, count, Tone.shared.style)
     :own_inbreeding(chance) => show_share("Own inbreeding", chance, count, Style {})
+    :recorded(label) => ui.styled_text([Run { text: "Recorded " }, label])
     :shared_ancestor(palm) => ui.text("◆ {name_of(pedigree, palm)}", style: Tone.shared.style)
     :share(at) =>
       show_share(source_name(pedigree, shares[at].source), shares[at].share, count, Style {})

@@ -1,9 +1,11 @@
 import ./gardens {
-  Picks, any_garden, garden_of, garden_without_loops, ids_of, is_in_lineage, loops_behind, season,
-  season_with_loop,
+  Picks, any_garden, garden_of, garden_without_loops, ids_of, is_in_lineage, loops_behind, patchy,
+  patchy_rows, season, season_with_loop,
 }
 import ./inbreeding
-import ./screens { frame_after, render, strip_rows }
+import ./recorded
+import ./records
+import ./screens { counts_that_stand_out, dialog_rows, frame_after, render, strip_rows }
 
 // The rows that follow the one that starts with `title`, as far as the total.
 fn rows_under(title: Str, rows: [Text]) -> List<Text> {
@@ -121,7 +123,7 @@ test "a palm's own inbreeding is above its founder shares" {
   (name, figures) =
     each(("E1", "1/4 25.00%"), ("L1", "1/2 50.00%"), ("D1", "0 0.00%"), ("Deli", "0 0.00%"))
   rows = strip_rows(frame_after(season(), "/{name}\r", (80, 24)))
-  expect rows[5].starts_with("Own inbreeding {figures}") and rows[6] == "Founder shares of {name}"
+  expect rows[5].starts_with("Own inbreeding {figures}") and rows[7] == "Founder shares of {name}"
 }
 
 test "a palm that's its own ancestor has no inbreeding" {
@@ -145,6 +147,36 @@ test "a palm's own inbreeding is that of its parents' cross, whichever palms cam
   rows = strip_rows(frame_after(garden, keys, (100, 40))).map(row => Text(row.trim_prefix("Own ")))
   expect figures_in(rows, "inbreeding") == (chance.exact(), chance.percent())
 }
+
+test "a palm's count of recorded ancestors is above its founder shares, and stands out below 14" {
+  garden = records.read("{patchy_rows}\nU1,O1,self,\nU2,U1,self,\nU3,U2,self,")
+  (name, filled) = each(("T1", 11), ("D2", 2), ("Ekona", 0), ("U1", 8), ("U2", 10), ("U3", 14))
+  frame = frame_after(garden, "/{name}\r", (80, 24))
+  expect strip_rows(frame)[6..8] == ["Recorded {filled}/14", "Founder shares of {name}"]
+  expect counts_that_stand_out(frame) == if name == "U3" { [] } else { ["{filled}/14"] }
+}
+
+test "the offspring has no count, and Tab gives that of the palm under the cursor" {
+  keys = "/D1\ra/O1\rb/T1\r"
+  expect not frame_after(patchy(), keys, (80, 24)).text().contains("Recorded")
+  expect strip_rows(frame_after(patchy(), "{keys}\t", (80, 24))).has("Recorded 11/14")
+}
+
+test "a palm's count is the same in the strip and in every mother's ranking, or is in neither" (
+  picks: [Picks; 6],
+  choice: u8,
+) {
+  garden = if each(true, false) { any_garden(picks) } else { garden_without_loops(picks) }
+  palm = PalmId(choice % 6)
+  count = recorded.count(garden, palm).map(filled => "{filled}/14")
+  expect count_in(strip_rows(frame_after(garden, "/P{palm}\r", (80, 24))).join(" ")) == count
+  for mother in ids_of(garden).filter(id => garden.has_figures(id)) {
+    rows = dialog_rows(frame_after(garden, "/P{mother}\rr", (80, 24)))
+    expect rows.filter(row => row.starts_with("P{palm} ")).map(row => count_in(row)) == [count]
+  }
+}
+
+fn count_in(text: Str) -> Text? { text.words().first_where(word => word.ends_with("/14")) }
 
 test "the cursor's palm has its own parents, each on its side" {
   rows = strip_rows(frame_after(garden_of("C,,A"), "/C\r", (100, 24)))

@@ -87,6 +87,7 @@ test "the strip has exact shares, with unknown parents apart" {
     Line 7 of the file
     ──────────────────────────────────
     Own inbreeding 1/8 12.50% ▋
+    Recorded 5/14
     Founder shares of X1
     Avros 1/2 50.00% ██▌
     Deli 1/4 25.00% █▎
