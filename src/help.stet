@@ -11,10 +11,9 @@ const keys: List<(Text, Text)> = [
   ("f", "show only the marked palms and their ancestors"),
   ("n", "go to the next shared ancestor"),
   ("s  p", "go to the seed or the pollen parent"),
-  ("/", "find a palm by name"),
+  ("/  !", "find a palm by name; list problems in the records"),
   ("Tab", "strip: offspring, or this palm's own inbreeding"),
   ("[  ]", "scroll the strip"),
-  ("!", "list the problems in the records"),
   ("r", "rank the pollen candidates for this palm"),
   ("x", "list or unlist A × B, or the row under r or v"),
   ("v", "show the crossing list; start with --list CROSSES"),
@@ -28,6 +27,7 @@ const legend: List<(Text, Text)> = [
   ("◆  ◐  ◑", "a shared ancestor, on a line to A, on a line to B"),
   ("───  ⠒⠒⠒", "from one parent, and from the one named after ×"),
   ("♀  ♂", "in a heading, the seed or the pollen parent"),
+  ("Recorded 11/14", "known parents, grandparents and great-grandparents"),
 ]
 
 const first_column_width = 21

@@ -330,11 +330,11 @@ test "? lists the keys until it's closed" {
   expect screen(half_sibs, "?a\x1b") == screen(half_sibs, "")
 }
 
-test "the help is whole on 80 by 24, and has the ranking and the crossing list" {
+test "the help is whole on 80 by 24, and has the ranking, the crossing list and the count" {
   text = frame_after(garden_of(half_sibs), "?", (80, 24)).text()
   for words in [
     "move the cursor", "rank the pollen", "list or unlist", "--list CROSSES", "Enter  Esc",
-    "own inbreeding", "♀  ♂",
+    "own inbreeding", "♀  ♂", "Recorded 11/14", "great-grandparents",
   ] {
     expect text.contains(words)
   }
