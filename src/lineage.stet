@@ -1,5 +1,5 @@
 // What it means to descend from a palm, in the words of the records alone. This is only for claims.
-import ./pedigree { Palm, PalmId }
+import ./pedigree { Palm, PalmId, Side }
 
 // Whether `ancestor` is the palm itself, or is found by going back through at most `steps` parents.
 // An unknown parent, which is none, descends from nobody.
@@ -45,6 +45,28 @@ pub spec fn is_shared(palms: [Palm], a: PalmId?, b: PalmId?, ancestor: PalmId) -
 
 pub spec fn are_related(palms: [Palm], a: PalmId?, b: PalmId?) -> Bool {
   any ancestor: PalmId { is_shared(palms, a, b, ancestor) }
+}
+
+// The parents of an unknown palm are unknown too.
+spec fn parent_of(palms: [Palm], palm: PalmId?, side: Side) -> PalmId? {
+  record = try palms.get(try palm)
+  if side is :seed { record.seed } else { record.pollen }
+}
+
+// How many of the ways to go back by exactly `steps` parents end at a known palm.
+pub spec fn known_at(palms: [Palm], palm: PalmId?, steps: Int) -> Int {
+  decreases max(steps, 0)
+
+  if palm is none { return 0 }
+  if steps <= 0 { return 1 }
+  known_at(palms, parent_of(palms, palm, :seed), steps - 1)
+    + known_at(palms, parent_of(palms, palm, :pollen), steps - 1)
+}
+
+pub spec fn has_every_great_grandparent(palms: [Palm], palm: PalmId) -> Bool {
+  every first: Side, second: Side, third: Side {
+    parent_of(palms, parent_of(palms, parent_of(palms, palm, first), second), third) is not none
+  }
 }
 
 // ## Lemmas
