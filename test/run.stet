@@ -47,6 +47,7 @@ fn main() {
   terminal = Exec.stream(child, :input) else panic("it has no terminal")
   var screen = tui.Pane.new(120, 24, 0)
   wait_for(terminal, edit screen, "1,000,002 palms")
+  wait_for(terminal, edit screen, "Recorded 0/14")
 
   // This is the tenth term of Wright's series for crosses of full sibs.
   terminal.add("/G10-0\ra/G10-1\rb".bytes)
@@ -57,7 +58,7 @@ fn main() {
 
   // Every palm is a candidate, and the mother herself comes last.
   terminal.add("r\x1b[Fx".bytes)
-  wait_for(terminal, edit screen, "✓ listed")
+  wait_for(terminal, edit screen, "14/14     1 ✓ listed")
   terminal.add("qv".bytes)
   wait_for(terminal, edit screen, "Mean of 1 cross")
   if io.read_text("crosses.csv")
