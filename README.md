@@ -3,8 +3,8 @@
 A terminal viewer for an oil palm pedigree. It draws each palm once, in a column for its generation,
 and collapses large families as you zoom out. Mark two palms, and it lights up the ancestors that
 they share and gives the expected inbreeding of their offspring. A side strip has each founder's
-exact share, and a palm's own inbreeding. It also ranks the pollen for a mother palm, and keeps a
-crossing list to take to the field.
+exact share, a palm's own inbreeding, and how much of its ancestry is on record. It also ranks the
+pollen for a mother palm, and keeps a crossing list to take to the field.
 
     stet release -o out/palmmap
     out/palmmap examples/garden.csv
@@ -69,7 +69,8 @@ together where there's no room for two counts.
 
 ## Choosing crosses
 `r` ranks the candidates as pollen for the palm under the cursor, the lowest inbreeding first. Each
-row also says how many listed crosses use that pollen, and whether this one is listed.
+row also says how much of that palm's ancestry is recorded, how many listed crosses use its pollen,
+and whether this one is listed.
 
     out/palmmap examples/garden.csv --list crosses.csv
 
@@ -88,6 +89,19 @@ includes when something else has changed the file, so quit before you edit it. I
 Each time it's opened, the figures are worked out afresh, and saved again if any have changed. A
 cross that has come to depend on a loop stays, with an empty cell. A list is refused if it has other
 headings, a palm that isn't in the pedigree, or one cross twice.
+
+## How much is on record
+A palm with gaps in its records can look unrelated when it isn't, and so rise to the top of the
+ranking. `Recorded 11/14` says that 11 of its 14 nearest ancestors are on record, out of two
+parents, four grandparents and eight great-grandparents. The ranking has that count for each
+candidate, and the strip for the palm under the cursor. Below 14, it's bold and red.
+
+It counts places, so a palm that fills several counts for each, as in a selfing. An unknown parent
+leaves its place empty, and all those above it. A parent that has no row fills its own place. A
+founder has `0/14`, and `14/14` says nothing of gaps further back. A palm that's recorded as its own
+ancestor, or descends from one, has no count, as it has no other figures.
+
+The count changes no inbreeding, no ranking's order and no saved list.
 
 ## What's proved and what's tested
 The numbers are those of the rules in NOTES.md. Each proof is for every pedigree. It covers any
@@ -128,6 +142,10 @@ comes first, those with no figure last, and ties in the order of the pedigree's 
 the order of their first rows, that it goes by the candidates that were read, or by every row
 without that column, and that `r` shows the ranking of the right palm, are only tested.
 
+A palm's count of recorded ancestors is proved to be exactly how many of its 14 places are filled,
+to be 14 just when all eight great-grandparents are known, and to be withheld just when rule 3 says.
+The proofs of rules 1 and 10 leave it no say in an inbreeding or in the ranking's order.
+
 Of the crossing list, it's proved that no cross is in it twice, and that each has the exact figure
 that the pedigree gives it now. Adding or removing one leaves the others in their order, and a new
 one comes last. The totals of its inbreeding and of each founder's share are exact, and are withheld
@@ -151,6 +169,9 @@ Only tested:
   among sound quoted notes.
 - Rule 11, that a saved list reopens the same, for awkward and generated names and after random
   keys.
+- Rule 12, that the strip and every mother's ranking show that count, on generated pedigrees. That
+  it stands out below 14, and that it isn't saved in the list (rule 13), are tested on examples.
+- Rule 14, that the ranking's names and the help are whole on 80 by 24.
 - Which lists are refused, and the count of changed figures.
 - That a save is whole or not made, with a failure or a power cut at each of its steps, and with two
   viewers saving at once.
