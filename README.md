@@ -107,6 +107,10 @@ The count changes no inbreeding, no ranking's order and no saved list.
 The numbers are those of the rules in NOTES.md. Each proof is for every pedigree. It covers any
 answer that's given, but doesn't show that the program never crashes or how long it takes.
 
+The proofs start from the rows as they were read, and end before anything is drawn. Reading the
+files, what each key does and all that's on the screen are only tested. The pedigree is read once,
+so if you correct it, start the viewer again. Until then, it shows and saves the old figures.
+
 Proved:
 1. **Inbreeding.** A cross's inbreeding is exactly the kinship of its two palms, by the textbook's
    recursive definition in src/heredity.stet, which takes founders and unknown parents as unrelated.
@@ -115,7 +119,8 @@ Proved:
    agrees with counting every way to inherit a gene is only tested.
 2. **Founder shares.** Each founder and each unknown parent that gives anything is listed once, with
    exactly the chance that a gene came from it. Nothing else is listed, and the shares add up to
-   one. A founder has no known parent, and an unknown parent has the right offspring and side.
+   one. Only a palm with no known parent is called a founder. An unknown parent is listed as the
+   seed or pollen parent of the palm that lacks it.
 3. **Loops.** Shares and inbreeding are withheld for a palm that's its own ancestor, for its
    descendants and for a cross with one of them, and for nothing else. Only palms that have no
    figures are listed as their own ancestors. That a mere descendant of a loop isn't listed is only
@@ -127,34 +132,34 @@ Proved:
    out. A spot has one palm, or else siblings. It's in the column after their later parent's, or in
    the last one if they depend on a loop. Rows, lines and headings are only tested.
 6. **Contradictions.** Once the rows are read, they're refused just when there are none, or two of
-   them give one palm a different seed or pollen parent, or `yes` and `no`. Otherwise each row's
-   palm has the parents that the row names, and if there's a column for it, the candidates are just
-   the palms that have a `yes`. Reading the rows is only tested: finding the columns, the words for
-   yes, no, unknown and selfed, which spellings are one name, and that each palm keeps its name.
+   them give one palm different parents, or both `yes` and `no`. Otherwise each palm has the parents
+   that its row names. If there's a column `pollen candidate`, the candidates are just the palms
+   with a `yes`.
 
-Rule 9, on spellings, is proved too. Once the rows are read, each one either spells its palm's name
-as the palm has it, or has its spelling in the list of problems. That no other spelling is listed,
-that the lines are right, and that the list is shown, are only tested.
-
-So is rule 10, on the ranking. It has each candidate once and no other palm, each with exactly the
-kinship that rule 1 gives that pair, or with no figure just when rule 3 withholds it. The lowest
-comes first, those with no figure last, and ties in the order of the pedigree's palms. That this is
-the order of their first rows, that it goes by the candidates that were read, or by every row
-without that column, and that `r` shows the ranking of the right palm, are only tested.
-
-A palm's count of recorded ancestors is proved to be exactly how many of its 14 places are filled,
-to be 14 just when all eight great-grandparents are known, and to be withheld just when rule 3 says.
-The proofs of rules 1 and 10 leave it no say in an inbreeding or in the ranking's order.
-
-Of the crossing list, it's proved that no cross is in it twice, and that each has the exact figure
-that the pedigree gives it now. Adding or removing one leaves the others in their order, and a new
-one comes last. The totals of its inbreeding and of each founder's share are exact, and are withheld
-just when it's empty or a cross has no figure. Dividing them into the means that are shown, and the
-order of the shares, are only tested.
-
-It's also proved that after any key, the figures and lights that the viewer holds are those of the
-present cursor and marks, and that a fraction's text is its exact value in lowest terms, except for
-a mean of several crosses and for the saved decimals, which are only tested.
+Proved in part:
+- **Spellings (rule 9).** If a row spells its palm's name differently from the name that's shown,
+  that spelling is in the list of problems. That no other spelling is listed, and that the line
+  numbers are right, are only tested.
+- **The ranking (rule 10).** It has each candidate once and no other palm. Each has exactly the
+  figure that rule 1 gives that pair, or none just when rule 3 withholds it. The lowest comes first,
+  those with no figure come last, and ties keep one fixed order. That this is the order of the
+  palms' first rows, and that the ranking takes the right palms for candidates, are only tested.
+- **Recorded ancestors (rules 12 and 13).** A palm's count is exactly how many of its 14 places are
+  filled. It's 14 just when all eight great-grandparents are known, and is withheld just when rule 3
+  says. It has no say in an inbreeding or in the ranking's order. That the strip and every ranking
+  show the same count, and that it isn't saved in the list, are only tested.
+- **The crossing list.** The viewer's list has no cross twice, and each cross has its exact figure.
+  Adding or removing one leaves the others in their order, and a new one comes last. That the saved
+  file has the same crosses and figures, and reopens the same (rule 11), is only tested. So is the
+  count of each pollen's uses.
+- **The list's means.** The sums behind them, of inbreeding and of each founder share, are exact.
+  They're withheld just when the list is empty or a cross has no figure. Dividing the sums into
+  means, ordering the shares, and working them out again when the list changes are only tested.
+- **The cursor and the marks.** The inbreeding, the founder shares and the lights are never left
+  over from an earlier cursor or earlier marks. That `r` ranks the pollen for the palm under the
+  cursor is only tested.
+- **Fractions.** A fraction such as `3/8` is its exact value in lowest terms. The text of a mean of
+  several crosses, of a percentage and of a saved decimal is only tested.
 
 Checked, and not proved outright:
 - Every palm that's its own ancestor is in the list of problems. The proof of that rests on an order
@@ -165,12 +170,15 @@ Checked, and not proved outright:
   file. As the program runs, it can only write the file that `--list` names.
 
 Only tested:
+- Reading the pedigree: finding the columns, the words for yes, no, unknown and selfed, which
+  spellings are one name, and that each palm keeps its name.
 - Rules 7 and 8, on generated files: each word for an unknown parent in any case, and ditto marks
-  among sound quoted notes.
+  among sound quoted notes. Only a ditto mark that stands alone is caught. One with words after it,
+  as in `" but thin`, opens a note, which swallows the rows up to the next `"`.
 - Rule 11, that a saved list reopens the same, for awkward and generated names and after random
   keys.
-- Rule 12, that the strip and every mother's ranking show that count, on generated pedigrees. That
-  it stands out below 14, and that it isn't saved in the list (rule 13), are tested on examples.
+- Rule 12, that the strip and every mother's ranking show the same count of recorded ancestors, on
+  generated pedigrees. That it stands out below 14, and isn't saved, are tested on examples.
 - Rule 14, that the ranking's names and the help are whole on 80 by 24.
 - Which lists are refused, and the count of changed figures.
 - That a save is whole or not made, with a failure or a power cut at each of its steps, and with two
