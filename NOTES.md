@@ -1,10 +1,7 @@
 # Notes
 
 ## Open questions about the spec
-- Should a palm that depends on a loop have a count of recorded ancestors? The ticket gives one to
-  each row of the ranking, but rule 3 withholds all of such a palm's figures, and a palm that's its
-  own parent could fill all 14 places with itself. So for now it has none, even if the loop is
-  further back than its great-grandparents. Its cell is blank, and the strip names the loop.
+None.
 
 ## Rules that must always hold
 1. The inbreeding that I'm given for a cross is exactly the chance that both copies of a gene in the
@@ -40,6 +37,8 @@
 - The strip shows the inbreeding and the founder shares of the palm under the cursor, or of the
   offspring once two palms are marked. It doesn't average the whole garden. A palm that has an
   unknown parent has an inbreeding of 0.
+- A palm that depends on a loop has no count of recorded ancestors, however far back the loop is.
+  Its cell in the ranking is blank, and the strip names the loop.
 - A count of recorded ancestors that's below 14 stands out in the strip as it does in the ranking.
   The offspring's strip and `v` have no count.
 - Names and headings match whatever their case and the spaces around them. A heading may have `_` or
