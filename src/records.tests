@@ -1,4 +1,5 @@
 import ./gardens { Picks, any_garden, garden_of, ids_of, season_rows }
+import ./screens { frame_after }
 
 test "a parent may come after its offspring, or have no row" {
   expect garden_of("C,A,B\nA,,").palms == [
@@ -121,6 +122,24 @@ test "other misplaced quotes aren't called ditto marks" {
   expect garden_of("C,A,12\" B\nD,A,\"\nE,A,\"") fails csv.ParseError { line: 2, kind: :bare_quote }
   expect garden_of("C,A,\"B\nD,A,B") fails csv.ParseError { kind: :unclosed_quote, .. }
   expect garden_of("C,\",\"") fails csv.ParseError { line: 2, kind: :wrong_cell_count }
+}
+
+test "a ditto mark that a spreadsheet has saved isn't a palm or a parent" {
+  row = each(`D2,"""",""""`, "D2,Deli,”", "D2, '' ,AVROS", "\u{3003},Deli,AVROS")
+  expect garden_of("Deli,,\nAVROS,,\nD1,Deli,AVROS\n{row}") fails Refusal.ditto_mark(5)
+}
+
+test "such a mark may be a part of a name, or all of another column's cell" {
+  garden = read(
+    [
+      "palm,seed parent,pollen parent,notes",
+      `O'Neil,,,""""`,
+      "\"5\"\" pot\",O'Neil,,\u{3003}",
+    ].join("\n")
+  )
+  expect garden.palms
+    == [Palm { name: "O'Neil", line: 2 }, Palm { name: `5" pot`, seed: 0, line: 3 }]
+  expect frame_after(garden, "!", (80, 24)).text().contains("None were found.")
 }
 
 test "a line that has only spaces or separators is skipped" {
