@@ -142,6 +142,57 @@ test "such a mark may be a part of a name, or all of another column's cell" {
   expect frame_after(garden, "!", (80, 24)).text().contains("None were found.")
 }
 
+// The owner's list, which is written out again so that a mark that's lost from the code is noticed.
+const listed_marks: List<Text> = [
+  "\"",
+  "'",
+  "\u{201c}",
+  "\u{201d}",
+  "\u{2018}",
+  "\u{2019}",
+  "\u{2033}",
+  "\u{3003}",
+]
+
+// How a mark stands in its cell: among which spaces, before which other mark, and beside a name.
+data Marking { space: u8, second: u8?, has_name: Bool }
+
+fn Marking.cell(self, mark: Str, name: Str) -> Text {
+  space = ["", " ", "\u{a0}", "\u{3000}"][@space % 4]
+  second = @second.map(at => listed_marks[at % listed_marks.size]) else ""
+  [space, mark, space, if @has_name { name } else { "" }, second].join("")
+}
+
+test "no ditto mark is ever a palm, and the first line that has one is given" (
+  rows: [(Marking, u8); 4],
+  bare_mark_after: u8,
+) {
+  mark = each(listed_marks)
+  separator = each(separators)
+  var writer = csv.Writer.for_programs(separator)
+  writer.write_row(["palm", "seed parent", "pollen parent", "notes"])
+  var text = writer.take_text(), names = Set<Text>(), ditto_lines = List<Size>()
+  for id, (marking, place) in rows {
+    var cells: List<Text> = ["P{id}", "S{id}", "F{id}", "tall"]
+    column = place % 4
+    cells[column] = marking.cell(mark, cells[column])
+    if column < 3 and not marking.has_name { ditto_lines.push(text.count("\n") + 1) }
+    for cell in cells[..3] { names.add(unicode.trim(cell)) }
+    writer.write_row(cells)
+    text.add(writer.take_text())
+    if id == bare_mark_after % 8 {
+      ditto_lines.push(text.count("\n") + 1)
+      text.add("B,,,\"\n".replace(",", "{Char(separator)}"))
+    }
+  }
+
+  if ditto_lines.first() is some(line) {
+    expect is_ditto_refusal(text, line)
+  } else {
+    expect Set.of(read(text).palms.map(palm => palm.name)) == names
+  }
+}
+
 test "a line that has only spaces or separators is skipped" {
   expect garden_of("C,A,B\n{each(" ", ",", ",,,,")}\n").palms == garden_of("C,A,B").palms
 }
