@@ -17,7 +17,8 @@ None.
 6. A file whose records contradict each other is refused. My pedigree file is never changed,
    whatever I give as the list.
 7. None of the words that README.md lists for an unknown parent ever relates two palms.
-8. Rows that a pair of ditto marks would swallow are never dropped in silence.
+8. Rows that a pair of ditto marks would swallow are never dropped in silence, and none of the ditto
+   marks that README.md lists is ever a palm.
 9. Two rows that spell a name differently are never merged without my being told.
 10. The ranking has every candidate once, in order, each with exactly the figure that marking that
     pair gives.

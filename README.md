@@ -40,6 +40,10 @@ file is refused if a cell runs on to a later line, and its opening `"` has only 
 and the next separator or the end of the line. A real note of several lines that begins that way is
 refused too.
 
+A spreadsheet saves a ditto mark as an ordinary cell. So the file is also refused if a palm's or a
+parent's cell, spaces aside, is made only of these marks: `"` `'` `“` `”` `‘` `’` `″` `〃`. A name
+may contain them, as `O'Neil` does. A word such as `ditto` is still taken for a palm.
+
 ## Keys
 | Key | What it does |
 |-|-|
@@ -175,6 +179,7 @@ Only tested:
 - Rules 7 and 8, on generated files: each word for an unknown parent in any case, and ditto marks
   among sound quoted notes. Only a ditto mark that stands alone is caught. One with words after it,
   as in `" but thin`, opens a note, which swallows the rows up to the next `"`.
+- That no cell of ditto marks is a palm, for each listed mark in each column.
 - Rule 11, that a saved list reopens the same, for awkward and generated names and after random
   keys.
 - Rule 12, that the strip and every mother's ranking show the same count of recorded ancestors, on

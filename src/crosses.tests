@@ -94,7 +94,7 @@ fn expect_to_reopen(names: [Text], choices: [(u8, u8)]) {
 const awkward_names: List<Text> = [
   "Deli, tall",
   `12" bunch`,
-  `"`,
+  `"x"`,
   ",\nx",
   "a\r\nb",
   "a\rb",

@@ -12,6 +12,11 @@ const words_for_unknown: List<Text> = [
 
 const words_for_selfed: List<Text> = ["self", "selfed"]
 
+// Straight and curled quotes, the double prime, and the ditto sign. README.md gives these too.
+const ditto_marks: List<Char> = [
+  '"', '\'', '\u{201c}', '\u{201d}', '\u{2018}', '\u{2019}', '\u{2033}', '\u{3003}',
+]
+
 pub type Refusal =
   | no_palms
   | not_one_column(Text)
@@ -59,7 +64,13 @@ fn Name.if_known(take self) -> Name? {
 
 fn Name.means_selfed(self) -> Bool { words_for_selfed.has(@key) }
 
+fn has_only_ditto_marks(cell: Str) -> Bool {
+  cell.chars.all(char => char.is_space() or ditto_marks.has(char)) and not cell.is_blank()
+}
+
 fn Record.new(line: Size, palm_cell: Str, seed_cell: Str, pollen_cell: Str) -> Record {
+  if [palm_cell, seed_cell, pollen_cell].any(has_only_ditto_marks) { fail Refusal.ditto_mark(line) }
+
   palm = Name(palm_cell).if_known() else fail Refusal.unnamed_palm(line)
   if palm.means_selfed() { fail Refusal.unnamed_palm(line) }
 
@@ -149,8 +160,9 @@ fn looks_like_a_ditto(quoted: Str, separator: csv.Separator) -> Bool {
   unicode.trim(first_line.cut(separator).0).is_empty()
 }
 
-// Returns the line of the first ditto mark. The reader can't find it, since it doesn't show which
-// quotes were doubled, and may fail at the end of such a cell before it returns the row.
+// Returns the line of the first ditto mark that opens a quoted cell. The reader can't find it,
+// since it doesn't show which quotes were doubled, and may fail at the end of such a cell before it
+// returns the row.
 fn find_ditto_mark(text: Str, separator: csv.Separator) -> Size? {
   var from = 0
   while text.bytes[from..].find('"') is some(offset) {
@@ -173,9 +185,18 @@ fn find_ditto_mark(text: Str, separator: csv.Separator) -> Size? {
 fn read_rows(text: Str) -> Rows {
   separator = separator_of(text)
   if find_ditto_mark(text.trim_prefix("\u{feff}"), separator) is some(line) {
+    // An earlier row may have a ditto mark for a name.
+    _ = read_tables(text, separator) catch e {
+      if e is Refusal(:ditto_mark(earlier)) and earlier < line { fail Refusal.ditto_mark(earlier) }
+    }
+
     fail Refusal.ditto_mark(line)
   }
 
+  read_tables(text, separator)
+}
+
+fn read_tables(text: Str, separator: csv.Separator) -> Rows {
   // A `named_reader` would refuse a file in which two of the other columns share a heading.
   var reader = csv.reader(text, separator), records = List<Record>()
   if text.is_blank() or not reader.next() { return Rows { records, names_candidates: false } }

@@ -78,13 +78,13 @@ const sound_notes: List<Text> = [
   "\"as above|\"\"\n\"\"|\n\"",
 ]
 
-const ditto_marks: List<Text> = [`"`, `"  `, "\"\u{a0}"]
+const bare_marks: List<Text> = [`"`, `"  `, "\"\u{a0}"]
 
 test "either every row is read, or the file is refused at its first ditto mark" (
   choices: [(u8, u8); 5],
   position: u8,
 ) {
-  notes = sound_notes + ditto_marks
+  notes = sound_notes + bare_marks
   column = 1 + position % 4
   var headings: List<Text> = ["plot", "palm", "seed parent", "pollen parent"]
   headings.insert(column, "notes")
@@ -92,7 +92,7 @@ test "either every row is read, or the file is refused at its first ditto mark" 
   for id, (plot, note) in choices {
     var cells: List<Text> = [sound_notes[plot % sound_notes.size], "P{id}", "A", "B"]
     cells.insert(column, notes[note % notes.size])
-    if first_ditto is none and ditto_marks.has(cells[column]) {
+    if first_ditto is none and bare_marks.has(cells[column]) {
       first_ditto = text.count("\n") + cells[0].count("\n") + 1
     }
 
