@@ -29,6 +29,10 @@ pub fn season_with_loop() -> Pedigree {
   records.read(season_rows.replace("H1,Deli,LaMe", "H1,H1,LaMe"))
 }
 
+// Two founders, and two of their offspring.
+pub const sibs_rows =
+  "palm,seed parent,pollen parent\nDeli,,\nAVROS,,\nD1,Deli,AVROS\nD2,Deli,AVROS\n"
+
 // The rows of a garden whose records have gaps. O1 has no known father, and Ekona has no row.
 pub const patchy_rows = """
   palm,seed parent,pollen parent,pollen candidate

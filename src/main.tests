@@ -3,7 +3,7 @@ import file_details
 import sockets { FakeSignals }
 import system { FakeDisk, FakeEnv, FakeLog, FakeStdin, FakeStdout }
 import unix { FakeTerminal }
-import ./gardens { season_list, season_rows }
+import ./gardens { season_list, season_rows, sibs_rows }
 
 fn disk_with_garden() -> FakeDisk {
   var disk = FakeDisk.new()
@@ -153,6 +153,15 @@ test "a list isn't written if its figures are right, or if there's no screen to 
   Stdin.after(1s, "q")
   _ = main()
   expect saved_list() == text and not Stdout.out.contains("changed")
+}
+
+test "a list opens with a blank row above its headings, and isn't written" {
+  text = ",,\nseed parent,pollen parent,inbreeding\nD1,D2,0.25\n"
+  start_with_list(sibs_rows, text)
+  Stdin.after(1s, "v")
+  Stdin.after(2s, "qq")
+  expect main() == 0 and saved_list() == text
+  expect Stdout.out.contains("Mean of 1 cross") and Stdout.out.contains("D1 × D2")
 }
 
 test "a wrong list is refused with its line, and neither file changes" {

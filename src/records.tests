@@ -1,5 +1,5 @@
 import ./gardens { Picks, any_garden, garden_of, ids_of, season_rows }
-import ./screens { frame_after }
+import ./screens { frame_after, strip_rows }
 
 test "a parent may come after its offspring, or have no row" {
   expect garden_of("C,A,B\nA,,").palms == [
@@ -195,6 +195,17 @@ test "no ditto mark is ever a palm, and the first line that has one is given" (
 
 test "a line that has only spaces or separators is skipped" {
   expect garden_of("C,A,B\n{each(" ", ",", ",,,,")}\n").palms == garden_of("C,A,B").palms
+}
+
+test "a blank row above the headings is skipped, and counts as a line" {
+  text = each(
+    ",,\npalm,seed parent,pollen parent\nDeli,,",
+    " \npalm,seed parent,pollen parent\nDeli,,",
+    "\"\",\"\",\"\"\npalm,seed parent,pollen parent\nDeli,,",
+    "\u{feff};;\npalm;seed parent;pollen parent\nDeli;;",
+  )
+  expect read(text).palms == [Palm { name: "Deli", line: 3 }]
+  expect strip_rows(frame_after(read(text), "", (80, 24))).has("Line 3 of the file")
 }
 
 test "the headings of a second table aren't a palm, and say where its parents are" {
