@@ -1,4 +1,6 @@
-import ./gardens { id_of, season, season_list, season_rows, season_with_loop, selfed_line }
+import ./gardens {
+  id_of, season, season_list, season_rows, season_with_loop, selfed_line, with_blank_rows,
+}
 
 fn Crosses.after_x(self, garden: Pedigree, seed: Str, pollen: Str) -> Crosses? {
   var families = Families()
@@ -43,6 +45,13 @@ test "a figure has changed if its text differs at all" {
 test "a list that has been through a spreadsheet is the same list" {
   text = "\u{feff}Seed_Parent, pollen parent,INBREEDING\r\nd1, l1 ,0\r\n,,\r\n\"D1\",H1,0.125\r\nD2,H1,0.125"
   expect read(text, season()) == read(season_list, season())
+}
+
+test "blank rows change no cross, wherever they are, and count as lines" (blanks: List<(u8, u8)>) {
+  rows = with_blank_rows(season_list.lines().map(row => Text(row)), blanks)
+  text = rows.join("\n").replace("|", ",")
+  expect read(text, season()) == read(season_list, season())
+  expect read("{text}\nD9,L1,0", season()) fails Refusal.unknown_palm(rows.size + 1, "D9")
 }
 
 test "a list with other headings is refused" {

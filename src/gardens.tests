@@ -59,6 +59,19 @@ pub fn id_of(garden: Pedigree, name: Str) -> PalmId {
   garden.palms.find_where(palm => palm.name == name) else panic("there's no {name}")
 }
 
+// These are as they stand in a file, with | for its separator.
+pub const blank_rows: List<Text> = ["", " ", "\t", "|", "||", "||||||", " |\u{a0}| ", `""|""|""`]
+
+// Each choice puts a blank row among these, or above or below them all.
+pub fn with_blank_rows(rows: [Text], choices: [(u8, u8)]) -> List<Text> {
+  var spaced = copy rows
+  for (position, blank) in choices {
+    spaced.insert(position % (spaced.size + 1), blank_rows[blank % blank_rows.size])
+  }
+
+  spaced
+}
+
 // Few enough choices that generated palms are often related. 0 stands for an unknown parent.
 pub type Pick = Size where it <= 12
 pub data Picks { seed: Pick, pollen: Pick }

@@ -1,4 +1,4 @@
-import ./gardens { Picks, any_garden, garden_of, ids_of, season_rows }
+import ./gardens { Picks, any_garden, garden_of, ids_of, season_rows, with_blank_rows }
 import ./screens { frame_after, strip_rows }
 
 test "a parent may come after its offspring, or have no row" {
@@ -206,6 +206,25 @@ test "a blank row above the headings is skipped, and counts as a line" {
   )
   expect read(text).palms == [Palm { name: "Deli", line: 3 }]
   expect strip_rows(frame_after(read(text), "", (80, 24))).has("Line 3 of the file")
+}
+
+test "blank rows change nothing but the palms' lines, wherever they are" (blanks: List<(u8, u8)>) {
+  rows: List<Text> = [
+    "palm|seed parent|pollen parent",
+    "A||",
+    "C|A|B",
+    "plot|row|pollen parent|seed parent|palm",
+    "7|2|A|C|D",
+  ]
+  spaced = with_blank_rows(rows, blanks)
+  text = spaced.join(each("\n", "\r\n")).replace("|", each(",", ";", "\t", "|"))
+  lines = rows.map(row => spaced.find(row).map(at => Size(at + 1)))
+  expect read(each("", "\u{feff}") + text).palms == [
+    Palm { name: "A", line: lines[1] },
+    Palm { name: "C", seed: 0, pollen: 3, line: lines[2] },
+    Palm { name: "D", seed: 1, pollen: 0, line: lines[4] },
+    Palm { name: "B" },
+  ]
 }
 
 test "the headings of a second table aren't a palm, and say where its parents are" {
