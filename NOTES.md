@@ -26,6 +26,7 @@ None.
 12. A palm's count of recorded ancestors is the same in the strip and in every mother's ranking.
 13. That count only informs me. It changes no inbreeding, no ranking's order and no saved list.
 14. On 80 columns by 24 rows, the ranking has its names whole, and I can read all of the help.
+15. A blank row never changes the palms or the crosses that are read.
 
 ## Other rules
 - A palm with neither parent known is a founder. A palm with one known parent gets half of its genes
@@ -49,7 +50,9 @@ None.
 - The row above the map counts the names that vary in spelling, and the parents that have no row. If
   there's a loop, it tells only of that.
 - `selfed` means `self`. Neither can be a palm's name, and both need a known seed parent.
-- Blank rows are skipped. Any other row needs as many cells as there are headings.
+- A row is blank if its cells have nothing but spaces. Blank rows are skipped, above the headings
+  too, but count as lines. Any other row needs as many cells as there are headings.
+- A pedigree may also be separated by `|`.
 - A later row that has all three headings starts another table, as where two files were joined. Its
   columns may be in another order, but its separator has to be the same.
 - A row may be repeated with the same parents. With different ones, the file is refused.

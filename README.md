@@ -15,7 +15,7 @@ offspring's inbreeding is 113/512, or 22.07%. Press `f` to see only their ancest
 
 ## The file
 It's a UTF-8 table, separated by commas, semicolons or tabs. These three columns can be in any
-order, and others are ignored. The rows can be in any order too.
+order, and others are ignored. The rows can be in any order too, and blank ones are skipped.
 
     palm,seed parent,pollen parent
     Deli,,
@@ -185,6 +185,7 @@ Only tested:
 - Rule 12, that the strip and every mother's ranking show the same count of recorded ancestors, on
   generated pedigrees. That it stands out below 14, and isn't saved, are tested on examples.
 - Rule 14, that the ranking's names and the help are whole on 80 by 24.
+- Rule 15, that blank rows change nothing, for generated ones anywhere in a pedigree or a list.
 - Which lists are refused, and the count of changed figures.
 - That a save is whole or not made, with a failure or a power cut at each of its steps, and with two
   viewers saving at once.

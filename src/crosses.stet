@@ -4,7 +4,7 @@ import unicode
 import ./fraction { Fraction }
 import ./inbreeding { Families, is_figure_for }
 import ./pedigree { PalmId, Pedigree }
-import ./records { heading_key }
+import ./records { heading_key, next_filled_row }
 
 // The reverse of a pair is another cross.
 pub data Pair { seed: PalmId, pollen: PalmId }
@@ -101,14 +101,13 @@ fn palm_named(cell: Str, ids: Map<Text, PalmId>, line: Size) -> PalmId {
 
 fn read_rows(text: Str, pedigree: Pedigree) -> Map<Pair, SavedRow> {
   var reader = csv.reader(text, ',')
-  if not reader.next() { fail Refusal.other_headings(1) }
+  if not next_filled_row(edit reader) { fail Refusal.other_headings(1) }
   if reader.row.map(heading_key) != headings { fail Refusal.other_headings(reader.line) }
 
   var ids = Map<Text, PalmId>(), rows = Map<Pair, SavedRow>()
   for id, palm in pedigree.palms { ids[unicode.name_key(palm.name)] = id }
-  while reader.next() {
+  while next_filled_row(edit reader) {
     line = reader.line
-    if reader.row.all(cell => cell.is_blank()) { continue }
     [seed, pollen, figure] = reader.row else fail csv.ParseError { line, kind: :wrong_cell_count }
     pair = Pair { seed: palm_named(seed, ids, line), pollen: palm_named(pollen, ids, line) }
     if rows.get(pair) is some(first) { fail Refusal.listed_twice(line, first.line) }

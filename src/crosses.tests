@@ -57,6 +57,7 @@ test "blank rows change no cross, wherever they are, and count as lines" (blanks
 test "a list with other headings is refused" {
   text = each(
     "",
+    ",,\n",
     season_rows,
     "D1,L1,0\n",
     "seed parent,pollen parent\n",

@@ -129,13 +129,26 @@ fn has_the_headings(row: [Text]) -> Bool {
   )
 }
 
-const separators: [csv.Separator; 3] = [',', ';', '\t']
+// Reads the next row that isn't blank, or returns false if there's none. A spreadsheet saves an
+// empty row as separators alone.
+pub fn next_filled_row(edit reader: csv.Reader) -> Bool {
+  while reader.next() {
+    if not reader.row.all(cell => cell.is_blank()) { return true }
+  }
 
-// A guess can be misled by the other columns, so it's only for a file that none of these fits.
+  false
+}
+
+const separators: [csv.Separator; 4] = [',', ';', '\t', '|']
+
+// A guess can be misled by other columns or by blank rows, so it's only for a file that none of
+// these fits.
 fn separator_of(text: Str) -> csv.Separator {
   for separator in separators {
     var reader = csv.reader(text, separator)
-    has_row = reader.next() catch _ { false }  // Quotes look misplaced with the wrong separator.
+
+    // Quotes look misplaced with the wrong separator.
+    has_row = next_filled_row(edit reader) catch _ { false }
     if has_row and has_the_headings(reader.row) { return separator }
   }
 
@@ -199,11 +212,13 @@ fn read_rows(text: Str) -> Rows {
 fn read_tables(text: Str, separator: csv.Separator) -> Rows {
   // A `named_reader` would refuse a file in which two of the other columns share a heading.
   var reader = csv.reader(text, separator), records = List<Record>()
-  if text.is_blank() or not reader.next() { return Rows { records, names_candidates: false } }
+  if text.is_blank() or not next_filled_row(edit reader) {
+    return Rows { records, names_candidates: false }
+  }
+
   var columns = Columns(reader.row), names_candidates = columns.candidate is not none
-  while reader.next() {
+  while next_filled_row(edit reader) {
     row = reader.row
-    if row.all(cell => cell.is_blank()) { continue }  // Spreadsheets leave such rows at the end.
     if has_the_headings(row) {
       columns = Columns(row)  // Another table has been joined on.
       if columns.candidate is not none { names_candidates = true }

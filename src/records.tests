@@ -400,7 +400,7 @@ test "yes and no for one palm are refused at the later row, and a blank agrees w
 }
 
 test "a file that isn't a pedigree is refused" {
-  expect read("") fails Refusal.no_palms
+  expect read(each("", ",,\n", ";;\n;;\n")) fails Refusal.no_palms
   expect garden_of("") fails Refusal.no_palms
   expect read("palm,seed parent\nC,A") fails Refusal.not_one_column("pollen parent")
   expect read("palm,Palm,seed parent,pollen parent") fails Refusal.not_one_column("palm")
