@@ -233,6 +233,13 @@ test "the headings of a second table aren't a palm, and say where its parents ar
   expect palms[2] == Palm { name: "C", seed: 0, pollen: 1, line: 5 }
 }
 
+test "joined files may each have a byte-order mark and quoted headings" {
+  headings = "\u{feff}" + `"palm","seed parent","pollen parent"`
+  garden = read([headings, `"Deli","",""`, headings, `"D1","Deli",""`].join("\n"))
+  expect garden.palms == [Palm { name: "Deli", line: 2 }, Palm { name: "D1", seed: 0, line: 4 }]
+  expect frame_after(garden, "!", (80, 24)).text().contains("None were found.")
+}
+
 // Each is a table's headings, and the layout of its rows.
 const tables: List<(Text, Text)> = [
   ("palm,seed parent,pollen parent", "NAME,SEED,POLLEN"),
