@@ -55,6 +55,8 @@ None.
 - A pedigree may also be separated by `|`.
 - A later row that has all three headings starts another table, as where two files were joined. Its
   columns may be in another order, but its separator has to be the same.
+- A byte-order mark is ignored at the start of any row of the pedigree, but not inside a quoted
+  cell. A name in the list is tried without such marks if it matches no palm with them.
 - A row may be repeated with the same parents. With different ones, the file is refused.
 - `yes` and `no` for one palm are refused at the later row. A blank contradicts neither.
 - Once any table has the column `pollen candidate`, even one with no rows, the rows of the others

@@ -4,7 +4,7 @@ import unicode
 import ./fraction { Fraction }
 import ./inbreeding { Families, is_figure_for }
 import ./pedigree { PalmId, Pedigree }
-import ./records { heading_key, next_filled_row }
+import ./records { byte_order_mark, heading_key, next_filled_row }
 
 // The reverse of a pair is another cross.
 pub data Pair { seed: PalmId, pollen: PalmId }
@@ -96,7 +96,11 @@ pub Refusal is Shown {
 type SavedRow { line: Size, figure: Text }
 
 fn palm_named(cell: Str, ids: Map<Text, PalmId>, line: Size) -> PalmId {
-  ids.get(unicode.name_key(cell)) else fail Refusal.unknown_palm(line, unicode.trim(cell))
+  if ids.get(unicode.name_key(cell)) is some(palm) { return palm }
+
+  // An older list may have a name with the byte-order mark that its row in the pedigree has.
+  ids.get(unicode.name_key(cell.replace(byte_order_mark, "")))
+    else fail Refusal.unknown_palm(line, unicode.trim(cell))
 }
 
 fn read_rows(text: Str, pedigree: Pedigree) -> Map<Pair, SavedRow> {

@@ -47,6 +47,11 @@ test "a list that has been through a spreadsheet is the same list" {
   expect read(text, season()) == read(season_list, season())
 }
 
+test "a list still opens if it was saved when a row's byte-order mark was a part of the name" {
+  garden = records.read(season_rows.replace("\nH1", "\n\u{feff}H1"))
+  expect read(season_list.replace("H1", "\u{feff}H1"), garden) == read(season_list, season())
+}
+
 test "blank rows change no cross, wherever they are, and count as lines" (blanks: List<(u8, u8)>) {
   rows = with_blank_rows(season_list.lines().map(row => Text(row)), blanks)
   text = rows.join("\n").replace("|", ",")
@@ -87,8 +92,10 @@ test "ditto marks don't swallow a cross" {
 // Reads a pedigree of founders that have these names, and then saves and reopens a list for it.
 fn expect_to_reopen(names: [Text], choices: [(u8, u8)]) {
   var writer = csv.Writer.for_programs(';')
-  writer.write_row(["palm", "seed parent", "pollen parent"])
-  for name in names { writer.write_row([name, "", ""]) }
+
+  // At the start of a row, a name would lose its byte-order mark.
+  writer.write_row(["seed parent", "palm", "pollen parent"])
+  for name in names { writer.write_row(["", name, ""]) }
 
   // The pedigree refuses some names, such as those that mean an unknown parent.
   garden = records.read(writer.take_text()) catch _ { return }

@@ -17,6 +17,8 @@ const ditto_marks: List<Char> = [
   '"', '\'', '\u{201c}', '\u{201d}', '\u{2018}', '\u{2019}', '\u{2033}', '\u{3003}',
 ]
 
+pub const byte_order_mark = "\u{feff}"
+
 pub type Refusal =
   | no_palms
   | not_one_column(Text)
@@ -83,7 +85,7 @@ fn Record.new(line: Size, palm_cell: Str, seed_cell: Str, pollen_cell: Str) -> R
 
 // Where files have been joined, each may still begin with its byte-order mark.
 pub fn heading_key(cell: Str) -> Text {
-  unicode.name_key(cell.trim_prefix("\u{feff}")).replace("_", " ").replace("-", " ")
+  unicode.name_key(cell.trim_prefix(byte_order_mark)).replace("_", " ").replace("-", " ")
 }
 
 fn find_column(headings: [Text], wanted: Str) -> Size {
@@ -195,9 +197,24 @@ fn find_ditto_mark(text: Str, separator: csv.Separator) -> Size? {
   none
 }
 
-fn read_rows(text: Str) -> Rows {
+// Takes the byte-order marks off the start of each row, where joining files leaves them. After an
+// odd number of quotes, a new line is inside a cell, and doesn't start a row.
+fn without_byte_order_marks(file: Str) -> Text {
+  var text = "", quotes = 0
+  for at, piece in file.split_text(byte_order_mark) {
+    starts_row = quotes % 2 == 0 and (text.is_empty() or text.ends_with("\n"))
+    if at > 0 and not starts_row { text.add(byte_order_mark) }
+    text.add(piece)
+    quotes += piece.count("\"")
+  }
+
+  text
+}
+
+fn read_rows(file: Str) -> Rows {
+  text = without_byte_order_marks(file)
   separator = separator_of(text)
-  if find_ditto_mark(text.trim_prefix("\u{feff}"), separator) is some(line) {
+  if find_ditto_mark(text, separator) is some(line) {
     // An earlier row may have a ditto mark for a name.
     _ = read_tables(text, separator) catch e {
       if e is Refusal(:ditto_mark(earlier)) and earlier < line { fail Refusal.ditto_mark(earlier) }
