@@ -91,6 +91,16 @@ test "a file in which ditto marks would swallow a row is refused, with the first
   expect Log.lines.any(line => line.contains("line 5: ") and line.contains("like a ditto mark"))
 }
 
+test "a saved ditto mark, or a row that has run into headings, is refused with its line" {
+  (row, words) = each(
+    (`D2,"""",""""`, "like a ditto mark"),
+    ("D2,Deli,palm,seed parent,pollen parent", "a row and headings may have run together"),
+  )
+  Fs.files["garden.csv"] = copy sibs_rows.replace("D2,Deli,AVROS", row).bytes
+  Terminal.attached = false  // If the file were accepted, the program would wait for a key.
+  expect main() == 1 and Log.lines.any(line => line.contains("line 5: ") and line.contains(words))
+}
+
 test "the disk is left as it was, whether the file is shown or refused" {
   run_as_written()
   row = each("Tenera,Dura,Pisifera\n", "Tenera,Tenera,Pisifera\n")

@@ -274,6 +274,35 @@ test "byte-order marks at the starts of rows change neither the palms nor a refu
   expect palms.any(palm => palm.name == "two\n\u{feff}lines") == plain.contains("two")
 }
 
+fn is_run_together_refusal(text: Str, line: Size) -> Bool {
+  refusal_of(text) is some(said)
+    and said.starts_with("line {line}: ")
+    and said.contains("a row and headings may have run together")
+}
+
+const noted_headings = "palm,seed parent,pollen parent,notes"
+const unended_sibs = "{noted_headings}\nDeli,,,\nAVROS,,,\nD1,Deli,AVROS,\nD2,Deli,AVROS,"
+
+test "a row that has run into the next file's headings is refused at its own line" {
+  rest = each("", "\n{noted_headings}\nE1,D1,D2,", "\nE1,D1,D2,")
+  expect is_run_together_refusal("{unended_sibs}{noted_headings}{rest}", 5)
+}
+
+test "with a line break between them, those files open" {
+  rest = each("\n{noted_headings}\nE1,D1,D2,", "\nE1,D1,D2,")
+  garden = read("{unended_sibs}\n{noted_headings}{rest}")
+  text = frame_after(garden, "/D1\ra/D2\rb", (80, 24)).text()
+  expect text.contains(" 5 palms") and text.contains("expected inbreeding 25.00%")
+}
+
+test "a table that's two cells wider than the one before it needs a row" {
+  founders = "palm,seed parent,pollen parent\nDeli,,\nAVROS,,"
+  wider = "{founders}\nblock,row,palm,seed parent,pollen parent\n,,,,"
+  expect read("{wider}\n7,2,D1,Deli,AVROS").palms.size == 3
+  expect is_run_together_refusal(wider + each("", "\nplot,row,palm,seed parent,pollen parent"), 4)
+  expect read("{founders}\n{noted_headings}").palms.size == 2
+}
+
 // Each is a table's headings, and the layout of its rows.
 const tables: List<(Text, Text)> = [
   ("palm,seed parent,pollen parent", "NAME,SEED,POLLEN"),
