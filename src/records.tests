@@ -333,6 +333,50 @@ test "a pedigree reads the same however it's split into tables" (
     == palms.map(palm => (palm.name, palm.seed, palm.pollen))
 }
 
+// Each is a table's headings, and the layout of its rows. These begin and end in every way that
+// matters where two tables meet.
+const joinable_tables: List<(Text, Text)> = [
+  ("palm|seed parent|pollen parent", "NAME|S|F"),
+  ("palm|seed parent|pollen parent", "NAME|S|"),
+  ("seed parent|pollen parent|palm", "S|F|NAME"),
+  ("palm|seed parent|pollen parent|notes", "NAME|S|F|"),
+  ("kind|palm|seed parent|pollen parent", "palm|NAME|S|F"),
+  ("block|row|palm|seed parent|pollen parent", "7|2|NAME|S|F"),
+  (`"plot"|"seed parent"|"pollen parent"|"palm"`, `"7"|"S"|"F"|"NAME"`),
+]
+
+type FewRows = Size where it <= 2
+
+// A file that opens by itself, unless it has no rows.
+data Export { rows: FewRows, has_mark: Bool, blank: (u8, u8)? }
+
+fn Export.names(self, prefix: Str) -> List<Text> { List.filled_by(@rows, at => "{prefix}{at}") }
+
+fn Export.text(self, kind: (Text, Text), prefix: Str) -> Text {
+  rows = [kind.0] + @names(prefix).map(name => kind.1.replace("NAME", name))
+  lines = if @blank is some(blank) { with_blank_rows(rows, [blank]) } else { rows }
+  (if @has_mark { "\u{feff}" } else { "" }) + lines.join("\n")
+}
+
+test "joining two tables gives the palms of both, or is refused" (first: Export, second: Export) {
+  (upper, lower) = (each(joinable_tables), each(joinable_tables))
+  joint = each("", "\n")
+  text = "{first.text(upper, "A")}{joint}{second.text(lower, "B")}".replace("|", each(",", "\t"))
+  names = first.names("A") + second.names("B")
+  garden = read(text) catch e {
+    if joint == "\n" {
+      expect names.is_empty() or (second.rows == 0 and lower.0.count("|") >= upper.0.count("|") + 2)
+    } else if first.rows > 0 and first.blank is none and second.blank is none {
+      expect "{e}".contains("line {first.rows + 1}")
+    }
+
+    return
+  }
+
+  expect garden.palms.filter(palm => palm.line is not none).map(palm => palm.name) == names
+  expect garden.palms.all(palm => palm.line is not none or palm.name is "S" | "F")
+}
+
 test "case and spaces around a name don't make another palm" {
   expect garden_of("C, lm2t ,Lm2T\nLM2T,,").palms
     == [Palm { name: "C", seed: 1, pollen: 1, line: 2 }, Palm { name: "LM2T", line: 3 }]
