@@ -27,6 +27,7 @@ None.
 13. That count only informs me. It changes no inbreeding, no ranking's order and no saved list.
 14. On 80 columns by 24 rows, the ranking has its names whole, and I can read all of the help.
 15. A blank row never changes the palms or the crosses that are read.
+16. Joining two tables that have the same separator never loses a palm in silence.
 
 ## Other rules
 - A palm with neither parent known is a founder. A palm with one known parent gets half of its genes
@@ -55,8 +56,8 @@ None.
 - A pedigree may also be separated by `|`.
 - A later row that has all three headings starts another table, as where two files were joined. Its
   columns may be in another order, but its separator has to be the same.
-- A byte-order mark is ignored at the start of any row of the pedigree, but not inside a quoted
-  cell. A name in the list is tried without such marks if it matches no palm with them.
+- A byte-order mark is ignored at the start or the end of any row of the pedigree, but not inside a
+  quoted cell. A name in the list is tried without such marks if it matches no palm with them.
 - A row may be repeated with the same parents. With different ones, the file is refused.
 - `yes` and `no` for one palm are refused at the later row. A blank contradicts neither.
 - Once any table has the column `pollen candidate`, even one with no rows, the rows of the others

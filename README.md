@@ -44,6 +44,12 @@ A spreadsheet saves a ditto mark as an ordinary cell. So the file is also refuse
 parent's cell, spaces aside, is made only of these marks: `"` `'` `“` `”` `‘` `’` `″` `〃`. A name
 may contain them, as `O'Neil` does. A word such as `ditto` is still taken for a palm.
 
+Files that have the same separator can be joined into one, each with its headings. If one has no
+line ending after its last row, that row runs into the next one's headings. So later headings that
+have at least two more cells than the headings before them need a palm's row of their own width
+next, blank rows aside, or else the file is refused. A real table that's so much wider and has no
+rows is refused too.
+
 ## Keys
 | Key | What it does |
 |-|-|
@@ -186,6 +192,8 @@ Only tested:
   generated pedigrees. That it stands out below 14, and isn't saved, are tested on examples.
 - Rule 14, that the ranking's names and the help are whole on 80 by 24.
 - Rule 15, that blank rows change nothing, for generated ones anywhere in a pedigree or a list.
+- Rule 16, that joining two tables loses no palm, for generated ones of several shapes, with or
+  without a line break between them. Byte-order marks are tested before rows of each kind.
 - Which lists are refused, and the count of changed figures.
 - That a save is whole or not made, with a failure or a power cut at each of its steps, and with two
   viewers saving at once.

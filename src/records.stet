@@ -23,6 +23,7 @@ pub type Refusal =
   | no_palms
   | not_one_column(Text)
   | ditto_mark(line: Size)
+  | run_together(line: Size)
   | unnamed_palm(line: Size)
   | selfed_without_seed_parent(line: Size)
   | different_parents(line: Size, name: Text, first_line: Size)
@@ -36,6 +37,8 @@ pub Refusal is Shown {
       :not_one_column(heading) => "the first row has to have exactly one column named {heading}"
       :ditto_mark(line) =>
         "line {line}: a quote that stands alone looks like a ditto mark, so write out what it means"
+      :run_together(line) =>
+        "line {line}: a row and headings may have run together, so check for a missing line break"
       :unnamed_palm(line) =>
         "line {line}: the palm has no name, or one that means unknown or selfed"
       :selfed_without_seed_parent(line) => "line {line}: a selfed palm needs its seed parent's name"
@@ -85,7 +88,9 @@ fn Record.new(line: Size, palm_cell: Str, seed_cell: Str, pollen_cell: Str) -> R
 
 // Where files have been joined, each may still begin with its byte-order mark.
 pub fn heading_key(cell: Str) -> Text {
-  unicode.name_key(cell.trim_prefix(byte_order_mark)).replace("_", " ").replace("-", " ")
+  unicode.name_key(unicode.trim(cell).trim_prefix(byte_order_mark))
+    .replace("_", " ")
+    .replace("-", " ")
 }
 
 fn find_column(headings: [Text], wanted: Str) -> Size {
@@ -197,13 +202,14 @@ fn find_ditto_mark(text: Str, separator: csv.Separator) -> Size? {
   none
 }
 
-// Takes the byte-order marks off the start of each row, where joining files leaves them. After an
-// odd number of quotes, a new line is inside a cell, and doesn't start a row.
+// Takes out the byte-order marks that joining files leaves. One may start a row, or end it where a
+// file that begins with a blank line follows one that has no last line ending.
 fn without_byte_order_marks(file: Str) -> Text {
   var text = "", quotes = 0
   for at, piece in file.split_text(byte_order_mark) {
-    starts_row = quotes % 2 == 0 and (text.is_empty() or text.ends_with("\n"))
-    if at > 0 and not starts_row { text.add(byte_order_mark) }
+    is_quoted = quotes % 2 == 1
+    is_at_an_edge = text.is_empty() or text.ends_with("\n") or piece.cut('\n').0.is_blank()
+    if at > 0 and (is_quoted or not is_at_an_edge) { text.add(byte_order_mark) }
     text.add(piece)
     quotes += piece.count("\"")
   }
@@ -226,6 +232,14 @@ fn read_rows(file: Str) -> Rows {
   read_tables(text, separator)
 }
 
+// Whether the headings that have just been read have a palm's row of their own width next.
+fn has_a_palm_next(reader: csv.Reader) -> Bool {
+  var ahead = copy reader
+  next_filled_row(edit ahead)
+    and ahead.row.size == reader.row.size
+    and not has_the_headings(ahead.row)
+}
+
 fn read_tables(text: Str, separator: csv.Separator) -> Rows {
   // A `named_reader` would refuse a file in which two of the other columns share a heading.
   var reader = csv.reader(text, separator), records = List<Record>()
@@ -237,7 +251,13 @@ fn read_tables(text: Str, separator: csv.Separator) -> Rows {
   while next_filled_row(edit reader) {
     row = reader.row
     if has_the_headings(row) {
-      columns = Columns(row)  // Another table has been joined on.
+      // Another table has been joined on. If the row before it had no line ending, that row's
+      // cells are among these, and make them at least two more.
+      if row.size >= columns.count + 2 and not has_a_palm_next(reader) {
+        fail Refusal.run_together(reader.line)
+      }
+
+      columns = Columns(row)
       if columns.candidate is not none { names_candidates = true }
     } else {
       records.push(columns.record_in(row, reader.line))

@@ -295,6 +295,13 @@ test "with a line break between them, those files open" {
   expect text.contains(" 5 palms") and text.contains("expected inbreeding 25.00%")
 }
 
+test "a file's byte-order mark doesn't spoil the line that it's joined on to" {
+  headings = "palm,pollen parent,seed parent"
+  joint = each("\u{feff}\n", "\u{feff} \r\n", "\n \u{feff}")
+  expect garden_of("C,A,B{joint}{headings}\nD,B,A").palms
+    == garden_of("C,A,B\n{headings}\nD,B,A").palms
+}
+
 test "a table that's two cells wider than the one before it needs a row" {
   founders = "palm,seed parent,pollen parent\nDeli,,\nAVROS,,"
   wider = "{founders}\nblock,row,palm,seed parent,pollen parent\n,,,,"
