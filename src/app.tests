@@ -3,11 +3,12 @@ import system { FakeDisk }
 import extra/term_ui as ui
 import ./gardens {
   Picks, any_garden, garden_of, garden_without_loops, patchy, season, season_list, season_rows,
-  season_with_loop,
+  season_with_loop, sibs_rows,
 }
 import ./records
 import ./screens { dialog_rows, render, type_into }
 
+const up = "\x1b[A"
 const down = "\x1b[B"
 const page_up = "\x1b[5~"
 const page_down = "\x1b[6~"
@@ -127,6 +128,26 @@ test "v shows the crosses in the order added, and x removes the selected one" {
   expect saved_list() == season_list.replace("D1,H1,0.125\n", "")
   expect crosses_after(edit app, "xxx\r") == ["No crosses are listed yet."]
   expect saved_list() == "seed parent,pollen parent,inbreeding\n"
+}
+
+const sibs_list = "seed parent,pollen parent,inbreeding\nDeli,AVROS,0\nD1,D1,0.5\nD1,D2,0.25\n"
+
+test "under v, a removed cross keeps its row until v is closed, and x puts it back" {
+  var app = viewer_of(records.read(sibs_rows), sibs_list)
+  expect crosses_after(edit app, "v{down}x")
+    == ["Deli × AVROS 0.00%", "D1 × D1 removed", "D1 × D2 25.00%"]
+  expect ui.highlighted_text(type_into(edit app, "")).contains("D1 × D1")
+  expect means_after(edit app, "")[..2] == ["Mean of 2 crosses", "Inbreeding 1/8 12.50% ▋"]
+  expect saved_list() == sibs_list.replace("D1,D1,0.5\n", "")
+
+  expect means_after(edit app, "x".repeat(29))[..2]
+    == ["Mean of 3 crosses", "Inbreeding 1/4 25.00% █▎"]
+  expect saved_list() == sibs_list
+
+  _ = type_into(edit app, "x{down}x{up}x")
+  expect saved_list() == sibs_list.replace("D1,D2,0.25\n", "")
+  _ = type_into(edit app, "\x1b")
+  expect crosses_after(edit app, "v") == ["Deli × AVROS 0.00%", "D1 × D1 50.00%"]
 }
 
 test "v has the crosses that depend on a loop, with no figure" {
