@@ -280,3 +280,47 @@ test "after any keys, on a screen of any size, the saved list reopens as the vie
     }
   }
 }
+
+type Press = x | unsaved_x | up | down | reopen
+
+test "under v, the file always has the rows that aren't removed, in their order" (
+  presses: [Press; 12],
+) {
+  var app = viewer_of(if each(true, false) { season() } else { season_with_loop() }, season_list)
+  var rows = saved_list().lines()[1..].map(row => Text(row)), removed = Set<Text>(), selected = 0
+  _ = type_into(edit app, "v")
+  for press in presses {
+    match press {
+      :x => {
+        _ = type_into(edit app, "x")
+        if rows.get(selected) is some(row) {
+          if removed.has(row) { _ = removed.swap_remove(row) } else { removed.add(row) }
+        }
+      }
+      :unsaved_x => {
+        io.rename("field", "away")
+        expect type_into(edit app, "x").text().contains("wasn't saved") == not rows.is_empty()
+        io.rename("away", "field")
+      }
+      :up => {
+        _ = type_into(edit app, up)
+        selected = max(selected - 1, 0)
+      }
+      :down => {
+        _ = type_into(edit app, down)
+        if selected + 1 < rows.size { selected += 1 }
+      }
+      :reopen => {
+        _ = type_into(edit app, "qv")
+        rows.retain(row => not removed.has(row))
+        selected = 0
+      }
+    }
+
+    expect saved_list().lines()[1..].join("\n")
+      == rows.filter(row => not removed.has(row)).join("\n")
+    if rows.is_empty() { return }
+    expect crosses_after(edit app, "").map(row => row.ends_with(" removed"))
+      == rows.map(row => removed.has(row))
+  }
+}
