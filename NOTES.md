@@ -28,6 +28,8 @@ None.
 14. On 80 columns by 24 rows, the ranking has its names whole, and I can read all of the help.
 15. A blank row never changes the palms or the crosses that are read.
 16. Joining two tables that have the same separator never loses a palm in silence.
+17. Under `v`, two presses of `x` in a row, both saved, leave the same crosses listed in the same
+    order.
 
 ## Other rules
 - A palm with neither parent known is a founder. A palm with one known parent gets half of its genes
@@ -95,6 +97,8 @@ None.
   then hides that palm. `q` closes them, as Esc does.
 - While two palms are marked and a list is open, the bottom row says whether A × B is listed.
 - Any palm on the map can be in a listed cross, even one that isn't a candidate or has no row.
+- A cross that depends on a loop can't be added, but one that's just been removed under `v` can be
+  put back there, with no figure.
 - A new list's file is made by the first `x`. Removing the last cross leaves its headings.
 - `x` doesn't save over a list that something else has changed since it was opened. I'm told, and
   have to open it again. A list that has only gone missing is saved anew.

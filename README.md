@@ -89,6 +89,10 @@ the list, with its mean inbreeding and founder shares. In both `r` and `v`, the 
 Home and End move, `x` adds or removes the selected cross, Enter marks its pair, and Esc closes. In
 `v`, `[` and `]` scroll the shares.
 
+A cross that you remove under `v` leaves the file and the means at once, but keeps its row, which
+reads `removed`. `x` on that row puts the cross back in its old place. Such rows go when you close
+`v`, and a cross that's added elsewhere comes last.
+
 Each change is saved at once. If it can't be, you're told, and the list stays as it was. That
 includes when something else has changed the file, so quit before you edit it. It looks like this:
 

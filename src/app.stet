@@ -8,6 +8,7 @@ import ./fraction { Fraction }
 import ./inbreeding { Families }
 import ./layout { Layout, Place, Request, Spot, Zoom }
 import ./list_file { ListFile }
+import ./list_rows { ListRows }
 import ./marks { Highlight, Mark, Marks }
 import ./pedigree { PalmId, Pedigree, Side }
 import ./problems { Problems }
@@ -47,6 +48,8 @@ pub type App {
   pub readonly is_focused: Bool = false,
   // The crossing list, as it's saved. There's none without --list.
   pub readonly list: Frozen<ListFile>?,
+  // The rows for v, which also have the crosses that were removed since it was last opened.
+  pub readonly list_rows: Frozen<ListRows>,
   pub dialog: Dialog = :closed,
   // Why the last key did nothing, or what opening the list has changed.
   pub notice: Text = "",
@@ -91,6 +94,7 @@ pub fn App.new(take pedigree: Pedigree, take list: ListFile? = none) -> App {
     shares: Frozen.of(founder_shares(pedigree, cursor, cursor)),
     highlight: Frozen.of(Marks {}.highlight(pedigree)),
     problems: Frozen.of(Problems(pedigree)),
+    list_rows: Frozen.of(ListRows(list?.crosses else Crosses())),
     list: list.map(file => Frozen.of(file)),
     pedigree: Frozen.of(pedigree),
     layout: Frozen.of(layout),
@@ -276,12 +280,19 @@ pub fn App.rank_pollen(edit self) {
 
 const how_to_start_a_list = "To keep a crossing list, start with: palmmap FILE --list CROSSES"
 
-pub fn App.view_list(edit self, selected: Size = 0) {
+pub fn App.view_list(edit self) {
   if @list is some(list) {
-    @dialog = :crosses(selected, Frozen.of(totals_of(@pedigree.value, list.crosses.all)))
+    @list_rows = Frozen.of(ListRows(list.crosses))
+    @show_totals(0)
   } else {
     @notice = how_to_start_a_list
   }
+}
+
+// The totals take a while for a long list, so they're only kept up while they're shown.
+fn App.show_totals(edit self, selected: Size) {
+  list = @list else return
+  @dialog = :crosses(selected, Frozen.of(totals_of(@pedigree.value, list.crosses.all)))
 }
 
 pub fn App.toggle_marked_cross(edit self) {
@@ -308,10 +319,18 @@ pub fn App.toggle_cross(edit self, pair: Pair) {
     return
   }
 
-  if @save(list.value, changed) is some(reason) { @notice = "The list wasn't saved: {reason}." }
+  @change_list(list.value, ListRows(changed))
+}
 
-  // The totals take a while for a long list, so they're only kept up while they're shown.
-  if @dialog is :crosses(selected, _) { @view_list(selected) }
+// Removes the cross of a row under v, or puts it back in its place.
+pub fn App.toggle_row(edit self, pair: Pair) {
+  list = copy @list else return
+  @change_list(list.value, @list_rows.value.toggled(pair))
+  if @dialog is :crosses(selected, _) { @show_totals(selected) }
+}
+
+fn App.change_list(edit self, list: ListFile, take rows: ListRows) {
+  if @save(list, rows) is some(reason) { @notice = "The list wasn't saved: {reason}." }
 }
 
 // Saves the list again if its figures have changed since it was last saved.
@@ -319,22 +338,23 @@ pub fn App.save_fresh_figures(edit self) {
   list = copy @list else return
   if list.stale_figures == 0 { return }
   count = list.stale_figures.with_noun("figure", "figures")
-  @notice = match @save(list.value, list.crosses) {
+  @notice = match @save(list.value, @list_rows.value) {
     none => "{count} changed, and the crossing list was saved again."
     some(reason) => "{count} changed, but the list wasn't saved: {reason}."
   }
 }
 
-// Makes these crosses the list, or else returns why they couldn't be saved.
-fn App.save(edit self, list: ListFile, listed: Crosses) -> Text? {
-  proved require listed.are_current(@pedigree.value)
+// Makes these rows the list, or else returns why they couldn't be saved.
+fn App.save(edit self, list: ListFile, take rows: ListRows) -> Text? {
+  proved require rows.crosses.are_current(@pedigree.value)
   claim if result is none { ListFile.save returned _ } else { identical(@list, old @list) }
 
-  saved = list.save(listed, @pedigree.value) catch e {
+  saved = list.save(rows.listed(), @pedigree.value) catch e {
     // The path would leave no room for the reason.
     return if e is io.Error(failure) { "{failure.reason}" } else { "{e}" }
   }
 
   @list = Frozen.of(saved)
+  @list_rows = Frozen.of(rows)
   none
 }

@@ -124,9 +124,10 @@ test "v shows the crosses in the order added, and x removes the selected one" {
   var app = viewer_of(season(), season_list)
   expect crosses_after(edit app, "/D1\rabxv")
     == ["D1 × L1 0.00%", "D1 × H1 12.50%", "D2 × H1 12.50%", "D1 × D1 50.00%"]
-  expect crosses_after(edit app, "{down}x{end}x") == ["D1 × L1 0.00%", "D2 × H1 12.50%"]
+  expect crosses_after(edit app, "{down}x{end}xqv") == ["D1 × L1 0.00%", "D2 × H1 12.50%"]
   expect saved_list() == season_list.replace("D1,H1,0.125\n", "")
-  expect crosses_after(edit app, "xxx\r") == ["No crosses are listed yet."]
+  expect crosses_after(edit app, "x{down}x") == ["D1 × L1 removed", "D2 × H1 removed"]
+  expect crosses_after(edit app, "qvx\r") == ["No crosses are listed yet."]
   expect saved_list() == "seed parent,pollen parent,inbreeding\n"
 }
 
@@ -148,6 +149,18 @@ test "under v, a removed cross keeps its row until v is closed, and x puts it ba
   expect saved_list() == sibs_list.replace("D1,D2,0.25\n", "")
   _ = type_into(edit app, "\x1b")
   expect crosses_after(edit app, "v") == ["Deli × AVROS 0.00%", "D1 × D1 50.00%"]
+}
+
+test "the list's bottom row is whole, and says that x puts a cross back" {
+  var app = viewer_of(season(), season_list)
+  expect dialog_rows(type_into(edit app, each("v", "vx"))).last()
+    == "Enter marks the pair · x removes or puts it back · [ ] scroll · Esc closes"
+}
+
+test "Enter marks a removed cross, which comes last if it's then added from the map" {
+  var app = viewer_of(season(), season_list)
+  expect bottom_row_after(edit app, "vx\r").contains("A × B isn't listed")
+  expect crosses_after(edit app, "xv") == ["D1 × H1 12.50%", "D2 × H1 12.50%", "D1 × L1 0.00%"]
 }
 
 test "v has the crosses that depend on a loop, with no figure" {
@@ -181,6 +194,24 @@ test "the keys move through a long list, and Enter marks the selected pair" {
   expect text.starts_with(" A: F0  × B: {pollen} ") and not text.contains("Crossing list")
 }
 
+test "a row that's far down stays in view and selected, even as the means go and come back" {
+  var app = long_list(), session = ui.Session.new((80, 24))
+  _ = render(edit session, edit app)
+  session.send_keys("v" + "x{down}".repeat(99))
+  for ending in ["removed", "0.00%"] {
+    session.send_keys("x")
+    expect ui.highlighted_text(render(edit session, edit app))
+      .words()
+      .list()
+      .join(" ")
+      .contains("F0 × F99 {ending}")
+  }
+
+  session.send_keys("{up}x")
+  _ = render(edit session, edit app)
+  expect saved_list() == "seed parent,pollen parent,inbreeding\nF0,F98,0\nF0,F99,0\n"
+}
+
 test "the list has each name whole" {
   (seed, pollen) = ("S".repeat(each(28, 40, 90)), "P".repeat(each(28, 40, 90)))
   var app = viewer_of(garden_of("{seed},,\n{pollen},,"), none)
@@ -204,7 +235,8 @@ test "v gives the mean inbreeding and founder shares of the whole list" {
 test "the means follow each removal, and an empty list has none" {
   var app = viewer_of(season(), season_list)
   expect means_after(edit app, "vx")[..2] == ["Mean of 2 crosses", "Inbreeding 1/8 12.50% ▋"]
-  expect means_after(edit app, "xx").is_empty()
+  expect means_after(edit app, "{down}x{down}x").is_empty()
+  expect means_after(edit app, "x")[..2] == ["Mean of 1 cross", "Inbreeding 1/8 12.50% ▋"]
 }
 
 test "the mean follows a corrected pedigree" {
@@ -220,7 +252,7 @@ test "the means are withheld, with the reason, until no cross depends on a loop"
       == "Not given, because H1 is recorded as its own ancestor."
   }
 
-  expect means_after(edit app, "x")[..2] == ["Mean of 1 cross", "Inbreeding 0 0.00%"]
+  expect means_after(edit app, "{up}x")[..2] == ["Mean of 1 cross", "Inbreeding 0 0.00%"]
 }
 
 test "the list's unknown parents are apart from its founders, and from each other" {

@@ -31,6 +31,10 @@ pub fn Crosses.uses_of(self, pollen: PalmId) -> Size {
   @all.count(cross => cross.pair.pollen == pollen)
 }
 
+pub fn Crosses.without(self, pairs: Set<Pair>) -> Crosses {
+  Crosses { all: @all.filter(cross => not pairs.has(cross.pair)) }
+}
+
 // Returns the list without this cross if it has it, and otherwise with it at the end. It's none if
 // that would add a cross that has no figure.
 pub fn Crosses.toggled(self, pair: Pair, pedigree: Pedigree, edit families: Families) -> Crosses? {

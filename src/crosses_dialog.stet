@@ -3,6 +3,7 @@ import extra/term_ui as ui
 import extra/tui { Style }
 import ./crosses { Crosses, Listed }
 import ./finder { Outcome }
+import ./list_rows { ListRows }
 import ./pair_keys
 import ./pedigree { Pedigree }
 import ./strip
@@ -10,6 +11,7 @@ import ./totals { Totals }
 
 pub fn show(
   pedigree: Pedigree,
+  rows: ListRows,
   crosses: Crosses,
   totals: Totals?,
   notice: Str,
@@ -18,7 +20,7 @@ pub fn show(
   var outcome = Outcome.still_open
   ui.dialog("crosses", "Crossing list", width: :fixed(80), height: :percent(92), () => {
     ui.row(() => {
-      ui.column(width: :fill, () => show_crosses(pedigree, crosses.all, edit selected))
+      ui.column(width: :fill, () => show_crosses(pedigree, rows, edit selected))
       if not crosses.all.is_empty() {
         ui.separator()
         ui.label(" ")
@@ -26,28 +28,31 @@ pub fn show(
       }
     })
 
-    pair = crosses.all.get(selected)?.pair
-    outcome = pair_keys.show(pair, "x removes it · [ ] scroll the shares", notice)
+    pair = rows.crosses.all.get(selected)?.pair
+    outcome = pair_keys.show(pair, "x removes or puts it back · [ ] scroll", notice)
   })
 
   outcome
 }
 
-fn show_crosses(pedigree: Pedigree, crosses: [Listed], edit selected: Size) {
+fn show_crosses(pedigree: Pedigree, rows: ListRows, edit selected: Size) {
+  crosses = rows.crosses.all
   ui.row(style: Style { dim: true }, () => {
     ui.label("Seed × pollen parent", width: :fill)
     ui.label("Inbreeding ")
   })
 
   if crosses.is_empty() { ui.label("No crosses are listed yet.") }
-  selected = ui.list("crosses", crosses.size, selected, at => show_cross(pedigree, crosses[at]))
+  selected = ui.list("crosses", crosses.size, selected, at => {
+    show_cross(pedigree, crosses[at], rows.removed.has(crosses[at].pair))
+  })
 }
 
 // Long names take more rows.
-fn show_cross(pedigree: Pedigree, cross: Listed) {
+fn show_cross(pedigree: Pedigree, cross: Listed, is_removed: Bool) {
   (seed, pollen) = (pedigree.palms[cross.pair.seed], pedigree.palms[cross.pair.pollen])
   ui.row(gap: 1, () => {
     ui.text("{seed.name} × {pollen.name}", width: :fill)
-    ui.label(cross.inbreeding?.percent() else "no figure")
+    ui.label(if is_removed { "removed" } else { cross.inbreeding?.percent() else "no figure" })
   })
 }

@@ -40,7 +40,7 @@ pub fn show(edit app: App) {
 }
 
 fn show_dialog(edit app: App) {
-  (pedigree, problems, list) = (app.pedigree, app.problems, app.list)
+  (pedigree, problems, list, rows) = (app.pedigree, app.problems, app.list, app.list_rows)
   listed = list?.crosses else Crosses()
   outcome = match edit app.dialog {
     :closed => return
@@ -48,12 +48,19 @@ fn show_dialog(edit app: App) {
     :find(finder) => finder.show(pedigree.value)
     :problems(selected) => problems.value.show_report(pedigree.value, edit selected)
     :ranking(ranking) => ranking_dialog.show(pedigree.value, listed, app.notice, edit ranking)
-    :crosses(selected, totals) =>
-      crosses_dialog.show(pedigree.value, listed, totals.value, app.notice, edit selected)
+    :crosses(selected, totals) => crosses_dialog.show(
+      pedigree.value,
+      rows.value,
+      listed,
+      totals.value,
+      app.notice,
+      edit selected,
+    )
   }
 
   match outcome {
     :still_open => return
+    :toggled(pair) if app.dialog is :crosses(_, _) => return app.toggle_row(pair)
     :toggled(pair) => return app.toggle_cross(pair)
     :canceled => {}
     :chosen(palm) => app.go_to(palm)
