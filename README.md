@@ -166,6 +166,10 @@ Proved in part:
   Adding or removing one leaves the others in their order, and a new one comes last. That the saved
   file has the same crosses and figures, and reopens the same (rule 11), is only tested. So is the
   count of each pollen's uses.
+- **Putting a cross back (rule 17).** The viewer's list is always just the rows under `v` that
+  aren't removed, in their order. Removing a row's cross or putting it back moves no other, and
+  doing both leaves the list as it was. A save that fails changes neither the rows nor the list.
+  That `x` does this to the selected row, and what the row then reads, are only tested.
 - **The list's means.** The sums behind them, of inbreeding and of each founder share, are exact.
   They're withheld just when the list is empty or a cross has no figure. Dividing the sums into
   means, ordering the shares, and working them out again when the list changes are only tested.

@@ -70,6 +70,8 @@ pub type App {
     else => @cross is none
   }
   claim if @list is some(list) { list.crosses.are_current(@pedigree.value) }
+  claim @list_rows.value.crosses.are_current(@pedigree.value)
+  claim if @list is some(list) { list.crosses == @list_rows.value.listed() }
   claim @highlight.value.is_for(@marks, @pedigree.value)
   claim @problems.value.has_every_loop(@pedigree.value)
   claim @problems.value.has_every_spelling(@pedigree.value)
@@ -330,6 +332,8 @@ pub fn App.toggle_row(edit self, pair: Pair) {
 }
 
 fn App.change_list(edit self, list: ListFile, take rows: ListRows) {
+  proved require rows.crosses.are_current(@pedigree.value)
+
   if @save(list, rows) is some(reason) { @notice = "The list wasn't saved: {reason}." }
 }
 
@@ -348,6 +352,7 @@ pub fn App.save_fresh_figures(edit self) {
 fn App.save(edit self, list: ListFile, take rows: ListRows) -> Text? {
   proved require rows.crosses.are_current(@pedigree.value)
   claim if result is none { ListFile.save returned _ } else { identical(@list, old @list) }
+  claim if result is not none { identical(@list_rows, old @list_rows) }
 
   saved = list.save(rows.listed(), @pedigree.value) catch e {
     // The path would leave no room for the reason.

@@ -1,5 +1,5 @@
 // The rows under v. A cross that's removed there keeps its row, so that it can be put back.
-import ./crosses { Crosses, Pair }
+import ./crosses { Crosses, Listed, Pair }
 
 pub type ListRows { pub readonly crosses: Crosses, pub readonly removed: Set<Pair> }
 
@@ -22,4 +22,29 @@ pub fn ListRows.toggled(self, pair: Pair) -> ListRows {
   var removed = copy @removed
   if removed.has(pair) { _ = removed.swap_remove(pair) } else { removed.add(pair) }
   ListRows { ..self, removed }
+}
+
+// A press of x moves just its own cross in or out of the list, and a second press undoes it.
+pub proof fn a_second_press_undoes_the_first(rows: ListRows, pair: Pair) {
+  require rows.crosses.has(pair)
+  claim rows.toggled(pair).listed().has(pair) != rows.listed().has(pair)
+  claim rows.toggled(pair).listed().all.filter(cross => cross.pair != pair)
+    == rows.listed().all.filter(cross => cross.pair != pair)
+  claim rows.toggled(pair).toggled(pair).listed() == rows.listed()
+
+  (all, once, twice) = (rows.crosses.all, rows.toggled(pair), rows.toggled(pair).toggled(pair))
+  others_stay(all, rows.removed, once.removed, pair)
+  filter_same(
+    all,
+    cross => not twice.removed.has(cross.pair),
+    cross => not rows.removed.has(cross.pair),
+  )
+}
+
+proof fn others_stay(all: [Listed], before: Set<Pair>, after: Set<Pair>, pair: Pair) {
+  require every other: Pair { other == pair or before.has(other) == after.has(other) }
+  claim all.filter(cross => not after.has(cross.pair)).filter(cross => cross.pair != pair)
+    == all.filter(cross => not before.has(cross.pair)).filter(cross => cross.pair != pair)
+
+  if not all.is_empty() { others_stay(all[..all.size - 1], before, after, pair) }
 }
