@@ -77,7 +77,10 @@ pub proof fn exact_coarser(x: Fraction, p: Int, from: Int, to: Int) {
   require 0 <= to <= from, x.is_exactly(p * power(2, from - to), from)
   claim x.is_exactly(p, to)
 
+  // Both sides of that equation have the factor 2^(from - to).
   unfold x.is_exactly(p * power(2, from - to), from)
+
+  // Taking it out of 2^from leaves 2^to.
   powers_multiply(from - to, to)
 }
 

@@ -30,6 +30,8 @@ proof fn light_comes_from_parents(pedigree: Pedigree, a: PalmId, b: PalmId, id: 
 
   if palm.seed is some(seed) {
     lineage.reaches_parent(pedigree.palms, a, id, seed)
+
+    // And likewise from B.
     lineage.reaches_parent(pedigree.palms, b, id, seed)
   }
 

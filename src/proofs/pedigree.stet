@@ -68,7 +68,10 @@ proof fn leads_to_a_loop(pedigree: Pedigree, start: PalmId, id: PalmId, passed: 
 
     // Each palm that's been passed descends from this parent, so meeting one again closes a loop.
     prove every each in passed { lineage.is_ancestor(palms, parent, each) } by {
+      // Its line to this parent goes through its seed parent,
       lineage.reaches_parent(palms, palms[each].seed, id, parent)
+
+      // or else through its pollen parent.
       lineage.reaches_parent(palms, palms[each].pollen, id, parent)
     }
 
