@@ -61,6 +61,12 @@ fn main() {
   wait_for(terminal, edit screen, "14/14     1 ✓ listed")
   terminal.add("qv".bytes)
   wait_for(terminal, edit screen, "Mean of 1 cross")
+
+  // The cross keeps its row when it's removed, and a second x puts it back.
+  terminal.add("x".bytes)
+  wait_for(terminal, edit screen, "removed")
+  terminal.add("x".bytes)
+  wait_for(terminal, edit screen, "Mean of 1 cross")
   if io.read_text("crosses.csv")
       != "seed parent,pollen parent,inbreeding\nG10-1,G10-1,0.9296875\n" {
     panic("it saved {io.read_text("crosses.csv")}")
