@@ -1,7 +1,11 @@
 # Notes
 
 ## Open questions about the spec
-None.
+- Should the rule for wider headings cover three files too? Say that two in a row have no last line
+  ending, the second has one row, and the third has none. The line after the wider headings is then
+  as wide as they are, and passes for a palm's row, as `E1,Deli,D2palm,seed parent,pollen parent`
+  does. Two palms are lost, and the only sign is that `!` lists `seed parent` and `pollen parent` as
+  parents with no row. For now such a file opens, as the ticket's rule has it.
 
 ## Rules that must always hold
 1. The inbreeding that I'm given for a cross is exactly the chance that both copies of a gene in the

@@ -48,7 +48,8 @@ Files that have the same separator can be joined into one, each with its heading
 line ending after its last row, that row runs into the next one's headings. So later headings that
 have at least two more cells than the headings before them need a palm's row of their own width
 next, blank rows aside, or else the file is refused. A real table that's so much wider and has no
-rows is refused too.
+rows is refused too. Two missing line endings in a row can get past this, so look under `!` after
+joining three files or more.
 
 ## Keys
 | Key | What it does |
