@@ -1,12 +1,5 @@
 # Notes
 
-## Open questions about the spec
-- Should the rule for wider headings cover three files too? Say that two in a row have no last line
-  ending, the second has one row, and the third has none. The line after the wider headings is then
-  as wide as they are, and passes for a palm's row, as `E1,Deli,D2palm,seed parent,pollen parent`
-  does. Two palms are lost, and the only sign is that `!` lists `seed parent` and `pollen parent` as
-  parents with no row. For now such a file opens, as the ticket's rule has it.
-
 ## Rules that must always hold
 1. The inbreeding that I'm given for a cross is exactly the chance that both copies of a gene in the
    offspring come from one ancestral copy, even with selfing and ancestors reached by several paths.
@@ -21,8 +14,8 @@
 6. A file whose records contradict each other is refused. My pedigree file is never changed,
    whatever I give as the list.
 7. None of the words that README.md lists for an unknown parent ever relates two palms.
-8. Rows that a pair of ditto marks would swallow are never dropped in silence, and none of the ditto
-   marks that README.md lists is ever a palm.
+8. A ditto mark that stands alone never swallows rows in silence, and none of the ditto marks that
+   README.md lists is ever a palm.
 9. Two rows that spell a name differently are never merged without my being told.
 10. The ranking has every candidate once, in order, each with exactly the figure that marking that
     pair gives.
