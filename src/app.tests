@@ -151,6 +151,39 @@ test "under v, a removed cross keeps its row until v is closed, and x puts it ba
   expect crosses_after(edit app, "v") == ["Deli × AVROS 0.00%", "D1 × D1 50.00%"]
 }
 
+// The viewer has v open, and D1 × D1 has just been removed there.
+fn with_selfing_removed() -> App {
+  var app = viewer_of(records.read(sibs_rows), sibs_list)
+  _ = type_into(edit app, "v{down}x")
+  app
+}
+
+test "once v is closed, the ranking doesn't count a removed cross, and adds it last" {
+  var app = with_selfing_removed()
+  expect dialog_rows(type_into(edit app, "q/D1\rr"))[4..6]
+    == ["D2 25.00% 2/14 1 ✓ listed", "D1 50.00% 2/14 0"]
+  _ = type_into(edit app, "{end}x")
+  expect saved_list() == sibs_list.replace("D1,D1,0.5\n", "") + "D1,D1,0.5\n"
+}
+
+test "a removed cross isn't put back over what something else has written" {
+  var app = with_selfing_removed()
+  changed = sibs_list.replace("D1,D1,0.5\n", "") + "D2,D1,0.25\n"
+  io.save("field/crosses.csv", changed)
+  expect dialog_rows(type_into(edit app, "x")).last()
+    == "The list wasn't saved: something else changed it, so open it again."
+  expect crosses_after(edit app, "") == ["Deli × AVROS 0.00%", "D1 × D1 removed", "D1 × D2 25.00%"]
+  expect means_after(edit app, "")[0] == "Mean of 2 crosses"
+  expect saved_list() == changed
+}
+
+test "putting a cross back saves a list that has gone anew, in its first order" {
+  var app = with_selfing_removed()
+  io.remove("field/crosses.csv")
+  _ = type_into(edit app, "x")
+  expect saved_list() == sibs_list
+}
+
 test "the list's bottom row is whole, and says that x puts a cross back" {
   var app = viewer_of(season(), season_list)
   expect dialog_rows(type_into(edit app, each("v", "vx"))).last()

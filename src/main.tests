@@ -101,6 +101,14 @@ test "a saved ditto mark, or a row that has run into headings, is refused with i
   expect main() == 1 and Log.lines.any(line => line.contains("line 5: ") and line.contains(words))
 }
 
+test "a ditto mark that would swallow rows is named before any fault but an earlier ditto mark" {
+  (rows, line) = each(("A,,\nB,A", 4), ("A,,\nB,A,”", 3), ("A,\nB,A,”", 4))
+  io.save("garden.csv", "palm,seed parent,pollen parent\n{rows}\nC,A,\"\nD,A,\"\n")
+  Terminal.attached = false  // If the file were accepted, the program would wait for a key.
+  expect main() == 1
+  expect Log.lines.any(said => said.contains("line {line}: ") and said.contains("a ditto mark"))
+}
+
 test "the disk is left as it was, whether the file is shown or refused" {
   run_as_written()
   row = each("Tenera,Dura,Pisifera\n", "Tenera,Tenera,Pisifera\n")

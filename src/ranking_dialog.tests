@@ -1,6 +1,6 @@
 import ./gardens { garden_of, patchy, patchy_rows, season, season_rows, season_with_loop }
 import ./records
-import ./screens { counts_that_stand_out, dialog_rows, frame_after }
+import ./screens { counts_that_stand_out, dialog_rows, frame_after, strip_rows }
 
 const up = "\x1b[A"
 const down = "\x1b[B"
@@ -39,6 +39,26 @@ test "each row has its candidate's count of recorded ancestors, which breaks no 
 test "every count below 14 stands out, whichever row is selected" {
   frame = frame_after(patchy(), "/D1\rr{down.repeat(each(0..7))}", (80, 24))
   expect counts_that_stand_out(frame) == ["0/14", "3/14", "11/14", "4/14", "6/14", "2/14"]
+}
+
+test "one missing great-grandparent stands out, in the strip and in the ranking" {
+  garden = garden_of("F,,\nA,F,self\nO,F,\nB,A,self\nC,A,O\nT,B,C")
+  on_map = frame_after(garden, "/T\r", (80, 24))
+  expect strip_rows(on_map).has("Recorded 13/14")
+  ranked = frame_after(garden, "/T\rr", (80, 24))
+  expect dialog_rows(ranked)[2..8] == [
+    "O 31.25% 1/14 0",
+    "F 43.75% 0/14 0",
+    "C 56.25% 5/14 0",
+    "A 62.50% 2/14 0",
+    "B 68.75% 6/14 0",
+    "T 75.00% 13/14 0",
+  ]
+
+  for frame in [on_map, ranked] {
+    counts = frame.runs().flat_map(row => row.filter(run => run.text.contains("13/14")))
+    expect counts.map(run => (run.style.color, run.style.bold)) == [(:red, true)]
+  }
 }
 
 test "the counts follow a corrected pedigree" {

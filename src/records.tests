@@ -295,6 +295,21 @@ test "with a line break between them, those files open" {
   expect text.contains(" 5 palms") and text.contains("expected inbreeding 25.00%")
 }
 
+// README.md gives this limit.
+test "three files with two line endings missing open, and the only sign is two odd parents" {
+  garden = garden_of("""
+    Deli,,
+    D1,Deli,
+    D2,Deli,palm,seed parent,pollen parent
+    E1,Deli,D2palm,seed parent,pollen parent
+    """)
+  text = frame_after(garden, "!", (80, 24)).text()
+  expect text.contains(" 5 palms")
+  for name in ["seed parent", "pollen parent"] {
+    expect text.contains("{name} is named as a parent but has no row")
+  }
+}
+
 test "a file's byte-order mark doesn't spoil the line that it's joined on to" {
   headings = "palm,pollen parent,seed parent"
   joint = each("\u{feff}\n", "\u{feff} \r\n", "\n \u{feff}")

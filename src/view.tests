@@ -1,7 +1,7 @@
 import unicode
 import ./ancestry { founder_shares }
 import ./inbreeding
-import ./gardens { Picks, any_garden, garden_of, garden_without_loops }
+import ./gardens { Picks, any_garden, garden_of, garden_without_loops, sibs_rows }
 import ./records
 import ./screens { dialog_rows, frame_after, render, strip_rows }
 
@@ -77,6 +77,26 @@ test "zooming out collapses a family, and zooming in comes back to the same palm
   expect under_cursor(nursery(), "ljjj-") == "▤ 100 palms"
   expect under_cursor(nursery(), "ljjj------") == "▤ 100"
   expect under_cursor(nursery(), "ljjj------++++") == "○ S3"
+}
+
+test "= zooms in, as + does" {
+  expect frame_after(records.read(sibs_rows), "--=", (80, 24))
+    .text()
+    .lines()[23]
+    .contains("large families collapsed")
+}
+
+test "each key that closes the help or the problems leaves the screen as it was, and doesn't quit" {
+  (opening, closing) =
+    each(("?", "?"), ("?", "\r"), ("?", "q"), ("!", "!"), ("!", "\x1b"), ("!", "q"))
+  var app = App(records.read(sibs_rows)), session = ui.Session.new((80, 24))
+  _ = render(edit session, edit app)
+  session.send_keys("--=")
+  before = render(edit session, edit app)
+  session.send_keys(opening)
+  expect not dialog_rows(render(edit session, edit app)).is_empty()
+  session.send_keys(closing, uses_alt: false)
+  expect render(edit session, edit app).runs() == before.runs() and not session.has_quit()
 }
 
 test "the strip has exact shares, with unknown parents apart" {
