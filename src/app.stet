@@ -17,7 +17,7 @@ import ./totals { Totals, totals_of }
 
 // What's expected of an offspring of the two marked palms. There are no figures if they'd depend on
 // a loop.
-pub data Cross { inbreeding: Fraction?, shares: List<Share>? }
+pub data Offspring { inbreeding: Fraction?, shares: List<Share>? }
 
 pub type Dialog =
   | closed
@@ -41,8 +41,8 @@ pub type App {
   pub readonly shares: Frozen<List<Share>?>,
   pub readonly marks: Marks = Marks {},
   pub readonly highlight: Frozen<Highlight>,
-  pub readonly cross: Frozen<Cross>? = none,
-  // While there's a cross, the strip shows its figures unless this is set.
+  pub readonly offspring: Frozen<Offspring>? = none,
+  // While two palms are marked, the strip shows their offspring unless this is set.
   pub strip_follows_cursor: Bool = false,
   // Whether the map has only the marked palms and their ancestors.
   pub readonly is_focused: Bool = false,
@@ -62,12 +62,12 @@ pub type App {
   claim @shares.value == founder_shares(@pedigree.value, @cursor, @cursor)
   claim inbreeding.is_own_figure(@pedigree.value, @cursor, @own_inbreeding)
   claim @families.value.are_right(@pedigree.value)
-  claim match (@marks.a, @marks.b, @cross) {
-    (some(a), some(b), some(cross)) => cross.inbreeding
+  claim match (@marks.a, @marks.b, @offspring) {
+    (some(a), some(b), some(offspring)) => offspring.inbreeding
         == inbreeding.of_offspring(@pedigree.value, a, b)
-      and cross.shares == founder_shares(@pedigree.value, a, b)
+      and offspring.shares == founder_shares(@pedigree.value, a, b)
     (some(_), some(_), none) => false
-    else => @cross is none
+    else => @offspring is none
   }
   claim if @list is some(list) { list.crosses.are_current(@pedigree.value) }
   claim @list_rows.value.crosses.are_current(@pedigree.value)
@@ -255,7 +255,7 @@ fn App.set_marks(edit self, marks: Marks) {
   @marks = marks
   pedigree = @pedigree.value
   @highlight = Frozen.of(@marks.highlight(pedigree))
-  @cross = @marks.pair().map(((a, b)) => Frozen.of(Cross {
+  @offspring = @marks.pair().map(((a, b)) => Frozen.of(Offspring {
     inbreeding: inbreeding.of_offspring(pedigree, a, b),
     shares: founder_shares(pedigree, a, b),
   }))

@@ -10,10 +10,10 @@ import ./records { byte_order_mark, heading_key, next_filled_row }
 pub data Pair { seed: PalmId, pollen: PalmId }
 
 // A cross has no figure if it has come to depend on a loop since it was listed.
-pub data Listed { pair: Pair, inbreeding: Fraction? }
+pub data Cross { pair: Pair, inbreeding: Fraction? }
 
 // These are in the order in which they were added.
-pub type Crosses { pub readonly all: List<Listed> = [] }
+pub type Crosses { pub readonly all: List<Cross> = [] }
   claim @all.all_distinct(cross => cross.pair)
 
 // Each cross has the figure that the pedigree gives it now.
@@ -56,7 +56,7 @@ pub fn Crosses.toggled(self, pair: Pair, pedigree: Pedigree, edit families: Fami
   }
 
   inbreeding = try families.of_offspring(pedigree, pair.seed, pair.pollen)
-  Crosses { all: @all + [Listed { pair, inbreeding }] }
+  Crosses { all: @all + [Cross { pair, inbreeding }] }
 }
 
 // ## The text
@@ -64,7 +64,7 @@ pub fn Crosses.toggled(self, pair: Pair, pedigree: Pedigree, edit families: Fami
 const headings: List<Text> = ["seed parent", "pollen parent", "inbreeding"]
 
 // A spreadsheet would take 1/8 for a date.
-fn Listed.figure_text(self) -> Text { @inbreeding?.as_decimal() else "" }
+fn Cross.figure_text(self) -> Text { @inbreeding?.as_decimal() else "" }
 
 pub fn Crosses.file_text(self, pedigree: Pedigree) -> Text {
   // A writer `for_people` would change some names, which then wouldn't match the pedigree's.
@@ -132,9 +132,9 @@ fn read_rows(text: Str, pedigree: Pedigree) -> Map<Pair, SavedRow> {
 pub fn read(text: Str, pedigree: Pedigree) -> (Crosses, Size) {
   claim if succeeds { result.0.are_current(pedigree) }
 
-  var all = List<Listed>(), changed: Size = 0, families = Families()
+  var all = List<Cross>(), changed: Size = 0, families = Families()
   for pair, row in read_rows(text, pedigree) {
-    cross = Listed { pair, inbreeding: families.of_offspring(pedigree, pair.seed, pair.pollen) }
+    cross = Cross { pair, inbreeding: families.of_offspring(pedigree, pair.seed, pair.pollen) }
     if cross.figure_text() != row.figure { changed += 1 }
     all.push(cross)
   }

@@ -1,7 +1,7 @@
 // The dialog that shows the crossing list, and its means beside it.
 import extra/term_ui as ui
 import extra/tui { Style }
-import ./crosses { Crosses, Listed }
+import ./crosses { Crosses, Cross }
 import ./finder { Outcome }
 import ./list_rows { ListRows }
 import ./pair_keys
@@ -49,7 +49,7 @@ fn show_crosses(pedigree: Pedigree, rows: ListRows, edit selected: Size) {
 }
 
 // Long names take more rows.
-fn show_cross(pedigree: Pedigree, cross: Listed, is_removed: Bool) {
+fn show_cross(pedigree: Pedigree, cross: Cross, is_removed: Bool) {
   (seed, pollen) = (pedigree.palms[cross.pair.seed], pedigree.palms[cross.pair.pollen])
   ui.row(gap: 1, () => {
     ui.text("{seed.name} × {pollen.name}", width: :fill)

@@ -1,5 +1,5 @@
 // The rows under v. A cross that's removed there keeps its row, so that it can be put back.
-import ./crosses { Crosses, Listed, Pair }
+import ./crosses { Crosses, Cross, Pair }
 
 pub type ListRows { pub readonly crosses: Crosses, pub readonly removed: Set<Pair> }
 
@@ -41,7 +41,7 @@ pub proof fn a_second_press_undoes_the_first(rows: ListRows, pair: Pair) {
   )
 }
 
-proof fn others_stay(all: [Listed], before: Set<Pair>, after: Set<Pair>, pair: Pair) {
+proof fn others_stay(all: [Cross], before: Set<Pair>, after: Set<Pair>, pair: Pair) {
   require every other: Pair { other == pair or before.has(other) == after.has(other) }
   claim all.filter(cross => not after.has(cross.pair)).filter(cross => cross.pair != pair)
     == all.filter(cross => not before.has(cross.pair)).filter(cross => cross.pair != pair)

@@ -3,8 +3,8 @@
 import extra/term_ui as ui
 import extra/tui { Run, Style }
 import ./ancestry { Share, Source }
-import ./app { App, Cross }
-import ./crosses { Listed }
+import ./app { App, Offspring }
+import ./crosses { Cross }
 import ./fraction { Fraction, Mean }
 import ./pedigree { PalmId, Pedigree }
 import ./problems { warning_style }
@@ -39,29 +39,29 @@ pub fn show(app: App) {
   ui.column(width: :fixed(width), padding: (1, 0), () => {
     describe_cursor(app)
     ui.separator()
-    if app.cross is some(cross) and not app.strip_follows_cursor {
-      show_list(
-        "cross of {app.marks.palms()}",
+    if app.offspring is some(offspring) and not app.strip_follows_cursor {
+      show_items(
+        "offspring of {app.marks.palms()}",
         pedigree,
-        cross.shares else [],
-        cross_items(app, cross.value),
+        offspring.shares else [],
+        offspring_items(app, offspring.value),
       )
     } else {
-      show_list("palm {app.cursor}", pedigree, app.shares.value else [], palm_items(app))
+      show_items("palm {app.cursor}", pedigree, app.shares.value else [], palm_items(app))
     }
   })
 }
 
 // Shows the means of a list that isn't empty, or why it has none.
-pub fn show_means(pedigree: Pedigree, crosses: [Listed], totals: Totals?) {
+pub fn show_means(pedigree: Pedigree, crosses: [Cross], totals: Totals?) {
   ui.column(width: :fixed(inner_width), () => {
-    items = list_items(pedigree, crosses, totals)
-    show_list("means", pedigree, totals?.shares else [], items, crosses.size)
+    items = mean_items(pedigree, crosses, totals)
+    show_items("means", pedigree, totals?.shares else [], items, crosses.size)
   })
 }
 
-// A list that has another name starts again from the top. Each figure is divided by `count`.
-fn show_list(name: Str, pedigree: Pedigree, shares: [Share], items: [Item], count: Size = 1) {
+// The scrolling starts again from the top when `name` changes. Each figure is divided by `count`.
+fn show_items(name: Str, pedigree: Pedigree, shares: [Share], items: [Item], count: Size = 1) {
   ui.with_size((_, rows) => {
     ui.scroll_list(
       name,
@@ -70,7 +70,7 @@ fn show_list(name: Str, pedigree: Pedigree, shares: [Share], items: [Item], coun
       at => show_item(pedigree, shares, items[at], count),
     )
 
-    // A step that's longer than the list would pass over some of it.
+    // A step that's longer than the rows in view would pass over some items.
     step = min(scroll_step, rows)
     if ui.is_pressed(:char('[')) { ui.scroll_by(name, -step) }
     if ui.is_pressed(:char(']')) { ui.scroll_by(name, step) }
@@ -125,9 +125,9 @@ fn palm_items(app: App) -> List<Item> {
   [Item.own_inbreeding(chance), :recorded(label)] + share_items(title, shares)
 }
 
-fn cross_items(app: App, cross: Cross) -> List<Item> {
+fn offspring_items(app: App, offspring: Offspring) -> List<Item> {
   title = "Offspring of A × B"
-  (some(chance), some(shares)) = (cross.inbreeding, cross.shares)
+  (some(chance), some(shares)) = (offspring.inbreeding, offspring.shares)
     else return withheld(title, app.pedigree.value, app.marks.palms())
 
   gap = Item.words("", Style {})
@@ -140,7 +140,7 @@ fn cross_items(app: App, cross: Cross) -> List<Item> {
   items + app.highlight.shared.map(palm => Item.shared_ancestor(palm))
 }
 
-fn list_items(pedigree: Pedigree, crosses: [Listed], totals: Totals?) -> List<Item> {
+fn mean_items(pedigree: Pedigree, crosses: [Cross], totals: Totals?) -> List<Item> {
   title = "Mean of {crosses.size.with_noun("cross", "crosses")}"
   sums = totals else return withheld(title, pedigree, crosses.flat_map(cross => [
     cross.pair.seed,

@@ -1,6 +1,6 @@
 // Adds up the figures of a whole crossing list. Each cross counts equally.
 import ./ancestry { Share, Source, founder_shares, parts_due }
-import ./crosses { Listed, Pair }
+import ./crosses { Cross, Pair }
 import ./fraction { Fraction }
 import ./heredity { kinship_parts, scale_for }
 import ./inbreeding { is_figure_for }
@@ -9,13 +9,13 @@ import ./pedigree { Pedigree }
 // Divide each by the number of crosses to get its mean. The largest share comes first.
 pub data Totals { inbreeding: Fraction, shares: List<Share> }
 
-spec fn kinship_of(pedigree: Pedigree, crosses: [Listed]) -> Int {
+spec fn kinship_of(pedigree: Pedigree, crosses: [Cross]) -> Int {
   crosses.sum(
     cross => kinship_parts(pedigree, cross.pair.seed, cross.pair.pollen, scale_for(pedigree))
   )
 }
 
-spec fn due_from(pedigree: Pedigree, source: Source, crosses: [Listed]) -> Int {
+spec fn due_from(pedigree: Pedigree, source: Source, crosses: [Cross]) -> Int {
   crosses.sum(cross => parts_due(pedigree, source, cross.pair.seed, cross.pair.pollen))
 }
 
@@ -24,7 +24,7 @@ spec fn parts_held(by_source: Map<Source, Fraction>, source: Source, scale: Int)
 }
 
 // There are none for an empty list, or if any of its crosses depends on a loop.
-pub fn totals_of(pedigree: Pedigree, crosses: [Listed]) -> Totals? {
+pub fn totals_of(pedigree: Pedigree, crosses: [Cross]) -> Totals? {
   spec scale = scale_for(pedigree)
   proved require every cross in crosses {
     is_figure_for(pedigree, cross.pair.seed, cross.pair.pollen, cross.inbreeding)

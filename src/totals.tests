@@ -33,7 +33,7 @@ test "the totals are those of every path, unless the list is empty or depends on
   garden = if each(true, false) { any_garden(picks) } else { garden_without_loops(picks) }
   pairs = choices.map(((seed, pollen)) => Pair { seed: seed % 7, pollen: pollen % 7 })
   listed = pairs.map(pair => {
-    Listed { pair, inbreeding: inbreeding.of_offspring(garden, pair.seed, pair.pollen) }
+    Cross { pair, inbreeding: inbreeding.of_offspring(garden, pair.seed, pair.pollen) }
   })
 
   parents = pairs.flat_map(pair => [pair.seed, pair.pollen])

@@ -89,7 +89,7 @@ fn summary(app: App, columns: Size) -> List<Run> {
   ]
 
   has_room_left = runs.sum(run => tui.display_width(run.text)) < columns
-  if has_room_left and app.cross?.inbreeding is not none {
+  if has_room_left and app.offspring?.inbreeding is not none {
     shared = app.highlight.shared.size.with_noun("shared ancestor", "shared ancestors")
     runs.push(Run { text: "   ◆ {shared}", style: Tone.shared.style })
   }
@@ -103,8 +103,8 @@ fn name_run(app: App, mark: Mark, marked: PalmId?) -> Run {
 }
 
 fn figure_run(app: App) -> Run {
-  cross = app.cross else return Run { text: "" }
-  chance = cross.inbreeding
+  offspring = app.offspring else return Run { text: "" }
+  chance = offspring.inbreeding
     else return Run { text: "   no figures, because of a loop", style: warning_style }
   Run { text: "   expected inbreeding {chance.percent()}", style: Tone.shared.style }
 }

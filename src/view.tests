@@ -418,12 +418,12 @@ fn expect_nothing_stale(app: App) {
   }
 
   (a, b) = app.marks.pair() else {
-    expect app.cross is none
+    expect app.offspring is none
     return
   }
 
-  expect app.cross?.inbreeding == inbreeding.of_offspring(pedigree, a, b)
-  expect app.cross?.shares == founder_shares(pedigree, a, b)
+  expect app.offspring?.inbreeding == inbreeding.of_offspring(pedigree, a, b)
+  expect app.offspring?.shares == founder_shares(pedigree, a, b)
 }
 
 // Keys that are chosen evenly would seldom mark two palms.
