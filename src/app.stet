@@ -8,12 +8,12 @@ import ./fraction { Fraction }
 import ./inbreeding { Families }
 import ./layout { Layout, Place, Request, Spot, Zoom }
 import ./list_file { ListFile }
-import ./list_rows { ListRows }
+import ./list_view { ListRows, ListView }
 import ./marks { Highlight, Mark, Marks }
 import ./pedigree { PalmId, Pedigree, Side }
 import ./problems { Problems }
 import ./ranking { Ranking, rank }
-import ./totals { Totals, totals_of }
+import ./totals { Means }
 
 // What's expected of an offspring of the two marked palms. There are no figures if they'd depend on
 // a loop.
@@ -25,7 +25,16 @@ pub type Dialog =
   | find(Finder)
   | problems(selected: Size)
   | ranking(Ranking)
-  | crosses(selected: Size, totals: Frozen<Totals?>)
+  | crosses(ListView)
+
+// Under v, the rows that aren't removed are just the list, and every row has the right figure.
+pub spec fn Dialog.suits(self, list: Frozen<ListFile>?, pedigree: Pedigree) -> Bool {
+  if self is :crosses(view) {
+    view.rows.value.crosses.are_current(pedigree)
+      and list is some(file)
+      and file.crosses == view.rows.value.listed()
+  }
+}
 
 // The state is copied for each key, so its large parts are Frozen.
 pub type App {
@@ -48,9 +57,7 @@ pub type App {
   pub readonly is_focused: Bool = false,
   // The crossing list, as it's saved. There's none without --list.
   pub readonly list: Frozen<ListFile>?,
-  // The rows for v, which also have the crosses that were removed since it was last opened.
-  pub readonly list_rows: Frozen<ListRows>,
-  pub dialog: Dialog = :closed,
+  pub readonly dialog: Dialog = :closed,
   // Why the last key did nothing, or what opening the list has changed.
   pub notice: Text = "",
   // A palm that's been singled out, and stays out of its collapsed family until the next zoom.
@@ -70,8 +77,7 @@ pub type App {
     else => @offspring is none
   }
   claim if @list is some(list) { list.crosses.are_current(@pedigree.value) }
-  claim @list_rows.value.crosses.are_current(@pedigree.value)
-  claim if @list is some(list) { list.crosses == @list_rows.value.listed() }
+  claim @dialog.suits(@list, @pedigree.value)
   claim @highlight.value.is_for(@marks, @pedigree.value)
   claim @problems.value.has_every_loop(@pedigree.value)
   claim @problems.value.has_every_spelling(@pedigree.value)
@@ -96,7 +102,6 @@ pub fn App.new(take pedigree: Pedigree, take list: ListFile? = none) -> App {
     shares: Frozen.of(founder_shares(pedigree, cursor, cursor)),
     highlight: Frozen.of(Marks {}.highlight(pedigree)),
     problems: Frozen.of(Problems(pedigree)),
-    list_rows: Frozen.of(ListRows(list?.crosses else Crosses())),
     list: list.map(file => Frozen.of(file)),
     pedigree: Frozen.of(pedigree),
     layout: Frozen.of(layout),
@@ -112,6 +117,12 @@ pub fn App.resize(edit self, columns: Size, rows: Size) {
   if (columns, rows) == (@camera.columns, @camera.rows) { return }
   @camera = Camera { ..@camera, columns, rows }
   @follow_cursor()
+}
+
+pub fn App.set_dialog(edit self, take dialog: Dialog) {
+  proved require dialog.suits(@list, @pedigree.value)
+
+  @dialog = dialog
 }
 
 fn App.follow_cursor(edit self) { @camera.follow(@layout.value, @cursor_place()) }
@@ -265,7 +276,7 @@ fn App.set_marks(edit self, marks: Marks) {
   @lay_out_again(@is_focused and not marks.palms().is_empty())
 }
 
-// ## Choosing crosses
+// ## Ranking
 
 pub fn App.rank_pollen(edit self) {
   if @cursor_spot().is_collapsed() {
@@ -280,37 +291,34 @@ pub fn App.rank_pollen(edit self) {
   }
 }
 
+// ## Keeping the crossing list
+
 const how_to_start_a_list = "To keep a crossing list, start with: palmmap FILE --list CROSSES"
 
 pub fn App.view_list(edit self) {
   if @list is some(list) {
-    @list_rows = Frozen.of(ListRows(list.crosses))
-    @show_totals(0)
+    (rows, means) = (ListRows(list.crosses), Means.of(@pedigree.value, list.crosses))
+    @dialog = :crosses(ListView { rows: Frozen.of(rows), means: Frozen.of(means) })
   } else {
     @notice = how_to_start_a_list
   }
 }
 
-// The totals take a while for a long list, so they're only kept up while they're shown.
-fn App.show_totals(edit self, selected: Size) {
-  list = @list else return
-  @dialog = :crosses(selected, Frozen.of(totals_of(@pedigree.value, list.crosses.all)))
-}
+pub fn App.marked_pair(self) -> Pair? { Pair { seed: try @marks.a, pollen: try @marks.b } }
 
-pub fn App.toggle_marked_cross(edit self) {
-  if @marks.pair() is some((seed, pollen)) {
-    @toggle_cross(Pair { seed, pollen })
-  } else if @list is none {
-    @notice = how_to_start_a_list
-  } else {
-    @notice = "Mark the seed parent with a and the pollen parent with b, and x lists the cross."
-  }
-}
+// This is x on the map and in the ranking. It adds the cross at the end of the list, or removes it
+// if it's there. The map has no pair until two palms are marked.
+pub fn App.toggle_cross(edit self, chosen: Pair?) {
+  require @dialog is not :crosses(_)
+  claim ListFile.save returned _ or identical(@list, old @list)
 
-// Adds the cross to the list, or removes it if it's there.
-pub fn App.toggle_cross(edit self, pair: Pair) {
   list = copy @list else {
     @notice = how_to_start_a_list
+    return
+  }
+
+  pair = chosen else {
+    @notice = "Mark the seed parent with a and the pollen parent with b, and x lists the cross."
     return
   }
 
@@ -321,45 +329,54 @@ pub fn App.toggle_cross(edit self, pair: Pair) {
     return
   }
 
-  @change_list(list.value, ListRows(changed))
+  if @save(list.value, changed) is some(saved) { @list = saved }
 }
 
-// Removes the cross of a row under v, or puts it back in its place.
+// This is x under v. It removes a row's cross, or puts it back in its place.
 pub fn App.toggle_row(edit self, pair: Pair) {
-  list = copy @list else return
-  @change_list(list.value, @list_rows.value.toggled(pair))
-  if @dialog is :crosses(selected, _) { @show_totals(selected) }
-}
+  claim ListFile.save returned _
+    or (identical(@list, old @list) and identical(@dialog, old @dialog))
 
-fn App.change_list(edit self, list: ListFile, take rows: ListRows) {
-  proved require rows.crosses.are_current(@pedigree.value)
-
-  if @save(list, rows) is some(reason) { @notice = "The list wasn't saved: {reason}." }
+  :crosses(view) = copy @dialog else panic("only v has rows")
+  list = copy @list else panic("v only opens if there's a list")
+  rows = view.rows.value.toggled(pair)
+  saved = @save(list.value, rows.listed()) else return
+  means = Means.of(@pedigree.value, saved.crosses)
+  @list = saved
+  @dialog = :crosses(ListView { ..view, rows: Frozen.of(rows), means: Frozen.of(means) })
 }
 
 // Saves the list again if its figures have changed since it was last saved.
 pub fn App.save_fresh_figures(edit self) {
+  claim ListFile.save returned _ or identical(@list, old @list)
+
   list = copy @list else return
   if list.stale_figures == 0 { return }
   count = list.stale_figures.with_noun("figure", "figures")
-  @notice = match @save(list.value, @list_rows.value) {
-    none => "{count} changed, and the crossing list was saved again."
-    some(reason) => "{count} changed, but the list wasn't saved: {reason}."
+  warning = "{count} changed, but the list wasn't saved"
+  if @save(list.value, list.crosses, warning) is some(saved) {
+    @list = saved
+    @notice = "{count} changed, and the crossing list was saved again."
   }
 }
 
-// Makes these rows the list, or else returns why they couldn't be saved.
-fn App.save(edit self, list: ListFile, take rows: ListRows) -> Text? {
-  proved require rows.crosses.are_current(@pedigree.value)
-  claim if result is none { ListFile.save returned _ } else { identical(@list, old @list) }
-  claim if result is not none { identical(@list_rows, old @list_rows) }
+// Returns the list as it is once these crosses are saved. If they can't be, it only sets the notice
+// to the warning and the reason.
+fn App.save(
+  edit self,
+  list: ListFile,
+  listed: Crosses,
+  warning: Str = "The list wasn't saved",
+) -> Frozen<ListFile>? {
+  claim if result is some(saved) { saved.crosses == listed and ListFile.save returned _ }
+  claim identical(@list, old @list) and identical(@dialog, old @dialog)
 
-  saved = list.save(rows.listed(), @pedigree.value) catch e {
+  saved = list.save(listed, @pedigree.value) catch e {
     // The path would leave no room for the reason.
-    return if e is io.Error(failure) { "{failure.reason}" } else { "{e}" }
+    reason = if e is io.Error(failure) { "{failure.reason}" } else { "{e}" }
+    @notice = "{warning}: {reason}."
+    return none
   }
 
-  @list = Frozen.of(saved)
-  @list_rows = Frozen.of(rows)
-  none
+  Frozen.of(saved)
 }

@@ -190,6 +190,12 @@ test "the list's bottom row is whole, and says that x puts a cross back" {
     == "Enter marks the pair · x removes or puts it back · [ ] scroll · Esc closes"
 }
 
+test "under an empty v, x doesn't list the marked cross, however small the screen is" {
+  var app = viewer_of(season(), none)
+  _ = type_into(edit app, "abvx", (each(0, 1, 3, 80), each(0, 1, 3, 24)))
+  expect app.dialog is :crosses(_) and Fs.files.is_empty()
+}
+
 test "Enter marks a removed cross, which comes last if it's then added from the map" {
   var app = viewer_of(season(), season_list)
   expect bottom_row_after(edit app, "vx\r").contains("A × B isn't listed")
@@ -340,8 +346,9 @@ test "after any keys, on a screen of any size, the saved list reopens as the vie
     _ = render(edit session, edit app)
     reopened = ListFile.open("field/crosses.csv", "garden.csv", garden)
     expect reopened.crosses == app.list?.crosses and reopened.stale_figures == 0
-    if app.dialog is :crosses(_, totals) {
-      expect totals.value == totals_of(garden, reopened.crosses.all)
+    if app.dialog is :crosses(view) {
+      expect view.means.totals == totals.totals_of(garden, reopened.crosses.all)
+      expect view.means.count == reopened.crosses.all.size
     }
   }
 }

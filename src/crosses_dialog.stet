@@ -1,35 +1,29 @@
 // The dialog that shows the crossing list, and its means beside it.
 import extra/term_ui as ui
 import extra/tui { Style }
-import ./crosses { Crosses, Cross }
+import ./crosses { Cross }
 import ./finder { Outcome }
-import ./list_rows { ListRows }
+import ./list_view { ListRows, ListView }
 import ./pair_keys
 import ./pedigree { Pedigree }
 import ./strip
-import ./totals { Totals }
 
-pub fn show(
-  pedigree: Pedigree,
-  rows: ListRows,
-  crosses: Crosses,
-  totals: Totals?,
-  notice: Str,
-  edit selected: Size,
-) -> Outcome {
+pub fn show(pedigree: Pedigree, notice: Str, edit view: ListView) -> Outcome {
   var outcome = Outcome.still_open
+  (rows, means) = (view.rows, view.means)
   ui.dialog("crosses", "Crossing list", width: :fixed(80), height: :percent(92), () => {
     ui.row(() => {
-      ui.column(width: :fill, () => show_crosses(pedigree, rows, edit selected))
-      if not crosses.all.is_empty() {
+      ui.column(width: :fill, () => show_crosses(pedigree, rows.value, edit view.selected))
+      if means.count > 0 {
         ui.separator()
         ui.label(" ")
-        strip.show_means(pedigree, crosses.all, totals)
+        strip.show_means(pedigree, means.value)
       }
     })
 
-    pair = rows.crosses.all.get(selected)?.pair
-    outcome = pair_keys.show(pair, "x removes or puts it back · [ ] scroll", notice)
+    pair = rows.crosses.all.get(view.selected)?.pair
+    hint = "x removes or puts it back · [ ] scroll"
+    outcome = pair_keys.show(pair, hint, notice, chosen => :toggled_row(chosen))
   })
 
   outcome

@@ -17,8 +17,10 @@ pub type Outcome =
   | canceled
   | chosen(PalmId)
   | chosen_pair(Pair)
-  // The cross is to be added or removed, and the dialog stays open.
-  | toggled(Pair)
+  // The cross is to be added last or removed, and the dialog stays open.
+  | toggled_cross(Pair)
+  // A row's cross is to be removed or put back in its place, and the dialog stays open.
+  | toggled_row(Pair)
 
 pub fn Finder.new() -> Finder { Finder {} }
 

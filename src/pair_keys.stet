@@ -7,7 +7,7 @@ import ./problems { warning_style }
 
 // Call this inside the dialog. A notice takes the place of the hint, since the screen's own bottom
 // row is dimmed meanwhile, and a save that failed mustn't be missed.
-pub fn show(selected: Pair?, hint: Str, notice: Str) -> Outcome {
+pub fn show(selected: Pair?, hint: Str, notice: Str, on_x: fn(Pair) -> Outcome) -> Outcome {
   if notice.is_empty() {
     ui.label("Enter marks the pair · {hint} · Esc closes", style: Style { dim: true })
   } else {
@@ -17,5 +17,5 @@ pub fn show(selected: Pair?, hint: Str, notice: Str) -> Outcome {
   if ui.is_pressed(:escape) or ui.is_pressed(:char('q')) { return :canceled }
   pair = selected else return :still_open
   if ui.is_pressed(:enter) { return :chosen_pair(pair) }
-  if ui.is_pressed(:char('x')) { :toggled(pair) } else { :still_open }
+  if ui.is_pressed(:char('x')) { on_x(pair) } else { :still_open }
 }

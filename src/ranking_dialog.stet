@@ -35,7 +35,8 @@ pub fn show(pedigree: Pedigree, crosses: Crosses, notice: Str, edit ranking: Ran
     })
 
     pair = Pair { seed: mother, pollen: candidates[ranking.selected].palm }
-    outcome = pair_keys.show(pair, "x lists or removes it", notice)
+    outcome =
+      pair_keys.show(pair, "x lists or removes it", notice, chosen => :toggled_cross(chosen))
   })
 
   outcome

@@ -4,13 +4,12 @@ import extra/term_ui as ui
 import extra/tui { Run, Style }
 import ./ancestry { Share, Source }
 import ./app { App, Offspring }
-import ./crosses { Cross }
 import ./fraction { Fraction, Mean }
 import ./pedigree { PalmId, Pedigree }
 import ./problems { warning_style }
 import ./recorded_label
 import ./sheet { Tone }
-import ./totals { Totals }
+import ./totals { Means }
 
 const width = 36
 
@@ -53,10 +52,10 @@ pub fn show(app: App) {
 }
 
 // Shows the means of a list that isn't empty, or why it has none.
-pub fn show_means(pedigree: Pedigree, crosses: [Cross], totals: Totals?) {
+pub fn show_means(pedigree: Pedigree, means: Means) {
   ui.column(width: :fixed(inner_width), () => {
-    items = mean_items(pedigree, crosses, totals)
-    show_items("means", pedigree, totals?.shares else [], items, crosses.size)
+    items = mean_items(pedigree, means)
+    show_items("means", pedigree, means.totals?.shares else [], items, means.count)
   })
 }
 
@@ -140,12 +139,12 @@ fn offspring_items(app: App, offspring: Offspring) -> List<Item> {
   items + app.highlight.shared.map(palm => Item.shared_ancestor(palm))
 }
 
-fn mean_items(pedigree: Pedigree, crosses: [Cross], totals: Totals?) -> List<Item> {
-  title = "Mean of {crosses.size.with_noun("cross", "crosses")}"
-  sums = totals else return withheld(title, pedigree, crosses.flat_map(cross => [
-    cross.pair.seed,
-    cross.pair.pollen,
-  ]))
+fn mean_items(pedigree: Pedigree, means: Means) -> List<Item> {
+  title = "Mean of {means.count.with_noun("cross", "crosses")}"
+  sums = means.totals else {
+    pair = means.without_figure else panic("only a cross with no figure withholds the means")
+    return withheld(title, pedigree, [pair.seed, pair.pollen])
+  }
 
   items: List<Item> = [
     :words(title, heading_style),

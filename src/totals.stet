@@ -1,6 +1,6 @@
 // Adds up the figures of a whole crossing list. Each cross counts equally.
 import ./ancestry { Share, Source, founder_shares, parts_due }
-import ./crosses { Cross, Pair }
+import ./crosses { Cross, Crosses, Pair }
 import ./fraction { Fraction }
 import ./heredity { kinship_parts, scale_for }
 import ./inbreeding { is_figure_for }
@@ -8,6 +8,20 @@ import ./pedigree { Pedigree }
 
 // Divide each by the number of crosses to get its mean. The largest share comes first.
 pub data Totals { inbreeding: Fraction, shares: List<Share> }
+
+// All that's needed to show a list's means. If it has crosses but no totals, `without_figure` is
+// the first cross that's to blame.
+pub data Means { count: Size, totals: Totals?, without_figure: Pair? }
+
+pub fn Means.of(pedigree: Pedigree, crosses: Crosses) -> Means {
+  proved require crosses.are_current(pedigree)
+
+  Means {
+    count: crosses.all.size,
+    totals: totals_of(pedigree, crosses.all),
+    without_figure: crosses.all.first_where(cross => cross.inbreeding is none)?.pair,
+  }
+}
 
 spec fn kinship_of(pedigree: Pedigree, crosses: [Cross]) -> Int {
   crosses.sum(

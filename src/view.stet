@@ -40,34 +40,29 @@ pub fn show(edit app: App) {
 }
 
 fn show_dialog(edit app: App) {
-  (pedigree, problems, list, rows) = (app.pedigree, app.problems, app.list, app.list_rows)
+  (pedigree, problems, list) = (app.pedigree, app.problems, app.list)
   listed = list?.crosses else Crosses()
-  outcome = match edit app.dialog {
+  var dialog = copy app.dialog
+  outcome = match edit dialog {
     :closed => return
     :help => help.show()
     :find(finder) => finder.show(pedigree.value)
     :problems(selected) => problems.value.show_report(pedigree.value, edit selected)
     :ranking(ranking) => ranking_dialog.show(pedigree.value, listed, app.notice, edit ranking)
-    :crosses(selected, totals) => crosses_dialog.show(
-      pedigree.value,
-      rows.value,
-      listed,
-      totals.value,
-      app.notice,
-      edit selected,
-    )
+    :crosses(view) => crosses_dialog.show(pedigree.value, app.notice, edit view)
   }
 
+  app.set_dialog(dialog)
   match outcome {
     :still_open => return
-    :toggled(pair) if app.dialog is :crosses(_, _) => return app.toggle_row(pair)
-    :toggled(pair) => return app.toggle_cross(pair)
+    :toggled_cross(pair) => return app.toggle_cross(pair)
+    :toggled_row(pair) => return app.toggle_row(pair)
     :canceled => {}
     :chosen(palm) => app.go_to(palm)
     :chosen_pair(pair) => app.mark_pair(pair)
   }
 
-  app.dialog = :closed
+  app.set_dialog(:closed)
 }
 
 // The top row, which has the marks and what comes of crossing them. The inbreeding has the first
@@ -122,9 +117,8 @@ fn show_status(app: App) {
 
   ui.row(style: Style { dim: true }, () => {
     ui.label(" {palms} · {app.zoom.title}", width: :fill)
-    if (app.list, app.marks.pair()) is (some(list), some((seed, pollen))) {
-      is_listed = list.crosses.has(Pair { seed, pollen })
-      ui.label(if is_listed { "✓ A × B is listed" } else { "A × B isn't listed" })
+    if (app.list, app.marked_pair()) is (some(list), some(pair)) {
+      ui.label(if list.crosses.has(pair) { "✓ A × B is listed" } else { "A × B isn't listed" })
     } else {
       ui.label("-+ zoom  / find")
     }
@@ -177,10 +171,10 @@ fn handle_keys(edit app: App) {
   if is_typed('s') { app.go_to_parent(:seed) }
   if is_typed('p') { app.go_to_parent(:pollen) }
   if is_typed('r') { app.rank_pollen() }
-  if is_typed('x') { app.toggle_marked_cross() }
+  if is_typed('x') { app.toggle_cross(app.marked_pair()) }
   if is_typed('v') { app.view_list() }
-  if is_typed('/') { app.dialog = :find(Finder()) }
-  if is_typed('!') { app.dialog = :problems(0) }
-  if is_typed('?') { app.dialog = :help }
+  if is_typed('/') { app.set_dialog(:find(Finder())) }
+  if is_typed('!') { app.set_dialog(:problems(0)) }
+  if is_typed('?') { app.set_dialog(:help) }
   if is_typed('q') { ui.quit() }
 }

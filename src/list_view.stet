@@ -1,6 +1,12 @@
-// The rows under v. A cross that's removed there keeps its row, so that it can be put back.
-import ./crosses { Crosses, Cross, Pair }
+// What v shows of the crossing list. It's made when v opens, and goes when v closes.
+import ./crosses { Cross, Crosses, Pair }
+import ./totals { Means }
 
+// The state is copied for each key, so its large parts are Frozen. The means take a while for a
+// long list, so they're only kept up here, while they're shown.
+pub data ListView { rows: Frozen<ListRows>, means: Frozen<Means>, selected: Size = 0 }
+
+// A cross that's removed keeps its row, so that it can be put back.
 pub type ListRows { pub readonly crosses: Crosses, pub readonly removed: Set<Pair> }
 
 pub fn ListRows.new(take crosses: Crosses) -> ListRows {
