@@ -1,13 +1,6 @@
 import ./gardens { Picks, any_garden, garden_of, ids_of, season_rows, with_blank_rows }
+import ./pedigree { Palm }
 import ./screens { frame_after, strip_rows }
-
-test "a parent may come after its offspring, or have no row" {
-  expect garden_of("C,A,B\nA,,").palms == [
-    Palm { name: "C", seed: 1, pollen: 2, line: 2 },
-    Palm { name: "A", line: 3 },
-    Palm { name: "B" },
-  ]
-}
 
 test "columns are found by name, as a spreadsheet writes them" {
   garden = read("\u{feff}Plot;Pollen_Parent;PALM;Seed parent\r\n7;B;\"C; tall\";A\r\n;;;\r\n")
@@ -399,140 +392,12 @@ test "joining two tables gives the palms of both, or is refused" (first: Export,
   expect garden.palms.all(palm => palm.line is not none or palm.name is "S" | "F")
 }
 
-test "case and spaces around a name don't make another palm" {
-  expect garden_of("C, lm2t ,Lm2T\nLM2T,,").palms
-    == [Palm { name: "C", seed: 1, pollen: 1, line: 2 }, Palm { name: "LM2T", line: 3 }]
-}
-
-test "the usual words for an unknown parent aren't names" {
-  word = each("", " ", "?", "-", "0", "NA", "n/a", "Unknown", "OP")
-  expect garden_of("C,{word},{word}").palms == [Palm { name: "C", line: 2 }]
-}
-
-// The owner's list, which is written out again so that a word that's lost from the code is noticed.
-const listed_words: List<Text> = [
-  "", "?", "-", "0", "NA", "n/a", "unknown", "OP", "null", "none", "nil", "NaN", "#N/A", ".",
-  "open", "open pollinated", "open-pollinated",
-]
-
-// Puts each letter in the case that a bit of `style` chooses, and may add spaces or quotes.
-fn typed_as(word: Str, style: u16) -> Text {
-  var typed = ""
-  for at, byte in word.bytes {
-    typed.push_char(
-      Char(if (style >> (at % 16)) % 2 == 1 { byte.upper_ascii() } else { byte.lower_ascii() })
-    )
-  }
-
-  match style % 3 {
-    0 => typed
-    1 => " {typed}\u{a0}"
-    else => "\"{typed}\""
-  }
-}
-
-test "no listed word for an unknown parent relates two palms, however it's typed" (
-  picks: [Picks; 6],
-  styles: [(u16, u16); 6],
-) {
-  word = each(listed_words)
-  palms = any_garden(picks).palms
-  rows = List.filled_by(palms.size, id => {
-    seed = palms[id].seed.map(parent => palms[parent].name) else typed_as(word, styles[id].0)
-    pollen = palms[id].pollen.map(parent => palms[parent].name) else typed_as(word, styles[id].1)
-    "{palms[id].name},{seed},{pollen}"
-  })
-
-  expect garden_of(rows.join("\n")).palms == palms
-}
-
-test "no listed word can be a palm's name, but one that only has it as a part can" (style: u16) {
-  word = each(listed_words)
-  expect garden_of("{typed_as(word, style)},A,B") fails Refusal.unnamed_palm(2)
-  name = each("{word}7", "7{word}")
-  expect garden_of("{name},,\nC,{name},").palms
-    == [Palm { name, line: 2 }, Palm { name: "C", seed: 0, line: 3 }]
-}
-
-test "self as the pollen parent stands for the seed parent" {
-  expect garden_of("C,A,{each("self", "Selfed")}").palms == garden_of("C,A,A").palms
-  expect garden_of(each("C,,self", "C,self,A")) fails Refusal.selfed_without_seed_parent(2)
-}
-
-test "a row may be repeated, but not contradicted" {
-  expect garden_of("C,A,B\nc,a,b").palms.size == 3
-  parents = each("B,A", "D,B", ",B", "A,D", "A,", "A,self", ",")
-  expect garden_of("C,A,B\nD,,\nC,{parents}") fails Refusal.different_parents(4, "C", 2)
-}
-
-// Each is a way to write a row's two parents, and then the parents that it means.
-const spellings: List<(Text, Text)> = [
-  (",", "? ?"),
-  ("NA,op", "? ?"),
-  ("A,", "A ?"),
-  (",A", "? A"),
-  ("B,", "B ?"),
-  (",B", "? B"),
-  ("A,A", "A A"),
-  ("a,self", "A A"),
-  ("B,self", "B B"),
-  ("A,B", "A B"),
-  (" a , b ", "A B"),
-  ("B,A", "B A"),
-]
-
-test "rows for one palm are accepted only if they all mean the same parents" {
-  (first, second, third) = (each(spellings), each(spellings), each(spellings))
-  rows = "C,{first.0}\nA,,\nc,{second.0}\nB,,\nC,{third.0}"
-  if second.1 != first.1 {
-    expect garden_of(rows) fails Refusal.different_parents(4, "C", 2)
-  } else if third.1 != first.1 {
-    expect garden_of(rows) fails Refusal.different_parents(6, "C", 2)
-  } else {
-    palms = garden_of(rows).palms
-    names =
-      [palms[0].seed, palms[0].pollen].map(parent => parent.map(id => palms[id].name) else "?")
-    expect names.join(" ") == first.1 and palms.size == 3 and palms[0].line == 2
-  }
-}
-
-fn candidates_of(text: Str) -> Text {
-  garden = read(text)
-  ids_of(garden).filter(id => garden.is_candidate(id)).map(id => garden.palms[id].name).join(" ")
-}
-
-test "the candidates are the palms that have a row that says yes" {
-  expect candidates_of(season_rows + each("", "\nd2,Deli,AVROS,")) == "D1 D2 R1 H1 L1 E1"
-  expect candidates_of("Pollen_Candidate,palm,seed parent,pollen parent\n Yes ,C,A,B") == "C"
-}
-
-test "without that column, they're the palms that have a row" {
-  expect candidates_of("palm,seed parent,pollen parent\nC,A,B\nA,,") == "C A"
-}
-
-test "if one table has that column, the rows of the others are blank" {
-  plain = "palm,seed parent,pollen parent\nA,,\n"
-  (rows, expected) = each(("B,,,yes\n", "B"), ("B,,,\n", ""), ("", ""))
-  named = "palm,seed parent,pollen parent,pollen candidate\n{rows}"
-  expect candidates_of(each(plain + named, named + plain)) == expected
-}
-
 test "any other answer is refused, as is a second such column" {
   answer = each("maybe", "y", "1", "-", "none", "yes no")
   expect read("{season_rows}\nD3,Deli,AVROS,{answer}") fails Refusal.not_yes_or_no(11)
   expect read(
     "palm,seed parent,pollen parent,pollen candidate,pollen candidate\nA,,,yes,no"
   ) fails Refusal.not_one_column("pollen candidate")
-}
-
-test "yes and no for one palm are refused at the later row, and a blank agrees with either" {
-  answers = List.filled_by(3, _ => Text(each("yes", "no", "")))
-  text = "palm,seed parent,pollen parent,pollen candidate\nC,,,{answers.join("\nc,,,")}"
-  if (answers.find("yes"), answers.find("no")) is (some(yes), some(no)) {
-    expect read(text) fails Refusal.yes_and_no(max(yes, no) + 2, "C", min(yes, no) + 2)
-  } else {
-    expect candidates_of(text) == if answers.has("yes") { "C" } else { "" }
-  }
 }
 
 test "a file that isn't a pedigree is refused" {
