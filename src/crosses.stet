@@ -1,10 +1,11 @@
 // The breeder's crossing list, and the text that it's saved as.
 import csv
 import unicode
+import ./byte_order_marks
 import ./fraction { Fraction }
 import ./inbreeding { Families, is_figure_for }
 import ./pedigree { PalmId, Pedigree }
-import ./records { byte_order_mark, heading_key, next_filled_row }
+import ./spreadsheet { heading_key, next_filled_row }
 
 // The reverse of a pair is another cross.
 pub data Pair { seed: PalmId, pollen: PalmId }
@@ -101,9 +102,7 @@ type SavedRow { line: Size, figure: Text }
 
 fn palm_named(cell: Str, ids: Map<Text, PalmId>, line: Size) -> PalmId {
   if ids.get(unicode.name_key(cell)) is some(palm) { return palm }
-
-  // An older list may have a name with the byte-order mark that its row in the pedigree has.
-  ids.get(unicode.name_key(cell.replace(byte_order_mark, "")))
+  ids.get(unicode.name_key(byte_order_marks.strip_from_listed_name(cell)))
     else fail Refusal.unknown_palm(line, unicode.trim(cell))
 }
 

@@ -1,6 +1,7 @@
 import ./gardens {
   id_of, season, season_list, season_rows, season_with_loop, selfed_line, with_blank_rows,
 }
+import ./records
 
 fn Crosses.after_x(self, garden: Pedigree, seed: Str, pollen: Str) -> Crosses? {
   var families = Families()

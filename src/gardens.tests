@@ -5,6 +5,12 @@ import ./records
 // Each row is a palm, its seed parent and its pollen parent.
 pub fn garden_of(rows: Str) -> Pedigree { records.read("palm,seed parent,pollen parent\n{rows}") }
 
+// What `records.read` says of a file that it refuses.
+pub fn refusal_of(text: Str) -> Text? {
+  _ = records.read(text) catch e { return "{e}" }
+  none
+}
+
 // The rows of a small garden, which has a pair of reciprocal families and a selfing.
 pub const season_rows = """
   palm,seed parent,pollen parent,pollen candidate

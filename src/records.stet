@@ -1,22 +1,15 @@
 // Reads the breeder's file, which is a table with a row for each palm.
 import csv
 import unicode
+import ./byte_order_marks
 import ./palm_record { Record }
 import ./pedigree { Pedigree }
 import ./refusal { Refusal }
 import ./register { Register, has_contradiction, has_yes_and_no }
-
-pub const byte_order_mark = "\u{feff}"
+import ./spreadsheet { heading_key, next_filled_row }
 
 // All of the file's rows, and whether any of its tables has the column "pollen candidate".
 type Rows { records: List<Record>, names_candidates: Bool }
-
-// Where files have been joined, each may still begin with its byte-order mark.
-pub fn heading_key(cell: Str) -> Text {
-  unicode.name_key(unicode.trim(cell).trim_prefix(byte_order_mark))
-    .replace("_", " ")
-    .replace("-", " ")
-}
 
 fn find_column(headings: [Text], wanted: Str) -> Size {
   keys = headings.map(heading_key)
@@ -59,16 +52,6 @@ fn has_the_headings(row: [Text]) -> Bool {
   ["palm", "seed parent", "pollen parent"].all(
     wanted => row.any(cell => heading_key(cell) == wanted)
   )
-}
-
-// Reads the next row that isn't blank, or returns false if there's none. A spreadsheet saves an
-// empty row as separators alone.
-pub fn next_filled_row(edit reader: csv.Reader) -> Bool {
-  while reader.next() {
-    if not reader.row.all(cell => cell.is_blank()) { return true }
-  }
-
-  false
 }
 
 const separators: [csv.Separator; 4] = [',', ';', '\t', '|']
@@ -127,23 +110,8 @@ fn find_ditto_mark(text: Str, separator: csv.Separator) -> Size? {
   none
 }
 
-// Takes out the byte-order marks that joining files leaves. One may start a row, or end it where a
-// file that begins with a blank line follows one that has no last line ending.
-fn without_byte_order_marks(file: Str) -> Text {
-  var text = "", quotes = 0
-  for at, piece in file.split_text(byte_order_mark) {
-    is_quoted = quotes % 2 == 1
-    is_at_an_edge = text.is_empty() or text.ends_with("\n") or piece.cut('\n').0.is_blank()
-    if at > 0 and (is_quoted or not is_at_an_edge) { text.add(byte_order_mark) }
-    text.add(piece)
-    quotes += piece.count("\"")
-  }
-
-  text
-}
-
 fn read_rows(file: Str) -> Rows {
-  text = without_byte_order_marks(file)
+  text = byte_order_marks.strip_from_rows(file)
   separator = separator_of(text)
   if find_ditto_mark(text, separator) is some(line) {
     // An earlier row may have a ditto mark for a name.

@@ -1,4 +1,4 @@
-import ./gardens { Picks, any_garden, garden_of, ids_of, season_rows, with_blank_rows }
+import ./gardens { Picks, any_garden, garden_of, ids_of, refusal_of, season_rows, with_blank_rows }
 import ./pedigree { Palm }
 import ./screens { frame_after, strip_rows }
 
@@ -43,12 +43,6 @@ test "no other columns change what's read" (others: List<(u8, [u8; 3])>) {
   var writer = csv.Writer.for_programs(each(',', ';', '\t'))
   for row in rows { writer.write_row(row) }
   expect read(writer.take_text()).palms == garden_of("C,A,B\nA,,B").palms
-}
-
-// What `read` says of a file that it refuses.
-fn refusal_of(text: Str) -> Text? {
-  _ = read(text) catch e { return "{e}" }
-  none
 }
 
 fn is_ditto_refusal(text: Str, line: Size) -> Bool {
@@ -226,47 +220,6 @@ test "the headings of a second table aren't a palm, and say where its parents ar
   expect palms[2] == Palm { name: "C", seed: 0, pollen: 1, line: 5 }
 }
 
-test "joined files may each have a byte-order mark and quoted headings" {
-  headings = "\u{feff}" + `"palm","seed parent","pollen parent"`
-  garden = read([headings, `"Deli","",""`, headings, `"D1","Deli",""`].join("\n"))
-  expect garden.palms == [Palm { name: "Deli", line: 2 }, Palm { name: "D1", seed: 0, line: 4 }]
-  expect frame_after(garden, "!", (80, 24)).text().contains("None were found.")
-}
-
-// A line that's inside a quoted cell isn't the start of a row, so its mark is a part of the name.
-const markable_rows: List<Text> = [
-  "palm|seed parent|pollen parent",
-  `"palm"|"pollen parent"|"seed parent"`,
-  "A||",
-  `"B"|"A"|"A"`,
-  `"12"" pot"|A|A`,
-  "\"two\n\u{feff}lines\"||",
-  "",
-  `""|""|""`,
-  `C|"|A`,
-]
-
-test "byte-order marks at the starts of rows change neither the palms nor a refusal" (
-  choices: [(u8, u8); 6],
-) {
-  var plain = "", marked = ""
-  for at, (choice, marks) in choices {
-    row = markable_rows[choice % if at == 0 { 2 } else { markable_rows.size }]
-    plain.add("{row}\n")
-    marked.add("{"\u{feff}".repeat(marks % 3)}{row}\n")
-
-    // What follows a ditto mark is inside its cell.
-    if row == markable_rows.last() { break }
-  }
-
-  separator = each(",", ";", "\t")
-  (expected, text) = (plain.replace("|", separator), marked.replace("|", separator))
-  expect refusal_of(text) == refusal_of(expected)
-  palms = read(expected).palms catch _ { return }
-  expect read(text).palms == palms
-  expect palms.any(palm => palm.name == "two\n\u{feff}lines") == plain.contains("two")
-}
-
 fn is_run_together_refusal(text: Str, line: Size) -> Bool {
   refusal_of(text) is some(said)
     and said.starts_with("line {line}: ")
@@ -279,6 +232,10 @@ const unended_sibs = "{noted_headings}\nDeli,,,\nAVROS,,,\nD1,Deli,AVROS,\nD2,De
 test "a row that has run into the next file's headings is refused at its own line" {
   rest = each("", "\n{noted_headings}\nE1,D1,D2,", "\nE1,D1,D2,")
   expect is_run_together_refusal("{unended_sibs}{noted_headings}{rest}", 5)
+}
+
+test "a byte-order mark between a row and the headings that it has run into doesn't hide them" {
+  expect is_run_together_refusal("{unended_sibs}\u{feff}{noted_headings}", 5)
 }
 
 test "with a line break between them, those files open" {
@@ -301,13 +258,6 @@ test "three files with two line endings missing open, and the only sign is two o
   for name in ["seed parent", "pollen parent"] {
     expect text.contains("{name} is named as a parent but has no row")
   }
-}
-
-test "a file's byte-order mark doesn't spoil the line that it's joined on to" {
-  headings = "palm,pollen parent,seed parent"
-  joint = each("\u{feff}\n", "\u{feff} \r\n", "\n \u{feff}")
-  expect garden_of("C,A,B{joint}{headings}\nD,B,A").palms
-    == garden_of("C,A,B\n{headings}\nD,B,A").palms
 }
 
 test "a table that's two cells wider than the one before it needs a row" {
