@@ -1,5 +1,6 @@
 // What one row of the pedigree says: a palm, and parents that may be unknown or selfed.
 import unicode
+import ./ditto_marks { is_saved_mark }
 import ./refusal { Refusal }
 
 // Read as a name, any of these would make up a founder that relates all the palms that have it.
@@ -10,11 +11,6 @@ const words_for_unknown: List<Text> = [
 ]
 
 const words_for_selfed: List<Text> = ["self", "selfed"]
-
-// Straight and curled quotes, the double prime, and the ditto sign. README.md gives these too.
-const ditto_marks: List<Char> = [
-  '"', '\'', '\u{201c}', '\u{201d}', '\u{2018}', '\u{2019}', '\u{2033}', '\u{3003}',
-]
 
 // A name as it was written, and the key that it's compared by.
 pub data Name { text: Text, key: Text }
@@ -31,12 +27,8 @@ fn Name.if_known(take self) -> Name? {
 
 fn Name.means_selfed(self) -> Bool { words_for_selfed.has(@key) }
 
-fn has_only_ditto_marks(cell: Str) -> Bool {
-  cell.chars.all(char => char.is_space() or ditto_marks.has(char)) and not cell.is_blank()
-}
-
 pub fn Record.new(line: Size, palm_cell: Str, seed_cell: Str, pollen_cell: Str) -> Record {
-  if [palm_cell, seed_cell, pollen_cell].any(has_only_ditto_marks) { fail Refusal.ditto_mark(line) }
+  if [palm_cell, seed_cell, pollen_cell].any(is_saved_mark) { fail Refusal.ditto_mark(line) }
 
   palm = Name(palm_cell).if_known() else fail Refusal.unnamed_palm(line)
   if palm.means_selfed() { fail Refusal.unnamed_palm(line) }
