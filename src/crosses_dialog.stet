@@ -2,7 +2,7 @@
 import extra/term_ui as ui
 import extra/tui { Style }
 import ./crosses { Cross }
-import ./finder { Outcome }
+import ./dialog_outcome { Outcome }
 import ./list_view { ListRows, ListView }
 import ./pair_keys
 import ./pedigree { Pedigree }

@@ -3,7 +3,7 @@ import text_search
 import unicode
 import extra/term_ui as ui
 import extra/tui { Style }
-import ./crosses { Pair }
+import ./dialog_outcome { Outcome }
 import ./pedigree { PalmId, Pedigree }
 
 pub type Finder {
@@ -11,16 +11,6 @@ pub type Finder {
   matches: Frozen<List<PalmId>> = Frozen.of([]),
   selected: Size = 0,
 }
-
-pub type Outcome =
-  | still_open
-  | canceled
-  | chosen(PalmId)
-  | chosen_pair(Pair)
-  // The cross is to be added last or removed, and the dialog stays open.
-  | toggled_cross(Pair)
-  // A row's cross is to be removed or put back in its place, and the dialog stays open.
-  | toggled_row(Pair)
 
 pub fn Finder.new() -> Finder { Finder {} }
 

@@ -1,7 +1,7 @@
 // The dialog that explains the keys and the map's symbols.
 import extra/term_ui as ui
 import extra/tui { Style }
-import ./finder { Outcome }
+import ./dialog_outcome { Outcome }
 
 const keys: List<(Text, Text)> = [
   ("arrows or h j k l", "move the cursor, as do PgUp, PgDn, Home and End"),

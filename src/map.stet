@@ -5,8 +5,8 @@ import ./layout { Column, Family, Place, Spot }
 import ./marks { Light }
 import ./names
 import ./pedigree { PalmId, Pedigree, Side }
-import ./problems { warning_style }
 import ./sheet { Point, Sheet, Tone }
+import ./styles { warning_style }
 
 pub fn draw(app: App, edit frame: Frame) {
   var sheet = Sheet(frame.columns, frame.rows)

@@ -2,8 +2,8 @@
 import extra/term_ui as ui
 import extra/tui { Style }
 import ./crosses { Pair }
-import ./finder { Outcome }
-import ./problems { warning_style }
+import ./dialog_outcome { Outcome }
+import ./styles { warning_style }
 
 // Call this inside the dialog. A notice takes the place of the hint, since the screen's own bottom
 // row is dimmed meanwhile, and a save that failed mustn't be missed.

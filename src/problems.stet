@@ -1,11 +1,10 @@
 // The report of what looks wrong in the records.
 import extra/term_ui as ui
 import extra/tui { Style }
-import ./finder { Outcome }
+import ./dialog_outcome { Outcome }
 import ./lineage { is_own_ancestor }
 import ./pedigree { PalmId, Pedigree, Side, Spelling }
-
-pub const warning_style = Style { color: :red, bold: true }
+import ./styles { warning_style }
 
 // A parent that has no row is taken as a founder, but it may be a misspelling that hides a kinship.
 // Rows that spell a name differently are taken as one palm, but they may be two sibs.

@@ -2,7 +2,7 @@
 import extra/term_ui as ui
 import extra/tui { Run, Style }
 import ./crosses { Crosses, Pair }
-import ./finder { Outcome }
+import ./dialog_outcome { Outcome }
 import ./pair_keys
 import ./pedigree { Pedigree }
 import ./ranking { Ranking }
@@ -35,8 +35,8 @@ pub fn show(pedigree: Pedigree, crosses: Crosses, notice: Str, edit ranking: Ran
     })
 
     pair = Pair { seed: mother, pollen: candidates[ranking.selected].palm }
-    outcome =
-      pair_keys.show(pair, "x lists or removes it", notice, chosen => :toggled_cross(chosen))
+    hint = "x lists or removes it"
+    outcome = pair_keys.show(pair, hint, notice, chosen => :toggled_cross(chosen))
   })
 
   outcome

@@ -6,9 +6,9 @@ import ./ancestry { Share, Source }
 import ./app { App, Offspring }
 import ./fraction { Fraction, Mean }
 import ./pedigree { PalmId, Pedigree }
-import ./problems { warning_style }
 import ./recorded_label
 import ./sheet { Tone }
+import ./styles { warning_style }
 import ./totals { Means }
 
 const width = 36

@@ -10,10 +10,10 @@ import ./map
 import ./marks { Mark }
 import ./names
 import ./pedigree { PalmId }
-import ./problems { warning_style }
 import ./ranking_dialog
 import ./sheet { Tone }
 import ./strip
+import ./styles { warning_style }
 
 // On a narrow screen, the two marked names keep this many columns, even if the inbreeding is cut.
 const least_room_for_names = 18

@@ -1,7 +1,7 @@
 import unicode
 import ./ancestry { founder_shares }
-import ./inbreeding
 import ./gardens { Picks, any_garden, garden_of, garden_without_loops, sibs_rows }
+import ./inbreeding
 import ./records
 import ./screens { dialog_rows, frame_after, render, strip_rows }
 
