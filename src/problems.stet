@@ -1,16 +1,12 @@
-// The report of what looks wrong in the records.
-import extra/term_ui as ui
-import extra/tui { Style }
-import ./dialog_outcome { Outcome }
+// The list of what looks wrong in the records.
 import ./lineage { is_own_ancestor }
-import ./pedigree { PalmId, Pedigree, Side, Spelling }
-import ./styles { warning_style }
+import ./pedigree { PalmId, Pedigree, Spelling }
 
 // A parent that has no row is taken as a founder, but it may be a misspelling that hides a kinship.
 // Rows that spell a name differently are taken as one palm, but they may be two sibs.
-type Problem = own_ancestor(PalmId) | other_spelling(Spelling) | no_row(PalmId)
+pub type Problem = own_ancestor(PalmId) | other_spelling(Spelling) | no_row(PalmId)
 
-fn Problem.palm(self) -> PalmId {
+pub fn Problem.palm(self) -> PalmId {
   match self {
     :own_ancestor(palm) | :no_row(palm) => palm
     :other_spelling(spelling) => spelling.palm
@@ -18,12 +14,12 @@ fn Problem.palm(self) -> PalmId {
 }
 
 pub type Problems {
-  all: List<Problem>,
+  pub readonly all: List<Problem>,
   // These all count palms.
-  own_ancestors: Size,
-  without_figures: Size,
-  spelled_differently: Size,
-  without_rows: Size,
+  pub readonly own_ancestors: Size,
+  pub readonly without_figures: Size,
+  pub readonly spelled_differently: Size,
+  pub readonly without_rows: Size,
 }
 
 // Each palm that's its own ancestor is in the report, and is counted for the banner.
@@ -62,68 +58,4 @@ pub fn Problems.new(pedigree: Pedigree) -> Problems {
     spelled_differently: Set.of(pedigree.other_spellings.map((spelling, _) => spelling.palm)).size,
     without_rows: all.count(problem => problem is :no_row(_)),
   }
-}
-
-// Shows a row that stays on the screen, if there's anything to report.
-pub fn Problems.show_banner(self) {
-  if @own_ancestors > 0 {
-    looped = @own_ancestors.with_noun("palm is its own ancestor", "palms are their own ancestors")
-    affected = @without_figures.with_noun("has", "have")
-    ui.label(" ↻ {looped}, so {affected} no figures. Press ! to see.", style: warning_style)
-  } else if not @all.is_empty() {
-    parents = @without_rows.with_noun("parent has", "parents have")
-    names = @spelled_differently.with_noun("name varies", "names vary")
-    warning = match (@without_rows, @spelled_differently) {
-      (_, 0) => "{parents} no row in the file"
-      (0, _) => "{names} in spelling from row to row"
-      else => "{parents} no row, and {names} in spelling"
-    }
-
-    ui.label(" {warning}. Press ! to see.")
-  }
-}
-
-fn describe(pedigree: Pedigree, problem: Problem) -> Text {
-  match problem {
-    :no_row(id) =>
-      "{pedigree.palms[id].name} is named as a parent but has no row, so it's a founder."
-    :other_spelling(spelling) => {
-      palm = pedigree.palms[spelling.palm]
-      first_line = palm.line else panic("a palm that has a later row has a first one")
-      other = "{spelling.name} on line {pedigree.other_spellings[spelling]}"
-      "{palm.name} on line {first_line} and {other} were taken for one palm."
-    }
-    :own_ancestor(id) => {
-      palm = pedigree.palms[id]
-      links = Side.all.filter_map(side => {
-        parent = try palm.parent(side)
-        if pedigree.loop_of(parent) != pedigree.loop_of(id) { return none }
-        "{side.name} parent {pedigree.palms[parent].name}"
-      })
-
-      line = palm.line else panic("a palm that has parents has a row")
-      "Line {line}: {palm.name} is its own ancestor, through its {links.join(" and its ")}."
-    }
-  }
-}
-
-pub fn Problems.show_report(self, pedigree: Pedigree, edit selected: Size) -> Outcome {
-  var outcome = Outcome.still_open
-  ui.dialog("problems", "Problems in the records", width: :percent(90), () => {
-    if @all.is_empty() { ui.label("None were found.") }
-    selected = ui.list("problems", @all.size, selected, height: :at_most(14), at => {
-      ui.text(describe(pedigree, @all[at]))
-    })
-
-    ui.label("Enter goes to the palm · Esc closes", style: Style { dim: true })
-    if ui.is_pressed(:enter) and @all.get(selected) is some(problem) {
-      outcome = :chosen(problem.palm())
-    }
-
-    if ui.is_pressed(:escape) or ui.is_pressed(:char('!')) or ui.is_pressed(:char('q')) {
-      outcome = :canceled
-    }
-  })
-
-  outcome
 }

@@ -10,6 +10,7 @@ import ./map
 import ./marks { Mark }
 import ./names
 import ./pedigree { PalmId }
+import ./problems_dialog
 import ./ranking_dialog
 import ./sheet { Tone }
 import ./strip
@@ -28,7 +29,7 @@ pub fn show(edit app: App) {
     height: :fixed(1),
     (columns, _) => ui.styled_text(summary(app, columns), wraps: false),
   )
-  app.problems.value.show_banner()
+  problems_dialog.show_banner(app.problems.value)
   ui.row(() => {
     show_map(edit app)
     ui.separator()
@@ -47,7 +48,7 @@ fn show_dialog(edit app: App) {
     :closed => return
     :help => help.show()
     :find(finder) => finder.show(pedigree.value)
-    :problems(selected) => problems.value.show_report(pedigree.value, edit selected)
+    :problems(selected) => problems_dialog.show(pedigree.value, problems.value, edit selected)
     :ranking(ranking) => ranking_dialog.show(pedigree.value, listed, app.notice, edit ranking)
     :crosses(view) => crosses_dialog.show(pedigree.value, app.notice, edit view)
   }
