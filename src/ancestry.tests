@@ -65,7 +65,8 @@ fn expect_shares_of_every_path(garden: Pedigree) {
       follow(garden, a, 1 << 19, edit totals)
       follow(garden, b, 1 << 19, edit totals)
       expect shares.size == totals.size
-      expect Map.of(shares, entry => (entry.source, entry.share.part_of(1 << 20))) == totals
+      expect Map.of(shares, entry => (entry.source, entry.share.as_mean().part_of(1 << 20)))
+        == totals
     }
   }
 }

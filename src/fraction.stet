@@ -132,27 +132,10 @@ pub fn Fraction.as_decimal(self) -> Text {
   "{digits[..digits.size - places]}.{digits[digits.size - places..]}"
 }
 
-// Returns this part of `whole`, to the nearest whole number. A tie goes up.
-pub fn Fraction.part_of(self, whole: u32) -> Int {
-  spec denominator = power(2, @halvings)
-  spec error = result * denominator - @numerator.value() * whole
-  claim -denominator < 2 * error <= denominator
+// Only a mean is ever rounded, so that a figure reads the same wherever it's shown.
+pub fn Fraction.as_mean(self) -> Mean { Mean { total: self, count: 1 } }
 
-  doubled = @numerator.mul(Nat.from_u64(2 * u64(whole))).shr(@halvings)
-  Int(doubled.add(Nat.from_u64(1)).shr(1).to_u64() else panic("no figure is more than one"))
-}
-
-pub fn Fraction.percent(self) -> Text {
-  percent_text(@part_of(10_000), @is_zero(), @compare(one()) < 0)
-}
-
-// Returns a percentage with two decimals. Rounding never makes a little look like nothing, or
-// nearly everything look like all.
-fn percent_text(hundredths: Int, is_zero: Bool, is_below_one: Bool) -> Text {
-  if hundredths == 0 and not is_zero { return "<0.01%" }
-  if hundredths == 10_000 and is_below_one { return ">99.99%" }
-  "{hundredths / 100}.{(hundredths % 100).zero_pad(2)}%"
-}
+pub fn Fraction.percent(self) -> Text { @as_mean().percent() }
 
 // ## Means
 
@@ -192,7 +175,12 @@ pub fn Mean.part_of(self, whole: u32) -> Int {
   Int(doubled.add(Nat.from_u64(1)).shr(1).to_u64() else panic("no figure is more than one"))
 }
 
+// Returns a percentage with two decimals. Rounding never makes a little look like nothing, or
+// nearly everything look like all.
 pub fn Mean.percent(self) -> Text {
+  hundredths = @part_of(10_000)
   count = Fraction { numerator: Nat.from_u64(u64(@count)), halvings: 0 }
-  percent_text(@part_of(10_000), @total.is_zero(), @total.compare(count) < 0)
+  if hundredths == 0 and not @total.is_zero() { return "<0.01%" }
+  if hundredths == 10_000 and @total.compare(count) < 0 { return ">99.99%" }
+  "{hundredths / 100}.{(hundredths % 100).zero_pad(2)}%"
 }

@@ -122,7 +122,7 @@ test "every cross agrees with the tabular method" (picks: [Picks; 13]) {
   garden = garden_without_loops(picks)
   for a, row in kinship_table(garden) {
     for b, kinship in row {
-      expect of_offspring(garden, a, b).map(chance => F64(chance.part_of(1 << 30)))
+      expect of_offspring(garden, a, b).map(chance => F64(chance.as_mean().part_of(1 << 30)))
         == kinship * F64(1 << 30)
     }
   }

@@ -52,7 +52,8 @@ test "each ranking has every candidate once, in order, with the figure that mark
     })
 
     // No figure of twelve palms has more halvings than this.
-    expect rank(garden, mother, edit families)
-      == expected.sorted_by(row => (row.inbreeding?.part_of(1 << 30) else (1 << 31), row.palm))
+    expect rank(garden, mother, edit families) == expected.sorted_by(
+      row => (row.inbreeding?.as_mean().part_of(1 << 30) else (1 << 31), row.palm)
+    )
   }
 }

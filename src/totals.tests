@@ -43,9 +43,11 @@ test "the totals are those of every path, unless the list is empty or depends on
 
   var expected = Map<Source, Int>()
   for parent in parents { follow(garden, parent, 128, edit expected) }
-  expect Map.of(totals.shares, entry => (entry.source, entry.share.part_of(256))) == expected
-  expect totals.shares.map(entry => entry.share.part_of(256))
+  expect Map.of(totals.shares, entry => (entry.source, entry.share.as_mean().part_of(256)))
+    == expected
+  expect totals.shares.map(entry => entry.share.as_mean().part_of(256))
     == expected.values().sorted().reversed()
-  expect totals.inbreeding.part_of(1 << 20)
-    == listed.sum(cross => cross.inbreeding?.part_of(1 << 20) else panic("there are no loops"))
+  expect totals.inbreeding.as_mean().part_of(1 << 20) == listed.sum(
+    cross => cross.inbreeding?.as_mean().part_of(1 << 20) else panic("there are no loops")
+  )
 }
