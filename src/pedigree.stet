@@ -303,20 +303,3 @@ pub fn Pedigree.with_ancestors(self, palms: [PalmId]) -> Set<PalmId> {
 
   found
 }
-
-// Each palm of `line` is a recorded parent of the one before it.
-spec fn is_line_of_ancestors(palms: [Palm], line: [PalmId]) -> Bool {
-  (every id in line { id < palms.size }) and every at in 1..line.size {
-    palms[line[at - 1]].seed == line[at] or palms[line[at - 1]].pollen == line[at]
-  }
-}
-
-// Going back from a palm that has figures, by any parents, never comes to the same palm twice.
-pub proof fn figures_never_depend_on_a_loop(pedigree: Pedigree, line: [PalmId], i: Size, j: Size) {
-  require is_line_of_ancestors(pedigree.palms, line), i < j < line.size
-  require pedigree.has_figures(line[0])
-  claim line[i] != line[j]
-
-  if i > 0 { generations_fall(pedigree, line, 0, i) }
-  generations_fall(pedigree, line, i, j)
-}

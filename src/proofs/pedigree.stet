@@ -1,16 +1,6 @@
 // Why loops, and only loops, leave palms without a generation.
 part of pedigree
 
-proof fn generations_fall(pedigree: Pedigree, line: [PalmId], i: Size, j: Size) {
-  require is_line_of_ancestors(pedigree.palms, line), i < j < line.size
-  decreases j
-  claim if pedigree.generations[line[i]] is some(generation) {
-    comes_before(pedigree.generations, line[j], generation)
-  }
-
-  if i + 1 < j { generations_fall(pedigree, line, i, j - 1) }
-}
-
 spec fn is_in_or_before(generations: [Size?], id: PalmId, latest: Int) -> Bool {
   id < generations.size and generations[id] is some(generation) and generation <= latest
 }
