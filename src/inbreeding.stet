@@ -9,7 +9,7 @@ import ./ancestry { Contribution, comes_first, contributions }
 import ./fraction { Fraction }
 import ./heredity { kinship_parts, palm_variance, parts_through, scale_for, variance_parts }
 import ./lineage { are_related }
-import ./pedigree { Palm, PalmId, Pedigree }
+import ./pedigree { Palm, PalmId, Pedigree, gets_figures }
 
 // An ancestor of two palms, and the product of its contributions to each.
 type Shared { palm: PalmId, weight: Fraction }
@@ -152,8 +152,7 @@ pub spec fn is_kinship(pedigree: Pedigree, a: PalmId?, b: PalmId?, chance: Fract
 
 // Whether it's the inbreeding of an offspring of the two, or is rightly withheld.
 pub spec fn is_figure_for(pedigree: Pedigree, a: PalmId, b: PalmId, figure: Fraction?) -> Bool {
-  has_figures =
-    pedigree.generations.get(a) is some(some(_)) and pedigree.generations.get(b) is some(some(_))
+  has_figures = gets_figures(pedigree.generations, a) and gets_figures(pedigree.generations, b)
   if figure is some(chance) {
     has_figures and is_kinship(pedigree, a, b, chance)
   } else {
@@ -164,7 +163,7 @@ pub spec fn is_figure_for(pedigree: Pedigree, a: PalmId, b: PalmId, figure: Frac
 // Whether it's the palm's own inbreeding, which is its parents' kinship, or is rightly withheld.
 pub spec fn is_own_figure(pedigree: Pedigree, id: PalmId, figure: Fraction?) -> Bool {
   palm = pedigree.palms.get(id) else return false
-  (figure is not none) == (pedigree.generations.get(id) is some(some(_)))
+  (figure is not none) == gets_figures(pedigree.generations, id)
     and if figure is some(chance) { is_kinship(pedigree, palm.seed, palm.pollen, chance) }
 }
 

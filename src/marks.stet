@@ -2,7 +2,7 @@
 part proofs/marks
 
 import ./lineage { is_or_descends_from, is_shared }
-import ./pedigree { PalmId, Pedigree, ancestors_are_no_later }
+import ./pedigree { PalmId, Pedigree, ancestors_are_no_later, gets_figures }
 
 pub type Mark = a | b
 
@@ -31,11 +31,9 @@ pub data Highlight {
 // Whether both marked palms are this palm or descend from it, in a cross that has figures.
 pub spec fn Marks.share(self, pedigree: Pedigree, id: PalmId) -> Bool {
   (some(a), some(b)) = (@a, @b) else return false
-  can_cross(pedigree, a) and can_cross(pedigree, b) and is_shared(pedigree.palms, a, b, id)
-}
-
-spec fn can_cross(pedigree: Pedigree, id: PalmId) -> Bool {
-  pedigree.generations.get(id) is some(some(_))
+  gets_figures(pedigree.generations, a)
+    and gets_figures(pedigree.generations, b)
+    and is_shared(pedigree.palms, a, b, id)
 }
 
 spec fn Marks.is_below_shared(self, pedigree: Pedigree, palm: PalmId?) -> Bool {
@@ -106,7 +104,7 @@ fn common_ancestry(pedigree: Pedigree, a: PalmId, b: PalmId) -> Highlight {
 // Lights the shared ancestors, and each palm that's between one of those and a mark.
 fn lines_of_descent(pedigree: Pedigree, a: PalmId, b: PalmId) -> Highlight {
   spec marks = Marks { a, b }
-  proved require can_cross(pedigree, a), can_cross(pedigree, b)
+  proved require gets_figures(pedigree.generations, a), gets_figures(pedigree.generations, b)
   claim result.shared.all_distinct(id => id)
   claim every id: PalmId {
     result.lights.get(id) == marks.light_on_line(pedigree, id)
@@ -116,7 +114,7 @@ fn lines_of_descent(pedigree: Pedigree, a: PalmId, b: PalmId) -> Highlight {
   of_a = pedigree.with_ancestors([a])
   of_b = pedigree.with_ancestors([b])
   prove every id: PalmId {
-    if of_a.has(id) or of_b.has(id) { can_cross(pedigree, id) }
+    if of_a.has(id) or of_b.has(id) { gets_figures(pedigree.generations, id) }
   } by {
     ancestors_are_no_later(pedigree.palms, pedigree.generations, a, id)
     ancestors_are_no_later(pedigree.palms, pedigree.generations, b, id)
@@ -159,7 +157,7 @@ fn lines_of_descent(pedigree: Pedigree, a: PalmId, b: PalmId) -> Highlight {
 }
 
 fn parents_first(pedigree: Pedigree, palms: Set<PalmId>) -> List<PalmId> {
-  proved require every id in palms { can_cross(pedigree, id) }
+  proved require every id in palms { gets_figures(pedigree.generations, id) }
   claim result.all_distinct(id => id) and every id: PalmId { result.has(id) == palms.has(id) }
   claim every j in 0..result.size {
     every i in 0..j {

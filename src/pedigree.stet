@@ -67,6 +67,12 @@ pub spec fn parents_are_listed(palms: [Palm]) -> Bool {
   }
 }
 
+// How claims say that a palm has figures. Unlike `Pedigree.has_figures`, which is the code that
+// runs, this takes any id, and is false for one that isn't a palm's.
+pub spec fn gets_figures(generations: [Size?], id: PalmId) -> Bool {
+  id < generations.size and generations[id] is not none
+}
+
 pub spec fn comes_before(generations: [Size?], parent: PalmId?, generation: Int) -> Bool {
   id = parent else return true
   id < generations.size and generations[id] is some(earlier) and earlier < generation
@@ -238,7 +244,7 @@ pub fn Pedigree.has_figures(self, id: PalmId) -> Bool { @generations[id] is not 
 
 // Returns the palms that have figures, each after its parents.
 pub fn Pedigree.parents_first(self) -> List<PalmId> {
-  claim every id: PalmId { result.has(id) == (@generations.get(id) is some(some(_))) }
+  claim every id: PalmId { result.has(id) == gets_figures(@generations, id) }
 
   var ids = List.filled_by(@palms.size, id => PalmId(id)).filter(id => @has_figures(id))
   ids.sort_by_int(id => @generations[id] else panic("it has figures"))

@@ -1,6 +1,6 @@
 // The list of what looks wrong in the records.
 import ./lineage { is_own_ancestor }
-import ./pedigree { PalmId, Pedigree, Spelling }
+import ./pedigree { PalmId, Pedigree, Spelling, gets_figures }
 
 // A parent that has no row is taken as a founder, but it may be a misspelling that hides a kinship.
 // Rows that spell a name differently are taken as one palm, but they may be two sibs.
@@ -41,7 +41,9 @@ pub fn Problems.new(pedigree: Pedigree) -> Problems {
 
   // No palm that has figures is reported as its own ancestor.
   claim every problem in result.all {
-    if problem is :own_ancestor(id) { pedigree.generations.get(id) is some(none) }
+    if problem is :own_ancestor(id) {
+      id < pedigree.palms.size and not gets_figures(pedigree.generations, id)
+    }
   }
 
   var all = pedigree.loops.flat_map(members => members.map(palm => Problem.own_ancestor(palm)))

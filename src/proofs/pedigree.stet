@@ -85,7 +85,7 @@ spec fn is_in_or_before_component(
   id: PalmId,
   last: Int,
 ) -> Bool {
-  generations.get(id) is some(some(_)) or component_at(id, components) <= last
+  gets_figures(generations, id) or component_at(id, components) <= last
 }
 
 // Going back never leads to a later component, so a way back to the same palm stays in one.
