@@ -1,4 +1,5 @@
 import ./gardens { Picks, any_garden, garden_of, garden_without_loops }
+import ./models { follow }
 
 fn described(garden: Pedigree, a: PalmId, b: PalmId) -> Text? {
   lines = (try founder_shares(garden, a, b)).map(entry => match entry.source {
@@ -38,23 +39,6 @@ test "a hundred backcrosses leave an exact trace" {
   expect described(garden_of(rows.join("\n")), 0, 0)
     == "A 1267650600228229401496703205375/1267650600228229401496703205376, "
       + "C100 1/1267650600228229401496703205376"
-}
-
-// The model walks every path by itself, in parts of which 2^20 make one.
-fn follow(garden: Pedigree, id: PalmId, parts: Int, edit totals: Map<Source, Int>) {
-  palm = garden.palms[id]
-  if palm.seed is none and palm.pollen is none {
-    totals.get_or_insert(:founder(id), 0) += parts
-    return
-  }
-
-  for (side, parent) in [(Side.seed, palm.seed), (Side.pollen, palm.pollen)] {
-    if parent is some(known) {
-      follow(garden, known, parts / 2, edit totals)
-    } else {
-      totals.get_or_insert(:unknown_parent(id, side), 0) += parts / 2
-    }
-  }
 }
 
 fn expect_shares_of_every_path(garden: Pedigree) {

@@ -2,8 +2,8 @@
 import system { FakeDisk }
 import extra/term_ui as ui
 import ./gardens {
-  Picks, any_garden, garden_of, garden_without_loops, patchy, season, season_list, season_rows,
-  season_with_loop, sibs_rows,
+  Picks, each_garden, garden_of, patchy, season, season_list, season_rows, season_with_loop,
+  sibs_rows,
 }
 import ./records
 import ./screens { dialog_rows, render, type_into }
@@ -337,7 +337,7 @@ test "after any keys, on a screen of any size, the saved list reopens as the vie
   columns: u8,
   rows: u8,
 ) {
-  garden = if each(true, false) { any_garden(picks) } else { garden_without_loops(picks) }
+  garden = each_garden(picks)
   var app = viewer_of(garden, none)
   var session = ui.Session.new((Int(columns) % 130, Int(rows) % 30))
   _ = render(edit session, edit app)

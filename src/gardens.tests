@@ -65,6 +65,10 @@ pub fn id_of(garden: Pedigree, name: Str) -> PalmId {
   garden.palms.find_where(palm => palm.name == name) else panic("there's no {name}")
 }
 
+pub fn ids_of(garden: Pedigree) -> List<PalmId> {
+  List.filled_by(garden.palms.size, id => PalmId(id))
+}
+
 // These are as they stand in a file, with | for its separator.
 pub const blank_rows: List<Text> = ["", " ", "\t", "|", "||", "||||||", " |\u{a0}| ", `""|""|""`]
 
@@ -102,32 +106,7 @@ pub fn any_garden(picks: [Picks]) -> Pedigree { picked_garden(picks, _ => picks.
 
 pub fn garden_without_loops(picks: [Picks]) -> Pedigree { picked_garden(picks, id => id) }
 
-// A plain model of whether `ancestor` is a parent of `id`, or a parent's parent, and so on.
-pub fn is_ancestor(garden: Pedigree, ancestor: PalmId, id: PalmId) -> Bool {
-  var found = List<PalmId>(), children: List<PalmId> = [id]
-  while children.pop() is some(child) {
-    for parent in [garden.palms[child].seed, garden.palms[child].pollen] {
-      if parent is some(known) and not found.has(known) {
-        found.push(known)
-        children.push(known)
-      }
-    }
-  }
-
-  found.has(ancestor)
-}
-
-pub fn is_in_lineage(garden: Pedigree, ancestor: PalmId, id: PalmId) -> Bool {
-  ancestor == id or is_ancestor(garden, ancestor, id)
-}
-
-pub fn ids_of(garden: Pedigree) -> List<PalmId> {
-  List.filled_by(garden.palms.size, id => PalmId(id))
-}
-
-// The palms that are their own ancestors, among these palms and their ancestors.
-pub fn loops_behind(garden: Pedigree, palms: [PalmId]) -> List<PalmId> {
-  ids_of(garden).filter(id => {
-    is_ancestor(garden, id, id) and palms.any(palm => is_in_lineage(garden, id, palm))
-  })
+// The test runs once with each kind, since few palms have figures where loops are allowed.
+pub fn each_garden(picks: [Picks]) -> Pedigree {
+  if each(true, false) { any_garden(picks) } else { garden_without_loops(picks) }
 }

@@ -1,4 +1,5 @@
-import ./gardens { Picks, any_garden, garden_of, garden_without_loops, is_ancestor }
+import ./gardens { Picks, each_garden, garden_of, garden_without_loops, ids_of }
+import ./models { is_in_lineage }
 
 // Crosses the palms of the first two rows.
 fn first_two(rows: Str) -> Text? { of_offspring(garden_of(rows), 0, 1)?.exact() }
@@ -129,10 +130,10 @@ test "every cross agrees with the tabular method" (picks: [Picks; 13]) {
 }
 
 test "related palms are never called unrelated, nor the reverse" (picks: [Picks; 8], a: u8, b: u8) {
-  garden = if each(true, false) { any_garden(picks) } else { garden_without_loops(picks) }
+  garden = each_garden(picks)
   chance = of_offspring(garden, a % 8, b % 8) else return
-  are_related = List.filled_by(8, id => PalmId(id)).any(id => {
-    [PalmId(a % 8), PalmId(b % 8)].all(palm => palm == id or is_ancestor(garden, id, palm))
+  are_related = ids_of(garden).any(id => {
+    [PalmId(a % 8), PalmId(b % 8)].all(palm => is_in_lineage(garden, id, palm))
   })
 
   expect chance.is_zero() != are_related

@@ -1,4 +1,4 @@
-import ./gardens { Picks, any_garden, garden_of, garden_without_loops }
+import ./gardens { Picks, each_garden, garden_of, ids_of }
 
 // Each spot of a column, as its row and its palms' names.
 fn spots_in(garden: Pedigree, request: Request, column: Size) -> Text {
@@ -45,8 +45,7 @@ fn expect_each_palm_once(garden: Pedigree, request: Request, layout: Layout) {
     }
   }
 
-  all = List.filled_by(garden.palms.size, id => PalmId(id))
-  expect drawn.sorted() == (request.only.map(only => only.keys().sorted()) else all)
+  expect drawn.sorted() == (request.only.map(only => only.keys().sorted()) else ids_of(garden))
 }
 
 fn expect_tidy_families(garden: Pedigree, zoom: Zoom, layout: Layout) {
@@ -81,7 +80,7 @@ test "every palm has one place, with its siblings and after its parents" (
   chosen: u8,
 ) {
   picks = [first] + rest + List.filled(copies % 12, first)
-  garden = if each(true, false) { any_garden(picks) } else { garden_without_loops(picks) }
+  garden = each_garden(picks)
   palm = PalmId(chosen % picks.size)
   only = if each(true, false) { some(garden.with_ancestors([palm])) } else { none }
   request = Request { zoom: each(Zoom.all), kept: Set.of([palm]), only }

@@ -1,8 +1,6 @@
 // These read the map off the screen as a breeder would, and compare what it says with the records.
-import ./gardens {
-  Picks, any_garden, garden_of, garden_without_loops, ids_of, is_ancestor, is_in_lineage,
-  loops_behind, season,
-}
+import ./gardens { Picks, each_garden, garden_of, ids_of, season }
+import ./models { is_ancestor, is_in_lineage, loops_behind }
 import ./pedigree { Palm }
 import ./screens { frame_after }
 
@@ -93,7 +91,7 @@ test "reciprocal families can be told apart" {
 }
 
 test "the map gives each palm the parents that it has, in earlier columns" (picks: [Picks; 9]) {
-  garden = if each(true, false) { any_garden(picks) } else { garden_without_loops(picks) }
+  garden = each_garden(picks)
   picture = picture_of(garden, "")
   points = picture.find_palms(garden)
   for id, palm in garden.palms {
@@ -163,7 +161,7 @@ test "two marks light the right palms, by symbol and by color" (
   first: u8,
   second: u8,
 ) {
-  garden = if each(true, false) { any_garden(picks) } else { garden_without_loops(picks) }
+  garden = each_garden(picks)
   (a, b) = (PalmId(first % 9), PalmId(second % 9))
   picture = picture_of(garden, "/P{a}\ra/P{b}\rb")
   for id, point in picture.find_palms(garden) {
@@ -173,7 +171,7 @@ test "two marks light the right palms, by symbol and by color" (
 }
 
 test "one mark colors all of its ancestors, and no others" (picks: [Picks; 9], chosen: u8) {
-  garden = if each(true, false) { any_garden(picks) } else { garden_without_loops(picks) }
+  garden = each_garden(picks)
   (key, color) = each(("a", tui.Color.cyan), ("b", tui.Color.magenta))
   marked = PalmId(chosen % 9)
   picture = picture_of(garden, "/P{marked}\r{key}")
@@ -213,7 +211,7 @@ test "a view that's panned shows just that part of the whole map" (
   columns: u8,
   rows: u8,
 ) {
-  var app = App(if each(true, false) { any_garden(picks) } else { garden_without_loops(picks) })
+  var app = App(each_garden(picks))
   app.zoom_out(each(0, 3))
   app.resize(Size(columns) % 60 + 1, Size(rows) % 8 + 1)
   app.pan(across % 6, down % 8)
@@ -294,7 +292,7 @@ test "panning to the right edge leaves nothing out of reach, however long the na
   name_size: u8,
   columns: u8,
 ) {
-  garden = if each(true, false) { any_garden(picks) } else { garden_without_loops(picks) }
+  garden = each_garden(picks)
   padding = "x".repeat(name_size % 44)
   var app = App(Pedigree(garden.palms.map(palm => Palm { ..palm, name: palm.name + padding })))
   app.zoom_out(each(0, 2, 3))

@@ -1,4 +1,5 @@
-import ./gardens { Picks, garden_of, garden_without_loops, is_ancestor }
+import ./gardens { Picks, garden_of, garden_without_loops, ids_of }
+import ./models { is_ancestor, is_in_lineage }
 
 fn names_lit(rows: Str, marks: Marks, light: Light) -> Text {
   garden = garden_of(rows)
@@ -38,9 +39,9 @@ test "the lights agree with a plain search" (picks: [Picks; 9], first: u8, secon
   garden = garden_without_loops(picks)
   (a, b) = (PalmId(first % 9), PalmId(second % 9))
   highlight = Marks { a, b }.highlight(garden)
-  ids = List.filled_by(9, id => PalmId(id))
-  of_a = ids.filter(id => id == a or is_ancestor(garden, id, a))
-  of_b = ids.filter(id => id == b or is_ancestor(garden, id, b))
+  ids = ids_of(garden)
+  of_a = ids.filter(id => is_in_lineage(garden, id, a))
+  of_b = ids.filter(id => is_in_lineage(garden, id, b))
   shared = of_a.filter(id => of_b.has(id))
   expect highlight.shared.sorted() == shared
   for id in ids {

@@ -1,4 +1,5 @@
-import ./gardens { Picks, any_garden, garden_without_loops, is_ancestor }
+import ./gardens { Picks, any_garden, each_garden, garden_without_loops, ids_of }
+import ./models { is_ancestor, is_in_lineage }
 
 fn with_parents(parents: [(PalmId?, PalmId?)]) -> Pedigree {
   Pedigree(parents.map(((seed, pollen)) => Palm { name: "", seed, pollen }))
@@ -16,11 +17,11 @@ test "a loop takes the figures from its palms and their descendants, and from no
 }
 
 fn expect_plain_answers(garden: Pedigree) {
-  ids = List.filled_by(garden.palms.size, id => PalmId(id))
+  ids = ids_of(garden)
   looped = ids.filter(id => is_ancestor(garden, id, id))
   expect garden.loops.flat_map(members => members).sorted() == looped
   for id in ids {
-    lineage = ids.filter(other => other == id or is_ancestor(garden, other, id))
+    lineage = ids.filter(other => is_in_lineage(garden, other, id))
     expect garden.with_ancestors([id]).keys().sorted() == lineage
     expect garden.has_figures(id) == not lineage.any(other => looped.has(other))
     expect (garden.loop_of(id) is not none) == looped.has(id)
@@ -35,7 +36,7 @@ test "loops, ancestors and who has figures agree with a plain search" (picks: Li
 }
 
 test "the generations don't depend on the order that's proposed" (picks: [Picks; 8], order: [u8]) {
-  garden = if each(true, false) { any_garden(picks) } else { garden_without_loops(picks) }
+  garden = each_garden(picks)
   expect find_generations(garden.palms, order.map(id => u32(id % 8))) == garden.generations
 }
 

@@ -1,5 +1,6 @@
 import unicode
-import ./gardens { Picks, any_garden, garden_of, ids_of, is_ancestor, is_in_lineage, loops_behind }
+import ./gardens { Picks, any_garden, garden_of, ids_of }
+import ./models { is_ancestor, is_in_lineage, loops_behind }
 import ./pedigree { PalmId }
 import ./screens { frame_after, strip_rows }
 

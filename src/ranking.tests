@@ -1,6 +1,5 @@
 import ./gardens {
-  Picks, any_garden, garden_of, garden_without_loops, id_of, ids_of, season, season_rows,
-  season_with_loop, selfed_line,
+  Picks, each_garden, garden_of, id_of, ids_of, season, season_rows, season_with_loop, selfed_line,
 }
 import ./records
 
@@ -42,7 +41,7 @@ test "each ranking has every candidate once, in order, with the figure that mark
   picks: [Picks; 12],
   chosen: [Bool; 12],
 ) {
-  whole = if each(true, false) { any_garden(picks) } else { garden_without_loops(picks) }
+  whole = each_garden(picks)
   candidates = ids_of(whole).filter(id => chosen[id])
   garden = Pedigree(whole.palms, named_candidates: Set.of(candidates))
   var families = Families()

@@ -1,7 +1,5 @@
-import ./gardens {
-  Picks, any_garden, garden_of, garden_without_loops, id_of, ids_of, loops_behind, patchy,
-  patchy_rows,
-}
+import ./gardens { Picks, each_garden, garden_of, id_of, ids_of, patchy, patchy_rows }
+import ./models { loops_behind }
 import ./records
 
 fn count_of(garden: Pedigree, name: Str) -> Size? { count(garden, id_of(garden, name)) }
@@ -45,7 +43,7 @@ fn chart_of(garden: Pedigree, palm: PalmId) -> List<PalmId?> {
 test "the count is that of a chart of three generations, unless a loop withholds it" (
   picks: [Picks; 10],
 ) {
-  garden = if each(true, false) { any_garden(picks) } else { garden_without_loops(picks) }
+  garden = each_garden(picks)
   for palm in ids_of(garden) {
     filled = chart_of(garden, palm)[1..].count(place => place is not none)
     is_sound = loops_behind(garden, [palm]).is_empty()

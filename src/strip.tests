@@ -1,8 +1,9 @@
 import ./gardens {
-  Picks, any_garden, garden_of, garden_without_loops, ids_of, is_in_lineage, loops_behind, patchy,
-  patchy_rows, season, season_with_loop,
+  Picks, each_garden, garden_of, garden_without_loops, ids_of, patchy, patchy_rows, season,
+  season_with_loop,
 }
 import ./inbreeding
+import ./models { follow, is_in_lineage, loops_behind }
 import ./recorded
 import ./records
 import ./screens { counts_that_stand_out, dialog_rows, frame_after, render, strip_rows }
@@ -26,23 +27,7 @@ test "an unknown parent is named by its side and its offspring" {
   ]
 }
 
-// The model walks every path, in parts of which 256 make one, and names where each one ends.
-fn follow(garden: Pedigree, id: PalmId, parts: Int, edit totals: Map<Text, Int>) {
-  palm = garden.palms[id]
-  if palm.seed is none and palm.pollen is none {
-    totals.get_or_insert(palm.name, 0) += parts
-    return
-  }
-
-  for (side, parent) in [("seed", palm.seed), ("pollen", palm.pollen)] {
-    if parent is some(known) {
-      follow(garden, known, parts / 2, edit totals)
-    } else {
-      totals.get_or_insert("{side} of {palm.name}", 0) += parts / 2
-    }
-  }
-}
-
+// It takes 256 parts to make one.
 fn figures_for(parts: Int) -> Text {
   divisor = parts.gcd(256)
   exact = if parts == 256 { "1" } else { "{parts / divisor}/{256 / divisor}" }
@@ -51,10 +36,15 @@ fn figures_for(parts: Int) -> Text {
 }
 
 fn expect_shares(garden: Pedigree, a: PalmId, b: PalmId, rows: [Text]) {
-  var totals = Map<Text, Int>()
+  var totals = Map<Source, Int>()
   follow(garden, a, 128, edit totals)
   follow(garden, b, 128, edit totals)
-  expected = totals.keys().map(name => "{name} {figures_for(totals[name])}")
+  expected = totals.map((source, parts) => match source {
+    :founder(id) => "P{id} {figures_for(parts)}"
+    :unknown_parent(id, :seed) => "seed of P{id} {figures_for(parts)}"
+    :unknown_parent(id, :pollen) => "pollen of P{id} {figures_for(parts)}"
+  })
+
   founders = expected.filter(row => not row.contains(" of ")).sorted()
   unknown = expected.filter(row => row.contains(" of ")).sorted()
 
@@ -71,7 +61,7 @@ test "the strip lists each source once with its share, unless a loop withholds t
   first: u8,
   second: u8,
 ) {
-  garden = if each(true, false) { any_garden(picks) } else { garden_without_loops(picks) }
+  garden = each_garden(picks)
   is_cross = each(true, false)
   a = PalmId(first % 7)
   b = if is_cross { PalmId(second % 7) } else { a }
@@ -166,7 +156,7 @@ test "a palm's count is the same in the strip and in every mother's ranking, or 
   picks: [Picks; 6],
   choice: u8,
 ) {
-  garden = if each(true, false) { any_garden(picks) } else { garden_without_loops(picks) }
+  garden = each_garden(picks)
   palm = PalmId(choice % 6)
   count = recorded.count(garden, palm).map(filled => "{filled}/14")
   expect count_in(strip_rows(frame_after(garden, "/P{palm}\r", (80, 24))).join(" ")) == count

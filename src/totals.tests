@@ -1,6 +1,6 @@
 import ./fraction { Mean }
-import ./gardens { Picks, any_garden, garden_without_loops, loops_behind, season, season_list }
-import ./pedigree { PalmId }
+import ./gardens { Picks, each_garden, season, season_list }
+import ./models { follow, loops_behind }
 
 test "each cross counts equally" {
   totals = totals_of(season(), crosses.read(season_list, season()).0.all) else panic("it has none")
@@ -9,28 +9,11 @@ test "each cross counts equally" {
     == [(:founder(0), "5/12"), (:founder(2), "1/3"), (:founder(1), "1/4")]
 }
 
-// The model walks every path, in parts of which 256 make one cross.
-fn follow(garden: Pedigree, id: PalmId, parts: Int, edit totals: Map<Source, Int>) {
-  palm = garden.palms[id]
-  if palm.seed is none and palm.pollen is none {
-    totals.get_or_insert(:founder(id), 0) += parts
-    return
-  }
-
-  for side in pedigree.Side.all {
-    if palm.parent(side) is some(known) {
-      follow(garden, known, parts / 2, edit totals)
-    } else {
-      totals.get_or_insert(:unknown_parent(id, side), 0) += parts / 2
-    }
-  }
-}
-
 test "the totals are those of every path, unless the list is empty or depends on a loop" (
   picks: [Picks; 7],
   choices: List<(u8, u8)>,
 ) {
-  garden = if each(true, false) { any_garden(picks) } else { garden_without_loops(picks) }
+  garden = each_garden(picks)
   pairs = choices.map(((seed, pollen)) => Pair { seed: seed % 7, pollen: pollen % 7 })
   listed = pairs.map(pair => {
     Cross { pair, inbreeding: inbreeding.of_offspring(garden, pair.seed, pair.pollen) }
@@ -41,6 +24,7 @@ test "the totals are those of every path, unless the list is empty or depends on
   expect (found is none) == (pairs.is_empty() or not loops_behind(garden, parents).is_empty())
   totals = found else return
 
+  // Each cross has 256 parts.
   var expected = Map<Source, Int>()
   for parent in parents { follow(garden, parent, 128, edit expected) }
   expect Map.of(totals.shares, entry => (entry.source, entry.share.as_mean().part_of(256)))

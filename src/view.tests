@@ -1,6 +1,6 @@
 import unicode
 import ./ancestry { founder_shares }
-import ./gardens { Picks, any_garden, garden_of, garden_without_loops, sibs_rows }
+import ./gardens { Picks, each_garden, garden_of, garden_without_loops, sibs_rows }
 import ./inbreeding
 import ./records
 import ./screens { dialog_rows, frame_after, render, strip_rows }
@@ -402,7 +402,7 @@ test "names of 60 characters are cut to 40 on the map, and keep their ends" {
 }
 
 test "each palm is drawn once" (picks: [Picks; 12]) {
-  var app = App(if each(true, false) { any_garden(picks) } else { garden_without_loops(picks) })
+  var app = App(each_garden(picks))
   var session = ui.Session.new((320, 40))
   text = render(edit session, edit app).text().replace("↻", "○").replace("\n", " ")
   for palm in app.pedigree.palms { expect text.count("○ {palm.name} ") == 1 }
@@ -437,7 +437,7 @@ test "any keys keep the figures and lights current, on a screen of any size" (
   rows: u8,
 ) {
   picks = [first] + rest
-  var app = App(if each(true, false) { any_garden(picks) } else { garden_without_loops(picks) })
+  var app = App(each_garden(picks))
   var session = ui.Session.new((Int(columns) % 130, Int(rows) % 30))
   _ = render(edit session, edit app)
   for choice in choices.first_items(40) {
