@@ -5,15 +5,9 @@ import ./gardens {
   Picks, each_garden, garden_of, patchy, season, season_list, season_rows, season_with_loop,
   sibs_rows,
 }
+import ./key_codes { down, end, escape, home, page_down, page_up, up }
 import ./records
 import ./screens { dialog_rows, render, type_into }
-
-const up = "\x1b[A"
-const down = "\x1b[B"
-const page_up = "\x1b[5~"
-const page_down = "\x1b[6~"
-const home = "\x1b[H"
-const end = "\x1b[F"
 
 with Fs, Disk, FileInfo, FileControl = FakeDisk.new()
 
@@ -147,7 +141,7 @@ test "under v, a removed cross keeps its row until v is closed, and x puts it ba
 
   _ = type_into(edit app, "x{down}x{up}x")
   expect saved_list() == sibs_list.replace("D1,D2,0.25\n", "")
-  _ = type_into(edit app, "\x1b")
+  _ = type_into(edit app, escape)
   expect crosses_after(edit app, "v") == ["Deli × AVROS 0.00%", "D1 × D1 50.00%"]
 }
 
@@ -210,7 +204,7 @@ test "v has the crosses that depend on a loop, with no figure" {
 test "Esc closes the list, and changes nothing" {
   var app = viewer_of(season(), season_list)
   before = type_into(edit app, "a").text()
-  expect type_into(edit app, "v{down}bc{each("\x1b", "q")}").text() == before
+  expect type_into(edit app, "v{down}bc{each(escape, "q")}").text() == before
 }
 
 // F0 is crossed with each of a hundred founders.
@@ -326,7 +320,7 @@ const busy_keys: List<Text> = [
   "f",
   "]",
   "\r",
-  "\x1b",
+  escape,
   down,
   end,
 ]

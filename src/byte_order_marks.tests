@@ -1,13 +1,13 @@
 import ./gardens { garden_of, refusal_of }
 import ./pedigree { Palm }
 import ./records { read }
-import ./screens { frame_after }
+import ./screens { text_after }
 
 test "joined files may each have a byte-order mark and quoted headings" {
   headings = "\u{feff}" + `"palm","seed parent","pollen parent"`
   garden = read([headings, `"Deli","",""`, headings, `"D1","Deli",""`].join("\n"))
   expect garden.palms == [Palm { name: "Deli", line: 2 }, Palm { name: "D1", seed: 0, line: 4 }]
-  expect frame_after(garden, "!", (80, 24)).text().contains("None were found.")
+  expect text_after(garden, "!", (80, 24)).contains("None were found.")
 }
 
 // A line that's inside a quoted cell isn't the start of a row, so its mark is a part of the name.

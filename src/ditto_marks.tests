@@ -2,7 +2,7 @@ import ./gardens { garden_of, refusal_of }
 import ./pedigree { Palm }
 import ./records { read }
 import ./refusal { Refusal }
-import ./screens { frame_after }
+import ./screens { text_after }
 import ./tables { separators }
 
 fn is_ditto_refusal(text: Str, line: Size) -> Bool {
@@ -86,7 +86,7 @@ test "such a mark may be a part of a name, or all of another column's cell" {
   )
   expect garden.palms
     == [Palm { name: "O'Neil", line: 2 }, Palm { name: `5" pot`, seed: 0, line: 3 }]
-  expect frame_after(garden, "!", (80, 24)).text().contains("None were found.")
+  expect text_after(garden, "!", (80, 24)).contains("None were found.")
 }
 
 // The owner's list, which is written out again so that a mark that's lost from the code is noticed.

@@ -61,6 +61,24 @@ pub fn selfed_line() -> Pedigree {
   garden_of(List.filled_by(20, at => "S{20 - at},S{19 - at},self\n").join("") + "S0,,")
 }
 
+// Two families by one pollen parent, and a cross between them.
+pub fn half_sibs() -> Pedigree {
+  garden_of("Deli,,\nAvros,,\nD1,Deli,Avros\nD2,Deli,Avros\nT1,Avros,\nX1,D2,T1")
+}
+
+// The rows of one family, from S0 on, and of its parents.
+pub fn family_rows(size: Size) -> Text {
+  "Deli,,\nAvros,,\n" + List.filled_by(size, at => "S{at},Deli,Avros").join("\n")
+}
+
+pub fn nursery(size: Size = 100) -> Pedigree { garden_of(family_rows(size)) }
+
+// P1 and its ancestors, of which there are twice as many in each earlier generation.
+pub fn full_ancestry(generations: Size) -> Pedigree {
+  rows = List.filled_by((1 << generations) - 1, at => "P{at + 1},P{2 * at + 2},P{2 * at + 3}")
+  garden_of(rows.join("\n"))
+}
+
 pub fn id_of(garden: Pedigree, name: Str) -> PalmId {
   garden.palms.find_where(palm => palm.name == name) else panic("there's no {name}")
 }

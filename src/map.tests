@@ -1,8 +1,8 @@
 // These read the map off the screen as a breeder would, and compare what it says with the records.
-import ./gardens { Picks, each_garden, garden_of, ids_of, season }
+import ./gardens { Picks, each_garden, full_ancestry, garden_of, ids_of, nursery, season }
 import ./models { is_ancestor, is_in_lineage, loops_behind }
 import ./pedigree { Palm }
-import ./screens { frame_after }
+import ./screens { frame_after, text_after }
 
 type Cell { char: Char, style: Style }
 
@@ -83,7 +83,7 @@ test "a family that hangs from its pollen parent names its seed parent" {
 }
 
 test "reciprocal families can be told apart" {
-  lines = screen_of(season(), "").lines()
+  lines = text_after(season(), "").lines()
   for (palm, heading) in [("R1", "× ♂ Deli"), ("H1", "× ♂ LaMe"), ("L1", "× itself")] {
     row = lines.find_where(line => line.contains("○ {palm}")) else panic("{palm} isn't drawn")
     expect lines[row - 1].contains(heading)
@@ -224,31 +224,19 @@ test "a view that's panned shows just that part of the whole map" (
   expect part == expected.map(row => copy row[x..x + camera.columns])
 }
 
-fn family_of(size: Size) -> Pedigree {
-  garden_of("Deli,,\nAvros,,\n" + List.filled_by(size, at => "S{at},Deli,Avros").join("\n"))
-}
-
-fn screen_of(garden: Pedigree, keys: Str) -> Text { frame_after(garden, keys, (100, 24)).text() }
-
 test "the first zoom collapses a family of seven, but not one of six" {
-  expect not screen_of(family_of(6), "-").contains("▤")
-  expect screen_of(family_of(7), "-").contains("▤ 7 palms")
+  expect not text_after(nursery(6), "-").contains("▤")
+  expect text_after(nursery(7), "-").contains("▤ 7 palms")
 }
 
 test "the overview numbers the generations, and shortens a large family's size" {
-  text = screen_of(family_of(2500), "---")
+  text = text_after(nursery(2500), "---")
   expect text.contains("▤ 2k") and text.lines()[1].words().list()[..2] == ["G0", "G1"]
 }
 
 test "a title counts the shared ancestors that are below the view" {
   founders = List.filled_by(40, at => "F{at},,").join("\n")
-  expect screen_of(garden_of("{founders}\nX,F38,F39"), "/X\rab/F0\r").contains("Founders ↓2")
-}
-
-// P1 and its ancestors, of which there are twice as many in each earlier generation.
-fn full_ancestry(generations: Size) -> Pedigree {
-  rows = List.filled_by((1 << generations) - 1, at => "P{at + 1},P{2 * at + 2},P{2 * at + 3}")
-  garden_of(rows.join("\n"))
+  expect text_after(garden_of("{founders}\nX,F38,F39"), "/X\rab/F0\r").contains("Founders ↓2")
 }
 
 // Adds up the numbers that follow arrows in a title.
@@ -260,7 +248,7 @@ fn counted_in(title: Str) -> Int {
 }
 
 test "a large count isn't cut short by the next title" {
-  titles = screen_of(full_ancestry(8), "/P1\rab---/P286\r").lines()[2]
+  titles = text_after(full_ancestry(8), "/P1\rab---/P286\r").lines()[2]
 
   // There are 256 founders, and the map has 20 rows.
   expect counted_in(titles.cut_text("G1").0) == 236
@@ -284,7 +272,7 @@ test "the heading of a family that has no generation names its pollen parent in 
     LM2T.0102,LM2T.0001,self
     LM2T.0207,LM2T.0207,LM2T.0102
     """)
-  expect frame_after(garden, "lll", (80, 24)).text().contains("♀ LM2T.0207 × ♂ LM2T.0102")
+  expect text_after(garden, "lll", (80, 24)).contains("♀ LM2T.0207 × ♂ LM2T.0102")
 }
 
 test "panning to the right edge leaves nothing out of reach, however long the names are" (

@@ -2,7 +2,7 @@
 import extra/term_ui as ui
 import extra/tui { Frame, display_width }
 import ./gardens { garden_of }
-import ./screens { frame_after }
+import ./screens { frame_after, text_after }
 
 // A name repeats its pattern, between letters that keep it apart from the other's.
 data Pattern { pieces: [u8; 3], count: u8 }
@@ -104,7 +104,7 @@ test "a tab or a line break in a name doesn't push the inbreeding off the top ro
 
 test "on a narrow screen, the top row still has the end of each name" {
   garden = garden_of("Deli-dura-Banting-0001,,\nDeli-dura-Banting-0002,,")
-  top = frame_after(garden, "ajb", (each(28..80), 24)).text().lines()[0]
+  top = text_after(garden, "ajb", (each(28..80), 24)).lines()[0]
   expect top.contains("0001  × B: D") and top.contains("0002")
 }
 

@@ -1,10 +1,9 @@
 import unicode
 import ./gardens { Picks, any_garden, garden_of, ids_of }
+import ./key_codes { down }
 import ./models { is_ancestor, is_in_lineage, loops_behind }
 import ./pedigree { PalmId }
-import ./screens { frame_after, strip_rows }
-
-const down = "\x1b[B"
+import ./screens { frame_after, strip_rows, text_after }
 
 // The report's row for a palm that's its own ancestor, which names the parents that lead back to
 // it.
@@ -25,26 +24,26 @@ test "the banner and the report have each palm that's its own ancestor, and no o
   garden = any_garden(picks)
   looped = ids_of(garden).filter(id => is_ancestor(garden, id, id))
   withheld = ids_of(garden).count(id => not loops_behind(garden, [id]).is_empty())
-  banner = frame_after(garden, "", (120, 24)).text().lines()[1]
+  banner = text_after(garden, "", (120, 24)).lines()[1]
   expect banner.contains("Press !") == not looped.is_empty()
   if not looped.is_empty() {
     expect banner.starts_with(" ↻ {looped.size} palm") and banner.contains(", so {withheld} ha")
   }
 
-  report = frame_after(garden, "!", (120, 24)).text()
+  report = text_after(garden, "!", (120, 24))
   expect report.count("is its own ancestor, through") == looped.size
   for id in looped { expect report.contains(expected_row(garden, id)) }
 }
 
 test "a parent that's on another loop isn't blamed" {
-  report = frame_after(garden_of("K,K,L\nL,L,"), "!", (100, 24)).text()
+  report = text_after(garden_of("K,K,L\nL,L,"), "!")
   expect report.contains("Line 2: K is its own ancestor, through its seed parent K.")
 }
 
 test "a long report scrolls to each of its palms" {
   ring = List.filled_by(40, at => "R{at},R{(at + 1) % 40},").join("\n")
   at = each(0..40)
-  report = frame_after(garden_of(ring), "!{down.repeat(at)}", (100, 24)).text()
+  report = text_after(garden_of(ring), "!{down.repeat(at)}")
   expect report.contains("Line {at + 2}: R{at} is its own ancestor")
 }
 
@@ -55,18 +54,18 @@ fn garden_with_d1(rows: Str, last_row: Str) -> Pedigree {
 
 test "two rows that spell a name differently are one palm, and she's told" {
   garden = garden_with_d1("D1a,Deli,AVROS\nD1A,Deli,AVROS", "D1A,Deli,AVROS")
-  crossed = frame_after(garden, "/P\ra/Q\rb", (100, 24)).text()
+  crossed = text_after(garden, "/P\ra/Q\rb")
   expect crossed.contains(" 7 palms") and crossed.contains("expected inbreeding 12.50%")
   expect crossed.lines()[1].contains("Press !")
 
-  report = frame_after(garden, "!", (100, 24)).text()
+  report = text_after(garden, "!")
   expect report.contains("D1a on line 6 and D1A on line 7 were taken for one palm.")
   expect report.count("were taken") == 1
-  expect strip_rows(frame_after(garden, "!\r", (100, 24)))[0] == "D1a"
+  expect strip_rows(frame_after(garden, "!\r"))[0] == "D1a"
 }
 
 test "a spelling that's only in a parent's cell isn't listed" {
-  text = frame_after(garden_with_d1("D1a,Deli,AVROS", ""), "/P\ra/Q\rb!", (100, 24)).text()
+  text = text_after(garden_with_d1("D1a,Deli,AVROS", ""), "/P\ra/Q\rb!")
   expect text.contains("expected inbreeding 12.50%")
   expect text.contains("None were found.") and not text.contains("Press !")
 }
@@ -103,12 +102,12 @@ test "each other spelling in a palm's rows is listed once, and leads to the palm
     }
   }
 
-  text = frame_after(garden, "!", (100, 24)).text()
+  text = text_after(garden, "!")
   expect text.count("were taken") == expected.size
   expect text.lines()[1].contains("spelling") == not expected.is_empty()
   for at, (entry, palm) in expected {
     expect text.contains(entry)
-    expect strip_rows(frame_after(garden, "!{down.repeat(at)}\r", (100, 24)))[0].starts_with(palm)
+    expect strip_rows(frame_after(garden, "!{down.repeat(at)}\r"))[0].starts_with(palm)
   }
 }
 
@@ -119,6 +118,6 @@ test "the warning row tells of spellings and of parents with no row, unless a lo
     ("C,C,X", "↻ 1 palm is its own ancestor, so 1 has no figures."),
   )
   garden = garden_of("D1a,,\nD1A,,\nd1a,,\n{rows}")
-  expect frame_after(garden, "", (80, 24)).text().lines()[1].trim() == "{warning} Press ! to see."
-  expect frame_after(garden, "!", (80, 24)).text().contains("D1a on line 2 and d1a on line 4 were")
+  expect text_after(garden, "", (80, 24)).lines()[1].trim() == "{warning} Press ! to see."
+  expect text_after(garden, "!", (80, 24)).contains("D1a on line 2 and d1a on line 4 were")
 }

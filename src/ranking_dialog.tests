@@ -1,15 +1,7 @@
 import ./gardens { garden_of, patchy, patchy_rows, season, season_rows, season_with_loop }
+import ./key_codes { down, end, escape, home, page_down, page_up, up }
 import ./records
-import ./screens { counts_that_stand_out, dialog_rows, frame_after, strip_rows }
-
-const up = "\x1b[A"
-const down = "\x1b[B"
-const page_up = "\x1b[5~"
-const page_down = "\x1b[6~"
-const home = "\x1b[H"
-const end = "\x1b[F"
-
-fn screen(garden: Pedigree, keys: Str) -> Text { frame_after(garden, keys, (80, 24)).text() }
+import ./screens { counts_that_stand_out, dialog_rows, frame_after, strip_rows, text_after }
 
 test "r shows the candidates for the palm under the cursor" {
   expect dialog_rows(frame_after(season(), "/D1\rr", (80, 24)))[..8] == [
@@ -75,13 +67,18 @@ test "the counts follow a corrected pedigree" {
 }
 
 test "Enter marks the mother A and the candidate B, whatever was marked before" {
-  text = screen(season(), "{each("", "/D1\ra/R1\rb", "/R1\ra/D1\rb", "abf")}/D1\rr{down}\r")
+  text = text_after(
+    season(),
+    "{each("", "/D1\ra/R1\rb", "/R1\ra/D1\rb", "abf")}/D1\rr{down}\r",
+    (80, 24),
+  )
   expect text.starts_with(" A: D1  × B: R1   expected inbreeding 12.50%")
   expect not text.contains("Pollen candidates")
 }
 
 test "Esc closes the ranking, and changes nothing" {
-  expect screen(season(), "/D1\rar{down}bc{each("\x1b", "q")}") == screen(season(), "/D1\ra")
+  expect text_after(season(), "/D1\rar{down}bc{each(escape, "q")}", (80, 24))
+    == text_after(season(), "/D1\ra", (80, 24))
 }
 
 // A page is one row less than the 17 that are shown. The mother herself comes last.
@@ -94,7 +91,7 @@ test "the keys move through a long ranking" {
     (end, "F0"),
     ("{end}{home}", "F1"),
   )
-  expect screen(founders, "r{keys}\r").starts_with(" A: F0  × B: {pollen} ")
+  expect text_after(founders, "r{keys}\r", (80, 24)).starts_with(" A: F0  × B: {pollen} ")
 }
 
 test "a candidate that depends on a loop is shown last, with no figure and no count" {
@@ -111,7 +108,8 @@ test "r says why there's no ranking" {
     (season_with_loop(), "/H1\r", "This palm depends on a loop"),
     (records.read(season_rows.lower_ascii().replace("yes", "")), "", "There are no candidates"),
   )
-  (before, after) = (screen(garden, keys).lines(), screen(garden, "{keys}r").lines())
+  (before, after) =
+    (text_after(garden, keys, (80, 24)).lines(), text_after(garden, "{keys}r", (80, 24)).lines())
   expect after[..23] == before[..23] and after[23].contains(reason)
 }
 

@@ -5,11 +5,14 @@ import ./app { App }
 import ./pedigree { Pedigree }
 import ./view
 
+// This has room for three generations beside the strip.
+const wide_screen = (100, 24)
+
 pub fn render(edit session: ui.Session, edit app: App) -> Frame {
   session.render((edit provider) => with ui.View = edit provider { view.show(edit app) })
 }
 
-pub fn frame_after(take garden: Pedigree, keys: Str, size: (Int, Int)) -> Frame {
+pub fn frame_after(take garden: Pedigree, keys: Str, size: (Int, Int) = wide_screen) -> Frame {
   var app = App(garden)
   type_into(edit app, keys, size)
 }
@@ -19,6 +22,18 @@ pub fn type_into(edit app: App, keys: Str, size: (Int, Int) = (80, 24)) -> Frame
   _ = render(edit session, edit app)
   session.send_keys(keys, uses_alt: false)
   render(edit session, edit app)
+}
+
+pub fn text_after(garden: Pedigree, keys: Str, size: (Int, Int) = wide_screen) -> Text {
+  frame_after(garden, keys, size).text()
+}
+
+pub fn under_cursor(garden: Pedigree, keys: Str) -> Text {
+  ui.highlighted_text(frame_after(garden, keys)).lines()[0]
+}
+
+pub fn strip_text(garden: Pedigree, keys: Str) -> Text {
+  strip_rows(frame_after(garden, keys)).join("\n").trim_end()
 }
 
 // The rows of the strip, with their runs of spaces closed up.

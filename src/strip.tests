@@ -1,12 +1,12 @@
 import ./gardens {
-  Picks, each_garden, garden_of, garden_without_loops, ids_of, patchy, patchy_rows, season,
-  season_with_loop,
+  Picks, each_garden, full_ancestry, garden_of, garden_without_loops, ids_of, patchy, patchy_rows,
+  season, season_with_loop,
 }
 import ./inbreeding
 import ./models { follow, is_in_lineage, loops_behind }
 import ./recorded
 import ./records
-import ./screens { counts_that_stand_out, dialog_rows, frame_after, render, strip_rows }
+import ./screens { counts_that_stand_out, dialog_rows, frame_after, render, strip_rows, text_after }
 
 // The rows that follow the one that starts with `title`, as far as the total.
 fn rows_under(title: Str, rows: [Text]) -> List<Text> {
@@ -16,7 +16,7 @@ fn rows_under(title: Str, rows: [Text]) -> List<Text> {
 }
 
 test "an unknown parent is named by its side and its offspring" {
-  rows = strip_rows(frame_after(garden_of("E,C,D\nC,A,\nD,,F\nF,,A"), "/E\r", (100, 24)))
+  rows = strip_rows(frame_after(garden_of("E,C,D\nC,A,\nD,,F\nF,,A"), "/E\r"))
   expect rows_under("Founder shares of E", rows) == [
     "A 3/8 37.50% █▉",
     "Unknown parents",
@@ -78,7 +78,7 @@ test "the strip lists each source once with its share, unless a loop withholds t
 }
 
 test "a cross is withheld because of either mark, and the strip names the loop" {
-  frame = frame_after(garden_of("L,L,\nM,L,\nA,,"), each("/M\ra/A\rb", "/A\ra/M\rb"), (100, 24))
+  frame = frame_after(garden_of("L,L,\nM,L,\nA,,"), each("/M\ra/A\rb", "/A\ra/M\rb"))
   expect strip_rows(frame).join(" ").contains("Not given, because L is recorded as its own")
   expect not frame.text().contains("%")
 }
@@ -117,7 +117,7 @@ test "a palm's own inbreeding is above its founder shares" {
 }
 
 test "a palm that's its own ancestor has no inbreeding" {
-  text = frame_after(season_with_loop(), "/H1\r", (80, 24)).text()
+  text = text_after(season_with_loop(), "/H1\r", (80, 24))
   expect text.contains("Not given") and not text.contains("inbreeding")
 }
 
@@ -148,7 +148,7 @@ test "a palm's count of recorded ancestors is above its founder shares, and stan
 
 test "the offspring has no count, and Tab gives that of the palm under the cursor" {
   keys = "/D1\ra/O1\rb/T1\r"
-  expect not frame_after(patchy(), keys, (80, 24)).text().contains("Recorded")
+  expect not text_after(patchy(), keys, (80, 24)).contains("Recorded")
   expect strip_rows(frame_after(patchy(), "{keys}\t", (80, 24))).has("Recorded 11/14")
 }
 
@@ -169,24 +169,20 @@ test "a palm's count is the same in the strip and in every mother's ranking, or 
 fn count_in(text: Str) -> Text? { text.words().first_where(word => word.ends_with("/14")) }
 
 test "the cursor's palm has its own parents, each on its side" {
-  rows = strip_rows(frame_after(garden_of("C,,A"), "/C\r", (100, 24)))
+  rows = strip_rows(frame_after(garden_of("C,,A"), "/C\r"))
   expect rows[..3] == ["C", "Seed parent unknown", "Pollen parent A"]
 }
 
-// P1 has eight founders, from P8 to P15.
-fn eight_founders() -> Pedigree {
-  garden_of(List.filled_by(7, at => "P{at + 1},P{2 * at + 2},P{2 * at + 3}").join("\n"))
-}
-
+// In this test and the next, P1 has eight founders, from P8 to P15.
 test "scrolling on a short screen doesn't pass over a founder" {
   seen =
-    ["", "]"].flat_map(keys => strip_rows(frame_after(eight_founders(), "lll{keys}", (80, 11))))
+    ["", "]"].flat_map(keys => strip_rows(frame_after(full_ancestry(3), "lll{keys}", (80, 11))))
   expect seen.any(row => row.starts_with("P10 1/8"))
 }
 
 test "scrolling either way shows every share, on any screen that has a row for them" {
   (rows, has_cross, key) = (each(9..=18), each(true, false), each("]", "["))
-  var app = App(eight_founders()), session = ui.Session.new((80, rows))
+  var app = App(full_ancestry(3)), session = ui.Session.new((80, rows))
   _ = render(edit session, edit app)
   session.send_keys(if has_cross { "lllab" } else { "lll" })
   if key == "[" { session.send_keys("]".repeat(30)) }

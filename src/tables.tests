@@ -1,7 +1,7 @@
 import ./gardens { Picks, any_garden, garden_of, refusal_of, season_rows, with_blank_rows }
 import ./pedigree { Palm }
 import ./records
-import ./screens { frame_after, strip_rows }
+import ./screens { frame_after, strip_rows, text_after }
 
 test "columns are found by name, as a spreadsheet writes them" {
   garden =
@@ -108,7 +108,7 @@ test "a byte-order mark between a row and the headings that it has run into does
 test "with a line break between them, those files open" {
   rest = each("\n{noted_headings}\nE1,D1,D2,", "\nE1,D1,D2,")
   garden = records.read("{unended_sibs}\n{noted_headings}{rest}")
-  text = frame_after(garden, "/D1\ra/D2\rb", (80, 24)).text()
+  text = text_after(garden, "/D1\ra/D2\rb", (80, 24))
   expect text.contains(" 5 palms") and text.contains("expected inbreeding 25.00%")
 }
 
@@ -120,7 +120,7 @@ test "three files with two line endings missing open, and the only sign is two o
     D2,Deli,palm,seed parent,pollen parent
     E1,Deli,D2palm,seed parent,pollen parent
     """)
-  text = frame_after(garden, "!", (80, 24)).text()
+  text = text_after(garden, "!", (80, 24))
   expect text.contains(" 5 palms")
   for name in ["seed parent", "pollen parent"] {
     expect text.contains("{name} is named as a parent but has no row")

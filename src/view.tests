@@ -1,43 +1,25 @@
 import unicode
 import ./ancestry { founder_shares }
-import ./gardens { Picks, each_garden, garden_of, garden_without_loops, sibs_rows }
+import ./gardens {
+  Picks, each_garden, family_rows, full_ancestry, garden_of, garden_without_loops, half_sibs,
+  nursery, sibs_rows,
+}
 import ./inbreeding
+import ./key_codes { down, end, escape, page_down, right, shift_down }
+import ./pedigree { Pedigree }
 import ./records
-import ./screens { dialog_rows, frame_after, render, strip_rows }
-
-const right = "\x1b[C"
-const shift_down = "\x1b[1;2B"
-const page_down = "\x1b[6~"
-const end = "\x1b[F"
-
-// Two families by one pollen parent, and a cross between them.
-const half_sibs = "Deli,,\nAvros,,\nD1,Deli,Avros\nD2,Deli,Avros\nT1,Avros,\nX1,D2,T1"
-
-// A family of a hundred, from S0 to S99.
-fn nursery() -> Text {
-  "Deli,,\nAvros,,\n" + List.filled_by(100, at => "S{at},Deli,Avros").join("\n")
+import ./screens {
+  dialog_rows, frame_after, render, strip_rows, strip_text, text_after, under_cursor,
 }
 
-fn after_typing(rows: Str, keys: Str) -> tui.Frame { frame_after(garden_of(rows), keys, (100, 24)) }
-
-fn screen(rows: Str, keys: Str) -> Text { after_typing(rows, keys).text() }
-
 // The first rows of the map, with its titles.
-fn map_rows(rows: Str, keys: Str, count: Size) -> Text {
-  lines = screen(rows, keys).lines()[1..=count]
+fn map_rows(garden: Pedigree, keys: Str, count: Size) -> Text {
+  lines = text_after(garden, keys).lines()[1..=count]
   lines.map(line => Text(tui.truncate(line, 61).trim_suffix("…").trim_end())).join("\n")
 }
 
-fn strip_text(rows: Str, keys: Str) -> Text {
-  strip_rows(after_typing(rows, keys)).join("\n").trim_end()
-}
-
-fn under_cursor(rows: Str, keys: Str) -> Text {
-  ui.highlighted_text(after_typing(rows, keys)).lines()[0]
-}
-
 test "palms are drawn by generation, and the cursor's lines lead to both parents" {
-  expect map_rows(half_sibs, "ll", 6) == """
+  expect map_rows(half_sibs(), "ll", 6) == """
         Founders            Gen 1               Gen 2
         ○ Deli ───────────┬─× ♂ Avros
                           ├─○ D1
@@ -48,17 +30,17 @@ test "palms are drawn by generation, and the cursor's lines lead to both parents
 }
 
 test "the cursor moves within a generation, and to the nearest palm of the next" {
-  expect under_cursor(half_sibs, "") == "○ Deli"
-  expect under_cursor(half_sibs, "hk") == "○ Deli"
-  expect under_cursor(half_sibs, "{right}j") == "○ D2"
-  expect under_cursor(half_sibs, "jl") == "○ T1"
-  expect under_cursor(half_sibs, "llll") == "○ X1"
+  expect under_cursor(half_sibs(), "") == "○ Deli"
+  expect under_cursor(half_sibs(), "hk") == "○ Deli"
+  expect under_cursor(half_sibs(), "{right}j") == "○ D2"
+  expect under_cursor(half_sibs(), "jl") == "○ T1"
+  expect under_cursor(half_sibs(), "llll") == "○ X1"
   expect under_cursor(nursery(), "l{page_down}") == "○ S21"
   expect under_cursor(nursery(), "l{end}j") == "○ S99"
 }
 
 test "panning slides the map, and takes the cursor along" {
-  expect not screen(nursery(), "l{shift_down}").contains("○ S9 ")
+  expect not text_after(nursery(), "l{shift_down}").contains("○ S9 ")
   expect under_cursor(nursery(), "lJ") == "○ S10"
   expect under_cursor(nursery(), "JJJJJJJJJJJJ") == "○ S79"
 }
@@ -80,15 +62,14 @@ test "zooming out collapses a family, and zooming in comes back to the same palm
 }
 
 test "= zooms in, as + does" {
-  expect frame_after(records.read(sibs_rows), "--=", (80, 24))
-    .text()
+  expect text_after(records.read(sibs_rows), "--=", (80, 24))
     .lines()[23]
     .contains("large families collapsed")
 }
 
 test "each key that closes the help or the problems leaves the screen as it was, and doesn't quit" {
   (opening, closing) =
-    each(("?", "?"), ("?", "\r"), ("?", "q"), ("!", "!"), ("!", "\x1b"), ("!", "q"))
+    each(("?", "?"), ("?", "\r"), ("?", "q"), ("!", "!"), ("!", escape), ("!", "q"))
   var app = App(records.read(sibs_rows)), session = ui.Session.new((80, 24))
   _ = render(edit session, edit app)
   session.send_keys("--=")
@@ -100,7 +81,7 @@ test "each key that closes the help or the problems leaves the screen as it was,
 }
 
 test "the strip has exact shares, with unknown parents apart" {
-  expect strip_text(half_sibs, "ll") == """
+  expect strip_text(half_sibs(), "ll") == """
     X1
     Seed parent D2
     Pollen parent T1
@@ -119,29 +100,29 @@ test "the strip has exact shares, with unknown parents apart" {
 
 test "a long fraction is shown whole" {
   backcrosses = List.filled_by(70, at => "C{at},C{at + 1},A").join("\n")
-  expect strip_text(backcrosses, "l".repeat(70))
+  expect strip_text(garden_of(backcrosses), "l".repeat(70))
     .replace("\n", "")
     .contains("1/1180591620717411303424")
 }
 
 test "a long list of shares scrolls, and starts again for another palm" {
-  rows = List.filled_by(31, at => "P{at + 1},P{2 * at + 2},P{2 * at + 3}").join("\n")
-  expect not strip_text(rows, "lllll").contains("Total")
-  expect strip_text(rows, "lllll]]]]").contains("Total 1")
-  expect not strip_text(rows, "lllll]]]][[[[").contains("Total")
-  expect strip_text(rows, "lllll]]]]hl").contains("Founder shares of P1")
+  garden = full_ancestry(5)
+  expect not strip_text(garden, "lllll").contains("Total")
+  expect strip_text(garden, "lllll]]]]").contains("Total 1")
+  expect not strip_text(garden, "lllll]]]][[[[").contains("Total")
+  expect strip_text(garden, "lllll]]]]hl").contains("Founder shares of P1")
 }
 
 test "a palm that depends on a loop has no shares" {
-  text = strip_text("L,L,A\nM,L,A", each("l", "lj"))
+  text = strip_text(garden_of("L,L,A\nM,L,A"), each("l", "lj"))
   expect text.contains("Not given") and not text.contains("%")
 }
 
 test "two marks light their common ancestry, and give the offspring's figures" {
   keys = "ljajb"
-  expect screen(half_sibs, keys)
+  expect text_after(half_sibs(), keys)
     .starts_with(" A: D2  × B: T1   expected inbreeding 12.50%   ◆ 1 shared ancestor")
-  expect strip_text(half_sibs, keys).ends_with("""
+  expect strip_text(half_sibs(), keys).ends_with("""
     Offspring of A × B
     Inbreeding 1/8 12.50% ▋
 
@@ -155,8 +136,8 @@ test "two marks light their common ancestry, and give the offspring's figures" {
     Shared ancestors
     ◆ Avros
     """)
-  expect strip_text(half_sibs, "{keys}\t").contains("Founder shares of T1")
-  expect map_rows(half_sibs, keys, 6) == """
+  expect strip_text(half_sibs(), "{keys}\t").contains("Founder shares of T1")
+  expect map_rows(half_sibs(), keys, 6) == """
         Founders            Gen 1               Gen 2
         ○ Deli ───────────┬─× ♂ Avros
                      ⢠⠊   ├─○ D1
@@ -167,57 +148,57 @@ test "two marks light their common ancestry, and give the offspring's figures" {
 }
 
 test "the top row names each mark in the color of its lines" {
-  runs = after_typing(half_sibs, "ljajb").runs()[0]
+  runs = frame_after(half_sibs(), "ljajb").runs()[0]
   expect runs.first_where(run => run.text.contains("A: D2"))?.style.color == :cyan
   expect runs.first_where(run => run.text.contains("B: T1"))?.style.color == :magenta
 }
 
 test "both marks on one palm are a selfing" {
-  expect under_cursor(half_sibs, "ab") == "⊗ Deli"
-  expect strip_text(half_sibs, "ab").contains("Inbreeding 1/2 50.00%")
+  expect under_cursor(half_sibs(), "ab") == "⊗ Deli"
+  expect strip_text(half_sibs(), "ab").contains("Inbreeding 1/2 50.00%")
 }
 
 test "the figures follow the marks as they move or come off" {
-  expect screen(half_sibs, "ljajbkkb").contains("inbreeding 25.00%")
-  unmarked = screen(half_sibs, "ljajb{each("b", "c")}")
+  expect text_after(half_sibs(), "ljajbkkb").contains("inbreeding 25.00%")
+  unmarked = text_after(half_sibs(), "ljajb{each("b", "c")}")
   expect not unmarked.replace("Own inbreeding", "").lower_ascii().contains("inbreeding")
 }
 
 test "lit palms stay out of collapsed families, which can't be marked" {
-  text = screen(nursery(), "lajb-jja")
+  text = text_after(nursery(), "lajb-jja")
   expect text.contains("A S0") and text.contains("B S1") and text.contains("▤ 98 palms")
   expect text.contains("Zoom in with +")
-  expect not screen(nursery(), "lajb-jjak").contains("Zoom in with +")
+  expect not text_after(nursery(), "lajb-jjak").contains("Zoom in with +")
 }
 
 test "a title counts the shared ancestors that are out of view" {
-  expect screen(nursery(), "la{end}b").contains("Founders ↑2")
+  expect text_after(nursery(), "la{end}b").contains("Founders ↑2")
 }
 
 test "a cross that depends on a loop has no figures" {
-  text = screen("L,L,A\nM,L,A", "aljb")
+  text = text_after(garden_of("L,L,A\nM,L,A"), "aljb")
   expect text.contains("no figures, because of a loop") and not text.contains("%")
 }
 
 test "s and p go to the parents, and n goes round the shared ancestors" {
-  expect under_cursor(half_sibs, "lls") == "○ D2"
-  expect under_cursor(half_sibs, "llps") == "○ Avros"
-  expect screen(half_sibs, "llpp").contains("Its pollen parent is unknown.")
-  expect under_cursor(half_sibs, "lajbn") == "◆ Deli"
-  expect under_cursor(half_sibs, "lajbnn") == "◆ Avros"
-  expect under_cursor(half_sibs, "lajbnnn") == "◆ Deli"
+  expect under_cursor(half_sibs(), "lls") == "○ D2"
+  expect under_cursor(half_sibs(), "llps") == "○ Avros"
+  expect text_after(half_sibs(), "llpp").contains("Its pollen parent is unknown.")
+  expect under_cursor(half_sibs(), "lajbn") == "◆ Deli"
+  expect under_cursor(half_sibs(), "lajbnn") == "◆ Avros"
+  expect under_cursor(half_sibs(), "lajbnnn") == "◆ Deli"
 }
 
 test "a palm is found by name, even in a collapsed family" {
   expect under_cursor(nursery(), "--/s4\r") == "○ S4"
-  expect under_cursor(nursery(), "/s4\x1b[B\r") == "○ S40"
-  expect screen(nursery(), "--/s4\r").contains("▤ 99 palms")
-  expect screen(nursery(), "/qa-\r").contains("0 matches")
-  expect under_cursor(nursery(), "/s4\x1b") == "○ Deli"
+  expect under_cursor(nursery(), "/s4{down}\r") == "○ S40"
+  expect text_after(nursery(), "--/s4\r").contains("▤ 99 palms")
+  expect text_after(nursery(), "/qa-\r").contains("0 matches")
+  expect under_cursor(nursery(), "/s4{escape}") == "○ Deli"
 }
 
 test "a name with an accent finds that palm, and not one that's spelled without" {
-  expect under_cursor("La Me,,\nLa Mé,,", "/La Mé\r") == "○ La Mé"
+  expect under_cursor(garden_of("La Me,,\nLa Mé,,"), "/La Mé\r") == "○ La Mé"
 }
 
 // No two of these are one palm, though many look alike or contain one another.
@@ -251,14 +232,14 @@ test "a whole name finds its own palm, however the file would let it be spelled"
 test "f hides all but the marked palms and their ancestors" {
   focused = "la{end}bkf"
   expect under_cursor(nursery(), focused) == "A S0"
-  expect screen(nursery(), focused).contains("B S99")
-    and not screen(nursery(), focused).contains("○")
-  expect screen(nursery(), "{focused}{each("f", "c", "ajb", "/s7\r")}").contains("102 palms")
-  expect screen(nursery(), "f").contains("Mark a palm")
+  expect text_after(nursery(), focused).contains("B S99")
+    and not text_after(nursery(), focused).contains("○")
+  expect text_after(nursery(), "{focused}{each("f", "c", "ajb", "/s7\r")}").contains("102 palms")
+  expect text_after(nursery(), "f").contains("Mark a palm")
 }
 
 // X and Y are related through Z, so X's other parent, S4, isn't lit when they're marked.
-fn nursery_with_cross() -> Text { "{nursery()}\nZ,,\nX,S4,Z\nY,Z," }
+fn nursery_with_cross() -> Pedigree { garden_of("{family_rows(100)}\nZ,,\nX,S4,Z\nY,Z,") }
 
 test "a palm that was jumped to stays out of its family when f brings the others back" {
   expect under_cursor(nursery_with_cross(), "--/X\ra/Y\rbf/S4\rf") == "○ S4"
@@ -267,7 +248,7 @@ test "a palm that was jumped to stays out of its family when f brings the others
 test "while the cursor stays on a palm that was jumped to, only a zoom collapses it" (
   keys: [u8; 3],
 ) {
-  var app = App(garden_of(nursery_with_cross())), session = ui.Session.new((80, 12))
+  var app = App(nursery_with_cross()), session = ui.Session.new((80, 12))
   _ = render(edit session, edit app)
   zoom = each("-", "--")
   marks = each("", "/X\ra", "/X\ra/Y\rb", "/X\ra/Y\rbf")
@@ -283,51 +264,53 @@ test "while the cursor stays on a palm that was jumped to, only a zoom collapses
 }
 
 test "each palm that's its own ancestor is reported, with the record to check" {
-  rows = "A,,\nK,L,A\nL,A,K\nM,L,A\nS,S,S\nC,A,Typo"
-  expect screen(rows, "").contains("↻ 3 palms are their own ancestors, so 4 have no figures.")
-  report = screen(rows, "!")
+  garden = garden_of("A,,\nK,L,A\nL,A,K\nM,L,A\nS,S,S\nC,A,Typo")
+  expect text_after(garden, "").contains("↻ 3 palms are their own ancestors, so 4 have no figures.")
+  report = text_after(garden, "!")
   expect report.contains("Line 3: K is its own ancestor, through its seed parent L.")
   expect report.contains("Line 4: L is its own ancestor, through its pollen parent K.")
   expect report.contains(
     "Line 6: S is its own ancestor, through its seed parent S and its pollen parent S."
   )
   expect report.contains("Typo is named as a parent but has no row") and not report.contains("M is")
-  expect under_cursor(rows, "!\x1b[B\r") == "↻ L"
-  expect strip_text(rows, "/m\r").replace("\n", " ").contains("because L is recorded as its own")
+  expect under_cursor(garden, "!{down}\r") == "↻ L"
+  expect strip_text(garden, "/m\r").replace("\n", " ").contains("because L is recorded as its own")
 }
 
 test "parents that have no row are reported, and sound records aren't" {
-  expect screen("C,A,B", "").contains("2 parents have no row in the file.")
-  expect not screen(half_sibs, "").contains("Press !")
-  expect screen(half_sibs, "!\r").contains("None were found.")
+  expect text_after(garden_of("C,A,B"), "").contains("2 parents have no row in the file.")
+  expect not text_after(half_sibs(), "").contains("Press !")
+  expect text_after(half_sibs(), "!\r").contains("None were found.")
 }
 
 test "a database's empty parents aren't a founder that two palms share" {
-  rows = "Deli,NULL,NULL\nAVROS,{each("NULL,NULL", "#N/A,.")}"
-  expect screen(rows, "ajb").contains("expected inbreeding 0.00%   ◆ 0 shared ancestors")
-  expect strip_text(rows, "ajb").ends_with("""
+  garden = garden_of("Deli,NULL,NULL\nAVROS,{each("NULL,NULL", "#N/A,.")}")
+  expect text_after(garden, "ajb").contains("expected inbreeding 0.00%   ◆ 0 shared ancestors")
+  expect strip_text(garden, "ajb").ends_with("""
     Founder shares of the offspring
     Deli 1/2 50.00% ██▌
     AVROS 1/2 50.00% ██▌
     Total 1 100.00% █████
     """)
-  expect screen(rows, "").contains(" 2 palms") and screen(rows, "!").contains("None were found.")
+  expect text_after(garden, "").contains(" 2 palms")
+    and text_after(garden, "!").contains("None were found.")
 }
 
 test "open pollination is by two unknown parents, but a name that begins with open is one palm" {
-  expect strip_text("Deli,,\nD1,Deli,none\nD2,Deli, Open Pollinated ", "/D1\ra/D2\rb").contains("""
-    Inbreeding 1/8 12.50% ▋
+  expect strip_text(garden_of("Deli,,\nD1,Deli,none\nD2,Deli, Open Pollinated "), "/D1\ra/D2\rb")
+    .contains("""
+      Inbreeding 1/8 12.50% ▋
 
-    Founder shares of the offspring
-    Deli 1/2 50.00% ██▌
-    Unknown parents
-    pollen of D1 1/4 25.00% █▎
-    pollen of D2 1/4 25.00% █▎
-    """)
+      Founder shares of the offspring
+      Deli 1/2 50.00% ██▌
+      Unknown parents
+      pollen of D1 1/4 25.00% █▎
+      pollen of D2 1/4 25.00% █▎
+      """)
 
-  rows = "Deli,,\nD1,Deli,Open-7\nD2,Deli,Open-7"
-  expect strip_text(rows, "/D1\ra/D2\rb").contains("Inbreeding 1/4 ")
-  expect screen(rows, "!").contains("Open-7 is named as a parent but has no row")
+  garden = garden_of("Deli,,\nD1,Deli,Open-7\nD2,Deli,Open-7")
+  expect strip_text(garden, "/D1\ra/D2\rb").contains("Inbreeding 1/4 ")
+  expect text_after(garden, "!").contains("Open-7 is named as a parent but has no row")
 }
 
 test "quoted notes that aren't ditto marks are read, with or without line breaks" {
@@ -339,19 +322,19 @@ test "quoted notes that aren't ditto marks are read, with or without line breaks
     thin shell"
     D2,Deli,AVROS,
     """)
-  text = frame_after(garden, "/D1\ra/D2\rb!", (100, 24)).text()
+  text = text_after(garden, "/D1\ra/D2\rb!")
   expect text.contains(" 4 palms") and text.contains("None were found.")
   expect text.contains("expected inbreeding 25.00%")
 }
 
 test "? lists the keys until it's closed" {
-  expect screen(half_sibs, "").contains("? keys")
-  expect screen(half_sibs, "?").contains("zoom out and in")
-  expect screen(half_sibs, "?a\x1b") == screen(half_sibs, "")
+  expect text_after(half_sibs(), "").contains("? keys")
+  expect text_after(half_sibs(), "?").contains("zoom out and in")
+  expect text_after(half_sibs(), "?a{escape}") == text_after(half_sibs(), "")
 }
 
 test "the help is whole on 80 by 24, and has the ranking, the crossing list and the count" {
-  text = frame_after(garden_of(half_sibs), "?", (80, 24)).text()
+  text = text_after(half_sibs(), "?", (80, 24))
   for words in [
     "move the cursor", "rank the pollen", "list or unlist", "--list CROSSES", "Enter  Esc",
     "own inbreeding", "♀  ♂", "Recorded 11/14", "great-grandparents",
@@ -359,13 +342,12 @@ test "the help is whole on 80 by 24, and has the ranking, the crossing list and 
     expect text.contains(words)
   }
 
-  expect not dialog_rows(frame_after(garden_of(half_sibs), "?", (80, 24)))
-    .any(row => row.contains("…"))
+  expect not dialog_rows(frame_after(half_sibs(), "?", (80, 24))).any(row => row.contains("…"))
 }
 
 test "long names don't push the inbreeding off the top row" {
   name = "Dura ".repeat(30)
-  expect screen("{name},,", "ab").lines()[0].contains("expected inbreeding 50.00%")
+  expect text_after(garden_of("{name},,"), "ab").lines()[0].contains("expected inbreeding 50.00%")
 }
 
 const m1 = "MPOB-PK-2019-TRIAL0.395-0001"
@@ -395,9 +377,9 @@ test "the strip has the whole of each parent's trial name" {
 
 test "names of 60 characters are cut to 40 on the map, and keep their ends" {
   start = "Elaeis-guineensis-Deli-dura-Banting-selection-trial-204-"
-  rows = "{start}0001,,\n{start}0002,,"
+  garden = garden_of("{start}0001,,\n{start}0002,,")
   for ending in ["0001", "0002"] {
-    expect screen(rows, "").contains("○ Elaeis-guineensis-D…ction-trial-204-{ending} ")
+    expect text_after(garden, "").contains("○ Elaeis-guineensis-D…ction-trial-204-{ending} ")
   }
 }
 
