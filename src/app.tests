@@ -7,20 +7,10 @@ import ./gardens {
 }
 import ./key_codes { down, end, escape, home, page_down, page_up, up }
 import ./records
+import ./saved_lists { list_path, open_list, put_list, saved_list, viewer_of }
 import ./screens { dialog_rows, render, type_into }
 
 with Fs, Disk, FileInfo, FileControl = FakeDisk.new()
-
-fn viewer_of(take garden: Pedigree, list: Text?) -> App {
-  io.make_folders("field")
-  if list is some(text) { io.save("field/crosses.csv", text) }
-  file = ListFile.open("field/crosses.csv", "garden.csv", garden)
-  var app = App(garden, file)
-  app.save_fresh_figures()
-  app
-}
-
-fn saved_list() -> Text { io.read_text("field/crosses.csv") }
 
 fn bottom_row_after(edit app: App, keys: Str) -> Text {
   type_into(edit app, keys).text().lines()[23]
@@ -88,7 +78,7 @@ test "if the list's folder has gone, she's told, and the list stays as it was" {
 
 test "x doesn't save over what something else has written" {
   var app = viewer_of(season(), season_list)
-  io.save("field/crosses.csv", "{season_list}E1,L1,\n")
+  put_list("{season_list}E1,L1,\n")
   expect bottom_row_after(edit app, "abx")
     == " The list wasn't saved: something else changed it, so open it again."
   expect saved_list() == "{season_list}E1,L1,\n"
@@ -163,7 +153,7 @@ test "once v is closed, the ranking doesn't count a removed cross, and adds it l
 test "a removed cross isn't put back over what something else has written" {
   var app = with_selfing_removed()
   changed = sibs_list.replace("D1,D1,0.5\n", "") + "D2,D1,0.25\n"
-  io.save("field/crosses.csv", changed)
+  put_list(changed)
   expect dialog_rows(type_into(edit app, "x")).last()
     == "The list wasn't saved: something else changed it, so open it again."
   expect crosses_after(edit app, "") == ["Deli × AVROS 0.00%", "D1 × D1 removed", "D1 × D2 25.00%"]
@@ -173,7 +163,7 @@ test "a removed cross isn't put back over what something else has written" {
 
 test "putting a cross back saves a list that has gone anew, in its first order" {
   var app = with_selfing_removed()
-  io.remove("field/crosses.csv")
+  io.remove(list_path)
   _ = type_into(edit app, "x")
   expect saved_list() == sibs_list
 }
@@ -338,7 +328,7 @@ test "after any keys, on a screen of any size, the saved list reopens as the vie
   for choice in choices {
     session.send_keys(busy_keys[choice % busy_keys.size], uses_alt: false)
     _ = render(edit session, edit app)
-    reopened = ListFile.open("field/crosses.csv", "garden.csv", garden)
+    reopened = open_list(garden)
     expect reopened.crosses == app.list?.crosses and reopened.stale_figures == 0
     if app.dialog is :crosses(view) {
       expect view.means.totals == totals.totals_of(garden, reopened.crosses.all)
@@ -347,13 +337,18 @@ test "after any keys, on a screen of any size, the saved list reopens as the vie
   }
 }
 
+fn saved_rows() -> List<Text> {
+  text = saved_list() else panic("the list has gone")
+  text.lines()[1..].map(row => Text(row))
+}
+
 type Press = x | unsaved_x | up | down | reopen
 
 test "under v, the file always has the rows that aren't removed, in their order" (
   presses: [Press; 12],
 ) {
   var app = viewer_of(if each(true, false) { season() } else { season_with_loop() }, season_list)
-  var rows = saved_list().lines()[1..].map(row => Text(row)), removed = Set<Text>(), selected = 0
+  var rows = saved_rows(), removed = Set<Text>(), selected = 0
   _ = type_into(edit app, "v")
   for press in presses {
     match press {
@@ -383,8 +378,7 @@ test "under v, the file always has the rows that aren't removed, in their order"
       }
     }
 
-    expect saved_list().lines()[1..].join("\n")
-      == rows.filter(row => not removed.has(row)).join("\n")
+    expect saved_rows().join("\n") == rows.filter(row => not removed.has(row)).join("\n")
     if rows.is_empty() { return }
     expect crosses_after(edit app, "").map(row => row.ends_with(" removed"))
       == rows.map(row => removed.has(row))

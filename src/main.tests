@@ -4,6 +4,7 @@ import sockets { FakeSignals }
 import system { FakeDisk, FakeEnv, FakeLog, FakeStdin, FakeStdout }
 import unix { FakeTerminal }
 import ./gardens { season_list, season_rows, sibs_rows }
+import ./saved_lists { list_path, put_list, saved_list }
 
 fn disk_with_garden() -> FakeDisk {
   var disk = FakeDisk.new()
@@ -126,17 +127,12 @@ test "a missing file is reported" {
 
 // ## The crossing list
 
-const list_path = "field/crosses.csv"
-
 fn start_with_list(garden: Str, list: Text?) {
   run_as_written()
   Env.arguments = ["garden.csv", "--list", list_path]
   io.save("garden.csv", garden)
-  io.make_folders("field")
-  if list is some(text) { io.save("field/crosses.csv", text) }
+  put_list(list)
 }
-
-fn saved_list() -> Text? { Fs.files.get(list_path)?.utf8_lossy() }
 
 test "x starts the list with the marked cross" {
   start_with_list(season_rows, none)
