@@ -9,6 +9,20 @@ fn is_ditto_refusal(text: Str, line: Size) -> Bool {
   refusal_of(text) is some(said) and said.starts_with("line {line}: ") and said.contains("ditto")
 }
 
+test "quoted notes that aren't ditto marks are read, with or without line breaks" {
+  garden = records.read("""
+    palm,seed parent,pollen parent,notes
+    Deli,,,""
+    AVROS,,,", tall"
+    D1,Deli,AVROS,"tall,
+    thin shell"
+    D2,Deli,AVROS,
+    """)
+  text = text_after(garden, "/D1\ra/D2\rb!")
+  expect text.contains(" 4 palms") and text.contains("None were found.")
+  expect text.contains("expected inbreeding 25.00%")
+}
+
 // These are as they stand in a file, with | for its separator. Some quotes in them look like ditto
 // marks, but close a cell, or are doubled, or open a cell that ends on the same line.
 const sound_notes: List<Text> = [

@@ -1,8 +1,30 @@
 // These read the map off the screen as a breeder would, and compare what it says with the records.
-import ./gardens { Picks, each_garden, full_ancestry, garden_of, ids_of, nursery, season }
+import extra/term_ui as ui
+import ./gardens {
+  Picks, each_garden, full_ancestry, garden_of, half_sibs, ids_of, nursery, season,
+}
+import ./key_codes { end }
 import ./models { is_ancestor, is_in_lineage, loops_behind }
 import ./pedigree { Palm }
-import ./screens { frame_after, text_after }
+import ./screens { frame_after, map_rows, render, text_after }
+
+test "palms are drawn by generation, and the cursor's lines lead to both parents" {
+  expect map_rows(half_sibs(), "ll", 6) == """
+        Founders            Gen 1               Gen 2
+        ○ Deli ───────────┬─× ♂ Avros
+                          ├─○ D1
+                          ╰─○ D2 ─────────────┬─× ♂ T1
+        ○ Avros ──────────┬─× ♂ unknown ⢀⠔⠁   ╰─○ X1
+                          ╰─○ T1 ⠒⠒⠒⠒⠒⠒⠒⠁
+    """
+}
+
+test "each palm is drawn once" (picks: [Picks; 12]) {
+  var app = App(each_garden(picks))
+  var session = ui.Session.new((320, 40))
+  text = render(edit session, edit app).text().replace("↻", "○").replace("\n", " ")
+  for palm in app.pedigree.palms { expect text.count("○ {palm.name} ") == 1 }
+}
 
 type Cell { char: Char, style: Style }
 
@@ -232,6 +254,10 @@ test "the first zoom collapses a family of seven, but not one of six" {
 test "the overview numbers the generations, and shortens a large family's size" {
   text = text_after(nursery(2500), "---")
   expect text.contains("▤ 2k") and text.lines()[1].words().list()[..2] == ["G0", "G1"]
+}
+
+test "a title counts the shared ancestors that are out of view" {
+  expect text_after(nursery(), "la{end}b").contains("Founders ↑2")
 }
 
 test "a title counts the shared ancestors that are below the view" {

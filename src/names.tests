@@ -2,7 +2,7 @@
 import extra/term_ui as ui
 import extra/tui { Frame, display_width }
 import ./gardens { garden_of }
-import ./screens { frame_after, text_after }
+import ./screens { frame_after, strip_rows, text_after }
 
 // A name repeats its pattern, between letters that keep it apart from the other's.
 data Pattern { pieces: [u8; 3], count: u8 }
@@ -120,4 +120,42 @@ test "on 80 columns, a heading has its sign and the whole of a name, even after 
   garden = garden_of("S,,\n{pollen},,\nC,S,{pollen}")
   frame = frame_after(garden, each("l", "lL"), (80, 24))
   expect frame.text().contains("♂ {pollen}") and ui.highlighted_text(frame) == "○ C"
+}
+
+test "long names don't push the inbreeding off the top row" {
+  name = "Dura ".repeat(30)
+  expect text_after(garden_of("{name},,"), "ab").lines()[0].contains("expected inbreeding 50.00%")
+}
+
+const m1 = "MPOB-PK-2019-TRIAL0.395-0001"
+const m2 = "MPOB-PK-2019-TRIAL0.395-0002"
+
+// The two trial palms are marked, and the cursor is on their offspring.
+fn trial_frame(columns: Int) -> Frame {
+  garden = garden_of("Deli,,\nAVROS,,\n{m1},Deli,AVROS\n{m2},Deli,AVROS\nE1,{m1},{m2}")
+  frame_after(garden, "/{m1}\ra/{m2}\rb/E1\r", (columns, 24))
+}
+
+test "trial names are whole on the map and in the top row of a wide screen" {
+  text = trial_frame(160).text()
+  expect text.contains("A {m1} ") and text.contains("B {m2} ") and text.contains("× ♂ {m2} ")
+  expect text.starts_with(" A: {m1}  × B: {m2}   expected inbreeding 25.00%")
+}
+
+test "on 80 columns, trial names lose their middles to the inbreeding" {
+  expect trial_frame(80).text().lines()[0]
+    == " A: MPOB-PK-2…0.395-0001  × B: MPOB-PK-2…0.395-0002   expected inbreeding 25.00%"
+}
+
+test "the strip has the whole of each parent's trial name" {
+  expect strip_rows(trial_frame(each(80, 160)))[..5]
+    == ["E1", "Seed parent", m1, "Pollen parent", m2]
+}
+
+test "names of 60 characters are cut to 40 on the map, and keep their ends" {
+  start = "Elaeis-guineensis-Deli-dura-Banting-selection-trial-204-"
+  garden = garden_of("{start}0001,,\n{start}0002,,")
+  for ending in ["0001", "0002"] {
+    expect text_after(garden, "").contains("○ Elaeis-guineensis-D…ction-trial-204-{ending} ")
+  }
 }

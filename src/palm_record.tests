@@ -1,9 +1,40 @@
 import ./gardens { Picks, any_garden, garden_of }
 import ./pedigree { Palm }
+import ./screens { strip_text, text_after }
 
 test "the usual words for an unknown parent aren't names" {
   word = each("", " ", "?", "-", "0", "NA", "n/a", "Unknown", "OP")
   expect garden_of("C,{word},{word}").palms == [Palm { name: "C", line: 2 }]
+}
+
+test "a database's empty parents aren't a founder that two palms share" {
+  garden = garden_of("Deli,NULL,NULL\nAVROS,{each("NULL,NULL", "#N/A,.")}")
+  expect text_after(garden, "ajb").contains("expected inbreeding 0.00%   ◆ 0 shared ancestors")
+  expect strip_text(garden, "ajb").ends_with("""
+    Founder shares of the offspring
+    Deli 1/2 50.00% ██▌
+    AVROS 1/2 50.00% ██▌
+    Total 1 100.00% █████
+    """)
+  expect text_after(garden, "").contains(" 2 palms")
+    and text_after(garden, "!").contains("None were found.")
+}
+
+test "open pollination is by two unknown parents, but a name that begins with open is one palm" {
+  expect strip_text(garden_of("Deli,,\nD1,Deli,none\nD2,Deli, Open Pollinated "), "/D1\ra/D2\rb")
+    .contains("""
+      Inbreeding 1/8 12.50% ▋
+
+      Founder shares of the offspring
+      Deli 1/2 50.00% ██▌
+      Unknown parents
+      pollen of D1 1/4 25.00% █▎
+      pollen of D2 1/4 25.00% █▎
+      """)
+
+  garden = garden_of("Deli,,\nD1,Deli,Open-7\nD2,Deli,Open-7")
+  expect strip_text(garden, "/D1\ra/D2\rb").contains("Inbreeding 1/4 ")
+  expect text_after(garden, "!").contains("Open-7 is named as a parent but has no row")
 }
 
 // The owner's list, which is written out again so that a word that's lost from the code is noticed.

@@ -1,9 +1,29 @@
 import unicode
-import ./gardens { Picks, any_garden, garden_of, ids_of }
+import ./gardens { Picks, any_garden, garden_of, half_sibs, ids_of }
 import ./key_codes { down }
 import ./models { is_ancestor, is_in_lineage, loops_behind }
 import ./pedigree { PalmId }
-import ./screens { frame_after, strip_rows, text_after }
+import ./screens { frame_after, strip_rows, strip_text, text_after, under_cursor }
+
+test "each palm that's its own ancestor is reported, with the record to check" {
+  garden = garden_of("A,,\nK,L,A\nL,A,K\nM,L,A\nS,S,S\nC,A,Typo")
+  expect text_after(garden, "").contains("↻ 3 palms are their own ancestors, so 4 have no figures.")
+  report = text_after(garden, "!")
+  expect report.contains("Line 3: K is its own ancestor, through its seed parent L.")
+  expect report.contains("Line 4: L is its own ancestor, through its pollen parent K.")
+  expect report.contains(
+    "Line 6: S is its own ancestor, through its seed parent S and its pollen parent S."
+  )
+  expect report.contains("Typo is named as a parent but has no row") and not report.contains("M is")
+  expect under_cursor(garden, "!{down}\r") == "↻ L"
+  expect strip_text(garden, "/m\r").replace("\n", " ").contains("because L is recorded as its own")
+}
+
+test "parents that have no row are reported, and sound records aren't" {
+  expect text_after(garden_of("C,A,B"), "").contains("2 parents have no row in the file.")
+  expect not text_after(half_sibs(), "").contains("Press !")
+  expect text_after(half_sibs(), "!\r").contains("None were found.")
+}
 
 // The report's row for a palm that's its own ancestor, which names the parents that lead back to
 // it.

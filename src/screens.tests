@@ -32,6 +32,12 @@ pub fn under_cursor(garden: Pedigree, keys: Str) -> Text {
   ui.highlighted_text(frame_after(garden, keys)).lines()[0]
 }
 
+// The first rows of the map, with its titles.
+pub fn map_rows(garden: Pedigree, keys: Str, count: Size) -> Text {
+  lines = text_after(garden, keys).lines()[1..=count]
+  lines.map(line => Text(tui.truncate(line, 61).trim_suffix("…").trim_end())).join("\n")
+}
+
 pub fn strip_text(garden: Pedigree, keys: Str) -> Text {
   strip_rows(frame_after(garden, keys)).join("\n").trim_end()
 }

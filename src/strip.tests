@@ -1,12 +1,44 @@
 import ./gardens {
-  Picks, each_garden, full_ancestry, garden_of, garden_without_loops, ids_of, patchy, patchy_rows,
-  season, season_with_loop,
+  Picks, each_garden, full_ancestry, garden_of, garden_without_loops, half_sibs, ids_of, patchy,
+  patchy_rows, season, season_with_loop,
 }
 import ./inbreeding
 import ./models { follow, is_in_lineage, loops_behind }
 import ./recorded
 import ./records
-import ./screens { counts_that_stand_out, dialog_rows, frame_after, render, strip_rows, text_after }
+import ./screens {
+  counts_that_stand_out, dialog_rows, frame_after, render, strip_rows, strip_text, text_after,
+}
+
+test "the strip has exact shares, with unknown parents apart" {
+  expect strip_text(half_sibs(), "ll") == """
+    X1
+    Seed parent D2
+    Pollen parent T1
+    Line 7 of the file
+    ──────────────────────────────────
+    Own inbreeding 1/8 12.50% ▋
+    Recorded 5/14
+    Founder shares of X1
+    Avros 1/2 50.00% ██▌
+    Deli 1/4 25.00% █▎
+    Unknown parents
+    pollen of T1 1/4 25.00% █▎
+    Total 1 100.00% █████
+    """
+}
+
+test "a long fraction is shown whole" {
+  backcrosses = List.filled_by(70, at => "C{at},C{at + 1},A").join("\n")
+  expect strip_text(garden_of(backcrosses), "l".repeat(70))
+    .replace("\n", "")
+    .contains("1/1180591620717411303424")
+}
+
+test "a palm that depends on a loop has no shares" {
+  text = strip_text(garden_of("L,L,A\nM,L,A"), each("l", "lj"))
+  expect text.contains("Not given") and not text.contains("%")
+}
 
 // The rows that follow the one that starts with `title`, as far as the total.
 fn rows_under(title: Str, rows: [Text]) -> List<Text> {
@@ -171,6 +203,14 @@ fn count_in(text: Str) -> Text? { text.words().first_where(word => word.ends_wit
 test "the cursor's palm has its own parents, each on its side" {
   rows = strip_rows(frame_after(garden_of("C,,A"), "/C\r"))
   expect rows[..3] == ["C", "Seed parent unknown", "Pollen parent A"]
+}
+
+test "a long list of shares scrolls, and starts again for another palm" {
+  garden = full_ancestry(5)
+  expect not strip_text(garden, "lllll").contains("Total")
+  expect strip_text(garden, "lllll]]]]").contains("Total 1")
+  expect not strip_text(garden, "lllll]]]][[[[").contains("Total")
+  expect strip_text(garden, "lllll]]]]hl").contains("Founder shares of P1")
 }
 
 // In this test and the next, P1 has eight founders, from P8 to P15.

@@ -1,32 +1,14 @@
-import unicode
+// These test the keys on the map, and what has to hold of the whole screen.
 import ./ancestry { founder_shares }
 import ./gardens {
-  Picks, each_garden, family_rows, full_ancestry, garden_of, garden_without_loops, half_sibs,
-  nursery, sibs_rows,
+  Picks, each_garden, family_rows, garden_of, garden_without_loops, half_sibs, nursery, sibs_rows,
 }
 import ./inbreeding
-import ./key_codes { down, end, escape, page_down, right, shift_down }
+import ./key_codes { end, escape, page_down, right, shift_down }
 import ./pedigree { Pedigree }
 import ./records
 import ./screens {
-  dialog_rows, frame_after, render, strip_rows, strip_text, text_after, under_cursor,
-}
-
-// The first rows of the map, with its titles.
-fn map_rows(garden: Pedigree, keys: Str, count: Size) -> Text {
-  lines = text_after(garden, keys).lines()[1..=count]
-  lines.map(line => Text(tui.truncate(line, 61).trim_suffix("…").trim_end())).join("\n")
-}
-
-test "palms are drawn by generation, and the cursor's lines lead to both parents" {
-  expect map_rows(half_sibs(), "ll", 6) == """
-        Founders            Gen 1               Gen 2
-        ○ Deli ───────────┬─× ♂ Avros
-                          ├─○ D1
-                          ╰─○ D2 ─────────────┬─× ♂ T1
-        ○ Avros ──────────┬─× ♂ unknown ⢀⠔⠁   ╰─○ X1
-                          ╰─○ T1 ⠒⠒⠒⠒⠒⠒⠒⠁
-    """
+  dialog_rows, frame_after, map_rows, render, strip_text, text_after, under_cursor,
 }
 
 test "the cursor moves within a generation, and to the nearest palm of the next" {
@@ -78,44 +60,6 @@ test "each key that closes the help or the problems leaves the screen as it was,
   expect not dialog_rows(render(edit session, edit app)).is_empty()
   session.send_keys(closing, uses_alt: false)
   expect render(edit session, edit app).runs() == before.runs() and not session.has_quit()
-}
-
-test "the strip has exact shares, with unknown parents apart" {
-  expect strip_text(half_sibs(), "ll") == """
-    X1
-    Seed parent D2
-    Pollen parent T1
-    Line 7 of the file
-    ──────────────────────────────────
-    Own inbreeding 1/8 12.50% ▋
-    Recorded 5/14
-    Founder shares of X1
-    Avros 1/2 50.00% ██▌
-    Deli 1/4 25.00% █▎
-    Unknown parents
-    pollen of T1 1/4 25.00% █▎
-    Total 1 100.00% █████
-    """
-}
-
-test "a long fraction is shown whole" {
-  backcrosses = List.filled_by(70, at => "C{at},C{at + 1},A").join("\n")
-  expect strip_text(garden_of(backcrosses), "l".repeat(70))
-    .replace("\n", "")
-    .contains("1/1180591620717411303424")
-}
-
-test "a long list of shares scrolls, and starts again for another palm" {
-  garden = full_ancestry(5)
-  expect not strip_text(garden, "lllll").contains("Total")
-  expect strip_text(garden, "lllll]]]]").contains("Total 1")
-  expect not strip_text(garden, "lllll]]]][[[[").contains("Total")
-  expect strip_text(garden, "lllll]]]]hl").contains("Founder shares of P1")
-}
-
-test "a palm that depends on a loop has no shares" {
-  text = strip_text(garden_of("L,L,A\nM,L,A"), each("l", "lj"))
-  expect text.contains("Not given") and not text.contains("%")
 }
 
 test "two marks light their common ancestry, and give the offspring's figures" {
@@ -171,10 +115,6 @@ test "lit palms stay out of collapsed families, which can't be marked" {
   expect not text_after(nursery(), "lajb-jjak").contains("Zoom in with +")
 }
 
-test "a title counts the shared ancestors that are out of view" {
-  expect text_after(nursery(), "la{end}b").contains("Founders ↑2")
-}
-
 test "a cross that depends on a loop has no figures" {
   text = text_after(garden_of("L,L,A\nM,L,A"), "aljb")
   expect text.contains("no figures, because of a loop") and not text.contains("%")
@@ -187,46 +127,6 @@ test "s and p go to the parents, and n goes round the shared ancestors" {
   expect under_cursor(half_sibs(), "lajbn") == "◆ Deli"
   expect under_cursor(half_sibs(), "lajbnn") == "◆ Avros"
   expect under_cursor(half_sibs(), "lajbnnn") == "◆ Deli"
-}
-
-test "a palm is found by name, even in a collapsed family" {
-  expect under_cursor(nursery(), "--/s4\r") == "○ S4"
-  expect under_cursor(nursery(), "/s4{down}\r") == "○ S40"
-  expect text_after(nursery(), "--/s4\r").contains("▤ 99 palms")
-  expect text_after(nursery(), "/qa-\r").contains("0 matches")
-  expect under_cursor(nursery(), "/s4{escape}") == "○ Deli"
-}
-
-test "a name with an accent finds that palm, and not one that's spelled without" {
-  expect under_cursor(garden_of("La Me,,\nLa Mé,,"), "/La Mé\r") == "○ La Mé"
-}
-
-// No two of these are one palm, though many look alike or contain one another.
-const similar_names: List<Text> = [
-  "Me",
-  "Mé",
-  "Me\u{300}",
-  "Me1",
-  "Mé1",
-  "Me10",
-  "1Me",
-  "Straße",
-  "Strase",
-  "ΟΔΟΣ",
-  "한",
-  "한1",
-]
-
-test "a whole name finds its own palm, however the file would let it be spelled" {
-  names = if each(true, false) { similar_names } else { similar_names.reversed() }
-  name = each(names)
-  typed = each(name, unicode.upper(name), unicode.lower(name), unicode.nfd(name), "\u{a0}{name} ")
-  var app = App(garden_of(names.map(each_name => "{each_name},,").join("\n")))
-  var session = ui.Session.new((80, 24))
-  _ = render(edit session, edit app)
-  session.send_keys("/{typed}\r")
-  expect not render(edit session, edit app).text().contains("Find a palm")
-  expect app.pedigree.palms[app.cursor].name == name
 }
 
 test "f hides all but the marked palms and their ancestors" {
@@ -261,133 +161,6 @@ test "while the cursor stays on a palm that was jumped to, only a zoom collapses
     if app.cursor != jumped_to { return }
     expect app.cursor_spot().palms == [jumped_to]
   }
-}
-
-test "each palm that's its own ancestor is reported, with the record to check" {
-  garden = garden_of("A,,\nK,L,A\nL,A,K\nM,L,A\nS,S,S\nC,A,Typo")
-  expect text_after(garden, "").contains("↻ 3 palms are their own ancestors, so 4 have no figures.")
-  report = text_after(garden, "!")
-  expect report.contains("Line 3: K is its own ancestor, through its seed parent L.")
-  expect report.contains("Line 4: L is its own ancestor, through its pollen parent K.")
-  expect report.contains(
-    "Line 6: S is its own ancestor, through its seed parent S and its pollen parent S."
-  )
-  expect report.contains("Typo is named as a parent but has no row") and not report.contains("M is")
-  expect under_cursor(garden, "!{down}\r") == "↻ L"
-  expect strip_text(garden, "/m\r").replace("\n", " ").contains("because L is recorded as its own")
-}
-
-test "parents that have no row are reported, and sound records aren't" {
-  expect text_after(garden_of("C,A,B"), "").contains("2 parents have no row in the file.")
-  expect not text_after(half_sibs(), "").contains("Press !")
-  expect text_after(half_sibs(), "!\r").contains("None were found.")
-}
-
-test "a database's empty parents aren't a founder that two palms share" {
-  garden = garden_of("Deli,NULL,NULL\nAVROS,{each("NULL,NULL", "#N/A,.")}")
-  expect text_after(garden, "ajb").contains("expected inbreeding 0.00%   ◆ 0 shared ancestors")
-  expect strip_text(garden, "ajb").ends_with("""
-    Founder shares of the offspring
-    Deli 1/2 50.00% ██▌
-    AVROS 1/2 50.00% ██▌
-    Total 1 100.00% █████
-    """)
-  expect text_after(garden, "").contains(" 2 palms")
-    and text_after(garden, "!").contains("None were found.")
-}
-
-test "open pollination is by two unknown parents, but a name that begins with open is one palm" {
-  expect strip_text(garden_of("Deli,,\nD1,Deli,none\nD2,Deli, Open Pollinated "), "/D1\ra/D2\rb")
-    .contains("""
-      Inbreeding 1/8 12.50% ▋
-
-      Founder shares of the offspring
-      Deli 1/2 50.00% ██▌
-      Unknown parents
-      pollen of D1 1/4 25.00% █▎
-      pollen of D2 1/4 25.00% █▎
-      """)
-
-  garden = garden_of("Deli,,\nD1,Deli,Open-7\nD2,Deli,Open-7")
-  expect strip_text(garden, "/D1\ra/D2\rb").contains("Inbreeding 1/4 ")
-  expect text_after(garden, "!").contains("Open-7 is named as a parent but has no row")
-}
-
-test "quoted notes that aren't ditto marks are read, with or without line breaks" {
-  garden = records.read("""
-    palm,seed parent,pollen parent,notes
-    Deli,,,""
-    AVROS,,,", tall"
-    D1,Deli,AVROS,"tall,
-    thin shell"
-    D2,Deli,AVROS,
-    """)
-  text = text_after(garden, "/D1\ra/D2\rb!")
-  expect text.contains(" 4 palms") and text.contains("None were found.")
-  expect text.contains("expected inbreeding 25.00%")
-}
-
-test "? lists the keys until it's closed" {
-  expect text_after(half_sibs(), "").contains("? keys")
-  expect text_after(half_sibs(), "?").contains("zoom out and in")
-  expect text_after(half_sibs(), "?a{escape}") == text_after(half_sibs(), "")
-}
-
-test "the help is whole on 80 by 24, and has the ranking, the crossing list and the count" {
-  text = text_after(half_sibs(), "?", (80, 24))
-  for words in [
-    "move the cursor", "rank the pollen", "list or unlist", "--list CROSSES", "Enter  Esc",
-    "own inbreeding", "♀  ♂", "Recorded 11/14", "great-grandparents",
-  ] {
-    expect text.contains(words)
-  }
-
-  expect not dialog_rows(frame_after(half_sibs(), "?", (80, 24))).any(row => row.contains("…"))
-}
-
-test "long names don't push the inbreeding off the top row" {
-  name = "Dura ".repeat(30)
-  expect text_after(garden_of("{name},,"), "ab").lines()[0].contains("expected inbreeding 50.00%")
-}
-
-const m1 = "MPOB-PK-2019-TRIAL0.395-0001"
-const m2 = "MPOB-PK-2019-TRIAL0.395-0002"
-
-// The two trial palms are marked, and the cursor is on their offspring.
-fn trial_frame(columns: Int) -> tui.Frame {
-  garden = garden_of("Deli,,\nAVROS,,\n{m1},Deli,AVROS\n{m2},Deli,AVROS\nE1,{m1},{m2}")
-  frame_after(garden, "/{m1}\ra/{m2}\rb/E1\r", (columns, 24))
-}
-
-test "trial names are whole on the map and in the top row of a wide screen" {
-  text = trial_frame(160).text()
-  expect text.contains("A {m1} ") and text.contains("B {m2} ") and text.contains("× ♂ {m2} ")
-  expect text.starts_with(" A: {m1}  × B: {m2}   expected inbreeding 25.00%")
-}
-
-test "on 80 columns, trial names lose their middles to the inbreeding" {
-  expect trial_frame(80).text().lines()[0]
-    == " A: MPOB-PK-2…0.395-0001  × B: MPOB-PK-2…0.395-0002   expected inbreeding 25.00%"
-}
-
-test "the strip has the whole of each parent's trial name" {
-  expect strip_rows(trial_frame(each(80, 160)))[..5]
-    == ["E1", "Seed parent", m1, "Pollen parent", m2]
-}
-
-test "names of 60 characters are cut to 40 on the map, and keep their ends" {
-  start = "Elaeis-guineensis-Deli-dura-Banting-selection-trial-204-"
-  garden = garden_of("{start}0001,,\n{start}0002,,")
-  for ending in ["0001", "0002"] {
-    expect text_after(garden, "").contains("○ Elaeis-guineensis-D…ction-trial-204-{ending} ")
-  }
-}
-
-test "each palm is drawn once" (picks: [Picks; 12]) {
-  var app = App(each_garden(picks))
-  var session = ui.Session.new((320, 40))
-  text = render(edit session, edit app).text().replace("↻", "○").replace("\n", " ")
-  for palm in app.pedigree.palms { expect text.count("○ {palm.name} ") == 1 }
 }
 
 fn expect_nothing_stale(app: App) {
