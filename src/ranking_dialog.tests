@@ -1,7 +1,15 @@
-import ./gardens { garden_of, patchy, patchy_rows, season, season_rows, season_with_loop }
+import system { FakeDisk }
+import ./gardens {
+  garden_of, patchy, patchy_rows, season, season_list, season_rows, season_with_loop,
+}
 import ./key_codes { down, end, escape, home, page_down, page_up, up }
 import ./records
-import ./screens { counts_that_stand_out, dialog_rows, frame_after, strip_rows, text_after }
+import ./saved_lists { saved_list, viewer_of }
+import ./screens {
+  counts_that_stand_out, dialog_rows, frame_after, strip_rows, text_after, type_into,
+}
+
+with Fs, Disk, FileInfo, FileControl = FakeDisk.new()
 
 test "r shows the candidates for the palm under the cursor" {
   expect dialog_rows(frame_after(season(), "/D1\rr", (80, 24)))[..8] == [
@@ -122,4 +130,29 @@ test "the ranking has each name whole" {
 test "on 80 columns, a name of 40 takes one row" {
   name = "P".repeat(40)
   expect dialog_rows(frame_after(garden_of("{name},,"), "r", (80, 24)))[2] == "{name} 50.00% 0/14 0"
+}
+
+// ## With a crossing list
+
+test "x lists crosses from the ranking, which shows them and counts the uses of each pollen" {
+  var app = viewer_of(season(), none)
+  expect dialog_rows(type_into(edit app, "/D1\rrx{down}{down}x"))[2..5]
+    == ["L1 0.00% 2/14 1 ✓ listed", "R1 12.50% 2/14 0", "H1 12.50% 2/14 1 ✓ listed"]
+  _ = type_into(edit app, "q/D2\ra/H1\rbx")
+  expect saved_list() == season_list
+  expect dialog_rows(type_into(edit app, "/E1\rr"))[2..6]
+    == ["L1 0.00% 2/14 1", "R1 12.50% 2/14 0", "H1 12.50% 2/14 2", "D1 37.50% 2/14 0"]
+}
+
+test "a listed row has its count of recorded ancestors in view, and the count isn't saved" {
+  var app = viewer_of(patchy(), none)
+  expect dialog_rows(type_into(edit app, "/D1\rr{down}x"))[3] == "O1 12.50% 3/14 1 ✓ listed"
+  expect saved_list() == "seed parent,pollen parent,inbreeding\nD1,O1,0.125\n"
+}
+
+test "in the ranking, x removes a cross that has no figure, and won't add it again" {
+  var app = viewer_of(season_with_loop(), season_list)
+  expect dialog_rows(type_into(edit app, "/D1\rr{end}"))[7] == "H1 no figure 2 ✓ listed"
+  frame = type_into(edit app, "xx")
+  expect dialog_rows(frame)[7] == "H1 no figure 1" and frame.text().contains("can't be listed.")
 }

@@ -79,3 +79,13 @@ pub fn dialog_rows(frame: Frame) -> List<Text> {
 
   rows
 }
+
+pub fn bottom_row_after(edit app: App, keys: Str) -> Text {
+  type_into(edit app, keys).text().lines()[23]
+}
+
+// The rows of crosses that v shows, without what's beside them.
+pub fn crosses_after(edit app: App, keys: Str) -> List<Text> {
+  rows = dialog_rows(type_into(edit app, keys))
+  rows[1..rows.size - 1].map(row => Text(row.cut_text("│").0.trim())).filter(row => row != "")
+}
