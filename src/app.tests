@@ -3,6 +3,7 @@ import system { FakeDisk }
 import extra/term_ui as ui
 import ./gardens { Picks, each_garden, season, season_list, season_with_loop }
 import ./key_codes { down, end, escape }
+import ./records
 import ./saved_lists { open_list, put_list, saved_list, viewer_of }
 import ./screens { bottom_row_after, crosses_after, dialog_rows, render, type_into }
 
@@ -100,4 +101,16 @@ test "after any keys, on a screen of any size, the saved list reopens as the vie
       expect view.means.count == reopened.crosses.all.size
     }
   }
+}
+
+const sample_garden: [u8] = embed "../examples/garden.csv"
+
+test "the example in README.md runs as it's shown" {
+  var app = viewer_of(records.read(sample_garden.utf8_lossy()), none)
+  marked = type_into(edit app, "/D5A.02\rb/D5D.04\ra").text()
+  expect marked.contains("14 shared ancestors") and marked.contains("113/512  22.07%")
+  expect dialog_rows(type_into(edit app, "xr"))[2].starts_with("AVROS 0.00%")
+  expect type_into(edit app, "x{escape}v").text().contains("Inbreeding 113/1024  11.04%")
+  expect saved_list()
+    == "seed parent,pollen parent,inbreeding\nD5D.04,D5A.02,0.220703125\nD5D.04,AVROS,0\n"
 }
