@@ -77,8 +77,8 @@
 - A collapsed family can't be marked. The strip names one of its palms, and has that one's figures.
 - Enter in the ranking or the list leaves the cursor where it is, unless `f` then hides that palm.
 - Every name is whole in the strip and under `/`, `r` and `v`, on more rows if need be. On a screen
-  of a dozen rows, that may leave the strip no room for the shares. Elsewhere a long name loses its
-  middle, and at least half of what's shown is its end:
+  of a dozen rows, that may leave the strip no room for the shares. A name that's cut on the map or
+  in the top row loses its middle, and at least half of what's shown is its end:
   - The map has names of up to 40 columns whole, in headings too, and its columns are as wide as the
     longest. A name at the edge of the view may need a pan, and on 80 columns, one of 40 leaves its
     heading's `×` out of view.
